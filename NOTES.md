@@ -1,0 +1,18 @@
+# Notes
+
+## Open questions about the spec
+- SPEC.md gives no protocol and no filter language, so both are our own. README.md describes them.
+- "How many comparisons each event needed" is taken to mean how many times the index tested one of
+  the event's values. A comparison that many filters share is tested once.
+- "Text is never silently compared as a number" is taken strictly: a value of another type satisfies
+  no comparison, not even `!=`, and a filter that uses `<` or `>` on a text is refused.
+
+## Rules that must always hold
+1. I get an event exactly when one of my filters matches it, as if every filter had been checked in
+   turn. I get it once, and in the order that it was published.
+2. A field that's missing never satisfies my comparison, not even `!=`.
+3. Text is never compared as a number, and no number is rounded before it's compared.
+4. When I replace a filter, each event meets either the old one or the new one, never both and never
+   neither. If the new one is refused, the old one stays.
+5. My filter is refused as a contradiction exactly when no value of some field could satisfy it.
+6. I never miss an event without being disconnected, and a slow subscriber never holds me up.
