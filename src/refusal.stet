@@ -1,0 +1,8 @@
+// The errors that clients are sent.
+
+pub type Code = bad_command | bad_record | too_long | idle | full | shutting_down
+
+// A program reads the code, and a person reads the detail.
+pub data Refusal { code: Code, detail: Text }
+
+pub fn Refusal.line(self) -> Text { "error {@code.name} {@detail}\n" }
