@@ -6,3 +6,32 @@ test "a record is one JSON object, which names each field once" {
   source = each("", "[]", "5", `{"a":1`, `{"a":1} {}`, `{"a":1,"a":2}`, `{"a":NaN}`)
   expect parse(source) fails Refusal { code: :bad_record, .. }
 }
+
+test "a field keeps the type that it was sent with" {
+  fields = parse(`{"amount":600,"code":"600","paid":true,"note":"true"}`).fields
+  expect fields["amount"] is :number(rank) and rank == number.parse("600")
+  expect fields["code"] == :text("600")
+  expect fields["paid"] == :boolean(true)
+  expect fields["note"] == :text("true")
+}
+
+test "a null, a list and an object count as missing" {
+  expect parse(`{"a":null,"b":[1],"c":{"d":1}}`).fields.is_empty()
+}
+
+test "a record is refused if one of its numbers would have to be rounded" {
+  expect parse(`{"a\n":1e1000}`) fails Refusal {
+    code: :bad_record,
+    detail: `"a\n" has to be a number of at most 34 digits, with an exponent from -999 to 999`,
+  }
+}
+
+test "a refusal is one line, whatever the record holds" {
+  source = each(`{"a\n":1,"a\n":2}`, `{"a\r\n":tru}`, "\{\"a\r\":1}", "\{\"a\":\r")
+  _ = parse(source) catch refusal {
+    expect refusal.detail.bytes.all(byte => byte >= ' ')
+    return
+  }
+
+  expect false
+}
