@@ -1,0 +1,39 @@
+// What a filter is, and what it means for a record to match one.
+import ./number { Rank }
+import ./value { Fields, Value }
+
+// The most values that one filter may compare fields with.
+pub const max_values = 1000
+
+// What a filter asks of one field's value. Only numbers have an order.
+pub type Test =
+  | one_of(Set<Value>)
+  | not_equal(Value)
+  | above(Rank)
+  | at_least(Rank)
+  | below(Rank)
+  | at_most(Rank)
+
+pub data Condition { field: Text, test: Test }
+
+// A record has to satisfy all of the conditions.
+pub data Filter { conditions: List<Condition> } where 1 <= conditions.size <= max_values
+
+pub fn Test.accepts(self, value: Value) -> Bool {
+  match self {
+    :one_of(choices) => choices.has(value)
+    :not_equal(other) => value.has_type_of(other) and value != other
+    :above(bound) => value is :number(rank) and rank > bound
+    :at_least(bound) => value is :number(rank) and rank >= bound
+    :below(bound) => value is :number(rank) and rank < bound
+    :at_most(bound) => value is :number(rank) and rank <= bound
+  }
+}
+
+pub fn Condition.holds(self, fields: Fields) -> Bool {
+  fields.get(@field) is some(value) and @test.accepts(value)
+}
+
+pub fn Filter.matches(self, fields: Fields) -> Bool {
+  @conditions.all(condition => condition.holds(fields))
+}

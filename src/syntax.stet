@@ -1,0 +1,116 @@
+// Reads a filter, such as `amount > 500 and region in ("eu", "uk", "us")`.
+import json
+import scan { ParseError, Scanner }
+import ./filter { Condition, Filter, Test, max_values }
+import ./number { Rank }
+import ./refusal { Refusal }
+import ./value { Value }
+
+// `not in` copies its field's name for each value, so a name can't be as long as a line.
+const max_field_size = 256
+
+const word_bytes = ascii_set_where(c => c is 'a'..='z' | 'A'..='Z' | '0'..='9' | '_')
+const literal_bytes = ascii_set_where(c => word_bytes.has(c) or c is '+' | '-' | '.')
+const string_stops = ascii_set("\"\\")
+
+type Parser { scanner: Scanner, conditions: List<Condition> = [], value_count: Size = 0 }
+
+pub fn parse(source: Str) -> Filter fails Refusal {
+  var parser = Parser { scanner: scan.new(source) }
+  parser.read_conditions() catch e {
+    fail Refusal { code: :bad_filter, detail: "at column {e.column}, {e.message}" }
+  }
+
+  Filter { conditions: take parser.conditions }
+}
+
+fn Parser.read_conditions(edit self) fails ParseError {
+  @read_condition()
+  while @eat_keyword("and") { @read_condition() }
+  if @scanner.skip_to_token() is not none { fail @scanner.error("expected `and`") }
+}
+
+fn Parser.read_condition(edit self) fails ParseError {
+  field = @read_field()
+  if @eat_keyword("not") {
+    if not @eat_keyword("in") { fail @scanner.error("expected `in`") }
+    for value in @read_list() {
+      @conditions.push(Condition { field, test: :not_equal(value) })
+    }
+  } else {
+    test = @read_test()
+    @conditions.push(Condition { field, test })
+  }
+}
+
+fn Parser.read_field(edit self) -> Text fails ParseError {
+  is_quoted = @scanner.skip_to_token() == '"'
+  start = @scanner.offset()
+  field: Text = if is_quoted { @read_string() } else { @scanner.eat_while(word_bytes) }
+  if not is_quoted and field.is_empty() { fail @scanner.error("expected a field's name") }
+  if field.size > max_field_size {
+    fail @scanner.error_at(start, "a field's name can have {max_field_size} bytes")
+  }
+
+  field
+}
+
+fn Parser.read_test(edit self) -> Test fails ParseError {
+  if @eat_keyword("in") { return :one_of(@read_list()) }
+  if @scanner.eat_token("=") { return :one_of(Set.of([@read_value()])) }
+  if @scanner.eat_token("!=") { return :not_equal(@read_value()) }
+  if @scanner.eat_token(">=") { return :at_least(@read_bound()) }
+  if @scanner.eat_token(">") { return :above(@read_bound()) }
+  if @scanner.eat_token("<=") { return :at_most(@read_bound()) }
+  if @scanner.eat_token("<") { return :below(@read_bound()) }
+  fail @scanner.error("expected =, !=, <, <=, >, >=, `in` or `not in`")
+}
+
+fn Parser.read_list(edit self) -> Set<Value> fails ParseError {
+  @scanner.expect_token("(")
+  var values = Set.of([@read_value()])
+  while @scanner.eat_token(",") { values.put(@read_value()) }
+  @scanner.expect_token(")")
+  values
+}
+
+fn Parser.read_bound(edit self) -> Rank fails ParseError {
+  _ = @scanner.skip_to_token()
+  start = @scanner.offset()
+  :number(rank) = @read_value() else fail @scanner.error_at(start, "only numbers have an order")
+  rank
+}
+
+fn Parser.read_value(edit self) -> Value fails ParseError {
+  first = @scanner.skip_to_token()
+  start = @scanner.offset()
+  if @value_count >= max_values { fail @scanner.error("a filter can have {max_values} values") }
+  @value_count += 1
+
+  match first {
+    some('"') => :text(@read_string())
+    some('-' | '0'..='9') => {
+      digits = @scanner.eat_while(literal_bytes)
+      :number(number.parse(digits) else fail @scanner.error_at(start, "expected {number.limits()}"))
+    }
+    _ if @eat_keyword("true") => :boolean(true)
+    _ if @eat_keyword("false") => :boolean(false)
+    else => fail @scanner.error("expected a number, a text in double quotes, true or false")
+  }
+}
+
+// Reads a JSON string, from its opening quote.
+fn Parser.read_string(edit self) -> Text fails ParseError {
+  start = @scanner.offset()
+  @scanner.expect_token("\"")
+  loop {
+    _ = @scanner.eat_until_one_of(string_stops)
+    if not @scanner.eat("\\") { break }
+    _ = @scanner.next()  // An escaped quote doesn't end the string.
+  }
+
+  @scanner.expect_token("\"")
+  json.unquote(@scanner.text_since(start)) else fail @scanner.error_at(start, "isn't a JSON string")
+}
+
+fn Parser.eat_keyword(edit self, keyword: Str) -> Bool { @scanner.eat_keyword(keyword, word_bytes) }

@@ -1,0 +1,81 @@
+import ./event
+
+fn matches(source: Str, record: Str) -> Bool { parse(source).matches(event.parse(record).fields) }
+
+fn error_in(source: Str) -> Text {
+  _ = parse(source) catch refusal {
+    expect refusal.code == :bad_filter
+    return refusal.detail
+  }
+
+  "accepted"
+}
+
+test "a record has to satisfy every condition" {
+  source = `amount > 500 and region in ("eu", "uk", "us")`
+  expect matches(source, `{"amount":500.01,"region":"uk","other":1}`)
+  expect not matches(source, `{"amount":500,"region":"uk"}`)
+  expect not matches(source, `{"amount":600,"region":"UK"}`)
+}
+
+fn matches_around_5(source: Str) -> List<Bool> {
+  ["4.999", "5.0", "5.001"].map(amount => matches(source, "\{\"a\":{amount}}"))
+}
+
+test "each operator treats its own value and its neighbors rightly" {
+  expect matches_around_5("a = 5") == [false, true, false]
+  expect matches_around_5("a != 5") == [true, false, true]
+  expect matches_around_5("a < 5") == [true, false, false]
+  expect matches_around_5("a <= 5") == [true, true, false]
+  expect matches_around_5("a > 5") == [false, false, true]
+  expect matches_around_5("a>=5") == [false, true, true]
+  expect matches_around_5("a in (5, 5001e-3, 5)") == [false, true, true]
+  expect matches_around_5("a not in(5,4.999)") == [false, false, true]
+}
+
+test "neither a missing field nor a value of another type satisfies a comparison" {
+  source = each("a = 5", "a != 6", "a < 6", "a <= 6", "a > 4", "a >= 4", "a in (5)", "a not in (6)")
+  expect matches(source, `{"a":5}`)
+  expect not matches(source, each(`{}`, `{"A":5}`, `{"a":null}`, `{"a":"5"}`, `{"a":true}`))
+}
+
+test "texts and booleans are only equal or unequal to their own kind" {
+  expect matches(`a = "5" and b = true and c != false`, `{"a":"5","b":true,"c":true}`)
+  expect not matches(`a = "5"`, each(`{"a":5}`, `{"a":"5.0"}`))
+  expect not matches(each(`a != "x"`, "a = true", "a != false"), `{"a":1}`)
+}
+
+test "names and texts are quoted as in JSON" {
+  expect matches(`"ship to" = "a \"b\" and \\"`, `{"ship to":"a \"b\" and \\"}`)
+  expect matches(`"" = "\u00e9"`, `{"":"é"}`)
+  expect matches("and = 1 and not not in (2) and in in (3)", `{"and":1,"not":1,"in":3}`)
+}
+
+test "a mistake is reported with its column" {
+  expect error_in("") == "at column 1, expected a field's name"
+  expect error_in("a = 1 and") == "at column 10, expected a field's name"
+  expect error_in("a = 1 or b = 2") == "at column 7, expected `and`"
+  expect error_in("a.b = 1") == "at column 2, expected =, !=, <, <=, >, >=, `in` or `not in`"
+  expect error_in("a not (1)") == "at column 7, expected `in`"
+  expect error_in(`a > "500"`) == "at column 5, only numbers have an order"
+  expect error_in("a <= true") == "at column 6, only numbers have an order"
+  expect error_in(`a = "\q"`) == "at column 5, isn't a JSON string"
+  expect error_in("a = 5x").starts_with("at column 5, expected a number of at most 34 digits")
+  expect error_in(each("a = eu", "a = null", "a = truer")).starts_with("at column 5, expected a n")
+  expect error_in(each("a in ()", "a in (1,)", "a in (1", `a = "x`, `a = "x\`)) != "accepted"
+}
+
+test "a filter can have 1000 values, and a field's name 256 bytes" {
+  values = List.filled_by(1000, i => "{i}").join(",")
+  expect parse("a not in ({values})").conditions.size == 1000
+  expect error_in("b = 1 and a in ({values})").ends_with("a filter can have 1000 values")
+  expect error_in("{"a".repeat(256)} = 1") == "accepted"
+  expect error_in("{"a".repeat(257)} = 1") == "at column 1, a field's name can have 256 bytes"
+}
+
+test "a damaged filter is read or refused in one line" (at: u8, inserted: Str, cut: u8) {
+  source = `a >= -1.5e3 and "b\"c" not in ("x", true) and d != 2`
+  start = Int(at) % source.size
+  end = min(start + Int(cut) % 4, source.size)
+  expect error_in("{source[..start]}{inserted}{source[end..]}").bytes.all(byte => byte >= ' ')
+}
