@@ -1,0 +1,49 @@
+import ./samples { SmallTest }
+import ./syntax
+
+fn contradicted(source: Str) -> Text? { find(syntax.parse(source)) }
+
+test "a filter that no value could satisfy is found out" {
+  source = each(
+    "a > 5 and a < 3",
+    "a > 5 and a <= 5",
+    "a >= 5 and a <= 5 and a != 5.0",
+    "a = 1 and a = 2",
+    "a in (1, 2) and a not in (2, 1)",
+    "a in (1, 2) and a in (2, 3) and a in (1, 3)",
+    "a in (1, 9) and a > 1 and a < 9",
+    "a != true and a != false",
+    `a = "600" and a > 500`,
+    `a != "x" and a != 1`,
+    "a > 9.999999999999999999999999999999999e999",
+    "a < -9.999999999999999999999999999999999e999",
+  )
+  expect contradicted(source) == "a"
+}
+
+test "a filter that leaves one value is accepted" {
+  source = each(
+    "a >= 5 and a <= 5",
+    "a > 5 and a < 6",
+    "a in (1, 2) and a != 1",
+    `a in (1, "x") and a != "y"`,
+    "a != true and a != true",
+    `a not in ("", "+", "++")`,
+    "a != -9.999999999999999999999999999999999e999",
+    "a > 5 and b < 3",
+  )
+  expect contradicted(source) is none
+}
+
+test "the field that's named is the one at fault" {
+  expect contradicted("a > 1 and b = 1 and a < 9 and b = 2") == "b"
+}
+
+test "trying candidates agrees with trying every value" (first: SmallTest, rest: [SmallTest?; 4]) {
+  tests = ([first] + rest.filter_map(test => test)).map(test => test.real())
+
+  // These go one past the samples' values, and those further out would pass the same tests.
+  var values: List<Value> = [:boolean(false), :boolean(true)]
+  for n in -3..=3 { values.extend([:number(n), :text("{n}")]) }
+  expect can_pass(tests) == values.any(value => tests.all(test => test.accepts(value)))
+}

@@ -1,0 +1,52 @@
+// Small filters and records for generated tests. They have so few fields and values that they often
+// overlap.
+import ./filter { Condition, Filter, Test }
+import ./value { Fields, Value }
+
+pub type FieldName = a | b | c
+pub type SmallRank = Int where -2 <= it <= 2
+pub type SmallValue = number(SmallRank) | text(SmallRank) | boolean(Bool)
+
+pub type SmallTest =
+  | one_of(SmallValue, SmallValue)
+  | not_equal(SmallValue)
+  | above(SmallRank)
+  | at_least(SmallRank)
+  | below(SmallRank)
+  | at_most(SmallRank)
+
+pub data SmallCondition { field: FieldName, test: SmallTest }
+pub data SmallFilter { first: SmallCondition, rest: [SmallCondition?; 3] }
+pub data SmallRecord { a: SmallValue?, b: SmallValue?, c: SmallValue? }
+
+pub fn SmallValue.real(self) -> Value {
+  match self {
+    :number(rank) => :number(rank)
+    :text(digit) => :text("{digit}")
+    :boolean(truth) => :boolean(truth)
+  }
+}
+
+pub fn SmallTest.real(self) -> Test {
+  match self {
+    :one_of(first, second) => :one_of(Set.of([first.real(), second.real()]))
+    :not_equal(value) => :not_equal(value.real())
+    :above(rank) => :above(rank)
+    :at_least(rank) => :at_least(rank)
+    :below(rank) => :below(rank)
+    :at_most(rank) => :at_most(rank)
+  }
+}
+
+pub fn SmallFilter.real(self) -> Filter {
+  small = [@first] + @rest.filter_map(condition => condition)
+  Filter { conditions: small.map(it => Condition { field: it.field.name, test: it.test.real() }) }
+}
+
+pub fn SmallRecord.real(self) -> Fields {
+  var fields = Fields()
+  if @a is some(value) { fields["a"] = value.real() }
+  if @b is some(value) { fields["b"] = value.real() }
+  if @c is some(value) { fields["c"] = value.real() }
+  fields
+}
