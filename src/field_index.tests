@@ -1,0 +1,55 @@
+import ./samples { SmallTest, SmallValue }
+
+// Indexes each test as the only condition of the filter in its own slot.
+fn index_of(tests: [Test]) -> FieldIndex {
+  var index = FieldIndex.new()
+  for slot, test in tests {
+    for comparison in comparisons_of(test) {
+      index.add(comparison, ConditionId { slot, position: 0 })
+    }
+  }
+
+  index
+}
+
+// Returns the slots of the tests that `value` passes, and the number of comparisons.
+fn look_up(tests: [Test], value: Value) -> (List<Size>, Int) {
+  var tally = Tally.new(List.filled(tests.size, u16(1)))
+  comparisons = index_of(tests).count_satisfied(value, edit tally)
+  (tally.matched.sorted(), comparisons)
+}
+
+test "the index finds the tests that a value passes" (small: [SmallTest], value: SmallValue) {
+  tests = small.map(test => test.real())
+  passed =
+    List.filled_by(tests.size, slot => slot).filter(slot => tests[slot].accepts(value.real()))
+  expect look_up(tests, value.real()).0 == passed
+}
+
+test "a comparison that many filters share is made once" {
+  (slots, comparisons) = look_up(List.filled(1000, Test.above(500)), :number(600))
+  expect slots.size == 1000 and comparisons == 1
+}
+
+test "one lookup settles any number of equalities" {
+  tests = List.filled_by(1000, i => Test.one_of(Set.of([Value.text("{i}"), Value.number(i)])))
+  expect look_up(tests, :text("7")) == ([7], 1)
+  expect look_up(tests, :text("none")) == ([], 1)
+}
+
+test "bounds are tried up to the first that fails, and only on a number" {
+  expect look_up(List.filled_by(1000, i => Test.above(i)), :number(3)) == ([0, 1, 2], 4)
+  expect look_up(List.filled_by(1000, i => Test.below(i)), :number(997)) == ([998, 999], 3)
+  expect look_up(List.filled_by(1000, i => Test.above(i)), :text("3")) == ([], 0)
+}
+
+test "a comparison goes with its last user" (test: SmallTest) {
+  comparisons = comparisons_of(test.real())
+  var index = index_of([test.real(), test.real()])
+  for slot in 0..2 {
+    expect index.size() == comparisons.size
+    for comparison in comparisons { index.remove(comparison, ConditionId { slot, position: 0 }) }
+  }
+
+  expect index.size() == 0
+}
