@@ -1,0 +1,72 @@
+import random
+import ./event
+import ./samples { SmallFilter, SmallRecord }
+import ./syntax
+
+type SmallId = Int where 0 <= it <= 5
+type Step = put(SmallId, SmallFilter) | remove(SmallId)
+
+fn id_of(client: ClientId) -> FilterId { FilterId { client, name: "f" } }
+
+fn found_by_index(index: Index, record: Fields) -> List<ClientId> {
+  index.find(record).matches.map(id => id.client).sorted()
+}
+
+fn found_in_turn(filters: Map<ClientId, Filter>, record: Fields) -> List<ClientId> {
+  filters.filter((_, filter) => filter.matches(record)).keys().sorted()
+}
+
+test "the index agrees with checking every filter in turn" (steps: [Step], records: [SmallRecord]) {
+  var index = Index.new(), filters = Map<ClientId, Filter>()
+  for step in steps {
+    match step {
+      :put(client, filter) => {
+        index.put(id_of(client), filter.real())
+        filters[client] = filter.real()
+      }
+      :remove(client) => {
+        index.remove(id_of(client))
+        filters.swap_remove(client)
+      }
+    }
+
+    for record in records {
+      expect found_by_index(index, record.real()) == found_in_turn(filters, record.real())
+    }
+  }
+
+  // Nothing is left behind by filters that have gone.
+  for client, _ in filters { index.remove(id_of(client)) }
+  expect index.comparison_count() == 0
+}
+
+test "the index agrees while thousands of filters are replaced and removed" {
+  var rng = random.new(1), index = Index.new(), filters = Map<ClientId, Filter>(), match_count = 0
+  for round in 0..6000 {
+    client = Size(rng.below(3000))
+    if rng.below(5) == 0 {
+      index.remove(id_of(client))
+      filters.swap_remove(client)
+    } else {
+      low = rng.below(1000)
+      filter = syntax.parse("a > {low} and a <= {low + rng.below(300)} and b != {rng.below(9)}")
+      index.put(id_of(client), filter)
+      filters[client] = filter
+    }
+
+    if round % 100 == 0 {
+      record = event.parse("\{\"a\":{rng.below(1000)},\"b\":{rng.below(9)}}").fields
+      expect found_by_index(index, record) == found_in_turn(filters, record)
+      match_count += found_in_turn(filters, record).size
+    }
+  }
+
+  expect filters.size > 2000 and match_count > 1000
+}
+
+test "a repeated or overlapping condition doesn't stand in for another" {
+  var index = Index.new()
+  index.put(id_of(1), syntax.parse("a in (1, 2) and a in (1, 1.0) and a = 1 and b = 1"))
+  expect found_by_index(index, event.parse(`{"a":1}`).fields) == []
+  expect found_by_index(index, event.parse(`{"a":1,"b":1}`).fields) == [1]
+}
