@@ -1,14 +1,100 @@
 // The state that all connections share. It's edited in place, and each call of `Hub` runs to its
 // end before the next begins.
+import tasks
+import ./event { Event }
+import ./filter { Filter }
+import ./index { ClientId, FilterId, Index }
+import ./outbox { Batch, Delivery, Message, Outbox }
 
-pub shared port Hub = Broker { publish }
+const output_added = tasks.Notify.new()
 
-pub type Broker { event_count: Size = 0 }
+pub shared port Hub = Broker {
+  join,
+  leave,
+  subscribe,
+  publish,
+  reply,
+  has_filters,
+  waiting_count,
+  take_output,
+}
+
+type Client { filter_names: Set<Text> = Set(), outbox: Outbox = Outbox.new() }
+
+pub type Broker {
+  clients: Map<ClientId, Client> = Map(),
+  index: Index = Index.new(),
+  next_client: ClientId = 0,
+  event_count: Size = 0,
+}
+
+// What a publisher is told about its event.
+pub data Receipt { number: Size, subscribers: Size, comparisons: Int }
 
 pub fn Broker.new() -> Broker { Broker {} }
 
-// Returns the event's number. The first event is number 1.
-pub fn Broker.publish(edit self) -> Size {
+// This is woken when a message is queued for the client.
+pub fn output_signal(id: ClientId) -> tasks.Notify { output_added.derive(id) }
+
+pub fn Broker.join(edit self) -> ClientId {
+  id = @next_client
+  @next_client += 1
+  @clients[id] = Client {}
+  id
+}
+
+pub fn Broker.leave(edit self, id: ClientId) {
+  client = @clients.swap_remove(id) else not_connected()
+  for name in client.filter_names { @index.remove(FilterId { client: id, name }) }
+}
+
+// The reply is queued in the same step as the change. So the events ahead of it in the outbox were
+// matched before the change, and those behind it after.
+pub fn Broker.subscribe(edit self, id: ClientId, name: Str, take filter: Filter) {
+  edit client = @clients.get(id) else not_connected()
+  outcome = if client.filter_names.add(name) { "subscribed" } else { "replaced" }
+  @index.put(FilterId { client: id, name }, filter)
+  client.outbox.push(:reply("ok {outcome} {name} after={@event_count}\n"))
+}
+
+// Numbers the event, from 1, and queues one copy for each client with a filter that it matches.
+pub fn Broker.publish(edit self, event: Event) -> Receipt {
   @event_count += 1
-  @event_count
+  found = @index.find(event.fields)
+  record = Frozen.of(copy event.record)
+  recipients = names_by_client(found.matches)
+  for id, names in recipients {
+    edit client = @clients.get(id) else not_connected()
+    client.outbox.push(:event(Delivery { number: @event_count, names, record }))
+    output_signal(id).wake_all()
+  }
+
+  Receipt { number: @event_count, subscribers: recipients.size, comparisons: found.comparisons }
+}
+
+fn names_by_client(filters: [FilterId]) -> Map<ClientId, List<Text>> {
+  var names = Map<ClientId, List<Text>>()
+  for filter in filters { names.get_or_insert(filter.client, []).push(filter.name) }
+  names
+}
+
+// Queues a line behind the events that the client has yet to be sent.
+pub fn Broker.reply(edit self, id: ClientId, line: Str) {
+  edit client = @clients.get(id) else not_connected()
+  client.outbox.push(:reply(line))
+}
+
+pub fn Broker.has_filters(self, id: ClientId) -> Bool { not @client(id).filter_names.is_empty() }
+
+pub fn Broker.waiting_count(self, id: ClientId) -> Size { @client(id).outbox.messages.size }
+
+pub fn Broker.take_output(edit self, id: ClientId) -> Batch {
+  edit client = @clients.get(id) else not_connected()
+  client.outbox.take_batch()
+}
+
+fn Broker.client(self, id: ClientId) -> read Client { @clients.get(id) else not_connected() }
+
+fn not_connected() -> never {
+  panic("a client's id is only used between its join and its leave")
 }

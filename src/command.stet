@@ -1,15 +1,26 @@
 // Reads the lines that clients send.
+import json
+import ./contradiction
 import ./event { Event }
+import ./filter { Filter }
 import ./refusal { Refusal }
+import ./syntax
 
-pub type Command = publish(Event)
+const max_name_size = 64
+const name_bytes = ascii_set_where(c => c is 'a'..='z' | 'A'..='Z' | '0'..='9' | '_' | '-' | '.')
+
+pub type Command = publish(Event) | subscribe(name: Text, filter: Filter)
 
 pub fn parse(line: [u8]) -> Command fails Refusal {
   text = line.utf8() else fail Refusal { code: :bad_command, detail: "a line has to be UTF-8" }
   (verb, rest) = first_word(text)
   match verb {
     "publish" => :publish(event.parse(rest))
-    else => fail Refusal { code: :bad_command, detail: "expected publish" }
+    "subscribe" => {
+      (name, source) = first_word(rest)
+      :subscribe(parse_name(name), parse_filter(source))
+    }
+    else => fail Refusal { code: :bad_command, detail: "expected publish or subscribe" }
   }
 }
 
@@ -17,4 +28,24 @@ pub fn parse(line: [u8]) -> Command fails Refusal {
 fn first_word(text: Str) -> (Str, Str) {
   (word, rest) = text.trim().cut(' ')
   (word, (rest else "").trim_start())
+}
+
+fn parse_name(name: Str) -> Text fails Refusal {
+  if 1 <= name.size <= max_name_size and name.bytes.all(byte => name_bytes.has(byte)) {
+    return name
+  }
+
+  fail Refusal {
+    code: :bad_name,
+    detail: "a name is 1 to {max_name_size} letters, digits, dots, dashes and underscores",
+  }
+}
+
+fn parse_filter(source: Str) -> Filter fails Refusal {
+  filter = syntax.parse(source)
+  if contradiction.find(filter) is some(field) {
+    fail Refusal { code: :contradiction, detail: "no value of {json.quote(field)} could match" }
+  }
+
+  filter
 }

@@ -1,6 +1,6 @@
 // These tests run the real main on a simulated network and clock.
 import tasks
-import server/scenarios { checkpoint, send_sigterm, wait, write_bytes }
+import server/scenarios { checkpoint, close, send_sigterm, wait, write_bytes }
 
 fn with_server(scenario: fn()) {
   scenarios.run(main, settings: ["--listen", "127.0.0.1:8090"], scenario)
@@ -15,20 +15,24 @@ fn exchange(client: Str, text: Str) -> List<Text> {
   write_bytes(client, text, 1s).bytes().utf8_lossy().lines().map(line => copy line)
 }
 
+fn published(number: Int, subscribers: Int, comparisons: Int) -> Text {
+  "ok published event={number} subscribers={subscribers} comparisons={comparisons}"
+}
+
 test "events are numbered, and a refused one takes no number" with scenarios {
   with_server(() => {
-    expect send("ann", `publish {"amount":600}`) == ["ok published event=1"]
+    expect send("ann", `publish {"amount":600}`) == [published(1, 0, 0)]
     expect send("bob", "publish [600]") == ["error bad_record expected a JSON object"]
-    expect send("bob", "\r\n  publish  \{}\r") == ["ok published event=2"]
+    expect send("bob", "\r\n  publish  \{}\r") == [published(2, 0, 0)]
   })
 }
 
 test "a line that isn't a command closes the connection" with scenarios {
   with_server(() => {
     reply = write_bytes("ann", "hello\npublish \{}\n", 1s)
-    expect reply.bytes() == "error bad_command expected publish\n"
+    expect reply.bytes() == "error bad_command expected publish or subscribe\n"
     expect reply.is_closed()
-    expect send("bob", "publish \{}") == ["ok published event=1"]
+    expect send("bob", "publish \{}") == [published(1, 0, 0)]
   })
 }
 
@@ -36,7 +40,7 @@ test "a line can have 64 KiB" with scenarios {
   with_server(() => {
     longest = "publish \{\"a\":\"{"x".repeat(65_520)}\"}"
     expect longest.size == 65_536
-    expect send("ann", longest) == ["ok published event=1"]
+    expect send("ann", longest) == [published(1, 0, 0)]
     expect send("ann", " {longest}") == ["error too_long a line can have 65536 bytes"]
   })
 }
@@ -49,5 +53,79 @@ test "a shutdown doesn't wait for an idle client" with scenarios {
     expect since.exit_codes() == [0]
     expect checkpoint().at - since.at < 1000
     expect receive("ann") == ["error shutting_down the broker is stopping"]
+  })
+}
+
+test "an event goes to the subscribers whose filters it matches" with scenarios {
+  with_server(() => {
+    filter = `amount > 500 and region in ("eu", "uk", "us")`
+    expect send("ann", "subscribe big {filter}") == ["ok subscribed big after=0"]
+    expect send("bob", "subscribe big amount > 500") == ["ok subscribed big after=0"]
+
+    expect send("shop", `publish {"amount":600,"region":"uk"}`) == [published(1, 2, 2)]
+    expect send("shop", `publish {"amount":600}`) == [published(2, 1, 1)]
+    expect send("shop", `publish {"amount":"600","region":"uk"}`) == [published(3, 0, 1)]
+    expect receive("ann") == [`event 1 big {"amount":600,"region":"uk"}`]
+    expect receive("bob")
+      == [`event 1 big {"amount":600,"region":"uk"}`, `event 2 big {"amount":600}`]
+  })
+}
+
+test "a client gets one copy, which names its filters that matched" with scenarios {
+  with_server(() => {
+    _ = send("ann", "subscribe z a = 1\nsubscribe y a > 0\nsubscribe x a < 0")
+    expect send("ann", `publish {"a":1}`) == [`event 1 y,z {"a":1}`, published(1, 1, 3)]
+  })
+}
+
+test "a refused filter isn't subscribed, and the connection stays open" with scenarios {
+  with_server(() => {
+    expect send("ann", "subscribe f b = 1 and a > 5 and a < 3")
+      == [`error contradiction no value of "a" could match`]
+    expect send("ann", `subscribe f a > "5"`)
+      == ["error bad_filter at column 5, only numbers have an order"]
+    for name in ["", "f,g", "f".repeat(65)] {
+      expect send("ann", "subscribe {name}")[0].starts_with("error bad_name ")
+    }
+
+    expect send("ann", `publish {"a":6,"b":1}`) == [published(1, 0, 0)]
+  })
+}
+
+test "a client's filters go when it does, and other clients' stay" with scenarios {
+  with_server(() => {
+    _ = send("ann", "subscribe f a = 1\nsubscribe g b = 1")
+    _ = send("bob", "subscribe f a = 1")
+    close("ann")
+    wait(1s)
+    expect send("shop", `publish {"a":1,"b":1}`) == [published(1, 1, 1)]
+    expect receive("bob") == [`event 1 f {"a":1,"b":1}`]
+  })
+}
+
+test "only a client without filters is dropped for being silent" with scenarios {
+  with_server(() => {
+    _ = send("ann", "subscribe f a = 1")
+    _ = send("bob", "publish \{}")
+    wait(10m)
+    expect receive("bob") == ["error idle nothing was sent for too long"]
+    _ = send("shop", `publish {"a":1}`)
+    expect receive("ann") == [`event 2 f {"a":1}`]
+  })
+}
+
+test "subscribers see the same order when publishers send at once" with scenarios {
+  with_server(() => {
+    for name in ["ann", "bob"] { _ = send(name, "subscribe f from >= 0") }
+    replies = simulate(only: [], () => {
+      tasks.map_index(3, i => send("shop-{i}", "publish \{\"from\":{i}}"))
+    })
+
+    expected = List.filled_by(3, at => {
+      from = replies.find([published(at + 1, 2, 1)]) else panic("a number was skipped")
+      "event {at + 1} f \{\"from\":{from}}"
+    })
+
+    expect receive("ann") == expected and receive("bob") == expected
   })
 }

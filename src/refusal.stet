@@ -1,6 +1,15 @@
 // The errors that clients are sent.
 
-pub type Code = bad_command | bad_record | bad_filter | too_long | idle | full | shutting_down
+pub type Code =
+  | bad_command
+  | bad_name
+  | bad_record
+  | bad_filter
+  | contradiction
+  | too_long
+  | idle
+  | full
+  | shutting_down
 
 // A program reads the code, and a person reads the detail.
 pub data Refusal { code: Code, detail: Text }

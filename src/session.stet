@@ -2,8 +2,9 @@
 import net
 import tasks
 import server/listener
-import ./broker { Hub }
+import ./broker { Hub, Receipt, output_signal }
 import ./command
+import ./index { ClientId }
 import ./refusal { Refusal }
 
 const max_line_size = 64 << 10
@@ -11,28 +12,58 @@ const max_line_size = 64 << 10
 pub const options: listener.Options = listener.Options {
   files_per_connection: 0,
   memory_per_connection: 256 << 10,
+  read_timeout: 60s,
   shutdown_timeout: 4s,
   limits: tasks.Limits { cpu: :per_slice(10s), memory: 32 << 20 },
 }
 
-pub fn serve(edit connection: listener.Connection) {
-  loop {
-    connection.mark_idle()
-    line = connection.read_line(max_line_size)
-    if line.trim().is_empty() { continue }
-    reply = run(line) catch refusal {
-      // A client that sends something other than a command may be speaking another protocol.
-      if refusal.code is :bad_command { return connection.send(refusal.line()) }
-      refusal.line()
-    }
+// However a connection ends, even in a panic, this is dropped and its filters are removed.
+unique type Membership { client: ClientId } cleanup Hub.leave(client)
 
-    connection.send(reply)
+pub fn serve(edit connection: listener.Connection) {
+  member = Membership { client: Hub.join() }
+  loop {
+    send_waiting(edit connection, member.client)
+    line = read_line_or_output(edit connection, member.client) else continue
+    if line.trim().is_empty() { continue }
+    run(member.client, line) catch refusal {
+      Hub.reply(member.client, refusal.line())
+
+      // A client that sends something other than a command may be speaking another protocol.
+      if refusal.code is :bad_command { return send_waiting(edit connection, member.client) }
+    }
   }
 }
 
-fn run(line: [u8]) -> Text fails Refusal {
-  match command.parse(line) {
-    :publish(_) => "ok published event={Hub.publish()}\n"
+// Returns none if there's something to send before a line has arrived.
+fn read_line_or_output(edit connection: listener.Connection, client: ClientId) -> List<u8>? {
+  // A subscriber may only listen. TCP's keepalive finds one that has gone.
+  connection.idle_timeout = if Hub.has_filters(client) { forever } else { options.idle_timeout }
+  connection.mark_idle()
+  connection.read_line_or(max_line_size, output_signal(client), () => Hub.waiting_count(client) > 0)
+}
+
+// Sends what's waiting now. It doesn't go on until the outbox is empty, or a steady stream of
+// events would keep the client's commands from being read.
+fn send_waiting(edit connection: listener.Connection, client: ClientId) {
+  var unsent: Int = Hub.waiting_count(client)
+  while unsent > 0 {
+    batch = Hub.take_output(client)
+    connection.send(batch.text)
+    unsent -= batch.count
+  }
+}
+
+fn run(client: ClientId, line: [u8]) fails Refusal {
+  match take command.parse(line) {
+    :publish(event) => {
+      Receipt { number, subscribers, comparisons } = Hub.publish(event)
+      Hub.reply(
+        client,
+        "ok published event={number} subscribers={subscribers} comparisons={comparisons}\n",
+      )
+    }
+    :subscribe(name, filter) => Hub.subscribe(client, name, filter)
   }
 }
 

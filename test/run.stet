@@ -14,7 +14,9 @@ fn main() {
 
   client = net.connect("127.0.0.1", port)
   client.add("publish \{}\n".bytes)
-  if (client.next() else []) != "ok published event=1\n" { panic("the event wasn't accepted") }
+  if (client.next() else []) != "ok published event=1 subscribers=0 comparisons=0\n" {
+    panic("the event wasn't accepted")
+  }
 
   // On Windows, :term is a kill.
   stopped = exec.stop(server, :term, 10s)
