@@ -5,6 +5,7 @@ import ./event { Event }
 import ./filter { Filter }
 import ./index { ClientId, FilterId, Index }
 import ./outbox { Batch, Delivery, Message, Outbox }
+import ./refusal { Refusal }
 
 const output_added = tasks.Notify.new()
 
@@ -12,6 +13,7 @@ pub shared port Hub = Broker {
   join,
   leave,
   subscribe,
+  unsubscribe,
   publish,
   reply,
   has_filters,
@@ -55,6 +57,16 @@ pub fn Broker.subscribe(edit self, id: ClientId, name: Str, take filter: Filter)
   outcome = if client.filter_names.add(name) { "subscribed" } else { "replaced" }
   @index.put(FilterId { client: id, name }, filter)
   client.outbox.push(:reply("ok {outcome} {name} after={@event_count}\n"))
+}
+
+pub fn Broker.unsubscribe(edit self, id: ClientId, name: Str) fails Refusal {
+  edit client = @clients.get(id) else not_connected()
+  if not client.filter_names.swap_remove(name) {
+    fail Refusal { code: :no_such_filter, detail: "this connection has no filter named {name}" }
+  }
+
+  @index.remove(FilterId { client: id, name })
+  client.outbox.push(:reply("ok unsubscribed {name} after={@event_count}\n"))
 }
 
 // Numbers the event, from 1, and queues one copy for each client with a filter that it matches.

@@ -9,7 +9,7 @@ import ./syntax
 const max_name_size = 64
 const name_bytes = ascii_set_where(c => c is 'a'..='z' | 'A'..='Z' | '0'..='9' | '_' | '-' | '.')
 
-pub type Command = publish(Event) | subscribe(name: Text, filter: Filter)
+pub type Command = publish(Event) | subscribe(name: Text, filter: Filter) | unsubscribe(name: Text)
 
 pub fn parse(line: [u8]) -> Command fails Refusal {
   text = line.utf8() else fail Refusal { code: :bad_command, detail: "a line has to be UTF-8" }
@@ -20,7 +20,11 @@ pub fn parse(line: [u8]) -> Command fails Refusal {
       (name, source) = first_word(rest)
       :subscribe(parse_name(name), parse_filter(source))
     }
-    else => fail Refusal { code: :bad_command, detail: "expected publish or subscribe" }
+    "unsubscribe" => :unsubscribe(parse_name(rest))
+    else => fail Refusal {
+      code: :bad_command,
+      detail: "expected publish, subscribe or unsubscribe",
+    }
   }
 }
 

@@ -30,7 +30,7 @@ test "events are numbered, and a refused one takes no number" with scenarios {
 test "a line that isn't a command closes the connection" with scenarios {
   with_server(() => {
     reply = write_bytes("ann", "hello\npublish \{}\n", 1s)
-    expect reply.bytes() == "error bad_command expected publish or subscribe\n"
+    expect reply.bytes() == "error bad_command expected publish, subscribe or unsubscribe\n"
     expect reply.is_closed()
     expect send("bob", "publish \{}") == [published(1, 0, 0)]
   })
@@ -127,5 +127,54 @@ test "subscribers see the same order when publishers send at once" with scenario
     })
 
     expect receive("ann") == expected and receive("bob") == expected
+  })
+}
+
+test "a client can unsubscribe its own filters, and nobody else's" with scenarios {
+  with_server(() => {
+    _ = send("ann", "subscribe f a = 1\nsubscribe g a = 1")
+    expect send("bob", "unsubscribe f")
+      == ["error no_such_filter this connection has no filter named f"]
+    _ = send("shop", `publish {"a":1}`)
+    expect send("ann", "unsubscribe f") == [`event 1 f,g {"a":1}`, "ok unsubscribed f after=1"]
+    _ = send("shop", `publish {"a":1}`)
+    expect receive("ann") == [`event 2 g {"a":1}`]
+  })
+}
+
+test "the old filter stays if its replacement is refused" with scenarios {
+  with_server(() => {
+    _ = send("ann", "subscribe f a = 1")
+    expect send("ann", "subscribe f a = 2 and a = 3")[0].starts_with("error contradiction ")
+    expect send("ann", "subscribe f a =")[0].starts_with("error bad_filter ")
+    expect send("ann", `publish {"a":1}`) == [`event 1 f {"a":1}`, published(1, 1, 1)]
+  })
+}
+
+// The old filter takes kinds 1 and 2, and the new one takes 2 and 3. Kind 4 would match a mixture.
+test "a filter that's replaced while events arrive changes between two of them" with scenarios {
+  records = [`{"a":1,"b":1}`, `{"a":2,"b":2}`, `{"a":3,"b":3}`, `{"a":1,"b":3}`]
+  with_server(() => {
+    _ = send("ann", "subscribe f a <= 2 and b <= 2")
+    replies = simulate(only: [], () => tasks.map_index(9, i => {
+      if i == 4 { return send("ann", "subscribe f a >= 2 and b >= 2") }
+      send("shop-{i}", "publish {records[i % 4]}")
+    }))
+
+    lines = replies[4] + receive("ann")
+    reply = lines.first_where(line => line.starts_with("ok replaced f ")) else panic("no reply")
+    after = (reply.cut('=').1 else "").to_int() else panic("no number")
+
+    var expected = List<Text>()
+    for number in 0..=8 {
+      if replies.find_where(it => it[0].starts_with("ok published event={number} ")) is some(i) {
+        kinds = if number <= after { [1, 2] } else { [2, 3] }
+        if kinds.has(i % 4 + 1) { expected.push("event {number} f {records[i % 4]}") }
+      }
+
+      if number == after { expected.push(reply) }
+    }
+
+    expect lines == expected
   })
 }

@@ -6,6 +6,7 @@ pub type Code =
   | bad_record
   | bad_filter
   | contradiction
+  | no_such_filter
   | too_long
   | idle
   | full

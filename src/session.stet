@@ -64,6 +64,7 @@ fn run(client: ClientId, line: [u8]) fails Refusal {
       )
     }
     :subscribe(name, filter) => Hub.subscribe(client, name, filter)
+    :unsubscribe(name) => Hub.unsubscribe(client, name)
   }
 }
 
