@@ -4,7 +4,7 @@ import tasks
 import ./event { Event }
 import ./filter { Filter }
 import ./index { ClientId, FilterId, Index }
-import ./outbox { Batch, Delivery, Message, Outbox }
+import ./outbox { Batch, Delivery, Outbox }
 import ./refusal { Refusal }
 
 const output_added = tasks.Notify.new()
@@ -18,6 +18,7 @@ pub shared port Hub = Broker {
   reply,
   has_filters,
   waiting_count,
+  first_missed,
   take_output,
 }
 
@@ -56,7 +57,7 @@ pub fn Broker.subscribe(edit self, id: ClientId, name: Str, take filter: Filter)
   edit client = @clients.get(id) else not_connected()
   outcome = if client.filter_names.add(name) { "subscribed" } else { "replaced" }
   @index.put(FilterId { client: id, name }, filter)
-  client.outbox.push(:reply("ok {outcome} {name} after={@event_count}\n"))
+  client.outbox.reply("ok {outcome} {name} after={@event_count}\n")
 }
 
 pub fn Broker.unsubscribe(edit self, id: ClientId, name: Str) fails Refusal {
@@ -66,22 +67,22 @@ pub fn Broker.unsubscribe(edit self, id: ClientId, name: Str) fails Refusal {
   }
 
   @index.remove(FilterId { client: id, name })
-  client.outbox.push(:reply("ok unsubscribed {name} after={@event_count}\n"))
+  client.outbox.reply("ok unsubscribed {name} after={@event_count}\n")
 }
 
 // Numbers the event, from 1, and queues one copy for each client with a filter that it matches.
-pub fn Broker.publish(edit self, event: Event) -> Receipt {
+pub fn Broker.publish(edit self, take event: Event) -> Receipt {
   @event_count += 1
   found = @index.find(event.fields)
-  record = Frozen.of(copy event.record)
-  recipients = names_by_client(found.matches)
-  for id, names in recipients {
+  record = Frozen.of(take event.record)
+  var subscribers: Size = 0
+  for id, names in names_by_client(found.matches) {
     edit client = @clients.get(id) else not_connected()
-    client.outbox.push(:event(Delivery { number: @event_count, names, record }))
+    if client.outbox.offer(Delivery { number: @event_count, names, record }) { subscribers += 1 }
     output_signal(id).wake_all()
   }
 
-  Receipt { number: @event_count, subscribers: recipients.size, comparisons: found.comparisons }
+  Receipt { number: @event_count, subscribers, comparisons: found.comparisons }
 }
 
 fn names_by_client(filters: [FilterId]) -> Map<ClientId, List<Text>> {
@@ -93,12 +94,14 @@ fn names_by_client(filters: [FilterId]) -> Map<ClientId, List<Text>> {
 // Queues a line behind the events that the client has yet to be sent.
 pub fn Broker.reply(edit self, id: ClientId, line: Str) {
   edit client = @clients.get(id) else not_connected()
-  client.outbox.push(:reply(line))
+  client.outbox.reply(line)
 }
 
 pub fn Broker.has_filters(self, id: ClientId) -> Bool { not @client(id).filter_names.is_empty() }
 
 pub fn Broker.waiting_count(self, id: ClientId) -> Size { @client(id).outbox.messages.size }
+
+pub fn Broker.first_missed(self, id: ClientId) -> Size? { @client(id).outbox.first_missed }
 
 pub fn Broker.take_output(edit self, id: ClientId) -> Batch {
   edit client = @clients.get(id) else not_connected()

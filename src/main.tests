@@ -178,3 +178,23 @@ test "a filter that's replaced while events arrive changes between two of them" 
     expect lines == expected
   })
 }
+
+test "a subscriber that falls far behind is told where its events stop" with scenarios {
+  record = "\{\"a\":1,\"padding\":\"{"x".repeat(60_000)}\"}"
+  with_server(() => {
+    for name in ["slow", "quick"] { _ = send(name, "subscribe f a = 1") }
+    var sent_to_both = 0
+    for _ in 0..30 {
+      replies = send("quick", "publish {record}\n".repeat(10))
+      expect replies.count(line => line.starts_with("event ")) == 10
+      sent_to_both += replies.count(line => line.contains(" subscribers=2 "))
+    }
+
+    expect 279 <= sent_to_both < 300
+    reply = write_bytes("slow", "", 1s)
+    events = List.filled_by(sent_to_both, i => "event {i + 1} f {record}\n").join("")
+    goodbye = "error too_slow you were sent no events from {sent_to_both + 1} on\n"
+    expect reply.bytes() == events + goodbye
+    expect reply.is_closed()
+  })
+}

@@ -4,29 +4,62 @@
 // Output is taken in pieces of about this many bytes.
 const batch_size = 64 << 10
 
+// A client whose messages take this much memory is sent no more events.
+const max_backlog = 16 << 20
+
+// Roughly what a message or a name takes in memory, besides its text.
+const overhead = 64
+
 // One client's copy of an event. `names` are its filters that matched. All copies share the record.
 pub data Delivery { number: Size, names: List<Text>, record: Frozen<Text> }
 
 pub type Message = reply(Text) | event(Delivery)
 
-pub type Outbox { pub readonly messages: Deque<Message> = Deque() }
+pub type Outbox {
+  pub readonly messages: Deque<Message> = Deque(),
+  backlog: Int = 0,                         // The total weight of the messages.
+  pub readonly first_missed: Size? = none,  // The first event for which there was no room.
+}
 
 // The lines of `count` messages.
 pub data Batch { text: Text, count: Size }
 
 pub fn Outbox.new() -> Outbox { Outbox {} }
 
-pub fn Outbox.push(edit self, take message: Message) { @messages.push_back(message) }
+// Replies need no limit, since a client's next line isn't read until they've been sent.
+pub fn Outbox.reply(edit self, take line: Text) { @push(:reply(line)) }
+
+// Returns whether the event was queued. Once one has been missed so are all the rest, so that what
+// the client does receive has no gaps.
+pub fn Outbox.offer(edit self, take delivery: Delivery) -> Bool {
+  if @first_missed is none and @backlog >= max_backlog { @first_missed = delivery.number }
+  if @first_missed is not none { return false }
+  @push(:event(delivery))
+  true
+}
+
+fn Outbox.push(edit self, take message: Message) {
+  @backlog += message.weight()
+  @messages.push_back(message)
+}
 
 // Removes the oldest messages. It takes at least one, if there are any.
 pub fn Outbox.take_batch(edit self) -> Batch {
   var batch = Batch { text: "", count: 0 }
   while batch.text.size < batch_size and @messages.pop_front() is some(message) {
+    @backlog -= message.weight()
     message.write_line(edit batch.text)
     batch.count += 1
   }
 
   batch
+}
+
+fn Message.weight(self) -> Int {
+  overhead + match self {
+    :reply(line) => line.size
+    :event(it) => it.record.value.size + it.names.sum(name => overhead + name.size)
+  }
 }
 
 fn Message.write_line(self, edit text: Text) {

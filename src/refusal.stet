@@ -8,6 +8,7 @@ pub type Code =
   | contradiction
   | no_such_filter
   | too_long
+  | too_slow
   | idle
   | full
   | shutting_down

@@ -9,6 +9,9 @@ import ./refusal { Refusal }
 
 const max_line_size = 64 << 10
 
+// How much a client may send while it isn't reading, before its writes have to wait.
+const max_read_ahead = 4 << 20
+
 pub const options: listener.Options = listener.Options {
   files_per_connection: 0,
   memory_per_connection: 256 << 10,
@@ -24,13 +27,17 @@ pub fn serve(edit connection: listener.Connection) {
   member = Membership { client: Hub.join() }
   loop {
     send_waiting(edit connection, member.client)
+    if Hub.first_missed(member.client) is some(number) {
+      refusal = Refusal { code: :too_slow, detail: "you were sent no events from {number} on" }
+      return send_last(edit connection, member.client, refusal)
+    }
+
     line = read_line_or_output(edit connection, member.client) else continue
     if line.trim().is_empty() { continue }
     run(member.client, line) catch refusal {
-      Hub.reply(member.client, refusal.line())
-
       // A client that sends something other than a command may be speaking another protocol.
-      if refusal.code is :bad_command { return send_waiting(edit connection, member.client) }
+      if refusal.code is :bad_command { return send_last(edit connection, member.client, refusal) }
+      Hub.reply(member.client, refusal.line())
     }
   }
 }
@@ -49,9 +56,15 @@ fn send_waiting(edit connection: listener.Connection, client: ClientId) {
   var unsent: Int = Hub.waiting_count(client)
   while unsent > 0 {
     batch = Hub.take_output(client)
-    connection.send(batch.text)
+    connection.send_while_reading(batch.text, max_read_ahead)
     unsent -= batch.count
   }
+}
+
+// Sends what's waiting, and then the reason that the connection is ending.
+fn send_last(edit connection: listener.Connection, client: ClientId, reason: Refusal) {
+  send_waiting(edit connection, client)
+  connection.send(reason.line())
 }
 
 fn run(client: ClientId, line: [u8]) fails Refusal {
