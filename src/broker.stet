@@ -5,6 +5,7 @@ import ./event { Event }
 import ./filter { Filter }
 import ./index { ClientId, FilterId, Index }
 import ./outbox { Batch, Delivery, Outbox }
+import ./quota { Quota }
 import ./refusal { Refusal }
 
 const output_added = tasks.Notify.new()
@@ -22,7 +23,7 @@ pub shared port Hub = Broker {
   take_output,
 }
 
-type Client { filter_names: Set<Text> = Set(), outbox: Outbox = Outbox.new() }
+type Client { quota: Quota = Quota.new(), outbox: Outbox = Outbox.new() }
 
 pub type Broker {
   clients: Map<ClientId, Client> = Map(),
@@ -48,21 +49,22 @@ pub fn Broker.join(edit self) -> ClientId {
 
 pub fn Broker.leave(edit self, id: ClientId) {
   client = @clients.swap_remove(id) else not_connected()
-  for name in client.filter_names { @index.remove(FilterId { client: id, name }) }
+  for name, _ in client.quota.sizes { @index.remove(FilterId { client: id, name }) }
 }
 
 // The reply is queued in the same step as the change. So the events ahead of it in the outbox were
 // matched before the change, and those behind it after.
-pub fn Broker.subscribe(edit self, id: ClientId, name: Str, take filter: Filter) {
+pub fn Broker.subscribe(edit self, id: ClientId, name: Str, take filter: Filter, size: Size)
+    fails Refusal {
   edit client = @clients.get(id) else not_connected()
-  outcome = if client.filter_names.add(name) { "subscribed" } else { "replaced" }
+  outcome = if client.quota.reserve(name, size) { "replaced" } else { "subscribed" }
   @index.put(FilterId { client: id, name }, filter)
   client.outbox.reply("ok {outcome} {name} after={@event_count}\n")
 }
 
 pub fn Broker.unsubscribe(edit self, id: ClientId, name: Str) fails Refusal {
   edit client = @clients.get(id) else not_connected()
-  if not client.filter_names.swap_remove(name) {
+  if not client.quota.release(name) {
     fail Refusal { code: :no_such_filter, detail: "this connection has no filter named {name}" }
   }
 
@@ -97,7 +99,7 @@ pub fn Broker.reply(edit self, id: ClientId, line: Str) {
   client.outbox.reply(line)
 }
 
-pub fn Broker.has_filters(self, id: ClientId) -> Bool { not @client(id).filter_names.is_empty() }
+pub fn Broker.has_filters(self, id: ClientId) -> Bool { not @client(id).quota.sizes.is_empty() }
 
 pub fn Broker.waiting_count(self, id: ClientId) -> Size { @client(id).outbox.messages.size }
 

@@ -9,7 +9,10 @@ import ./syntax
 const max_name_size = 64
 const name_bytes = ascii_set_where(c => c is 'a'..='z' | 'A'..='Z' | '0'..='9' | '_' | '-' | '.')
 
-pub type Command = publish(Event) | subscribe(name: Text, filter: Filter) | unsubscribe(name: Text)
+pub type Command =
+  | publish(Event)
+  | subscribe(name: Text, filter: Filter, size: Size)
+  | unsubscribe(name: Text)
 
 pub fn parse(line: [u8]) -> Command fails Refusal {
   text = line.utf8() else fail Refusal { code: :bad_command, detail: "a line has to be UTF-8" }
@@ -18,7 +21,7 @@ pub fn parse(line: [u8]) -> Command fails Refusal {
     "publish" => :publish(event.parse(rest))
     "subscribe" => {
       (name, source) = first_word(rest)
-      :subscribe(parse_name(name), parse_filter(source))
+      :subscribe(parse_name(name), parse_filter(source), source.size)
     }
     "unsubscribe" => :unsubscribe(parse_name(rest))
     else => fail Refusal {

@@ -198,3 +198,19 @@ test "a subscriber that falls far behind is told where its events stop" with sce
     expect reply.is_closed()
   })
 }
+
+test "a filter that's over its connection's quota is refused, and the old one stays"
+    with scenarios {
+  large = "b = \"{"x".repeat(60_000)}\""
+  with_server(() => {
+    _ = send("ann", "subscribe f a = 1")
+    for i in 0..34 {
+      expect send("ann", "subscribe g{i} {large}") == ["ok subscribed g{i} after=0"]
+    }
+
+    expect send("ann", "subscribe f {large}")
+      == ["error over_quota a connection's filters can have 2097152 bytes in all"]
+    expect send("bob", "subscribe f {large}") == ["ok subscribed f after=0"]
+    expect send("ann", `publish {"a":1}`) == [`event 1 f {"a":1}`, published(1, 1, 1)]
+  })
+}

@@ -7,6 +7,7 @@ pub type Code =
   | bad_filter
   | contradiction
   | no_such_filter
+  | over_quota
   | too_long
   | too_slow
   | idle

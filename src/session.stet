@@ -1,6 +1,7 @@
 // Serves one connection.
 import net
 import tasks
+import server/config
 import server/listener
 import ./broker { Hub, Receipt, output_signal }
 import ./command
@@ -70,14 +71,25 @@ fn send_last(edit connection: listener.Connection, client: ClientId, reason: Ref
 fn run(client: ClientId, line: [u8]) fails Refusal {
   match take command.parse(line) {
     :publish(event) => {
+      check_memory()
       Receipt { number, subscribers, comparisons } = Hub.publish(event)
       Hub.reply(
         client,
         "ok published event={number} subscribers={subscribers} comparisons={comparisons}\n",
       )
     }
-    :subscribe(name, filter) => Hub.subscribe(client, name, filter)
+    :subscribe(name, filter, size) => {
+      check_memory()
+      Hub.subscribe(client, name, filter, size)
+    }
     :unsubscribe(name) => Hub.unsubscribe(client, name)
+  }
+}
+
+// Filters and outboxes are shared state, which the listener's limits don't cover.
+fn check_memory() fails Refusal {
+  if not config.has_memory_for_growth() {
+    fail Refusal { code: :full, detail: "the broker is short of memory" }
   }
 }
 
