@@ -214,3 +214,14 @@ test "a filter that's over its connection's quota is refused, and the old one st
     expect send("ann", `publish {"a":1}`) == [`event 1 f {"a":1}`, published(1, 1, 1)]
   })
 }
+
+test "every command in a burst is answered in order, up to a line that's too long" with scenarios {
+  with_server(() => {
+    _ = send("ann", "subscribe f a = 1")
+    replies = send("shop", "publish \{\"a\":1}\n".repeat(200) + "x".repeat(65_537))
+    expect replies
+      == List.filled_by(200, i => published(i + 1, 1, 1))
+        + ["error too_long a line can have 65536 bytes"]
+    expect receive("ann") == List.filled_by(200, i => "event {i + 1} f \{\"a\":1}")
+  })
+}

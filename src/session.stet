@@ -13,6 +13,10 @@ const max_line_size = 64 << 10
 // How much a client may send while it isn't reading, before its writes have to wait.
 const max_read_ahead = 4 << 20
 
+// Up to this many commands that have already arrived are run before anything is sent. Their events
+// then reach each subscriber in one write.
+const max_burst = 64
+
 pub const options: listener.Options = listener.Options {
   files_per_connection: 0,
   memory_per_connection: 256 << 10,
@@ -26,21 +30,36 @@ unique type Membership { client: ClientId } cleanup Hub.leave(client)
 
 pub fn serve(edit connection: listener.Connection) {
   member = Membership { client: Hub.join() }
+  reason = converse(edit connection, member.client)
+  send_waiting(edit connection, member.client)
+  connection.send(reason.line())
+}
+
+// Sends messages and runs commands until there's a reason to close the connection, and returns it.
+fn converse(edit connection: listener.Connection, client: ClientId) -> Refusal {
   loop {
-    send_waiting(edit connection, member.client)
-    if Hub.first_missed(member.client) is some(number) {
-      refusal = Refusal { code: :too_slow, detail: "you were sent no events from {number} on" }
-      return send_last(edit connection, member.client, refusal)
+    send_waiting(edit connection, client)
+    if Hub.first_missed(client) is some(number) {
+      return Refusal { code: :too_slow, detail: "you were sent no events from {number} on" }
     }
 
-    line = read_line_or_output(edit connection, member.client) else continue
-    if line.trim().is_empty() { continue }
-    run(member.client, line) catch refusal {
-      // A client that sends something other than a command may be speaking another protocol.
-      if refusal.code is :bad_command { return send_last(edit connection, member.client, refusal) }
-      Hub.reply(member.client, refusal.line())
+    var line = read_line_or_output(edit connection, client) else continue
+    for count in 1..=max_burst {
+      run(client, line) catch refusal {
+        // A client that sends something other than a command may be speaking another protocol.
+        if refusal.code is :bad_command { return refusal }
+        Hub.reply(client, refusal.line())
+      }
+
+      if count == max_burst or not has_line_buffered(connection) { break }
+      line = connection.read_line(max_line_size)
     }
   }
+}
+
+// A line that's too long doesn't count, so that the replies before it are sent before it's refused.
+fn has_line_buffered(connection: listener.Connection) -> Bool {
+  connection.buffered().first_items(max_line_size).has('\n')
 }
 
 // Returns none if there's something to send before a line has arrived.
@@ -62,13 +81,8 @@ fn send_waiting(edit connection: listener.Connection, client: ClientId) {
   }
 }
 
-// Sends what's waiting, and then the reason that the connection is ending.
-fn send_last(edit connection: listener.Connection, client: ClientId, reason: Refusal) {
-  send_waiting(edit connection, client)
-  connection.send(reason.line())
-}
-
 fn run(client: ClientId, line: [u8]) fails Refusal {
+  if line.trim().is_empty() { return }
   match take command.parse(line) {
     :publish(event) => {
       check_memory()
