@@ -1,8 +1,115 @@
-// Runs the built broker on real sockets.
+// Runs the built broker on real sockets, with thousands of filters and with the largest inputs.
 import exec
 import net
+import random
 import settings
 import unix
+import server/listener
+
+const subscriber_count = 100
+const filters_each = 200
+const event_count = 500
+
+type Client { socket: net.Conn, connection: listener.Connection }
+
+fn Client.new(port: net.Port) -> Client {
+  socket = net.connect("127.0.0.1", port)
+  connection = listener.wrap_outgoing(socket.id(), 60s)
+  Client { socket, connection }
+}
+
+fn Client.send(edit self, line: Str) { @connection.send("{line}\n") }
+
+fn Client.check_next(edit self, start: Str) -> Text {
+  line = @connection.read_line(1 << 20).utf8_lossy()
+  if not line.starts_with(start) {
+    panic("expected {start.first_bytes(200)}, and got {line.first_bytes(200)}")
+  }
+
+  line
+}
+
+fn Client.ask(edit self, line: Str, reply_start: Str) {
+  @send(line)
+  _ = @check_next(reply_start)
+}
+
+// This is the plain version of the filters that are sent, and shares no code with the broker.
+data Wish { floor: Int, regions: [Int; 3], unwanted_shop: Int }
+data Sale { amount: Int, region: Int, shop: Int? }
+
+fn Wish.filter(self) -> Text {
+  regions = @regions.map(region => "\"r{region}\"").join(", ")
+  "amount > {@floor} and region in ({regions}) and shop != {@unwanted_shop}"
+}
+
+fn Wish.wants(self, sale: Sale) -> Bool {
+  shop = sale.shop else return false
+  sale.amount > @floor and @regions.has(sale.region) and shop != @unwanted_shop
+}
+
+fn Sale.record(self) -> Text {
+  shop = if @shop is some(number) { ",\"shop\":{number}" } else { "" }
+  "\{\"amount\":{@amount},\"region\":\"r{@region}\"{shop}}"
+}
+
+fn check_many_filters(port: net.Port) {
+  var rng = random.new(1), subscribers = List<(Client, List<Wish>)>()
+  for _ in 0..subscriber_count {
+    var client = Client(port), wishes = List<Wish>()
+    for i in 0..filters_each {
+      regions = [rng.below(200), rng.below(200), rng.below(200)]
+      wish = Wish { floor: rng.below(1000), regions, unwanted_shop: rng.below(5) }
+      client.ask("subscribe f{i.zero_pad(3)} {wish.filter()}", "ok subscribed ")
+      wishes.push(wish)
+    }
+
+    subscribers.push((client, wishes))
+  }
+
+  var publisher = Client(port)
+  for number in 1..=event_count {
+    shop = if number % 10 == 0 { none } else { some(rng.below(5)) }
+    sale = Sale { amount: rng.below(1000), region: rng.below(200), shop }
+    publisher.send("publish {sale.record()}")
+
+    var copies = 0
+    for edit subscriber in subscribers {
+      var names = List<Text>()
+      for i, wish in subscriber.1 {
+        if wish.wants(sale) { names.push("f{i.zero_pad(3)}") }
+      }
+
+      if names.is_empty() { continue }
+      _ = subscriber.0.check_next("event {number} {names.join(",")} {sale.record()}")
+      copies += 1
+    }
+
+    // There are 1000 floors and 5 shops, and the regions take one lookup.
+    reply = publisher.check_next("ok published event={number} subscribers={copies} ")
+    comparisons = (reply.cut_last('=').1 else "").to_int() else panic("no count in {reply}")
+    if comparisons > 1006 { panic("the filters didn't share their comparisons: {reply}") }
+  }
+}
+
+// One connection fills both of its quotas, and the longest record matches all of its filters.
+fn check_largest_inputs(port: net.Port) {
+  var client = Client(port)
+  names = List.filled_by(10_000, i => i.zero_pad(64))
+  widest = "z not in ({List.filled_by(1000, i => "{i}").join(",")})"
+  widest_count = ((2 << 20) - 6 * names.size) / (widest.size - 6)
+  for i, name in names {
+    client.ask("subscribe {name} {if i < widest_count { widest } else { "z = -1" }}", "ok ")
+  }
+
+  client.ask("subscribe more z = -1", "error over_quota ")
+  client.ask("subscribe {names[9999]} {widest}", "error over_quota ")
+
+  record = "\{\"z\":-1,\"a\":\"{"x".repeat(65_513)}\"}"
+  client.ask("publish {record}", "event {event_count + 1} {names.join(",")} {record}")
+  _ = client.check_next("ok published event={event_count + 1} subscribers=1 ")
+  client.ask("publish  {record}", "error too_long ")
+}
 
 fn main() {
   program = Env.get("PROGRAM") else panic("PROGRAM isn't set")
@@ -12,11 +119,8 @@ fn main() {
     else panic("the server didn't start")
   if Exec.stream(server, :output)?.next() is none { panic("the server didn't start") }
 
-  client = net.connect("127.0.0.1", port)
-  client.add("publish \{}\n".bytes)
-  if (client.next() else []) != "ok published event=1 subscribers=0 comparisons=0\n" {
-    panic("the event wasn't accepted")
-  }
+  check_many_filters(port)
+  check_largest_inputs(port)
 
   // On Windows, :term is a kill.
   stopped = exec.stop(server, :term, 10s)
