@@ -4,10 +4,22 @@
 // So it's enough to try those.
 import ./filter { Filter, Test }
 import ./number { Rank }
-import ./value { Value }
+import ./value { Fields, Value }
+
+part proofs/contradiction
 
 // Returns the first field for which no value could satisfy the filter.
 pub fn find(filter: Filter) -> Text? {
+  claim if result is some(field) { not is_satisfiable(filter, field) }
+  claim if result is none {
+    every condition in filter.conditions { is_satisfiable(filter, condition.field) }
+  }
+
+  // A filter that some record would match is never refused.
+  claim every fields: Fields {
+    if filter.matches(fields) { result is none }
+  }
+
   var tried = Set<Text>()
   for condition in filter.conditions {
     if tried.add(condition.field) and not can_pass(tests_on(filter, condition.field)) {
@@ -18,7 +30,24 @@ pub fn find(filter: Filter) -> Text? {
   none
 }
 
+pub spec fn is_satisfiable(filter: Filter, field: Str) -> Bool {
+  any value: Value { satisfies(filter, field, value) }
+}
+
+pub spec fn satisfies(filter: Filter, field: Str, value: Value) -> Bool {
+  every condition in filter.conditions {
+    if condition.field == field { condition.test.accepts(value) }
+  }
+}
+
+spec fn passes(tests: [Test], value: Value) -> Bool {
+  every test in tests { test.accepts(value) }
+}
+
 fn tests_on(filter: Filter, field: Str) -> List<Test> {
+  claim every value: Value { passes(result, value) == satisfies(filter, field, value) }
+  claim if any condition in filter.conditions { condition.field == field } { result.size > 0 }
+
   var tests = List<Test>()
   for condition in filter.conditions {
     if condition.field == field { tests.push(condition.test) }
@@ -29,12 +58,30 @@ fn tests_on(filter: Filter, field: Str) -> List<Test> {
 
 // Returns whether one value could pass all of the tests.
 fn can_pass(tests: [Test]) -> Bool {
-  tests.any(test => candidates(test).any(value => tests.all(other => other.accepts(value))))
+  proved require tests.size > 0
+  claim result == any value: Value { passes(tests, value) }
+
+  for at, test in tests {
+    invariant every i in 0..at { is_ruled_out(tests, tests[i]) }
+
+    for value in candidates(test) {
+      if tests.all(other => other.accepts(value)) { return true }
+    }
+  }
+
+  prove every value: Value { not passes(tests, value) } by { none_passes(tests, value) }
+  false
 }
 
 // Of the numbers that pass a field's tests, the least is a candidate of one of them. Of the texts
 // that are only excluded, the longest has a candidate that's longer than them all.
 fn candidates(test: Test) -> List<Value> {
+  claim every value: Value {
+    if is_candidate(test, value) { result.has(value) }
+  }
+
+  claim has_candidate_if_text(test)
+
   match test {
     :one_of(choices) => choices.keys()
     :at_least(bound) => [:number(bound)]

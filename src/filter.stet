@@ -20,6 +20,9 @@ pub data Condition { field: Text, test: Test }
 pub data Filter { conditions: List<Condition> } where 1 <= conditions.size <= max_values
 
 pub fn Test.accepts(self, value: Value) -> Bool {
+  // A value only passes by being compared with one of its own type. So text is never a number.
+  claim if result { @mentions_type_of(value) }
+
   match self {
     :one_of(choices) => choices.has(value)
     :not_equal(other) => value.has_type_of(other) and value != other
@@ -30,10 +33,27 @@ pub fn Test.accepts(self, value: Value) -> Bool {
   }
 }
 
+pub spec fn Test.mentions_type_of(self, value: Value) -> Bool {
+  match self {
+    :one_of(choices) => any choice in choices { are_same_type(choice, value) }
+    :not_equal(other) => are_same_type(other, value)
+    :above(_) | :at_least(_) | :below(_) | :at_most(_) => value is :number(_)
+  }
+}
+
+spec fn are_same_type(a: Value, b: Value) -> Bool {
+  (a is :number(_)) == (b is :number(_)) and (a is :text(_)) == (b is :text(_))
+}
+
 pub fn Condition.holds(self, fields: Fields) -> Bool {
   fields.get(@field) is some(value) and @test.accepts(value)
 }
 
 pub fn Filter.matches(self, fields: Fields) -> Bool {
+  // A missing field never satisfies a condition.
+  claim if result {
+    every condition in @conditions { fields.has(condition.field) }
+  }
+
   @conditions.all(condition => condition.holds(fields))
 }
