@@ -5,10 +5,36 @@ import ./filter { Test }
 import ./tally { ConditionId, Tally }
 import ./value { Value }
 
+part proofs/field_index
+
 pub type Comparison = equal(Value) | not_equal(Value) | at_least(i128) | at_most(i128)
 
-// Breaks a test into comparisons. A value that passes it satisfies exactly one of them.
-pub fn comparisons_of(test: Test) -> List<Comparison> {
+pub spec fn Comparison.holds(self, value: Value) -> Bool {
+  match self {
+    :equal(other) => value == other
+    :not_equal(other) => differs(value, other)
+    :at_least(bound) => value is :number(rank) and rank >= bound
+    :at_most(bound) => value is :number(rank) and rank <= bound
+  }
+}
+
+spec fn differs(value: Value, other: Value) -> Bool { value.has_type_of(other) and value != other }
+
+pub spec fn Comparison.is_part_of(self, test: Test) -> Bool {
+  match test {
+    :one_of(choices) => self is :equal(value) and choices.has(value)
+    :not_equal(other) => self is :not_equal(value) and value == other
+    :above(bound) => self is :at_least(least) and least == bound + 1
+    :at_least(bound) => self is :at_least(least) and least == bound
+    :below(bound) => self is :at_most(most) and most == bound - 1
+    :at_most(bound) => self is :at_most(most) and most == bound
+  }
+}
+
+// Breaks a test into comparisons.
+fn comparisons_of(test: Test) -> List<Comparison> {
+  claim every comparison: Comparison { result.has(comparison) == comparison.is_part_of(test) }
+
   match test {
     :one_of(choices) => choices.map(choice => Comparison.equal(choice))
     :not_equal(other) => [:not_equal(other)]
@@ -27,15 +53,89 @@ pub type FieldIndex {
   at_least: SortedMap<i128, Users> = SortedMap.new(),
   at_most: SortedMap<i128, Users> = SortedMap.new(),
 }
+  claim @at_least.is_valid() and @at_most.is_valid()
 
-pub fn FieldIndex.new() -> FieldIndex { FieldIndex {} }
-
-// Returns the number of distinct comparisons.
-pub fn FieldIndex.size(self) -> Int {
-  @equal.size + @not_equal.size + @at_least.size + @at_most.size
+pub spec fn FieldIndex.lists(self, comparison: Comparison, user: ConditionId) -> Bool {
+  match comparison {
+    :equal(value) => @equal.get(value) is some(users) and users.has(user)
+    :not_equal(value) => @not_equal.get(value) is some(users) and users.has(user)
+    :at_least(bound) => @at_least.get(bound) is some(users) and users.has(user)
+    :at_most(bound) => @at_most.get(bound) is some(users) and users.has(user)
+  }
 }
 
-pub fn FieldIndex.add(edit self, comparison: Comparison, user: ConditionId) {
+pub spec fn FieldIndex.satisfies(self, value: Value, user: ConditionId) -> Bool {
+  any comparison: Comparison { @lists(comparison, user) and comparison.holds(value) }
+}
+
+pub fn FieldIndex.new() -> FieldIndex {
+  claim every comparison: Comparison {
+    every user: ConditionId { not result.lists(comparison, user) }
+  }
+
+  FieldIndex {}
+}
+
+pub fn FieldIndex.is_empty(self) -> Bool {
+  claim if result {
+    every comparison: Comparison {
+      every user: ConditionId { not @lists(comparison, user) }
+    }
+  }
+
+  @equal.is_empty() and @not_equal.is_empty() and @at_least.is_empty() and @at_most.is_empty()
+}
+
+pub fn FieldIndex.add_test(edit self, test: Test, id: ConditionId) {
+  claim every comparison: Comparison {
+    every user: ConditionId {
+      @lists(comparison, user)
+        == ((old self).lists(comparison, user) or (user == id and comparison.is_part_of(test)))
+    }
+  }
+
+  parts = comparisons_of(test)
+  for at, part in parts {
+    invariant every comparison: Comparison {
+      every user: ConditionId {
+        @lists(comparison, user)
+          == ((old self).lists(comparison, user) or (user == id and parts[..at].has(comparison)))
+      }
+    }
+
+    @add(part, id)
+  }
+}
+
+pub fn FieldIndex.remove_test(edit self, test: Test, id: ConditionId) {
+  claim every comparison: Comparison {
+    every user: ConditionId {
+      @lists(comparison, user)
+        == ((old self).lists(comparison, user) and not (user == id and comparison.is_part_of(test)))
+    }
+  }
+
+  parts = comparisons_of(test)
+  for at, part in parts {
+    invariant every comparison: Comparison {
+      every user: ConditionId {
+        @lists(comparison, user)
+          == ((old self).lists(comparison, user)
+            and not (user == id and parts[..at].has(comparison)))
+      }
+    }
+
+    @remove(part, id)
+  }
+}
+
+fn FieldIndex.add(edit self, comparison: Comparison, user: ConditionId) {
+  claim every c: Comparison {
+    every u: ConditionId {
+      @lists(c, u) == ((old self).lists(c, u) or (c == comparison and u == user))
+    }
+  }
+
   match comparison {
     :equal(value) => @equal.get_or_insert(value, Users()).add(user)
     :not_equal(value) => @not_equal.get_or_insert(value, Users()).add(user)
@@ -45,7 +145,13 @@ pub fn FieldIndex.add(edit self, comparison: Comparison, user: ConditionId) {
 }
 
 // A comparison goes when its last user does.
-pub fn FieldIndex.remove(edit self, comparison: Comparison, user: ConditionId) {
+fn FieldIndex.remove(edit self, comparison: Comparison, user: ConditionId) {
+  claim every c: Comparison {
+    every u: ConditionId {
+      @lists(c, u) == ((old self).lists(c, u) and not (c == comparison and u == user))
+    }
+  }
+
   match comparison {
     :equal(value) => remove_from_values(edit @equal, value, user)
     :not_equal(value) => remove_from_values(edit @not_equal, value, user)
@@ -68,26 +174,161 @@ fn remove_from_bounds(edit bounds: SortedMap<i128, Users>, bound: i128, user: Co
 
 // Counts every condition that `value` satisfies. Returns how many comparisons that took.
 pub fn FieldIndex.count_satisfied(self, value: Value, edit tally: Tally) -> Int {
-  var comparisons = 0
+  proved require every user: ConditionId {
+    if @satisfies(value, user) { tally.awaits(user) }
+  }
 
-  // One lookup settles every `=` and `in`.
-  if not @equal.is_empty() { comparisons += 1 }
+  proved require every a: Comparison {
+    every b: Comparison {
+      every user: ConditionId {
+        if @lists(a, user) and @lists(b, user) and a.holds(value) and b.holds(value) { a == b }
+      }
+    }
+  }
+
+  claim tally.needed == (old tally).needed
+  claim every user: ConditionId {
+    tally.has_counted(user) == ((old tally).has_counted(user) or @satisfies(value, user))
+  }
+
+  proof entries_are_listed(self)
+  prove every user: ConditionId { @satisfies(value, user) == @satisfies_by_kind(value, user) } by {
+    kinds_are_all(self, value, user)
+  }
+
+  var comparisons = @count_equal(value, edit tally)
+  comparisons += @count_not_equal(value, edit tally)
+  if value is :number(rank) {
+    comparisons += @count_at_least(rank, edit tally)
+    comparisons += @count_at_most(rank, edit tally)
+  }
+
+  comparisons
+}
+
+// One lookup settles every `=` and `in`.
+fn FieldIndex.count_equal(self, value: Value, edit tally: Tally) -> Size {
+  proved require every user: ConditionId {
+    if @lists(:equal(value), user) { tally.awaits(user) }
+  }
+
+  claim tally.needed == (old tally).needed
+  claim every user: ConditionId {
+    tally.has_counted(user) == ((old tally).has_counted(user) or @lists(:equal(value), user))
+  }
+
+  if @equal.is_empty() { return 0 }
   if @equal.get(value) is some(users) { tally.count(users) }
+  1
+}
+
+fn FieldIndex.count_not_equal(self, value: Value, edit tally: Tally) -> Size {
+  proved require every user: ConditionId {
+    if @is_unequal(value, user) { tally.awaits(user) }
+  }
+
+  proved require every a, a_users in @not_equal {
+    every b, b_users in @not_equal {
+      every user in a_users {
+        if b_users.has(user) and differs(value, a) and differs(value, b) { a == b }
+      }
+    }
+  }
+
+  claim tally.needed == (old tally).needed
+  claim every user: ConditionId {
+    tally.has_counted(user) == ((old tally).has_counted(user) or @is_unequal(value, user))
+  }
 
   for other, users in @not_equal {
-    comparisons += 1
+    invariant tally.needed == (old tally).needed
+    invariant every user: ConditionId {
+      tally.has_counted(user)
+        == ((old tally).has_counted(user) or any done, done_users in @not_equal {
+          not _rest.has(done) and differs(value, done) and done_users.has(user)
+        })
+    }
+
     if value.has_type_of(other) and value != other { tally.count(users) }
   }
 
-  // Bounds are tried from the loosest, so the first that fails rules out the rest.
-  :number(rank) = value else return comparisons
+  @not_equal.size
+}
+
+// Bounds are tried from the loosest, so the first that fails rules out the rest.
+fn FieldIndex.count_at_least(self, rank: i128, edit tally: Tally) -> Size {
+  proved require every user: ConditionId {
+    if @is_at_least(rank, user) { tally.awaits(user) }
+  }
+
+  proved require every i, a in @at_least.entries() {
+    every j, b in @at_least.entries() {
+      every user in a.value {
+        if b.value.has(user) and rank >= a.key and rank >= b.key { i == j }
+      }
+    }
+  }
+
+  claim tally.needed == (old tally).needed
+  claim every user: ConditionId {
+    tally.has_counted(user) == ((old tally).has_counted(user) or @is_at_least(rank, user))
+  }
+
+  var comparisons: Size = 0
   for entry in @at_least.iter() {
+    invariant comparisons <= @at_least.size
+      and identical(_rest.remaining(), @at_least.entries()[comparisons..])
+    invariant every i in 0..comparisons { rank >= @at_least.entries()[i].key }
+    invariant tally.needed == (old tally).needed
+    invariant every user: ConditionId {
+      tally.has_counted(user)
+        == ((old tally).has_counted(user)
+          or any i in 0..comparisons { @at_least.entries()[i].value.has(user) })
+    }
+
     comparisons += 1
     if rank < entry.key { break }
     tally.count(entry.value)
   }
 
+  comparisons
+}
+
+fn FieldIndex.count_at_most(self, rank: i128, edit tally: Tally) -> Size {
+  proved require every user: ConditionId {
+    if @is_at_most(rank, user) { tally.awaits(user) }
+  }
+
+  proved require every i, a in @at_most.entries() {
+    every j, b in @at_most.entries() {
+      every user in a.value {
+        if b.value.has(user) and rank <= a.key and rank <= b.key { i == j }
+      }
+    }
+  }
+
+  claim tally.needed == (old tally).needed
+  claim every user: ConditionId {
+    tally.has_counted(user) == ((old tally).has_counted(user) or @is_at_most(rank, user))
+  }
+
+  var comparisons: Size = 0
   for entry in @at_most.iter().descending() {
+    invariant comparisons <= @at_most.size
+      and _rest.is_reversed()
+      and identical(_rest.entries(), @at_most.entries()[..@at_most.size - comparisons])
+    invariant every i in @at_most.size - comparisons..@at_most.size {
+      rank <= @at_most.entries()[i].key
+    }
+
+    invariant tally.needed == (old tally).needed
+    invariant every user: ConditionId {
+      tally.has_counted(user)
+        == ((old tally).has_counted(user) or any i in @at_most.size - comparisons..@at_most.size {
+          @at_most.entries()[i].value.has(user)
+        })
+    }
+
     comparisons += 1
     if rank > entry.key { break }
     tally.count(entry.value)

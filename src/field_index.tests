@@ -3,12 +3,7 @@ import ./samples { SmallTest, SmallValue }
 // Indexes each test as the only condition of the filter in its own slot.
 fn index_of(tests: [Test]) -> FieldIndex {
   var index = FieldIndex.new()
-  for slot, test in tests {
-    for comparison in comparisons_of(test) {
-      index.add(comparison, ConditionId { slot, position: 0 })
-    }
-  }
-
+  for slot, test in tests { index.add_test(test, ConditionId { slot, position: 0 }) }
   index
 }
 
@@ -44,12 +39,11 @@ test "bounds are tried up to the first that fails, and only on a number" {
 }
 
 test "a comparison goes with its last user" (test: SmallTest) {
-  comparisons = comparisons_of(test.real())
   var index = index_of([test.real(), test.real()])
   for slot in 0..2 {
-    expect index.size() == comparisons.size
-    for comparison in comparisons { index.remove(comparison, ConditionId { slot, position: 0 }) }
+    expect not index.is_empty()
+    index.remove_test(test.real(), ConditionId { slot, position: 0 })
   }
 
-  expect index.size() == 0
+  expect index.is_empty()
 }

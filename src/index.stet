@@ -3,10 +3,13 @@
 // Every filter is broken into simple comparisons, which are indexed by field. A record's values
 // find the comparisons that they satisfy, and each of those counts toward the filters that use it.
 // A filter matches when all of its conditions have been counted.
+import ./field_index { Comparison, parts_stand_for_test }
 import ./filter { Filter }
-import ./postings { Postings }
-import ./tally { Tally }
+import ./postings { Postings, has_part }
+import ./tally { ConditionId, Tally, matched_when_all_counted }
 import ./value { Fields }
+
+part proofs/index
 
 pub type ClientId = Size
 
@@ -20,16 +23,34 @@ pub type Index {
   needed: List<u16> = [],  // By slot, the number of conditions.
   postings: Postings = Postings.new(),
 }
+  claim @needed.size == @filters.size
+  claim every slot, count in @needed { count == @filters.value_at(slot).conditions.size }
+  // The postings have the comparisons of the filters that are here now, and no others.
+  claim every name: Text {
+    every comparison: Comparison {
+      every user: ConditionId {
+        @postings.lists(name, comparison, user)
+          == (user.slot < @filters.size
+            and has_part(@filters.value_at(user.slot), user.position, name, comparison))
+      }
+    }
+  }
 
 pub data Found { matches: List<FilterId>, comparisons: Int }
 
-pub fn Index.new() -> Index { Index {} }
+pub fn Index.new() -> Index {
+  claim result.filters.is_empty()
 
-// Returns the number of distinct comparisons that the filters make.
-pub fn Index.comparison_count(self) -> Int { @postings.size() }
+  Index {}
+}
 
 // Adds a filter, in place of any that has the same id.
 pub fn Index.put(edit self, id: FilterId, take filter: Filter) {
+  claim identical(@filters.get(id), some(old filter))
+  claim every other: FilterId {
+    other == id or identical(@filters.get(other), (old @filters).get(other))
+  }
+
   @remove(id)
   @postings.add_filter(@filters.size, filter)
   @needed.push(u16(filter.conditions.size))
@@ -37,6 +58,11 @@ pub fn Index.put(edit self, id: FilterId, take filter: Filter) {
 }
 
 pub fn Index.remove(edit self, id: FilterId) {
+  claim not @filters.has(id)
+  claim every other: FilterId {
+    other == id or identical(@filters.get(other), (old @filters).get(other))
+  }
+
   slot = @filters.position(id) else return
   @postings.remove_filter(slot, @filters.value_at(slot))
 
@@ -53,7 +79,25 @@ pub fn Index.remove(edit self, id: FilterId) {
 
 // Returns the filters that match, in no particular order.
 pub fn Index.find(self, record: Fields) -> Found {
+  // These are exactly the filters that checking each in turn would pick, and none is there twice.
+  claim every id: FilterId {
+    result.matches.has(id) == (@filters.get(id) is some(filter) and filter.matches(record))
+  }
+
+  claim result.matches.all_distinct(id => id)
+
+  proof conditions_are_hit_once(self, record)
+  prove every user: ConditionId { @postings.satisfies(record, user) == @holds(record, user) } by {
+    hit_when_it_holds(self, record, user)
+  }
+
   var tally = Tally.new(@needed)
   comparisons = @postings.count_satisfied(record, edit tally)
+  prove every slot in 0..@filters.size {
+    tally.matched.has(slot) == @filters.value_at(slot).matches(record)
+  } by {
+    matched_when_it_matches(self, record, tally, slot)
+  }
+
   Found { matches: tally.matched.map(slot => @filters.key_at(slot)), comparisons }
 }

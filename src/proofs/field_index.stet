@@ -1,0 +1,75 @@
+// Relates a test to its comparisons, and the four kinds of comparison to the whole field.
+part of field_index
+
+// A value passes a test exactly when it satisfies one of its comparisons, and never satisfies two.
+pub proof fn parts_stand_for_test(test: Test, value: Value) {
+  claim test.accepts(value) == any part: Comparison { part.is_part_of(test) and part.holds(value) }
+  claim every a: Comparison {
+    every b: Comparison {
+      if a.is_part_of(test) and b.is_part_of(test) and a.holds(value) and b.holds(value) { a == b }
+    }
+  }
+
+  part: Comparison = match test {
+    :one_of(_) => :equal(value)
+    :not_equal(other) => :not_equal(other)
+    :above(bound) => :at_least(bound + 1)
+    :at_least(bound) => :at_least(bound)
+    :below(bound) => :at_most(bound - 1)
+    :at_most(bound) => :at_most(bound)
+  }
+
+  prove if test.accepts(value) { part.is_part_of(test) and part.holds(value) }
+}
+
+spec fn FieldIndex.is_unequal(self, value: Value, user: ConditionId) -> Bool {
+  any other, users in @not_equal { differs(value, other) and users.has(user) }
+}
+
+spec fn FieldIndex.is_at_least(self, rank: i128, user: ConditionId) -> Bool {
+  any entry in @at_least.entries() { rank >= entry.key and entry.value.has(user) }
+}
+
+spec fn FieldIndex.is_at_most(self, rank: i128, user: ConditionId) -> Bool {
+  any entry in @at_most.entries() { rank <= entry.key and entry.value.has(user) }
+}
+
+spec fn FieldIndex.satisfies_by_kind(self, value: Value, user: ConditionId) -> Bool {
+  @lists(:equal(value), user)
+    or @is_unequal(value, user)
+    or (value is :number(rank) and (@is_at_least(rank, user) or @is_at_most(rank, user)))
+}
+
+proof fn entries_are_listed(index: FieldIndex) {
+  claim every other, users in index.not_equal {
+    every user in users { index.lists(:not_equal(other), user) }
+  }
+
+  claim every entry in index.at_least.entries() {
+    every user in entry.value { index.lists(:at_least(entry.key), user) }
+  }
+
+  claim every entry in index.at_most.entries() {
+    every user in entry.value { index.lists(:at_most(entry.key), user) }
+  }
+}
+
+proof fn kinds_are_all(index: FieldIndex, value: Value, user: ConditionId) {
+  claim index.satisfies(value, user) == index.satisfies_by_kind(value, user)
+
+  entries_are_listed(index)
+  prove every comparison: Comparison {
+    if index.lists(comparison, user) and comparison.holds(value) {
+      index.satisfies_by_kind(value, user)
+    }
+  } by {
+    cases comparison
+  }
+
+  prove if index.lists(:equal(value), user) { index.satisfies(value, user) }
+  prove if index.is_unequal(value, user) { index.satisfies(value, user) }
+  if value is :number(rank) {
+    prove if index.is_at_least(rank, user) { index.satisfies(value, user) }
+    prove if index.is_at_most(rank, user) { index.satisfies(value, user) }
+  }
+}
