@@ -7,6 +7,7 @@ import ./index { ClientId, FilterId, Index }
 import ./outbox { Batch, Delivery, Outbox }
 import ./quota { Quota }
 import ./refusal { Refusal }
+import ./value { Fields }
 
 const output_added = tasks.Notify.new()
 
@@ -31,6 +32,12 @@ pub type Broker {
   next_client: ClientId = 0,
   event_count: Size = 0,
 }
+  // The index has the filters of the clients that are connected, and no others.
+  claim every id: FilterId {
+    @index.filters.has(id)
+      == (@clients.get(id.client) is some(client) and client.quota.sizes.has(id.name))
+  }
+  claim every id, _ in @clients { id < @next_client }
 
 // What a publisher is told about its event.
 pub data Receipt { number: Size, subscribers: Size, comparisons: Int }
@@ -41,6 +48,9 @@ pub fn Broker.new() -> Broker { Broker {} }
 pub fn output_signal(id: ClientId) -> tasks.Notify { output_added.derive(id) }
 
 pub fn Broker.join(edit self) -> ClientId {
+  claim not (old @clients).has(result)
+  claim identical(@index, old @index)
+
   id = @next_client
   @next_client += 1
   @clients[id] = Client {}
@@ -48,14 +58,42 @@ pub fn Broker.join(edit self) -> ClientId {
 }
 
 pub fn Broker.leave(edit self, id: ClientId) {
+  claim every filter: FilterId {
+    if filter.client == id {
+      not @index.filters.has(filter)
+    } else {
+      @has_same_filter(old self, filter)
+    }
+  }
+
   client = @clients.swap_remove(id) else not_connected()
-  for name, _ in client.quota.sizes { @index.remove(FilterId { client: id, name }) }
+  for name, _ in client.quota.sizes {
+    invariant every filter: FilterId {
+      if filter.client == id {
+        @index.filters.has(filter) == _rest.has(filter.name)
+      } else {
+        identical(@index.filters.get(filter), (old @index).filters.get(filter))
+      }
+    }
+
+    @index.remove(FilterId { client: id, name })
+  }
 }
 
 // The reply is queued in the same step as the change. So the events ahead of it in the outbox were
 // matched before the change, and those behind it after.
 pub fn Broker.subscribe(edit self, id: ClientId, name: Str, take filter: Filter, size: Size)
     fails Refusal {
+  // One call replaces the whole filter, or changes nothing. No other filter is touched.
+  claim if succeeds {
+    identical(@index.filters.get(FilterId { client: id, name }), some(old filter))
+  }
+
+  claim if fails { identical(@index, old @index) }
+  claim every other: FilterId {
+    other == FilterId { client: id, name } or @has_same_filter(old self, other)
+  }
+
   edit client = @clients.get(id) else not_connected()
   outcome = if client.quota.reserve(name, size) { "replaced" } else { "subscribed" }
   @index.put(FilterId { client: id, name }, filter)
@@ -63,6 +101,12 @@ pub fn Broker.subscribe(edit self, id: ClientId, name: Str, take filter: Filter,
 }
 
 pub fn Broker.unsubscribe(edit self, id: ClientId, name: Str) fails Refusal {
+  claim succeeds == (old @index).filters.has(FilterId { client: id, name })
+  claim not @index.filters.has(FilterId { client: id, name })
+  claim every other: FilterId {
+    other == FilterId { client: id, name } or @has_same_filter(old self, other)
+  }
+
   edit client = @clients.get(id) else not_connected()
   if not client.quota.release(name) {
     fail Refusal { code: :no_such_filter, detail: "this connection has no filter named {name}" }
@@ -74,11 +118,33 @@ pub fn Broker.unsubscribe(edit self, id: ClientId, name: Str) fails Refusal {
 
 // Numbers the event, from 1, and queues one copy for each client with a filter that it matches.
 pub fn Broker.publish(edit self, take event: Event) -> Receipt {
+  claim result.number == @event_count and @event_count == old @event_count + 1
+  claim identical(@index, old @index)
+  claim every id, before in old @clients {
+    @clients.get(id) is some(after)
+      and is_served(@index, id, old event, @event_count, before.outbox, after.outbox)
+  }
+
   @event_count += 1
   found = @index.find(event.fields)
   record = Frozen.of(take event.record)
   var subscribers: Size = 0
-  for id, names in names_by_client(found.matches) {
+  recipients = names_by_client(found.matches)
+  for id, names in recipients {
+    invariant identical(@index, old @index)
+      and @event_count == old @event_count + 1
+      and @next_client == old @next_client
+    invariant every other: ClientId { @clients.has(other) == (old @clients).has(other) }
+    invariant every other, before in old @clients {
+      @clients.get(other) is some(after)
+        and identical(after.quota, before.quota)
+        and if recipients.has(other) and not _rest.has(other) {
+          is_served(@index, other, old event, @event_count, before.outbox, after.outbox)
+        } else {
+          identical(after.outbox, before.outbox)
+        }
+    }
+
     edit client = @clients.get(id) else not_connected()
     if client.outbox.offer(Delivery { number: @event_count, names, record }) { subscribers += 1 }
     output_signal(id).wake_all()
@@ -87,7 +153,52 @@ pub fn Broker.publish(edit self, take event: Event) -> Receipt {
   Receipt { number: @event_count, subscribers, comparisons: found.comparisons }
 }
 
+// What publishing an event has to do to a client's outbox. It's written without the index's help,
+// by checking each of the client's filters.
+spec fn is_served(
+  index: Index,
+  client: ClientId,
+  event: Event,
+  number: Size,
+  before: Outbox,
+  after: Outbox,
+) -> Bool {
+  if not any name: Text { is_match(index, client, name, event.fields) } {
+    return identical(after, before)
+  }
+
+  // A client with no room is marked to be disconnected.
+  if not before.has_room() {
+    return identical(after.messages, before.messages)
+      and after.first_missed == (before.first_missed else number)
+  }
+
+  after.messages.items().last() is some(:event(delivery))
+    and after.messages.items() == before.messages.items() + [:event(delivery)]
+    and delivery.number == number
+    and delivery.record.value == event.record
+    and every name: Text {
+      delivery.names.has(name) == is_match(index, client, name, event.fields)
+    }
+}
+
+spec fn is_match(index: Index, client: ClientId, name: Text, record: Fields) -> Bool {
+  index.filters.get(FilterId { client, name }) is some(filter) and filter.matches(record)
+}
+
+spec fn Broker.has_same_filter(self, other: Broker, id: FilterId) -> Bool {
+  identical(@index.filters.get(id), other.index.filters.get(id))
+}
+
 fn names_by_client(filters: [FilterId]) -> Map<ClientId, List<Text>> {
+  claim every id: FilterId {
+    filters.has(id) == (result.get(id.client) is some(names) and names.has(id.name))
+  }
+
+  claim every client, names in result {
+    names.size > 0 and filters.has(FilterId { client, name: names[0] })
+  }
+
   var names = Map<ClientId, List<Text>>()
   for filter in filters { names.get_or_insert(filter.client, []).push(filter.name) }
   names

@@ -20,6 +20,7 @@ pub type Outbox {
   backlog: Int = 0,                         // The total weight of the messages.
   pub readonly first_missed: Size? = none,  // The first event for which there was no room.
 }
+  claim @backlog == @messages.items().sum(message => exact_weight(message))
 
 // The lines of `count` messages.
 pub data Batch { text: Text, count: Size }
@@ -27,11 +28,28 @@ pub data Batch { text: Text, count: Size }
 pub fn Outbox.new() -> Outbox { Outbox {} }
 
 // Replies need no limit, since a client's next line isn't read until they've been sent.
-pub fn Outbox.reply(edit self, take line: Text) { @push(:reply(line)) }
+pub fn Outbox.reply(edit self, take line: Text) {
+  claim @messages.items() == (old @messages).items() + [:reply(old line)]
+  claim @first_missed == old @first_missed
+
+  @push(:reply(line))
+}
+
+pub spec fn Outbox.has_room(self) -> Bool { @first_missed is none and @backlog < max_backlog }
 
 // Returns whether the event was queued. Once one has been missed so are all the rest, so that what
 // the client does receive has no gaps.
 pub fn Outbox.offer(edit self, take delivery: Delivery) -> Bool {
+  claim result == (old self).has_room()
+  claim if result {
+    @messages.items() == (old @messages).items() + [:event(old delivery)] and @first_missed is none
+  }
+
+  claim if not result {
+    identical(@messages, old @messages)
+      and @first_missed == ((old @first_missed) else (old delivery).number)
+  }
+
   if @first_missed is none and @backlog >= max_backlog { @first_missed = delivery.number }
   if @first_missed is not none { return false }
   @push(:event(delivery))
@@ -45,6 +63,10 @@ fn Outbox.push(edit self, take message: Message) {
 
 // Removes the oldest messages. It takes at least one, if there are any.
 pub fn Outbox.take_batch(edit self) -> Batch {
+  claim result.count <= (old @messages).size and (result.count > 0 or (old @messages).is_empty())
+  claim @messages.items() == (old @messages).items()[result.count..]
+  claim @first_missed == old @first_missed
+
   var batch = Batch { text: "", count: 0 }
   while batch.text.size < batch_size and @messages.pop_front() is some(message) {
     @backlog -= message.weight()
@@ -55,7 +77,19 @@ pub fn Outbox.take_batch(edit self) -> Batch {
   batch
 }
 
+// Claims need a weight whose sums can't overflow.
+spec fn exact_weight(message: Message) -> Int {
+  claim result >= 0
+
+  overhead + match message {
+    :reply(line) => line.size
+    :event(it) => it.record.value.size + it.names.sum(name => overhead + name.size)
+  }
+}
+
 fn Message.weight(self) -> Int {
+  claim result == exact_weight(self)
+
   overhead + match self {
     :reply(line) => line.size
     :event(it) => it.record.value.size + it.names.sum(name => overhead + name.size)

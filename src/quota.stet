@@ -6,11 +6,20 @@ const max_total_size = 2 << 20
 
 // A filter's size is the number of bytes that it was written in.
 pub type Quota { pub readonly sizes: Map<Text, Size> = Map(), total_size: Int = 0 }
+  claim @total_size == @sizes.values().sum()
+  claim @sizes.size <= max_filters and @total_size <= max_total_size
 
 pub fn Quota.new() -> Quota { Quota {} }
 
 // Makes room for a filter, in place of any with the same name. Returns whether there was one.
 pub fn Quota.reserve(edit self, name: Str, size: Size) -> Bool fails Refusal {
+  claim if fails { identical(self, old self) }
+  claim if succeeds {
+    every other: Text {
+      @sizes.has(other) == ((old @sizes).has(other) or other == name)
+    }
+  }
+
   replaced = @sizes.get(name)
   if replaced is none and @sizes.size >= max_filters {
     fail Refusal { code: :over_quota, detail: "a connection can have {max_filters} filters" }
