@@ -196,7 +196,7 @@ pub fn FieldIndex.count_satisfied(self, value: Value, edit tally: Tally) -> Int 
     kinds_are_all(self, value, user)
   }
 
-  var comparisons = @count_equal(value, edit tally)
+  var comparisons: Int = @count_equal(value, edit tally)
   comparisons += @count_not_equal(value, edit tally)
   if value is :number(rank) {
     comparisons += @count_at_least(rank, edit tally)

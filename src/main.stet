@@ -2,6 +2,8 @@
 //
 // Routes events to subscribers by conditions on their fields. README.md describes the protocol.
 
+must only panic explicitly
+
 import cli
 import net
 import tasks

@@ -43,11 +43,17 @@ fn parse_unsigned(text: Str) -> Rank? {
   significant = digits.trim_chars("0")
   if significant.size > max_digits { return none }
   var significand: i128 = 0
-  for digit in significant.bytes { significand = significand * 10 + (digit - '0') }
-  for _ in significant.size..max_digits { significand *= 10 }
+  for at in 0..max_digits {
+    invariant 0 <= significand < 10.power(at)
+
+    digit = if at < significant.size { digit_value(significant[at]) } else { 0 }
+    significand = significand * 10 + digit
+  }
 
   Rank(numbers_per_exponent * (exponent + max_exponent) + (significand - least_significand) + 1)
 }
+
+fn digit_value(byte: u8) -> Int { byte.to_digit(10) else panic("the digits have been checked") }
 
 fn is_digits(text: Str) -> Bool {
   not text.is_empty() and text.bytes.all(byte => byte.is_digit())

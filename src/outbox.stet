@@ -57,7 +57,7 @@ pub fn Outbox.offer(edit self, take delivery: Delivery) -> Bool {
 }
 
 fn Outbox.push(edit self, take message: Message) {
-  @backlog += message.weight()
+  @backlog = add_weights(@backlog, message.weight())
   @messages.push_back(message)
 }
 
@@ -90,11 +90,17 @@ spec fn exact_weight(message: Message) -> Int {
 fn Message.weight(self) -> Int {
   claim result == exact_weight(self)
 
-  overhead + match self {
-    :reply(line) => line.size
-    :event(it) => it.record.value.size + it.names.sum(name => overhead + name.size)
+  match self {
+    :reply(line) => overhead + line.size
+    :event(it) => {
+      var total = overhead + it.record.value.size
+      for name in it.names { total = add_weights(total, overhead + name.size) }
+      total
+    }
   }
 }
+
+fn add_weights(a: Int, b: Int) -> Int { a.checked_add(b) else panic("an outbox is held in memory") }
 
 fn Message.write_line(self, edit text: Text) {
   match self {

@@ -152,7 +152,8 @@ pub fn Postings.count_satisfied(self, record: Fields, edit tally: Tally) -> Int 
       field.satisfies(value, user) == @field_satisfies(name, value, user)
     }
 
-    comparisons += field.count_satisfied(value, edit tally)
+    made = field.count_satisfied(value, edit tally)
+    comparisons = comparisons.checked_add(made) else panic("every comparison is held in memory")
   }
 
   comparisons

@@ -14,6 +14,7 @@ const literal_bytes = ascii_set_where(c => word_bytes.has(c) or c is '+' | '-' |
 const string_stops = ascii_set("\"\\")
 
 type Parser { scanner: Scanner, conditions: List<Condition> = [], value_count: Size = 0 }
+  claim @conditions.size <= @value_count <= max_values
 
 pub fn parse(source: Str) -> Filter fails Refusal {
   var parser = Parser { scanner: scan.new(source) }
@@ -25,12 +26,16 @@ pub fn parse(source: Str) -> Filter fails Refusal {
 }
 
 fn Parser.read_conditions(edit self) fails ParseError {
+  claim if succeeds { @conditions.size >= 1 }
+
   @read_condition()
   while @eat_keyword("and") { @read_condition() }
   if @scanner.skip_to_token() is not none { fail @scanner.error("expected `and`") }
 }
 
 fn Parser.read_condition(edit self) fails ParseError {
+  claim if succeeds { @conditions.size >= 1 }
+
   field = @read_field()
   if @eat_keyword("not") {
     if not @eat_keyword("in") { fail @scanner.error("expected `in`") }
@@ -67,6 +72,9 @@ fn Parser.read_test(edit self) -> Test fails ParseError {
 }
 
 fn Parser.read_list(edit self) -> Set<Value> fails ParseError {
+  claim @conditions.size == (old @conditions).size
+  claim if succeeds { 1 <= result.size <= @value_count - old @value_count }
+
   @scanner.expect_token("(")
   var values = Set.of([@read_value()])
   while @scanner.eat_token(",") { values.put(@read_value()) }
@@ -82,6 +90,9 @@ fn Parser.read_bound(edit self) -> Rank fails ParseError {
 }
 
 fn Parser.read_value(edit self) -> Value fails ParseError {
+  claim @conditions.size == (old @conditions).size
+  claim if succeeds { @value_count == old @value_count + 1 }
+
   first = @scanner.skip_to_token()
   start = @scanner.offset()
   if @value_count >= max_values { fail @scanner.error("a filter can have {max_values} values") }
