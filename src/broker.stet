@@ -48,7 +48,7 @@ pub fn Broker.new() -> Broker { Broker {} }
 pub fn output_signal(id: ClientId) -> tasks.Notify { output_added.derive(id) }
 
 pub fn Broker.join(edit self) -> ClientId {
-  claim not (old @clients).has(result)
+  claim @clients.has(result) and not (old @clients).has(result)
   claim identical(@index, old @index)
 
   id = @next_client
@@ -57,6 +57,7 @@ pub fn Broker.join(edit self) -> ClientId {
   id
 }
 
+// A connection's cleanup runs again if it's interrupted, so a client may leave twice.
 pub fn Broker.leave(edit self, id: ClientId) {
   claim every filter: FilterId {
     if filter.client == id {
@@ -66,7 +67,7 @@ pub fn Broker.leave(edit self, id: ClientId) {
     }
   }
 
-  client = @clients.swap_remove(id) else not_connected()
+  client = @clients.swap_remove(id) else return
   for name, _ in client.quota.sizes {
     invariant every filter: FilterId {
       if filter.client == id {

@@ -1,0 +1,12 @@
+import ./event
+import ./syntax
+
+test "a client that leaves twice does no harm" {
+  var broker = Broker.new()
+  ann = broker.join()
+  bob = broker.join()
+  for id in [ann, bob] { broker.subscribe(id, "f", syntax.parse("a = 1"), 5) }
+  broker.leave(ann)
+  broker.leave(ann)
+  expect broker.publish(event.parse(`{"a":1}`)).subscribers == 1
+}
