@@ -241,7 +241,6 @@ fn FieldIndex.count_not_equal(self, value: Value, edit tally: Tally) -> Size {
   }
 
   for other, users in @not_equal {
-    invariant tally.needed == (old tally).needed
     invariant every user: ConditionId {
       tally.has_counted(user)
         == ((old tally).has_counted(user) or any done, done_users in @not_equal {
@@ -278,8 +277,6 @@ fn FieldIndex.count_at_least(self, rank: i128, edit tally: Tally) -> Size {
   for entry in @at_least.iter() {
     invariant comparisons <= @at_least.size
       and identical(_rest.remaining(), @at_least.entries()[comparisons..])
-    invariant every i in 0..comparisons { rank >= @at_least.entries()[i].key }
-    invariant tally.needed == (old tally).needed
     invariant every user: ConditionId {
       tally.has_counted(user)
         == ((old tally).has_counted(user)
@@ -321,7 +318,6 @@ fn FieldIndex.count_at_most(self, rank: i128, edit tally: Tally) -> Size {
       rank <= @at_most.entries()[i].key
     }
 
-    invariant tally.needed == (old tally).needed
     invariant every user: ConditionId {
       tally.has_counted(user)
         == ((old tally).has_counted(user) or any i in @at_most.size - comparisons..@at_most.size {

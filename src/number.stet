@@ -44,8 +44,6 @@ fn parse_unsigned(text: Str) -> Rank? {
   if significant.size > max_digits { return none }
   var significand: i128 = 0
   for at in 0..max_digits {
-    invariant 0 <= significand < 10.power(at)
-
     digit = if at < significant.size { digit_value(significant[at]) } else { 0 }
     significand = significand * 10 + digit
   }

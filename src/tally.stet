@@ -47,14 +47,7 @@ pub fn Tally.count(edit self, conditions: Set<ConditionId>) {
     @has_counted(id) == ((old self).has_counted(id) or conditions.has(id))
   }
 
-  for condition in conditions {
-    invariant @needed == old @needed
-    invariant every id: ConditionId {
-      @has_counted(id) == ((old self).has_counted(id) or (conditions.has(id) and not _rest.has(id)))
-    }
-
-    @count_one(condition)
-  }
+  for condition in conditions { @count_one(condition) }
 }
 
 fn Tally.count_one(edit self, id: ConditionId) {

@@ -49,16 +49,7 @@ proof fn no_number_passes(tests: [Test], rank: Rank) {
   claim not passes(tests, :number(rank))
   decreases rank + number.greatest
 
-  if rank > -number.greatest {
-    no_number_passes(tests, rank - 1)
-    prove every test in tests {
-      if test.accepts(:number(rank)) and not test.accepts(:number(rank - 1)) {
-        is_candidate(test, :number(rank))
-      }
-    }
-  } else {
-    prove if tests[0].accepts(:number(rank)) { is_candidate(tests[0], :number(rank)) }
-  }
+  if rank > -number.greatest { no_number_passes(tests, rank - 1) }
 }
 
 spec fn excluded_size(test: Test) -> Int {

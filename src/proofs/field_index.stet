@@ -58,18 +58,4 @@ proof fn kinds_are_all(index: FieldIndex, value: Value, user: ConditionId) {
   claim index.satisfies(value, user) == index.satisfies_by_kind(value, user)
 
   entries_are_listed(index)
-  prove every comparison: Comparison {
-    if index.lists(comparison, user) and comparison.holds(value) {
-      index.satisfies_by_kind(value, user)
-    }
-  } by {
-    cases comparison
-  }
-
-  prove if index.lists(:equal(value), user) { index.satisfies(value, user) }
-  prove if index.is_unequal(value, user) { index.satisfies(value, user) }
-  if value is :number(rank) {
-    prove if index.is_at_least(rank, user) { index.satisfies(value, user) }
-    prove if index.is_at_most(rank, user) { index.satisfies(value, user) }
-  }
 }

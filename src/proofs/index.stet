@@ -17,13 +17,9 @@ proof fn hit_when_it_holds(index: Index, record: Fields, id: ConditionId) {
 
   if id.slot >= index.filters.size { return }
   condition = index.filters.value_at(id.slot).conditions.get(id.position) else return
-  prove every comparison: Comparison {
-    index.postings.lists(condition.field, comparison, id) == comparison.is_part_of(condition.test)
-  }
 
   value = record.get(condition.field) else return
   parts_stand_for_test(condition.test, value)
-  prove index.postings.field_satisfies(condition.field, value, id) == condition.test.accepts(value)
 }
 
 proof fn matched_when_it_matches(index: Index, record: Fields, tally: Tally, slot: Size) {
@@ -32,7 +28,4 @@ proof fn matched_when_it_matches(index: Index, record: Fields, tally: Tally, slo
   claim tally.matched.has(slot) == index.filters.value_at(slot).matches(record)
 
   matched_when_all_counted(tally, slot)
-  prove every position, condition in index.filters.value_at(slot).conditions {
-    tally.has_counted(ConditionId { slot, position }) == condition.holds(record)
-  }
 }
