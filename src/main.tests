@@ -225,3 +225,14 @@ test "every command in a burst is answered in order, up to a line that's too lon
     expect receive("ann") == List.filled_by(200, i => "event {i + 1} f \{\"a\":1}")
   })
 }
+
+test "events still arrive during an unfinished line, which has a minute to end" with scenarios {
+  with_server(() => {
+    _ = send("ann", "subscribe f a = 1")
+    expect exchange("ann", "subscribe f a =") == []
+    _ = send("shop", `publish {"a":1}`)
+    expect receive("ann") == [`event 1 f {"a":1}`]
+    wait(61s)
+    expect receive("ann") == ["error idle nothing was sent for too long"]
+  })
+}
