@@ -16,3 +16,17 @@
    neither. If the new one is refused, the old one stays.
 5. My filter is refused as a contradiction exactly when no value of some field could satisfy it.
 6. I never miss an event without being disconnected, and a slow subscriber never holds me up.
+
+## Other rules that a user would notice
+- Delivery is at most once. Nothing is kept for a client that's away, and numbering starts again at
+  1 when the broker does. `subscribers` counts the copies that were queued, not those that were read.
+- A client that publishes an event matching its own filter gets the event before the reply.
+- Texts and field names are compared byte for byte, after JSON's escapes. Half a surrogate pair is
+  read as U+FFFD.
+- A record is passed on without its white space. Its numbers and the order of its fields are kept.
+- A field has one type in any event, so `a != 1 and a != "x"` is a contradiction. `a in (1, "x")` isn't.
+- Blank lines get no reply. Closing the sending side ends a connection, and so its filters.
+- A client that reads nothing for a minute while there's output for it is reset, with no error line.
+  So a publisher has to read its replies too.
+- When memory is short, everyone's `publish` and `subscribe` are refused until some is freed. Many
+  slow subscribers together can cause that, which is the one exception to rule 6.
