@@ -4,7 +4,7 @@ import tasks
 import ./event { Event }
 import ./filter { Filter }
 import ./index { ClientId, FilterId, Index }
-import ./outbox { Batch, Delivery, Outbox }
+import ./outbox { Batch, Delivery, Outbox, is_taken }
 import ./quota { Quota }
 import ./refusal { Refusal }
 import ./value { Fields }
@@ -38,6 +38,22 @@ pub type Broker {
       == (@clients.get(id.client) is some(client) and client.quota.sizes.has(id.name))
   }
   claim every id, _ in @clients { id < @next_client }
+  // Whatever is called, a client's messages stay queued, in order, until it takes them or leaves.
+  claim every method except [take_output, leave] {
+    every id, before in old @clients {
+      @clients.get(id) is some(after)
+        and before.outbox.messages.items().is_prefix_of(after.outbox.messages.items())
+    }
+  }
+  // Only publishing numbers an event or marks a client, and no mark is ever cleared or moved.
+  claim every method except [publish] { @event_count == old @event_count }
+  claim every method {
+    every id, before in old @clients {
+      if @clients.get(id) is some(after) and before.outbox.first_missed is not none {
+        after.outbox.first_missed == before.outbox.first_missed
+      }
+    }
+  }
 
 // What a publisher is told about its event.
 pub data Receipt { number: Size, subscribers: Size, comparisons: Int }
@@ -48,8 +64,11 @@ pub fn Broker.new() -> Broker { Broker {} }
 pub fn output_signal(id: ClientId) -> tasks.Notify { output_added.derive(id) }
 
 pub fn Broker.join(edit self) -> ClientId {
-  claim @clients.has(result) and not (old @clients).has(result)
-  claim identical(@index, old @index)
+  claim not (old @clients).has(result)
+  claim @clients.get(result) is some(client)
+    and client.outbox.messages.is_empty()
+    and client.outbox.has_room()
+  claim identical(@index, old @index) and @has_same_clients_except(old self, result)
 
   id = @next_client
   @next_client += 1
@@ -59,6 +78,7 @@ pub fn Broker.join(edit self) -> ClientId {
 
 // A connection's cleanup runs again if it's interrupted, so a client may leave twice.
 pub fn Broker.leave(edit self, id: ClientId) {
+  claim not @clients.has(id) and @has_same_clients_except(old self, id)
   claim every filter: FilterId {
     if filter.client == id {
       not @index.filters.has(filter)
@@ -90,7 +110,8 @@ pub fn Broker.subscribe(edit self, id: ClientId, name: Str, take filter: Filter,
     identical(@index.filters.get(FilterId { client: id, name }), some(old filter))
   }
 
-  claim if fails { identical(@index, old @index) }
+  claim if fails { identical(self, old self) }
+  claim @has_same_clients_except(old self, id)
   claim every other: FilterId {
     other == FilterId { client: id, name } or @has_same_filter(old self, other)
   }
@@ -104,6 +125,8 @@ pub fn Broker.subscribe(edit self, id: ClientId, name: Str, take filter: Filter,
 pub fn Broker.unsubscribe(edit self, id: ClientId, name: Str) fails Refusal {
   claim succeeds == (old @index).filters.has(FilterId { client: id, name })
   claim not @index.filters.has(FilterId { client: id, name })
+  claim if fails { identical(self, old self) }
+  claim @has_same_clients_except(old self, id)
   claim every other: FilterId {
     other == FilterId { client: id, name } or @has_same_filter(old self, other)
   }
@@ -191,6 +214,24 @@ spec fn Broker.has_same_filter(self, other: Broker, id: FilterId) -> Bool {
   identical(@index.filters.get(id), other.index.filters.get(id))
 }
 
+// True if every other client is still connected, with the same quota, messages and mark.
+spec fn Broker.has_same_clients_except(self, before: Broker, id: ClientId) -> Bool {
+  every other: ClientId {
+    other == id or identical(@clients.get(other), before.clients.get(other))
+  }
+}
+
+// True if this line has been queued behind the client's messages, and nobody else was affected.
+spec fn Broker.has_replied(self, before: Broker, id: ClientId, line: [u8]) -> Bool {
+  @has_same_clients_except(before, id)
+    and before.clients.get(id) is some(was)
+    and @clients.get(id) is some(now)
+    and now.outbox.messages.items().last() is some(:reply(text))
+    and text == line
+    and now.outbox.messages.items() == was.outbox.messages.items() + [:reply(text)]
+    and now.outbox.first_missed == was.outbox.first_missed
+}
+
 fn names_by_client(filters: [FilterId]) -> Map<ClientId, List<Text>> {
   claim every id: FilterId {
     filters.has(id) == (result.get(id.client) is some(names) and names.has(id.name))
@@ -207,6 +248,8 @@ fn names_by_client(filters: [FilterId]) -> Map<ClientId, List<Text>> {
 
 // Queues a line behind the events that the client has yet to be sent.
 pub fn Broker.reply(edit self, id: ClientId, line: Str) {
+  claim @has_replied(old self, id, line) and identical(@index, old @index)
+
   edit client = @clients.get(id) else not_connected()
   client.outbox.reply(line)
 }
@@ -218,6 +261,11 @@ pub fn Broker.waiting_count(self, id: ClientId) -> Size { @client(id).outbox.mes
 pub fn Broker.first_missed(self, id: ClientId) -> Size? { @client(id).outbox.first_missed }
 
 pub fn Broker.take_output(edit self, id: ClientId) -> Batch {
+  claim identical(@index, old @index) and @has_same_clients_except(old self, id)
+  claim (old @clients).get(id) is some(before)
+    and @clients.get(id) is some(after)
+    and is_taken(result, before.outbox, after.outbox)
+
   edit client = @clients.get(id) else not_connected()
   client.outbox.take_batch()
 }

@@ -25,7 +25,11 @@ pub type Outbox {
 // The lines of `count` messages.
 pub data Batch { text: Text, count: Size }
 
-pub fn Outbox.new() -> Outbox { Outbox {} }
+pub fn Outbox.new() -> Outbox {
+  claim result.messages.is_empty() and result.has_room()
+
+  Outbox {}
+}
 
 // Replies need no limit, since a client's next line isn't read until they've been sent.
 pub fn Outbox.reply(edit self, take line: Text) {
@@ -61,11 +65,17 @@ fn Outbox.push(edit self, take message: Message) {
   @messages.push_back(message)
 }
 
-// Removes the oldest messages. It takes at least one, if there are any.
+// True if the batch is the oldest messages, and the rest are left. It has to have at least one, if
+// there were any.
+pub spec fn is_taken(batch: Batch, before: Outbox, after: Outbox) -> Bool {
+  batch.count <= before.messages.size
+    and (batch.count > 0 or before.messages.is_empty())
+    and after.messages.items() == before.messages.items()[batch.count..]
+    and after.first_missed == before.first_missed
+}
+
 pub fn Outbox.take_batch(edit self) -> Batch {
-  claim result.count <= (old @messages).size and (result.count > 0 or (old @messages).is_empty())
-  claim @messages.items() == (old @messages).items()[result.count..]
-  claim @first_missed == old @first_missed
+  claim is_taken(result, old self, self)
 
   var batch = Batch { text: "", count: 0 }
   while batch.text.size < batch_size and @messages.pop_front() is some(message) {
