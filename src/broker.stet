@@ -4,7 +4,7 @@ import tasks
 import ./event { Event }
 import ./filter { Filter }
 import ./index { ClientId, FilterId, Index }
-import ./outbox { Batch, Delivery, Outbox, is_taken }
+import ./outbox { Batch, Delivery, Message, Outbox, is_taken }
 import ./quota { Quota }
 import ./refusal { Refusal }
 import ./value { Fields }
@@ -38,6 +38,9 @@ pub type Broker {
       == (@clients.get(id.client) is some(client) and client.quota.sizes.has(id.name))
   }
   claim every id, _ in @clients { id < @next_client }
+  // A client's queued events are in order, with none twice and none that's yet to be published. So
+  // a reply that's queued now is behind its events up to `event_count`, and ahead of the rest.
+  claim every _, client in @clients { is_in_order(client.outbox.messages.items(), @event_count) }
   // Whatever is called, a client's messages stay queued, in order, until it takes them or leaves.
   claim every method except [take_output, leave] {
     every id, before in old @clients {
@@ -111,9 +114,16 @@ pub fn Broker.subscribe(edit self, id: ClientId, name: Str, take filter: Filter,
   }
 
   claim if fails { identical(self, old self) }
-  claim @has_same_clients_except(old self, id)
   claim every other: FilterId {
     other == FilterId { client: id, name } or @has_same_filter(old self, other)
+  }
+
+  claim if succeeds {
+    if (old @index).filters.has(FilterId { client: id, name }) {
+      @has_replied(old self, id, "ok replaced {name} after={@event_count}\n")
+    } else {
+      @has_replied(old self, id, "ok subscribed {name} after={@event_count}\n")
+    }
   }
 
   edit client = @clients.get(id) else not_connected()
@@ -126,9 +136,12 @@ pub fn Broker.unsubscribe(edit self, id: ClientId, name: Str) fails Refusal {
   claim succeeds == (old @index).filters.has(FilterId { client: id, name })
   claim not @index.filters.has(FilterId { client: id, name })
   claim if fails { identical(self, old self) }
-  claim @has_same_clients_except(old self, id)
   claim every other: FilterId {
     other == FilterId { client: id, name } or @has_same_filter(old self, other)
+  }
+
+  claim if succeeds {
+    @has_replied(old self, id, "ok unsubscribed {name} after={@event_count}\n")
   }
 
   edit client = @clients.get(id) else not_connected()
@@ -204,6 +217,17 @@ spec fn is_served(
     and every name: Text {
       delivery.names.has(name) == is_match(index, client, name, event.fields)
     }
+}
+
+// True if the events' numbers rise, and none is past `last`.
+spec fn is_in_order(messages: [Message], last: Int) -> Bool {
+  every j, message in messages {
+    if message is :event(later) {
+      later.number <= last and every i in 0..j {
+        if messages[i] is :event(earlier) { earlier.number < later.number }
+      }
+    }
+  }
 }
 
 spec fn is_match(index: Index, client: ClientId, name: Text, record: Fields) -> Bool {

@@ -14,6 +14,7 @@ pub fn Quota.new() -> Quota { Quota {} }
 // Makes room for a filter, in place of any with the same name. Returns whether there was one.
 pub fn Quota.reserve(edit self, name: Str, size: Size) -> Bool fails Refusal {
   claim if fails { identical(self, old self) }
+  claim if succeeds { result == (old @sizes).has(name) }
   claim if succeeds {
     every other: Text {
       @sizes.has(other) == ((old @sizes).has(other) or other == name)
