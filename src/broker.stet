@@ -48,6 +48,12 @@ pub type Broker {
         and before.outbox.messages.items().is_prefix_of(after.outbox.messages.items())
     }
   }
+  // A quota is only used up by subscribing.
+  claim every method except [subscribe, unsubscribe] {
+    every id, before in old @clients {
+      if @clients.get(id) is some(after) { identical(after.quota, before.quota) }
+    }
+  }
   // Only publishing numbers an event or marks a client, and no mark is ever cleared or moved.
   claim every method except [publish] { @event_count == old @event_count }
   claim every method {
@@ -71,6 +77,7 @@ pub fn Broker.join(edit self) -> ClientId {
   claim @clients.get(result) is some(client)
     and client.outbox.messages.is_empty()
     and client.outbox.has_room()
+    and client.quota.sizes.is_empty()
   claim identical(@index, old @index) and @has_same_clients_except(old self, result)
 
   id = @next_client
@@ -108,6 +115,10 @@ pub fn Broker.leave(edit self, id: ClientId) {
 // matched before the change, and those behind it after.
 pub fn Broker.subscribe(edit self, id: ClientId, name: Str, take filter: Filter, size: Size)
     fails Refusal {
+  // A filter is accepted exactly when it's within the client's quota, and is charged at its size.
+  claim (old @clients).get(id) is some(client) and succeeds == client.quota.allows(name, size)
+  claim if succeeds { @has_charged(old self, id, name, size) }
+
   // One call replaces the whole filter, or changes nothing. No other filter is touched.
   claim if succeeds {
     identical(@index.filters.get(FilterId { client: id, name }), some(old filter))
@@ -135,6 +146,7 @@ pub fn Broker.subscribe(edit self, id: ClientId, name: Str, take filter: Filter,
 pub fn Broker.unsubscribe(edit self, id: ClientId, name: Str) fails Refusal {
   claim succeeds == (old @index).filters.has(FilterId { client: id, name })
   claim not @index.filters.has(FilterId { client: id, name })
+  claim @has_charged(old self, id, name, none)
   claim if fails { identical(self, old self) }
   claim every other: FilterId {
     other == FilterId { client: id, name } or @has_same_filter(old self, other)
@@ -243,6 +255,13 @@ spec fn Broker.has_same_clients_except(self, before: Broker, id: ClientId) -> Bo
   every other: ClientId {
     other == id or identical(@clients.get(other), before.clients.get(other))
   }
+}
+
+// True if the client's quota now has `size` for this name, and is otherwise as it was.
+spec fn Broker.has_charged(self, before: Broker, id: ClientId, name: Str, size: Size?) -> Bool {
+  before.clients.get(id) is some(was)
+    and @clients.get(id) is some(now)
+    and now.quota.has_changed_only(was.quota, name, size)
 }
 
 // True if this line has been queued behind the client's messages, and nobody else was affected.

@@ -11,14 +11,25 @@ pub type Quota { pub readonly sizes: Map<Text, Size> = Map(), total_size: Int = 
 
 pub fn Quota.new() -> Quota { Quota {} }
 
+// True if the client would be within the limits that README.md gives, once it had this filter.
+pub spec fn Quota.allows(self, name: Str, size: Size) -> Bool {
+  (@sizes.has(name) or @sizes.size < 10_000)
+    and @sizes.values().sum() - (@sizes.get(name) else 0) + size <= 2 * 1024 * 1024
+}
+
+// True if this name now has `size`, and every other name has what it had before.
+pub spec fn Quota.has_changed_only(self, before: Quota, name: Str, size: Size?) -> Bool {
+  @sizes.get(name) == size and every other: Text {
+    other == name or @sizes.get(other) == before.sizes.get(other)
+  }
+}
+
 // Makes room for a filter, in place of any with the same name. Returns whether there was one.
 pub fn Quota.reserve(edit self, name: Str, size: Size) -> Bool fails Refusal {
+  claim succeeds == (old self).allows(name, size)
   claim if fails { identical(self, old self) }
-  claim if succeeds { result == (old @sizes).has(name) }
   claim if succeeds {
-    every other: Text {
-      @sizes.has(other) == ((old @sizes).has(other) or other == name)
-    }
+    result == (old @sizes).has(name) and @has_changed_only(old self, name, size)
   }
 
   replaced = @sizes.get(name)
@@ -40,6 +51,9 @@ pub fn Quota.reserve(edit self, name: Str, size: Size) -> Bool fails Refusal {
 
 // Returns whether there was such a filter.
 pub fn Quota.release(edit self, name: Str) -> Bool {
+  claim result == (old @sizes).has(name) and @has_changed_only(old self, name, none)
+  claim if not result { identical(self, old self) }
+
   size = @sizes.swap_remove(name) else return false
   @total_size -= size
   true
