@@ -1,8 +1,8 @@
 // The state that all connections share. It's edited in place, and each call of `Hub` runs to its
 // end before the next begins.
 import tasks
+import ./contradiction { ConsistentFilter, is_consistent }
 import ./event { Event }
-import ./filter { Filter }
 import ./index { ClientId, FilterId, Index }
 import ./outbox { Batch, Delivery, Message, Outbox, is_taken }
 import ./quota { Quota }
@@ -36,6 +36,9 @@ pub type Broker {
   claim every id: FilterId {
     @index.filters.has(id)
       == (@clients.get(id.client) is some(client) and client.quota.sizes.has(id.name))
+  }
+  claim every id: FilterId {
+    if @index.filters.get(id) is some(filter) { is_consistent(filter) }
   }
   claim every id, _ in @clients { id < @next_client }
   // A client's queued events are in order, with none twice and none that's yet to be published. So
@@ -113,15 +116,20 @@ pub fn Broker.leave(edit self, id: ClientId) {
 
 // The reply is queued in the same step as the change. So the events ahead of it in the outbox were
 // matched before the change, and those behind it after.
-pub fn Broker.subscribe(edit self, id: ClientId, name: Str, take filter: Filter, size: Size)
-    fails Refusal {
+pub fn Broker.subscribe(
+  edit self,
+  id: ClientId,
+  name: Str,
+  take checked: ConsistentFilter,
+  size: Size,
+) fails Refusal {
   // A filter is accepted exactly when it's within the client's quota, and is charged at its size.
   claim (old @clients).get(id) is some(client) and succeeds == client.quota.allows(name, size)
   claim if succeeds { @has_charged(old self, id, name, size) }
 
   // One call replaces the whole filter, or changes nothing. No other filter is touched.
   claim if succeeds {
-    identical(@index.filters.get(FilterId { client: id, name }), some(old filter))
+    identical(@index.filters.get(FilterId { client: id, name }), some((old checked).filter))
   }
 
   claim if fails { identical(self, old self) }
@@ -139,7 +147,7 @@ pub fn Broker.subscribe(edit self, id: ClientId, name: Str, take filter: Filter,
 
   edit client = @clients.get(id) else not_connected()
   outcome = if client.quota.reserve(name, size) { "replaced" } else { "subscribed" }
-  @index.put(FilterId { client: id, name }, filter)
+  @index.put(FilterId { client: id, name }, checked.into_filter())
   client.outbox.reply("ok {outcome} {name} after={@event_count}\n")
 }
 

@@ -1,3 +1,4 @@
+import ./contradiction
 import ./event
 import ./syntax
 
@@ -5,7 +6,10 @@ test "a client that leaves twice does no harm" {
   var broker = Broker.new()
   ann = broker.join()
   bob = broker.join()
-  for id in [ann, bob] { broker.subscribe(id, "f", syntax.parse("a = 1"), 5) }
+  for id in [ann, bob] {
+    broker.subscribe(id, "f", contradiction.check(syntax.parse("a = 1")), 5)
+  }
+
   broker.leave(ann)
   broker.leave(ann)
   expect broker.publish(event.parse(`{"a":1}`)).subscribers == 1

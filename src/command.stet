@@ -1,8 +1,6 @@
 // Reads the lines that clients send.
-import json
-import ./contradiction
+import ./contradiction { ConsistentFilter }
 import ./event { Event }
-import ./filter { Filter }
 import ./refusal { Refusal }
 import ./syntax
 
@@ -11,7 +9,7 @@ const name_bytes = ascii_set_where(c => c is 'a'..='z' | 'A'..='Z' | '0'..='9' |
 
 pub type Command =
   | publish(Event)
-  | subscribe(name: Text, filter: Filter, size: Size)
+  | subscribe(name: Text, filter: ConsistentFilter, size: Size)
   | unsubscribe(name: Text)
 
 pub fn parse(line: [u8]) -> Command fails Refusal {
@@ -21,7 +19,7 @@ pub fn parse(line: [u8]) -> Command fails Refusal {
     "publish" => :publish(event.parse(rest))
     "subscribe" => {
       (name, source) = first_word(rest)
-      :subscribe(parse_name(name), parse_filter(source), source.size)
+      :subscribe(parse_name(name), contradiction.check(syntax.parse(source)), source.size)
     }
     "unsubscribe" => :unsubscribe(parse_name(rest))
     else => fail Refusal {
@@ -46,13 +44,4 @@ fn parse_name(name: Str) -> Text fails Refusal {
     code: :bad_name,
     detail: "a name is 1 to {max_name_size} letters, digits, dots, dashes and underscores",
   }
-}
-
-fn parse_filter(source: Str) -> Filter fails Refusal {
-  filter = syntax.parse(source)
-  if contradiction.find(filter) is some(field) {
-    fail Refusal { code: :contradiction, detail: "no value of {json.quote(field)} could match" }
-  }
-
-  filter
 }

@@ -2,18 +2,36 @@
 //
 // If any value passes a field's tests, then so does one that's named by a test or is just past one.
 // So it's enough to try those.
+import json
 import ./filter { Filter, Test }
 import ./number { Rank }
+import ./refusal { Refusal }
 import ./value { Fields, Value }
 
 part proofs/contradiction
 
-// Returns the first field for which no value could satisfy the filter.
-pub fn find(filter: Filter) -> Text? {
-  claim if result is some(field) { not is_satisfiable(filter, field) }
-  claim if result is none {
-    every condition in filter.conditions { is_satisfiable(filter, condition.field) }
+// A filter that has passed the check. The broker takes no other kind.
+pub type ConsistentFilter { pub readonly filter: Filter }
+  claim is_consistent(@filter)
+
+pub fn ConsistentFilter.into_filter(take self) -> Filter { take @filter }
+
+pub fn check(take filter: Filter) -> ConsistentFilter fails Refusal {
+  claim succeeds == is_consistent(old filter)
+  claim if succeeds { identical(result.filter, old filter) }
+  claim if fails { fails Refusal { code: :contradiction, .. } }
+
+  if find(filter) is some(field) {
+    fail Refusal { code: :contradiction, detail: "no value of {json.quote(field)} could match" }
   }
+
+  ConsistentFilter { filter }
+}
+
+// Returns the first field for which no value could satisfy the filter.
+fn find(filter: Filter) -> Text? {
+  claim if result is some(field) { not is_satisfiable(filter, field) }
+  claim (result is none) == is_consistent(filter)
 
   // A filter that some record would match is never refused.
   claim every fields: Fields {
@@ -28,6 +46,10 @@ pub fn find(filter: Filter) -> Text? {
   }
 
   none
+}
+
+pub spec fn is_consistent(filter: Filter) -> Bool {
+  every condition in filter.conditions { is_satisfiable(filter, condition.field) }
 }
 
 pub spec fn is_satisfiable(filter: Filter, field: Str) -> Bool {
