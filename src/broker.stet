@@ -234,6 +234,7 @@ spec fn is_served(
     and after.messages.items() == before.messages.items() + [:event(delivery)]
     and delivery.number == number
     and delivery.record.value == event.record
+    and delivery.names.all_distinct(name => name)
     and every name: Text {
       delivery.names.has(name) == is_match(index, client, name, event.fields)
     }
@@ -284,6 +285,8 @@ spec fn Broker.has_replied(self, before: Broker, id: ClientId, line: [u8]) -> Bo
 }
 
 fn names_by_client(filters: [FilterId]) -> Map<ClientId, List<Text>> {
+  proved require filters.all_distinct(id => id)
+  claim every _, names in result { names.all_distinct(name => name) }
   claim every id: FilterId {
     filters.has(id) == (result.get(id.client) is some(names) and names.has(id.name))
   }

@@ -65,13 +65,22 @@ fn Outbox.push(edit self, take message: Message) {
   @messages.push_back(message)
 }
 
-// True if the batch is the oldest messages, and the rest are left. It has to have at least one, if
-// there were any.
+// True if the batch is the lines of the oldest messages, and the rest are left. It has to have at
+// least one, if there were any.
 pub spec fn is_taken(batch: Batch, before: Outbox, after: Outbox) -> Bool {
   batch.count <= before.messages.size
     and (batch.count > 0 or before.messages.is_empty())
+    and batch.text == before.messages.items()[..batch.count].flat_map(message => line_of(message))
     and after.messages.items() == before.messages.items()[batch.count..]
     and after.first_missed == before.first_missed
+}
+
+// A message as the protocol spells it.
+spec fn line_of(message: Message) -> [u8] {
+  match message {
+    :reply(line) => line
+    :event(it) => "event {it.number} {it.names.sorted().join(",")} {it.record.value}\n"
+  }
 }
 
 pub fn Outbox.take_batch(edit self) -> Batch {
@@ -113,6 +122,8 @@ fn Message.weight(self) -> Int {
 fn add_weights(a: Int, b: Int) -> Int { a.checked_add(b) else panic("an outbox is held in memory") }
 
 fn Message.write_line(self, edit text: Text) {
+  claim text == old text + line_of(self)
+
   match self {
     :reply(line) => text.add(line)
     :event(it) => text.add("event {it.number} {it.names.sorted().join(",")} {it.record.value}\n")
