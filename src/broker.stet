@@ -182,6 +182,9 @@ pub fn Broker.publish(edit self, take event: Event) -> Receipt {
       and is_served(@index, id, old event, @event_count, before.outbox, after.outbox)
   }
 
+  // Each client got one copy or none, so this is the number that got one.
+  claim result.subscribers == queued_count(@clients) - queued_count(old @clients)
+
   @event_count += 1
   found = @index.find(event.fields)
   record = Frozen.of(take event.record)
@@ -191,6 +194,7 @@ pub fn Broker.publish(edit self, take event: Event) -> Receipt {
     invariant identical(@index, old @index)
       and @event_count == old @event_count + 1
       and @next_client == old @next_client
+    invariant subscribers == queued_count(@clients) - queued_count(old @clients)
     invariant every other: ClientId { @clients.has(other) == (old @clients).has(other) }
     invariant every other, before in old @clients {
       @clients.get(other) is some(after)
@@ -238,6 +242,10 @@ spec fn is_served(
     and every name: Text {
       delivery.names.has(name) == is_match(index, client, name, event.fields)
     }
+}
+
+spec fn queued_count(clients: Map<ClientId, Client>) -> Int {
+  clients.entry_list().sum(entry => entry.value.outbox.messages.size)
 }
 
 // True if the events' numbers rise, and none is past `last`.
