@@ -54,6 +54,33 @@ pub type FieldIndex {
   at_most: SortedMap<i128, Users> = SortedMap.new(),
 }
   claim @at_least.is_valid() and @at_most.is_valid()
+  // A comparison goes with its last user, so no event is tested for a filter that has gone.
+  claim every _, users in @equal { not users.is_empty() }
+  claim every _, users in @not_equal { not users.is_empty() }
+  claim every entry in @at_least.entries() { not entry.value.is_empty() }
+  claim every entry in @at_most.entries() { not entry.value.is_empty() }
+
+// The comparisons that are kept. `comparisons_are_in_use` says which those are.
+pub spec fn FieldIndex.comparisons(self) -> [Comparison] {
+  @equal.keys().map(value => Comparison.equal(value))
+    + @not_equal.keys().map(value => Comparison.not_equal(value))
+    + @at_least.entries().map(entry => Comparison.at_least(entry.key))
+    + @at_most.entries().map(entry => Comparison.at_most(entry.key))
+}
+
+pub proof fn comparisons_are_in_use(index: FieldIndex) {
+  claim index.comparisons().all_distinct(comparison => comparison)
+  claim every comparison: Comparison {
+    index.comparisons().has(comparison) == any user: ConditionId { index.lists(comparison, user) }
+  }
+
+  entries_are_listed(index)
+  prove every comparison: Comparison {
+    index.comparisons().has(comparison) == any user: ConditionId { index.lists(comparison, user) }
+  } by {
+    kept_when_in_use(index, comparison)
+  }
+}
 
 pub spec fn FieldIndex.lists(self, comparison: Comparison, user: ConditionId) -> Bool {
   match comparison {
@@ -161,12 +188,27 @@ fn FieldIndex.remove(edit self, comparison: Comparison, user: ConditionId) {
 }
 
 fn remove_from_values(edit values: Map<Value, Users>, value: Value, user: ConditionId) {
+  claim every v: Value {
+    every u: ConditionId {
+      (values.get(v) is some(now) and now.has(u))
+        == ((old values).get(v) is some(was) and was.has(u) and not (v == value and u == user))
+    }
+  }
+
   edit users = values.get(value) else return
   users.swap_remove(user)
   if users.is_empty() { values.swap_remove(value) }
 }
 
 fn remove_from_bounds(edit bounds: SortedMap<i128, Users>, bound: i128, user: ConditionId) {
+  proved require bounds.is_valid()
+  claim every b: i128 {
+    every u: ConditionId {
+      (bounds.get(b) is some(now) and now.has(u))
+        == ((old bounds).get(b) is some(was) and was.has(u) and not (b == bound and u == user))
+    }
+  }
+
   edit users = bounds.get(bound) else return
   users.swap_remove(user)
   if users.is_empty() { _ = bounds.remove(bound) }

@@ -5,7 +5,7 @@
 // A filter matches when all of its conditions have been counted.
 import ./field_index { Comparison, parts_stand_for_test }
 import ./filter { Filter }
-import ./postings { Postings, has_part }
+import ./postings { Postings, comparisons_are_listed, has_part }
 import ./tally { ConditionId, Tally, matched_when_all_counted }
 import ./value { Fields }
 
@@ -35,6 +35,30 @@ pub type Index {
       }
     }
   }
+
+// The comparisons that are kept for a field.
+pub spec fn Index.comparisons_on(self, name: Str) -> [Comparison] { @postings.comparisons_on(name) }
+
+// They're the ones that today's filters make on it, and each is there once however many share it.
+pub proof fn comparisons_are_shared(index: Index, name: Text) {
+  claim index.comparisons_on(name).all_distinct(comparison => comparison)
+  claim every comparison: Comparison {
+    index.comparisons_on(name).has(comparison) == index.makes(name, comparison)
+  } by {
+    listed_when_made(index, name, comparison)
+  }
+
+  comparisons_are_listed(index.postings, name)
+}
+
+// True if some filter makes this comparison on this field.
+pub spec fn Index.makes(self, name: Text, comparison: Comparison) -> Bool {
+  any slot in 0..@filters.size {
+    any position in 0..@filters.value_at(slot).conditions.size {
+      has_part(@filters.value_at(slot), position, name, comparison)
+    }
+  }
+}
 
 pub data Found { matches: List<FilterId>, comparisons: Int }
 

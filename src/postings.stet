@@ -1,5 +1,5 @@
 // The comparisons of every filter, by field. A filter is known here only by its slot.
-import ./field_index { Comparison, FieldIndex }
+import ./field_index { Comparison, FieldIndex, comparisons_are_in_use }
 import ./filter { Condition, Filter }
 import ./tally { ConditionId, Tally }
 import ./value { Fields, Value }
@@ -8,6 +8,20 @@ pub type Postings { fields: Map<Text, FieldIndex> = Map() }
 
 pub spec fn Postings.lists(self, name: Str, comparison: Comparison, user: ConditionId) -> Bool {
   @fields.get(name) is some(field) and field.lists(comparison, user)
+}
+
+pub spec fn Postings.comparisons_on(self, name: Str) -> [Comparison] {
+  if @fields.get(name) is some(field) { field.comparisons() } else { [] }
+}
+
+pub proof fn comparisons_are_listed(postings: Postings, name: Str) {
+  claim postings.comparisons_on(name).all_distinct(comparison => comparison)
+  claim every comparison: Comparison {
+    postings.comparisons_on(name).has(comparison)
+      == any user: ConditionId { postings.lists(name, comparison, user) }
+  }
+
+  if postings.fields.get(name) is some(field) { comparisons_are_in_use(field) }
 }
 
 // True if the condition at `position` in the filter is on this field, and has this comparison.

@@ -59,3 +59,20 @@ proof fn kinds_are_all(index: FieldIndex, value: Value, user: ConditionId) {
 
   entries_are_listed(index)
 }
+
+proof fn kept_when_in_use(index: FieldIndex, comparison: Comparison) {
+  claim index.comparisons().has(comparison)
+    == any user: ConditionId { index.lists(comparison, user) }
+
+  entries_are_listed(index)
+  found = match comparison {
+    :equal(value) => index.equal.get(value)
+    :not_equal(value) => index.not_equal.get(value)
+    :at_least(bound) => index.at_least.get(bound)
+    :at_most(bound) => index.at_most.get(bound)
+  }
+
+  prove index.comparisons().has(comparison) == (found is not none)
+  users = found else return
+  prove index.lists(comparison, users.keys()[0])
+}

@@ -29,3 +29,15 @@ proof fn matched_when_it_matches(index: Index, record: Fields, tally: Tally, slo
 
   matched_when_all_counted(tally, slot)
 }
+
+proof fn listed_when_made(index: Index, name: Text, comparison: Comparison) {
+  claim index.comparisons_on(name).has(comparison) == index.makes(name, comparison)
+
+  comparisons_are_listed(index.postings, name)
+  prove every slot in 0..index.filters.size {
+    every position in 0..index.filters.value_at(slot).conditions.size {
+      has_part(index.filters.value_at(slot), position, name, comparison)
+        == index.postings.lists(name, comparison, ConditionId { slot, position })
+    }
+  }
+}
