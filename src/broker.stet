@@ -184,6 +184,7 @@ pub fn Broker.publish(edit self, take event: Event) -> Receipt {
 
   // Each client got one copy or none, so this is the number that got one.
   claim result.subscribers == queued_count(@clients) - queued_count(old @clients)
+  claim result.comparisons == @index.tests_for((old event).fields)
 
   @event_count += 1
   found = @index.find(event.fields)

@@ -31,6 +31,24 @@ pub spec fn Comparison.is_part_of(self, test: Test) -> Bool {
   }
 }
 
+// How many tests it takes to settle these comparisons for a value, as README.md counts them.
+pub spec fn tests_needed(comparisons: [Comparison], value: Value) -> Int {
+  lookups = Int(comparisons.any(it => it is :equal(_)))
+  exclusions = comparisons.count(it => it is :not_equal(_))
+  if value is not :number(_) { return lookups + exclusions }
+
+  // Each bound that holds is tested, and so is one that doesn't, if there is one.
+  lower = min(
+    comparisons.count(it => it is :at_least(_) and it.holds(value)) + 1,
+    comparisons.count(it => it is :at_least(_)),
+  )
+  upper = min(
+    comparisons.count(it => it is :at_most(_) and it.holds(value)) + 1,
+    comparisons.count(it => it is :at_most(_)),
+  )
+  lookups + exclusions + lower + upper
+}
+
 // Breaks a test into comparisons.
 fn comparisons_of(test: Test) -> List<Comparison> {
   claim every comparison: Comparison { result.has(comparison) == comparison.is_part_of(test) }
@@ -233,7 +251,10 @@ pub fn FieldIndex.count_satisfied(self, value: Value, edit tally: Tally) -> Int 
     tally.has_counted(user) == ((old tally).has_counted(user) or @satisfies(value, user))
   }
 
+  claim result == tests_needed(@comparisons(), value)
+
   proof entries_are_listed(self)
+  proof tests_by_kind(self, value)
   prove every user: ConditionId { @satisfies(value, user) == @satisfies_by_kind(value, user) } by {
     kinds_are_all(self, value, user)
   }
@@ -259,6 +280,8 @@ fn FieldIndex.count_equal(self, value: Value, edit tally: Tally) -> Size {
     tally.has_counted(user) == ((old tally).has_counted(user) or @lists(:equal(value), user))
   }
 
+  claim result == Int(not @equal.is_empty())
+
   if @equal.is_empty() { return 0 }
   if @equal.get(value) is some(users) { tally.count(users) }
   1
@@ -281,6 +304,8 @@ fn FieldIndex.count_not_equal(self, value: Value, edit tally: Tally) -> Size {
   claim every user: ConditionId {
     tally.has_counted(user) == ((old tally).has_counted(user) or @is_unequal(value, user))
   }
+
+  claim result == @not_equal.size
 
   for other, users in @not_equal {
     invariant every user: ConditionId {
@@ -315,8 +340,11 @@ fn FieldIndex.count_at_least(self, rank: i128, edit tally: Tally) -> Size {
     tally.has_counted(user) == ((old tally).has_counted(user) or @is_at_least(rank, user))
   }
 
+  claim result == @lower_bounds_tried(rank)
+
   var comparisons: Size = 0
   for entry in @at_least.iter() {
+    invariant every i in 0..comparisons { rank >= @at_least.entries()[i].key }
     invariant comparisons <= @at_least.size
       and identical(_rest.remaining(), @at_least.entries()[comparisons..])
     invariant every user: ConditionId {
@@ -350,6 +378,8 @@ fn FieldIndex.count_at_most(self, rank: i128, edit tally: Tally) -> Size {
   claim every user: ConditionId {
     tally.has_counted(user) == ((old tally).has_counted(user) or @is_at_most(rank, user))
   }
+
+  claim result == @upper_bounds_tried(rank)
 
   var comparisons: Size = 0
   for entry in @at_most.iter().descending() {

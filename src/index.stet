@@ -3,7 +3,7 @@
 // Every filter is broken into simple comparisons, which are indexed by field. A record's values
 // find the comparisons that they satisfy, and each of those counts toward the filters that use it.
 // A filter matches when all of its conditions have been counted.
-import ./field_index { Comparison, parts_stand_for_test }
+import ./field_index { Comparison, parts_stand_for_test, tests_needed }
 import ./filter { Filter }
 import ./postings { Postings, comparisons_are_listed, has_part }
 import ./tally { ConditionId, Tally, matched_when_all_counted }
@@ -60,6 +60,11 @@ pub spec fn Index.makes(self, name: Text, comparison: Comparison) -> Bool {
   }
 }
 
+// How many tests the record's values need, in all.
+pub spec fn Index.tests_for(self, record: Fields) -> Int {
+  record.entry_list().sum(field => tests_needed(@comparisons_on(field.key), field.value))
+}
+
 pub data Found { matches: List<FilterId>, comparisons: Int }
 
 pub fn Index.new() -> Index {
@@ -109,6 +114,7 @@ pub fn Index.find(self, record: Fields) -> Found {
   }
 
   claim result.matches.all_distinct(id => id)
+  claim result.comparisons == @tests_for(record)
 
   proof conditions_are_hit_once(self, record)
   prove every user: ConditionId { @postings.satisfies(record, user) == @holds(record, user) } by {

@@ -1,5 +1,5 @@
 // The comparisons of every filter, by field. A filter is known here only by its slot.
-import ./field_index { Comparison, FieldIndex, comparisons_are_in_use }
+import ./field_index { Comparison, FieldIndex, comparisons_are_in_use, tests_needed }
 import ./filter { Condition, Filter }
 import ./tally { ConditionId, Tally }
 import ./value { Fields, Value }
@@ -150,6 +150,9 @@ pub fn Postings.count_satisfied(self, record: Fields, edit tally: Tally) -> Int 
   claim every user: ConditionId {
     tally.has_counted(user) == ((old tally).has_counted(user) or @satisfies(record, user))
   }
+
+  claim result
+    == record.entry_list().sum(field => tests_needed(@comparisons_on(field.key), field.value))
 
   var comparisons = 0
   for name, value in record {

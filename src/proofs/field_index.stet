@@ -76,3 +76,36 @@ proof fn kept_when_in_use(index: FieldIndex, comparison: Comparison) {
   users = found else return
   prove index.lists(comparison, users.keys()[0])
 }
+
+spec fn FieldIndex.lower_bounds_tried(self, rank: i128) -> Int {
+  min(@at_least.entries().count(entry => rank >= entry.key) + 1, @at_least.size)
+}
+
+spec fn FieldIndex.upper_bounds_tried(self, rank: i128) -> Int {
+  min(@at_most.entries().count(entry => rank <= entry.key) + 1, @at_most.size)
+}
+
+proof fn tests_by_kind(index: FieldIndex, value: Value) {
+  claim tests_needed(index.comparisons(), value)
+    == Int(not index.equal.is_empty())
+      + index.not_equal.size
+      + if value is :number(rank) {
+        index.lower_bounds_tried(rank) + index.upper_bounds_tried(rank)
+      } else {
+        0
+      }
+
+  all = index.comparisons()
+  prove all.any(it => it is :equal(_)) == not index.equal.is_empty() by {
+    prove if not index.equal.is_empty() { all[0] is :equal(_) }
+  }
+
+  prove all.count(it => it is :not_equal(_)) == index.not_equal.size
+  prove all.count(it => it is :at_least(_)) == index.at_least.size
+  prove all.count(it => it is :at_most(_)) == index.at_most.size
+  :number(rank) = value else return
+  prove all.count(it => it is :at_least(_) and it.holds(value))
+    == index.at_least.entries().count(entry => rank >= entry.key)
+  prove all.count(it => it is :at_most(_) and it.holds(value))
+    == index.at_most.entries().count(entry => rank <= entry.key)
+}
