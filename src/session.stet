@@ -29,6 +29,12 @@ pub const options: listener.Options = listener.Options {
 unique type Membership { client: ClientId } cleanup Hub.leave(client)
 
 pub fn serve(edit connection: listener.Connection) {
+  // There's no way round the claims on `send_waiting` and `run`.
+  claim never uses Hub.take_output except [send_waiting]
+  claim never uses Hub.publish except [run]
+  claim never uses Hub.subscribe except [run]
+  claim never uses Hub.unsubscribe except [run]
+
   member = Membership { client: Hub.join() }
   reason = converse(edit connection, member.client)
   send_waiting(edit connection, member.client)
@@ -73,6 +79,17 @@ fn read_line_or_output(edit connection: listener.Connection, client: ClientId) -
 // Sends what's waiting now. It doesn't go on until the outbox is empty, or a steady stream of
 // events would keep the client's commands from being read.
 fn send_waiting(edit connection: listener.Connection, client: ClientId) {
+  // Each batch is taken from this client's outbox, and is sent once, before the next is taken.
+  claim before Hub.take_output(id) {
+    id == client and Hub.take_output.calls.size == listener.Connection.send_while_reading.calls.size
+  }
+
+  claim before listener.Connection.send_while_reading(_, text, _) {
+    last Hub.take_output returned batch and text == batch.text
+  }
+
+  claim Hub.take_output.calls.size == listener.Connection.send_while_reading.calls.size
+
   var unsent: Int = Hub.waiting_count(client)
   while unsent > 0 {
     batch = Hub.take_output(client)
@@ -82,6 +99,34 @@ fn send_waiting(edit connection: listener.Connection, client: ClientId) {
 }
 
 fn run(client: ClientId, line: [u8]) fails Refusal {
+  // The broker is given just what the line says, and nothing new while memory is short.
+  claim before Hub.publish(event) {
+    last command.parse(line) returned :publish(parsed)
+      and identical(event, parsed)
+      and last config.has_memory_for_growth returned true
+  }
+
+  claim before Hub.subscribe(id, name, filter, size) {
+    id == client
+      and last command.parse(line) returned parsed
+      and identical(parsed, :subscribe(name, filter, size))
+      and last config.has_memory_for_growth returned true
+  }
+
+  claim before Hub.unsubscribe(id, name) {
+    id == client and last command.parse(line) returned :unsubscribe(parsed) and name == parsed
+  }
+
+  // A command that can be read reaches the broker once, unless it adds data while memory is short.
+  claim Hub.publish.calls.size + Hub.subscribe.calls.size + Hub.unsubscribe.calls.size
+    == Int(command.parse returned _ and not config.has_memory_for_growth returned false)
+  claim after command.parse returned :unsubscribe(_) { Hub.unsubscribe called }
+
+  // A publisher is told what's in its receipt.
+  claim after Hub.publish returned receipt {
+    any Hub.reply(id, reply) returned _ { id == client and reply == line_of(receipt) }
+  }
+
   if line.trim().is_empty() { return }
   match take command.parse(line) {
     :publish(event) => {
@@ -98,6 +143,11 @@ fn run(client: ClientId, line: [u8]) fails Refusal {
     }
     :unsubscribe(name) => Hub.unsubscribe(client, name)
   }
+}
+
+spec fn line_of(receipt: Receipt) -> [u8] {
+  Receipt { number, subscribers, comparisons } = receipt
+  "ok published event={number} subscribers={subscribers} comparisons={comparisons}\n"
 }
 
 // Filters and outboxes are shared state, which the listener's limits don't cover.
