@@ -1,38 +1,11 @@
 // Runs the built broker on real sockets, with thousands of filters and with the largest inputs.
-import exec
 import net
 import random
-import settings
-import unix
-import server/listener
+import ./harness { Client, with_broker }
 
 const subscriber_count = 100
 const filters_each = 200
 const event_count = 500
-
-type Client { socket: net.Conn, connection: listener.Connection }
-
-fn Client.new(port: net.Port) -> Client {
-  socket = net.connect("127.0.0.1", port)
-  connection = listener.wrap_outgoing(socket.id(), 60s)
-  Client { socket, connection }
-}
-
-fn Client.send(edit self, line: Str) { @connection.send("{line}\n") }
-
-fn Client.check_next(edit self, start: Str) -> Text {
-  line = @connection.read_line(1 << 20).utf8_lossy()
-  if not line.starts_with(start) {
-    panic("expected {start.first_bytes(200)}, and got {line.first_bytes(200)}")
-  }
-
-  line
-}
-
-fn Client.ask(edit self, line: Str, reply_start: Str) {
-  @send(line)
-  _ = @check_next(reply_start)
-}
 
 // This is the plain version of the filters that are sent, and shares no code with the broker.
 data Wish { floor: Int, regions: [Int; 3], unwanted_shop: Int }
@@ -112,19 +85,8 @@ fn check_largest_inputs(port: net.Port) {
 }
 
 fn main() {
-  program = Env.get("PROGRAM") else panic("PROGRAM isn't set")
-  port = settings.port("PORT") else panic("PORT isn't set")
-  command = exec.any_program(program, ["--listen", "127.0.0.1:{port}"])
-  :started(server) = exec.start(command, exec.Start { output: :pipe, error: :inherit })
-    else panic("the server didn't start")
-  if Exec.stream(server, :output)?.next() is none { panic("the server didn't start") }
-
-  check_many_filters(port)
-  check_largest_inputs(port)
-
-  // On Windows, :term is a kill.
-  stopped = exec.stop(server, :term, 10s)
-  if stopped is not :exited(0) and Process.system() is not :windows {
-    panic("the server didn't stop cleanly")
-  }
+  with_broker([], port => {
+    check_many_filters(port)
+    check_largest_inputs(port)
+  })
 }

@@ -1,0 +1,47 @@
+// Starts the built broker for a script, and talks to it on real sockets.
+import exec
+import net
+import settings
+import unix
+import server/listener
+
+pub type Client { socket: net.Conn, connection: listener.Connection }
+
+pub fn Client.new(port: net.Port) -> Client {
+  socket = net.connect("127.0.0.1", port)
+  connection = listener.wrap_outgoing(socket.id(), 60s)
+  Client { socket, connection }
+}
+
+pub fn Client.send(edit self, line: Str) { @connection.send("{line}\n") }
+
+pub fn Client.check_next(edit self, start: Str) -> Text {
+  line = @connection.read_line(1 << 20).utf8_lossy()
+  if not line.starts_with(start) {
+    panic("expected {start.first_bytes(200)}, and got {line.first_bytes(200)}")
+  }
+
+  line
+}
+
+pub fn Client.ask(edit self, line: Str, reply_start: Str) {
+  @send(line)
+  _ = @check_next(reply_start)
+}
+
+pub fn with_broker<E>(variables: List<exec.EnvVar>, check: fn(net.Port) fails E) {
+  program = Env.get("PROGRAM") else panic("PROGRAM isn't set")
+  port = settings.port("PORT") else panic("PORT isn't set")
+  command = exec.any_program(program, ["--listen", "127.0.0.1:{port}"])
+  start = exec.Start { output: :pipe, error: :inherit, settings: variables }
+  :started(server) = exec.start(command, start) else panic("the server didn't start")
+  if Exec.stream(server, :output)?.next() is none { panic("the server didn't start") }
+
+  check(port)
+
+  // On Windows, :term is a kill.
+  stopped = exec.stop(server, :term, 10s)
+  if stopped is not :exited(0) and Process.system() is not :windows {
+    panic("the server didn't stop cleanly")
+  }
+}

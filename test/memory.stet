@@ -1,0 +1,127 @@
+// Runs the built broker short of memory, and checks what it refuses and that it recovers.
+import exec
+import net
+import tasks
+import ./harness { Client, with_broker }
+
+const full = "error full the broker is short of memory"
+const padding = "x".repeat(50_000)
+
+// This many connections run out of memory before they run out of quota.
+const filler_count = 24
+
+type Publisher { client: Client, event_count: Int = 0 }
+
+// Returns the number of subscribers, or none if memory is short. A refused event takes no number.
+fn Publisher.publish(edit self, record: Str) -> Int? {
+  @client.send("publish {record}")
+  reply = @client.check_next("")
+  if reply == full { return none }
+  @event_count += 1
+  rest = reply.strip_prefix("ok published event={@event_count} subscribers=")
+    else panic("event {@event_count} got {reply}")
+  rest.cut(' ').0.to_int() else panic("no count in {reply}")
+}
+
+// Publishes until that's refused, and returns how many events were accepted. Each has to be queued
+// for `copies` subscribers, so this ends in a panic if the outboxes fill before memory does.
+fn Publisher.fill_memory(edit self, copies: Int, record: fn(Int) -> Text) -> Int {
+  var count = 0
+  while @publish(record(count)) is some(subscribers) {
+    if subscribers != copies { panic("event {@event_count} had {subscribers} subscribers") }
+    count += 1
+  }
+
+  count
+}
+
+// The broker takes a moment to notice that subscribers have gone.
+fn Publisher.wait_until_alone(edit self) {
+  for _ in 0..1000 {
+    if @publish(`{"anyone":true}`) == 0 { return }
+    _ = tasks.sleep(20ms)
+  }
+
+  panic("the broker didn't recover when its subscribers left")
+}
+
+fn subscribe_many(port: net.Port, count: Int, filter: fn(Int) -> Text) -> List<Client> {
+  var clients = List<Client>()
+  for i in 0..count {
+    var client = Client(port)
+    client.ask("subscribe f {filter(i)}", "ok subscribed f ")
+    client.ask("subscribe probe anyone = true", "ok subscribed probe ")
+    clients.push(client)
+  }
+
+  clients
+}
+
+// Adds large filters until one is refused, removes them again, and returns how many there was room
+// for. Unlike events, filters can't hide in the system's socket buffers.
+fn measure_room(port: net.Port) -> Int {
+  var clients = List<Client>()
+  for _ in 0..filler_count { clients.push(Client(port)) }
+  var count = 0
+  loop {
+    edit client = clients[count % filler_count]
+    client.send("subscribe f{count} a = \"{count}{padding}\"")
+    reply = client.check_next("")
+    if reply == full { break }
+    if not reply.starts_with("ok subscribed f{count} ") { panic("filter {count} got {reply}") }
+    count += 1
+  }
+
+  clients[count % filler_count].ask("unsubscribe f{count}", "error no_such_filter ")
+  for i in 0..count {
+    clients[i % filler_count].ask("unsubscribe f{i}", "ok unsubscribed f{i} ")
+  }
+
+  count
+}
+
+// A tenth is allowed for the connections that are open, and for memory that's left in pieces.
+fn check_room(port: net.Port, at_first: Int, when: Str) {
+  room = measure_room(port)
+  if room * 10 < at_first * 9 {
+    panic("{when}, {room} filters fit, where {at_first} did before")
+  }
+}
+
+fn large_record(at: Int) -> Text { "\{\"to\":{at % 40},\"padding\":\"{padding}\"}" }
+
+// Forty subscribers stop reading, and each is sent events of its own. None of those is lost.
+fn check_catching_up(port: net.Port, edit publisher: Publisher, room: Int) {
+  var subscribers = subscribe_many(port, 40, i => "to = {i}")
+  first = publisher.event_count + 1
+  for at in 0..publisher.fill_memory(1, large_record) {
+    _ = subscribers[at % 40].check_next("event {first + at} f {large_record(at)}")
+  }
+
+  if publisher.publish(large_record(0)) != 1 { panic("the broker didn't recover") }
+  _ = subscribers[0].check_next("event {publisher.event_count} f {large_record(0)}")
+  check_room(port, room, "once the subscribers had caught up")
+}
+
+fn fill_and_leave(port: net.Port, edit publisher: Publisher) {
+  _subscribers = subscribe_many(port, 40, i => "to = {i}")
+  _ = publisher.fill_memory(1, large_record)
+}
+
+fn main() {
+  with_broker([exec.EnvVar { name: "STET_MEMORY", value: "64M" }], port => {
+    var publisher = Publisher { client: Client(port) }
+
+    // 70% of the memory is 45 MB, and a filter takes at least 50 KB.
+    room = measure_room(port)
+    if not (200 <= room <= 940) { panic("there was room for {room} filters") }
+    check_room(port, room, "once the filters had been removed")
+
+    check_catching_up(port, edit publisher, room)
+    publisher.wait_until_alone()
+
+    fill_and_leave(port, edit publisher)
+    publisher.wait_until_alone()
+    check_room(port, room, "once the subscribers had left")
+  })
+}
