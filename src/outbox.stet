@@ -10,6 +10,9 @@ const max_backlog = 16 << 20
 // Roughly what a message or a name takes in memory, besides its text.
 const overhead = 64
 
+// A queue that has never been longer than this keeps its memory.
+const short_queue = 256
+
 // One client's copy of an event. `names` are its filters that matched. All copies share the record.
 pub data Delivery { number: Size, names: List<Text>, record: Frozen<Text> }
 
@@ -19,6 +22,7 @@ pub type Outbox {
   pub readonly messages: Deque<Message> = Deque(),
   backlog: Int = 0,                         // The total weight of the messages.
   pub readonly first_missed: Size? = none,  // The first event for which there was no room.
+  longest: Size = 0,                        // The most messages since the queue was last shrunk.
 }
   claim @backlog == @messages.items().sum(message => exact_weight(message))
 
@@ -63,6 +67,7 @@ pub fn Outbox.offer(edit self, take delivery: Delivery) -> Bool {
 fn Outbox.push(edit self, take message: Message) {
   @backlog = add_weights(@backlog, message.weight())
   @messages.push_back(message)
+  @longest = max(@longest, @messages.size)
 }
 
 // True if the batch is the lines of the oldest messages, and the rest are left. It has to have at
@@ -91,6 +96,12 @@ pub fn Outbox.take_batch(edit self) -> Batch {
     @backlog -= message.weight()
     message.write_line(edit batch.text)
     batch.count += 1
+  }
+
+  // Otherwise clients that once fell behind could keep the broker short of memory for good.
+  if @longest > short_queue and @messages.size < @longest / 4 {
+    @messages.shrink_to_fit()
+    @longest = @messages.size
   }
 
   batch

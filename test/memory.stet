@@ -103,6 +103,18 @@ fn check_catching_up(port: net.Port, edit publisher: Publisher, room: Int) {
   check_room(port, room, "once the subscribers had caught up")
 }
 
+// Small events make long queues, whose memory has to come back while their clients stay connected.
+fn check_long_queues(port: net.Port, edit publisher: Publisher, room: Int) {
+  var subscribers = subscribe_many(port, 40, _ => "a = 1")
+  first = publisher.event_count + 1
+  count = publisher.fill_memory(40, _ => `{"a":1}`)
+  for edit subscriber in subscribers {
+    for at in 0..count { _ = subscriber.check_next("event {first + at} f \{\"a\":1}") }
+  }
+
+  check_room(port, room, "once the long queues were empty")
+}
+
 fn fill_and_leave(port: net.Port, edit publisher: Publisher) {
   _subscribers = subscribe_many(port, 40, i => "to = {i}")
   _ = publisher.fill_memory(1, large_record)
@@ -118,6 +130,9 @@ fn main() {
     check_room(port, room, "once the filters had been removed")
 
     check_catching_up(port, edit publisher, room)
+    publisher.wait_until_alone()
+
+    check_long_queues(port, edit publisher, room)
     publisher.wait_until_alone()
 
     fill_and_leave(port, edit publisher)
