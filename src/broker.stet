@@ -4,7 +4,7 @@ import tasks
 import ./contradiction { ConsistentFilter, is_consistent }
 import ./event { Event }
 import ./index { ClientId, FilterId, Index }
-import ./outbox { Batch, Delivery, Message, Outbox, is_taken }
+import ./outbox { Batch, Delivery, Message, Outbox, is_taken, overhead }
 import ./quota { Quota }
 import ./refusal { Refusal }
 import ./value { Fields }
@@ -21,6 +21,7 @@ pub shared port Hub = Broker {
   has_filters,
   waiting_count,
   first_missed,
+  growth_reserve,
   take_output,
 }
 
@@ -31,7 +32,9 @@ pub type Broker {
   index: Index = Index.new(),
   next_client: ClientId = 0,
   event_count: Size = 0,
+  queued: Size = 0,  // The number of messages in all of the outboxes.
 }
+  claim @queued == queued_count(@clients)
   // The index has the filters of the clients that are connected, and no others.
   claim every id: FilterId {
     @index.filters.has(id)
@@ -101,6 +104,7 @@ pub fn Broker.leave(edit self, id: ClientId) {
   }
 
   client = @clients.swap_remove(id) else return
+  @queued -= client.outbox.messages.size
   for name, _ in client.quota.sizes {
     invariant every filter: FilterId {
       if filter.client == id {
@@ -149,6 +153,7 @@ pub fn Broker.subscribe(
   outcome = if client.quota.reserve(name, size) { "replaced" } else { "subscribed" }
   @index.put(FilterId { client: id, name }, checked.into_filter())
   client.outbox.reply("ok {outcome} {name} after={@event_count}\n")
+  @queued += 1
 }
 
 pub fn Broker.unsubscribe(edit self, id: ClientId, name: Str) fails Refusal {
@@ -171,6 +176,7 @@ pub fn Broker.unsubscribe(edit self, id: ClientId, name: Str) fails Refusal {
 
   @index.remove(FilterId { client: id, name })
   client.outbox.reply("ok unsubscribed {name} after={@event_count}\n")
+  @queued += 1
 }
 
 // Numbers the event, from 1, and queues one copy for each client with a filter that it matches.
@@ -195,7 +201,7 @@ pub fn Broker.publish(edit self, take event: Event) -> Receipt {
     invariant identical(@index, old @index)
       and @event_count == old @event_count + 1
       and @next_client == old @next_client
-    invariant subscribers == queued_count(@clients) - queued_count(old @clients)
+    invariant @queued == queued_count(@clients) and @queued == old @queued + subscribers
     invariant every other: ClientId { @clients.has(other) == (old @clients).has(other) }
     invariant every other, before in old @clients {
       @clients.get(other) is some(after)
@@ -208,7 +214,11 @@ pub fn Broker.publish(edit self, take event: Event) -> Receipt {
     }
 
     edit client = @clients.get(id) else not_connected()
-    if client.outbox.offer(Delivery { number: @event_count, names, record }) { subscribers += 1 }
+    if client.outbox.offer(Delivery { number: @event_count, names, record }) {
+      subscribers += 1
+      @queued += 1
+    }
+
     output_signal(id).wake_all()
   }
 
@@ -315,6 +325,7 @@ pub fn Broker.reply(edit self, id: ClientId, line: Str) {
 
   edit client = @clients.get(id) else not_connected()
   client.outbox.reply(line)
+  @queued += 1
 }
 
 pub fn Broker.has_filters(self, id: ClientId) -> Bool { not @client(id).quota.sizes.is_empty() }
@@ -323,6 +334,9 @@ pub fn Broker.waiting_count(self, id: ClientId) -> Size { @client(id).outbox.mes
 
 pub fn Broker.first_missed(self, id: ClientId) -> Size? { @client(id).outbox.first_missed }
 
+// The memory to keep free. A queue that's full doubles, and one event can do that to all of them.
+pub fn Broker.growth_reserve(self) -> Int { @queued * overhead }
+
 pub fn Broker.take_output(edit self, id: ClientId) -> Batch {
   claim identical(@index, old @index) and @has_same_clients_except(old self, id)
   claim (old @clients).get(id) is some(before)
@@ -330,7 +344,9 @@ pub fn Broker.take_output(edit self, id: ClientId) -> Batch {
     and is_taken(result, before.outbox, after.outbox)
 
   edit client = @clients.get(id) else not_connected()
-  client.outbox.take_batch()
+  batch = client.outbox.take_batch()
+  @queued -= batch.count
+  batch
 }
 
 fn Broker.client(self, id: ClientId) -> read Client { @clients.get(id) else not_connected() }

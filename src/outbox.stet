@@ -8,7 +8,7 @@ const batch_size = 64 << 10
 const max_backlog = 16 << 20
 
 // Roughly what a message or a name takes in memory, besides its text.
-const overhead = 64
+pub const overhead = 64
 
 // A queue that has never been longer than this keeps its memory.
 const short_queue = 256

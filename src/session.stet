@@ -152,7 +152,7 @@ spec fn line_of(receipt: Receipt) -> [u8] {
 
 // Filters and outboxes are shared state, which the listener's limits don't cover.
 fn check_memory() fails Refusal {
-  if not config.has_memory_for_growth() {
+  if not config.has_memory_for_growth(Hub.growth_reserve()) {
     fail Refusal { code: :full, detail: "the broker is short of memory" }
   }
 }

@@ -115,6 +115,17 @@ fn check_long_queues(port: net.Port, edit publisher: Publisher, room: Int) {
   check_room(port, room, "once the long queues were empty")
 }
 
+// These queues are equally long, so one event makes them all double their memory. With some
+// numbers of subscribers, that comes just before memory is short, and there has to be room for it.
+fn check_doubling(port: net.Port, edit publisher: Publisher, count: Int) {
+  _subscribers = subscribe_many(port, count, _ => "to = 0")
+
+  // The first events are large, to fill the sockets.
+  _ = publisher.fill_memory(count, at => if at < 40 { large_record(0) } else { `{"to":0}` })
+  var newcomer = Client(port)
+  newcomer.ask("unsubscribe f", "error no_such_filter ")
+}
+
 fn fill_and_leave(port: net.Port, edit publisher: Publisher) {
   _subscribers = subscribe_many(port, 40, i => "to = {i}")
   _ = publisher.fill_memory(1, large_record)
@@ -134,6 +145,11 @@ fn main() {
 
     check_long_queues(port, edit publisher, room)
     publisher.wait_until_alone()
+
+    for count in 40..80 by 4 {
+      check_doubling(port, edit publisher, count)
+      publisher.wait_until_alone()
+    }
 
     fill_and_leave(port, edit publisher)
     publisher.wait_until_alone()
