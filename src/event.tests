@@ -35,3 +35,23 @@ test "a refusal is one line, whatever the record holds" {
 
   expect false
 }
+
+test "a record can be 100 levels deep" {
+  expect parse("\{\"a\":{"[".repeat(99)}{"]".repeat(99)}}") succeeds
+  expect parse("\{\"a\":{"[".repeat(100)}{"]".repeat(100)}}") fails Refusal {
+    code: :bad_record,
+    ..,
+  }
+}
+
+test "a field can't be repeated by spelling it another way" {
+  source = each(`{"a":1,"\u0061":2}`, `{"\ud800":1,"\udc00":2}`, `{"a":null,"a":1}`)
+  expect parse(source) fails Refusal { code: :bad_record, .. }
+}
+
+test "a record that's passed on is one line, and has the fields that were matched" (text: Str) {
+  quoted = json.quote(text)
+  event = parse("\{{quoted}:\r\n{quoted}}")
+  expect event.record.bytes.all(byte => byte >= ' ')
+  expect event.fields[text] == :text(text) and parse(event.record).fields == event.fields
+}

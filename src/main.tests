@@ -236,3 +236,42 @@ test "events still arrive during an unfinished line, which has a minute to end" 
     expect receive("ann") == ["error idle nothing was sent for too long"]
   })
 }
+
+test "a subscriber that reads nothing for a minute is dropped, and its filters go" with scenarios {
+  record = "\{\"a\":1,\"padding\":\"{"x".repeat(60_000)}\"}"
+  with_server(() => {
+    _ = send("slow", "subscribe f a = 1")
+    for number in 1..=5 {
+      expect send("shop", "publish {record}") == [published(number, 1, 1)]
+    }
+
+    wait(50s)
+    expect send("shop", `publish {"a":1}`) == [published(6, 1, 1)]
+    wait(20s)
+    expect send("shop", `publish {"a":1}`) == [published(7, 0, 0)]
+    expect write_bytes("slow", "", 1s).is_closed()
+  })
+}
+
+test "a filter that's removed while events arrive ends between two of them" with scenarios {
+  with_server(() => {
+    _ = send("ann", "subscribe f a = 1")
+    replies = simulate(only: [], () => tasks.map_index(5, i => {
+      if i == 2 { send("ann", "unsubscribe f") } else { send("shop-{i}", `publish {"a":1}`) }
+    }))
+
+    after = replies.count(lines => lines[0].contains(" subscribers=1 "))
+    events = List.filled_by(after, i => "event {i + 1} f \{\"a\":1}")
+    expect replies[2] + receive("ann") == events + ["ok unsubscribed f after={after}"]
+  })
+}
+
+test "a name can have 64 bytes, and a line has to be UTF-8" with scenarios {
+  with_server(() => {
+    name = "aZ09._-x".repeat(8)
+    expect send("ann", "subscribe {name} a = 1") == ["ok subscribed {name} after=0"]
+    reply = write_bytes("ann", concat(["subscribe f a = \"", [0xff], "\"\n"]), 1s)
+    expect reply.bytes() == "error bad_command a line has to be UTF-8\n"
+    expect reply.is_closed()
+  })
+}

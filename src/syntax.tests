@@ -79,3 +79,17 @@ test "a damaged filter is read or refused in one line" (at: u8, inserted: Str, c
   end = min(start + Int(cut) % 4, source.size)
   expect error_in("{source[..start]}{inserted}{source[end..]}").bytes.all(byte => byte >= ' ')
 }
+
+test "texts are compared byte for byte, and half a surrogate pair is U+FFFD on both sides" {
+  expect not matches(`a = "\u00e9"`, `{"a":"e\u0301"}`)
+  expect matches(`a = "\ud83d\ude00"`, `{"a":"😀"}`)
+  expect matches("a = {each(`"\ud800"`, `"\ufffd"`)}", each(`{"a":"\udc00"}`, `{"a":"\ufffd"}`))
+}
+
+test "neither a filter nor a record rounds its numbers" {
+  nearly_one = "0.{"9".repeat(34)}"
+  expect matches("a < 1", "\{\"a\":{nearly_one}}") and matches("a > {nearly_one}", `{"a":1}`)
+  expect not matches("a = 9007199254740993", `{"a":9007199254740992}`)
+  expect matches("a > 0 and b > 1e998", `{"a":1e-999,"b":1e999}`)
+  expect error_in("a > {nearly_one}9") != "accepted"
+}
