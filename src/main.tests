@@ -1,6 +1,7 @@
 // These tests run the real main on a simulated network and clock.
 import tasks
 import server/scenarios { checkpoint, close, send_sigterm, wait, write_bytes }
+import ./model { Filter, Model, Name, Record, Who }
 
 fn with_server(scenario: fn()) {
   scenarios.run(main, settings: ["--listen", "127.0.0.1:8090"], scenario)
@@ -273,5 +274,45 @@ test "a name can have 64 bytes, and a line has to be UTF-8" with scenarios {
     reply = write_bytes("ann", concat(["subscribe f a = \"", [0xff], "\"\n"]), 1s)
     expect reply.bytes() == "error bad_command a line has to be UTF-8\n"
     expect reply.is_closed()
+  })
+}
+
+type Action =
+  | subscribe(Who, Name, Filter)
+  | unsubscribe(Who, Name)
+  | publish(Who, [Record; 4])
+  | leave(Who)
+
+type Actions = List<Action> where it.size <= 24
+
+test "clients are sent the same lines as a plain broker would send" (actions: Actions)
+    with scenarios {
+  with_server(() => {
+    var plain = Model.new()
+    for action in actions {
+      match action {
+        :subscribe(who, name, filter) => {
+          plain.subscribe(who, name, filter)
+          expect send(who.name, "subscribe {name.name} {filter.source()}") == plain.read(who)
+        }
+        :unsubscribe(who, name) => {
+          plain.unsubscribe(who, name)
+          expect send(who.name, "unsubscribe {name.name}") == plain.read(who)
+        }
+        :publish(who, records) => {
+          for record in records { plain.publish(who, record) }
+          burst = records.map(record => "publish {record.json()}").join("\n")
+          expect send(who.name, burst) == plain.read(who)
+        }
+        :leave(who) => {
+          expect receive(who.name) == plain.read(who)
+          plain.leave(who)
+          close(who.name)
+          wait(100ms)
+        }
+      }
+    }
+
+    for who in Who.all { expect receive(who.name) == plain.read(who) }
   })
 }
