@@ -33,6 +33,8 @@ pub spec fn Comparison.is_part_of(self, test: Test) -> Bool {
 
 // How many tests it takes to settle these comparisons for a value, as README.md counts them.
 pub spec fn tests_needed(comparisons: [Comparison], value: Value) -> Int {
+  opaque
+
   lookups = Int(comparisons.any(it => it is :equal(_)))
   exclusions = comparisons.count(it => it is :not_equal(_))
   if value is not :number(_) { return lookups + exclusions }
@@ -80,6 +82,8 @@ pub type FieldIndex {
 
 // The comparisons that are kept. `comparisons_are_in_use` says which those are.
 pub spec fn FieldIndex.comparisons(self) -> [Comparison] {
+  opaque
+
   @equal.keys().map(value => Comparison.equal(value))
     + @not_equal.keys().map(value => Comparison.not_equal(value))
     + @at_least.entries().map(entry => Comparison.at_least(entry.key))
@@ -259,6 +263,11 @@ pub fn FieldIndex.count_satisfied(self, value: Value, edit tally: Tally) -> Int 
     kinds_are_all(self, value, user)
   }
 
+  // This keeps the searches for the four calls' conditions short.
+  prove every user: ConditionId { @kinds_satisfied(value, user) <= 1 } by {
+    kinds_are_apart(self, value, user)
+  }
+
   var comparisons: Int = @count_equal(value, edit tally)
   comparisons += @count_not_equal(value, edit tally)
   if value is :number(rank) {
@@ -353,6 +362,8 @@ fn FieldIndex.count_at_least(self, rank: i128, edit tally: Tally) -> Size {
           or any i in 0..comparisons { @at_least.entries()[i].value.has(user) })
     }
 
+    // This step spares the claim on the result a long search.
+    proof lower_bounds_stop(self, rank, comparisons)
     comparisons += 1
     if rank < entry.key { break }
     tally.count(entry.value)

@@ -167,10 +167,12 @@ fn pad_with_zeros(digits: Str) -> i128 {
 
   var padded: i128 = 0
   for at in 0..max_digits {
+    // The bound shows that this can't overflow.
     invariant 0 <= padded < pow10(at)
     invariant padded
       == value_of_digits(digits[..min(at, digits.size)], 10) * pow10(at - digits.size)
 
+    // The bound itself fits in an i128.
     proof pow10_grows(at, max_digits)
     digit = if at < digits.size { digit_value(digits[at]) } else { 0 }
     padded = padded * 10 + digit

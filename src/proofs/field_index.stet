@@ -60,6 +60,27 @@ proof fn kinds_are_all(index: FieldIndex, value: Value, user: ConditionId) {
   entries_are_listed(index)
 }
 
+spec fn FieldIndex.kinds_satisfied(self, value: Value, user: ConditionId) -> Int {
+  Int(@lists(:equal(value), user))
+    + Int(@is_unequal(value, user))
+    + Int(value is :number(rank) and @is_at_least(rank, user))
+    + Int(value is :number(rank) and @is_at_most(rank, user))
+}
+
+proof fn kinds_are_apart(index: FieldIndex, value: Value, user: ConditionId) {
+  require every a: Comparison {
+    every b: Comparison {
+      if index.lists(a, user) and index.lists(b, user) and a.holds(value) and b.holds(value) {
+        a == b
+      }
+    }
+  }
+
+  claim index.kinds_satisfied(value, user) <= 1
+
+  entries_are_listed(index)
+}
+
 proof fn kept_when_in_use(index: FieldIndex, comparison: Comparison) {
   claim index.comparisons().has(comparison)
     == any user: ConditionId { index.lists(comparison, user) }
@@ -78,10 +99,36 @@ proof fn kept_when_in_use(index: FieldIndex, comparison: Comparison) {
 }
 
 spec fn FieldIndex.lower_bounds_tried(self, rank: i128) -> Int {
+  opaque
+
   min(@at_least.entries().count(entry => rank >= entry.key) + 1, @at_least.size)
 }
 
+// The bounds are in order, so those before the first that fails are all that hold.
+proof fn lower_bounds_stop(index: FieldIndex, rank: i128, held: Int) {
+  require 0 <= held <= index.at_least.size
+
+  spec entries = index.at_least.entries()
+  claim if (every i in 0..held { rank >= entries[i].key })
+      and (held == entries.size or rank < entries[held].key) {
+    index.lower_bounds_tried(rank) == min(held + 1, entries.size)
+  }
+
+  // Counting the two parts separately spares a long search.
+  count_join(entries[..held], entries[held..], entry => rank >= entry.key)
+  prove entries[..held] + entries[held..] == entries
+  prove if every i in 0..held { rank >= entries[i].key } {
+    entries[..held].count(entry => rank >= entry.key) == held
+  }
+
+  prove if held == entries.size or rank < entries[held].key {
+    entries[held..].count(entry => rank >= entry.key) == 0
+  }
+}
+
 spec fn FieldIndex.upper_bounds_tried(self, rank: i128) -> Int {
+  opaque
+
   min(@at_most.entries().count(entry => rank <= entry.key) + 1, @at_most.size)
 }
 
@@ -96,10 +143,14 @@ proof fn tests_by_kind(index: FieldIndex, value: Value) {
       }
 
   all = index.comparisons()
-  prove all.any(it => it is :equal(_)) == not index.equal.is_empty() by {
-    prove if not index.equal.is_empty() { all[0] is :equal(_) }
-  }
-
+  count_by_kind(index, it => it is :equal(_))
+  count_by_kind(index, it => it is :not_equal(_))
+  count_by_kind(index, it => it is :at_least(_))
+  count_by_kind(index, it => it is :at_most(_))
+  count_by_kind(index, it => it is :at_least(_) and it.holds(value))
+  count_by_kind(index, it => it is :at_most(_) and it.holds(value))
+  prove all.count(it => it is :equal(_)) == index.equal.size
+  prove all.any(it => it is :equal(_)) == not index.equal.is_empty()
   prove all.count(it => it is :not_equal(_)) == index.not_equal.size
   prove all.count(it => it is :at_least(_)) == index.at_least.size
   prove all.count(it => it is :at_most(_)) == index.at_most.size
@@ -108,4 +159,12 @@ proof fn tests_by_kind(index: FieldIndex, value: Value) {
     == index.at_least.entries().count(entry => rank >= entry.key)
   prove all.count(it => it is :at_most(_) and it.holds(value))
     == index.at_most.entries().count(entry => rank <= entry.key)
+}
+
+proof fn count_by_kind(index: FieldIndex, wanted: fn(Comparison) -> Bool) {
+  claim index.comparisons().count(wanted)
+    == index.equal.keys().count(value => wanted(:equal(value)))
+      + index.not_equal.keys().count(value => wanted(:not_equal(value)))
+      + index.at_least.entries().count(entry => wanted(:at_least(entry.key)))
+      + index.at_most.entries().count(entry => wanted(:at_most(entry.key)))
 }
