@@ -96,7 +96,6 @@ pub proof fn comparisons_are_in_use(index: FieldIndex) {
     index.comparisons().has(comparison) == any user: ConditionId { index.lists(comparison, user) }
   }
 
-  entries_are_listed(index)
   prove every comparison: Comparison {
     index.comparisons().has(comparison) == any user: ConditionId { index.lists(comparison, user) }
   } by {

@@ -47,8 +47,6 @@ pub proof fn comparisons_are_shared(index: Index, name: Text) {
   } by {
     listed_when_made(index, name, comparison)
   }
-
-  comparisons_are_listed(index.postings, name)
 }
 
 // True if some filter makes this comparison on this field.

@@ -66,9 +66,6 @@ spec fn are_digits(text: [u8]) -> Bool {
 pub proof fn ranks_are_ordered(a: Rank, b: Rank) {
   claim (a < b) == number_at(a).is_less(number_at(b))
   claim (a == b) == number_at(a).is_same(number_at(b))
-
-  if a < b { lower_rank_is_less(a, b) }
-  if b < a { lower_rank_is_less(b, a) }
 }
 
 // True if `found` is the number's rank, or is none and there's no such rank.

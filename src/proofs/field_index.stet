@@ -85,7 +85,6 @@ proof fn kept_when_in_use(index: FieldIndex, comparison: Comparison) {
   claim index.comparisons().has(comparison)
     == any user: ConditionId { index.lists(comparison, user) }
 
-  entries_are_listed(index)
   found = match comparison {
     :equal(value) => index.equal.get(value)
     :not_equal(value) => index.not_equal.get(value)
@@ -93,7 +92,6 @@ proof fn kept_when_in_use(index: FieldIndex, comparison: Comparison) {
     :at_most(bound) => index.at_most.get(bound)
   }
 
-  prove index.comparisons().has(comparison) == (found is not none)
   users = found else return
   prove index.lists(comparison, users.keys()[0])
 }
@@ -116,10 +114,6 @@ proof fn lower_bounds_stop(index: FieldIndex, rank: i128, held: Int) {
 
   // Counting the two parts separately spares a long search.
   count_join(entries[..held], entries[held..], entry => rank >= entry.key)
-  prove entries[..held] + entries[held..] == entries
-  prove if every i in 0..held { rank >= entries[i].key } {
-    entries[..held].count(entry => rank >= entry.key) == held
-  }
 
   prove if held == entries.size or rank < entries[held].key {
     entries[held..].count(entry => rank >= entry.key) == 0

@@ -16,7 +16,6 @@ proof fn compare_in_units(a: Exact, b: Exact, unit: Int) {
   prove a.in_units(unit) == a.in_units(low) * pow10(low - unit)
   prove b.in_units(unit) == b.in_units(low) * pow10(low - unit)
   prove a.is_less(b) == (a.in_units(low) < b.in_units(low))
-  prove a.is_same(b) == (a.in_units(low) == b.in_units(low))
 }
 
 // True if the number is positive, and `digits` has this many.
@@ -35,34 +34,6 @@ proof fn lower_place_is_less(a: Exact, a_length: Int, b: Exact, b_length: Int) {
   pow10_of_sum(a_length, a_shift)
   pow10_of_sum(b_length - 1, b_shift)
   pow10_grows(a_length + a_shift, b_length - 1 + b_shift)
-  prove a.digits * pow10(a_shift) < pow10(a_length + a_shift)
-  prove b.digits * pow10(b_shift) >= pow10(b_length - 1 + b_shift)
-}
-
-proof fn has_34_digits(rank: Int) {
-  require rank > 0
-  claim positive_at(rank).has_length(34)
-
-  prove pow10(33) == least_significand
-}
-
-proof fn lower_positive_is_less(a: Int, b: Int) {
-  require 0 < a < b
-  claim positive_at(a).is_less(positive_at(b))
-
-  has_34_digits(a)
-  has_34_digits(b)
-  if positive_at(a).exponent < positive_at(b).exponent {
-    lower_place_is_less(positive_at(a), 34, positive_at(b), 34)
-  }
-}
-
-proof fn lower_rank_is_less(a: Int, b: Int) {
-  require a < b
-  claim number_at(a).is_less(number_at(b))
-
-  if 0 < a { lower_positive_is_less(a, b) }
-  if b < 0 { lower_positive_is_less(-b, -a) }
 }
 
 proof fn same_numbers_compare_alike(a: Exact, also_a: Exact, b: Exact, also_b: Exact) {
@@ -84,11 +55,6 @@ proof fn negating_negates_the_rank(found: Rank?, number: Exact?) {
     } else {
       every rank: Rank { not exact.negated().is_same(number_at(rank)) }
     }
-  }
-
-  exact = number else return
-  prove every rank: Rank {
-    exact.negated().is_same(number_at(rank)) == exact.is_same(number_at(-rank))
   }
 }
 
@@ -126,9 +92,6 @@ proof fn trimming_zeros(digits: [u8], exponent: Int) {
   claim Exact { digits: value_of_digits(digits, 10), exponent }.is_same(trimmed)
 
   end = digits.skip_back("0")
-  prove start < end
-  prove digits[..end].skip(0, "0") == start
-  prove kept == digits[start..end]
   length_of_digits(kept)
   zeros_are_zero(digits[..start])
   zeros_are_zero(digits[end..])
@@ -155,10 +118,7 @@ proof fn ranked_is_within_limits(trimmed: Exact, length: Int, rank: Rank) {
   require trimmed.is_same(number_at(rank)), trimmed.has_length(length), trimmed.digits % 10 != 0
   claim length <= 34 and -999 <= trimmed.exponent + length - 1 <= 999
 
-  prove rank > 0
-
   padded = positive_at(rank)
-  has_34_digits(rank)
   if length + trimmed.exponent < 34 + padded.exponent {
     lower_place_is_less(trimmed, length, padded, 34)
   }
@@ -183,8 +143,5 @@ proof fn padded_has_rank(number: Exact, trimmed: Exact, length: Int, padded: Int
 
   pow10_of_sum(length - 1, 34 - length)
   pow10_of_sum(length, 34 - length)
-  prove pow10(33) == least_significand
-  prove least_significand <= padded < 10 * least_significand
-  prove number_at(rank) == Exact { digits: padded, exponent: trimmed.exponent + length - 34 }
   same_numbers_compare_alike(number, trimmed, number_at(rank), number_at(rank))
 }
