@@ -61,7 +61,11 @@ pub type Broker {
     }
   }
   // Only publishing numbers an event or marks a client, and no mark is ever cleared or moved.
-  claim every method except [publish] { @event_count == old @event_count }
+  claim every method except [publish] {
+    @event_count == old @event_count and every id, before in old @clients {
+      if @clients.get(id) is some(after) { after.outbox.first_missed == before.outbox.first_missed }
+    }
+  }
   claim every method {
     every id, before in old @clients {
       if @clients.get(id) is some(after) and before.outbox.first_missed is not none {
@@ -247,6 +251,7 @@ spec fn is_served(
 
   after.messages.items().last() is some(:event(delivery))
     and after.messages.items() == before.messages.items() + [:event(delivery)]
+    and after.first_missed is none
     and delivery.number == number
     and delivery.record.value == event.record
     and delivery.names.all_distinct(name => name)
