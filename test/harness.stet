@@ -15,6 +15,16 @@ pub fn Client.new(port: net.Port) -> Client {
 
 pub fn Client.send(edit self, line: Str) { @connection.send("{line}\n") }
 
+pub fn Client.stop_sending(edit self) {
+  @connection.flush()
+  Net.shutdown(@socket)
+}
+
+pub fn Client.check_closed(edit self) {
+  line = @connection.read_line(1 << 20) catch :closed { return }
+  panic("expected the end, and got {line.utf8_lossy().first_bytes(200)}")
+}
+
 pub fn Client.check_next(edit self, start: Str) -> Text {
   line = @connection.read_line(1 << 20).utf8_lossy()
   if not line.starts_with(start) {

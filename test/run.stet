@@ -84,9 +84,20 @@ fn check_largest_inputs(port: net.Port) {
   client.ask("publish  {record}", "error too_long ")
 }
 
+// A client that closes its sending side still gets its replies, and then its filters go.
+fn check_half_close(port: net.Port) {
+  var client = Client(port), publisher = Client(port)
+  client.send("subscribe f last = true")
+  client.stop_sending()
+  _ = client.check_next("ok subscribed f ")
+  client.check_closed()
+  publisher.ask(`publish {"last":true}`, "ok published event={event_count + 2} subscribers=0 ")
+}
+
 fn main() {
   with_broker([], port => {
     check_many_filters(port)
     check_largest_inputs(port)
+    check_half_close(port)
   })
 }
