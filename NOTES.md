@@ -6,6 +6,8 @@
   the event's values. A comparison that many filters share is tested once.
 - "Text is never silently compared as a number" is taken strictly: a value of another type satisfies
   no comparison, not even `!=`, and a filter that uses `<` or `>` on a text is refused.
+- SPEC.md doesn't say who should lose when slow subscribers together use up memory. Today it's the
+  publishers, who are refused, and not the slowest subscribers, who could be disconnected instead.
 
 ## Rules that must always hold
 1. I get an event exactly when one of my filters matches it, as if every filter had been checked in
@@ -28,5 +30,8 @@
 - Blank lines get no reply. Closing the sending side ends a connection, and so its filters.
 - A client that reads nothing for a minute while there's output for it is reset, with no error line.
   So a publisher has to read its replies too.
-- When memory is short, everyone's `publish` and `subscribe` are refused until some is freed. Many
-  slow subscribers together can cause that, which is the one exception to rule 6.
+- When memory is short, everyone's `publish` and `subscribe` are refused until some is freed, but
+  `unsubscribe` still works. Many slow subscribers together can cause that, which is the one
+  exception to rule 6. It ends when they catch up or leave.
+- Memory is short at 70% of `STET_MEMORY`, or else of the container's or the machine's. Each queued
+  message also counts for 64 bytes that it doesn't use yet, so that its queue has room to grow.

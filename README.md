@@ -75,28 +75,51 @@ or upper bound, up to the first that fails.
 
 ## What's proved, and what's tested
 Proved, for every input:
-- The index finds exactly the filters that checking each in turn would, however filters have been
-  added, replaced and removed.
-- Publishing queues one copy, behind earlier messages, for each client with a filter that matches,
-  and nothing for the others. A client with no room is marked instead, and nothing is published to a
-  marked client.
-- A filter doesn't match if one of its fields is missing, and a value only passes a comparison with
-  a value of its own type.
-- Subscribing puts the whole filter in place or changes no filter, and never touches another one.
-  A client's filters go when it leaves.
-- The check for contradictions names a field only if no value could satisfy it, and passes a filter
-  only if every field has such a value.
+- **Matching.** The index finds exactly the filters that checking each in turn would, however
+  filters have been added, replaced and removed. A filter doesn't match if one of its fields is
+  missing, and a value only passes a comparison with a value of its own type.
+- **Numbers.** Two numbers compare as exact arithmetic says, however they're spelled. A number is
+  accepted exactly when it's spelled as in JSON and fits the limits above without rounding. (A zero
+  can have any exponent that fits in 64 bits.)
+- **Publishing** queues one copy, behind earlier messages, for each client with a filter that
+  matches, and nothing for the others. The copy names each such filter once. A client with no room
+  is marked instead, and nothing more is published to it. No other client is marked, and no mark is
+  ever cleared.
+- **A publisher's reply** has the event's number, the number of copies that were queued, and the
+  count of comparisons that the rule above gives for the filters that are subscribed at the time.
+- **Subscribing** puts the whole filter in place or changes nothing, and never touches another
+  filter. A client's filters go when it leaves.
+- **Refusing a filter.** Once a filter has been read, it's refused as a contradiction exactly when no
+  value of some field could satisfy it, and the broker never holds such a filter. Any other is
+  accepted exactly when it's within the client's quota, unless memory is short.
+- **`after=N`.** The reply to a subscribe or an unsubscribe has the last event's number. It's queued
+  behind the client's events up to that one, and ahead of all later ones.
+- **Queued messages** stay in order until they're taken to be sent, or their client leaves. Nothing
+  that another client does can drop one. Each one that's taken is handed to its connection once, as
+  the line that the protocol gives.
+- **Memory.** Nothing is published or subscribed unless the check on memory has just passed.
+  Unsubscribing doesn't depend on it.
 - No index, sum or conversion in src/ goes out of range, apart from counters that would have to pass
-  2^56. Four assumptions are checked at run time, such as that a client's id is still in use.
+  2^56.
+
+The proofs begin once a line has been read as a command, apart from its numbers, and end where
+output is handed to the connection. They don't say that output is ever taken.
+
+Checked at run time, by a panic: that a client's id is still in use, that a number's digits are
+digits, and that an outbox's size and an event's count of comparisons fit in 64 bits.
 
 Only tested:
-- Reading commands, filters, records and numbers, and what each operator means.
-- Writing the queued messages to the socket, and disconnecting a client that has been marked.
-- That a replacement's reply falls between the right two events, while publishers send at once.
-- The counts in a publisher's reply.
+- Reading commands, filters and records, what each operator means, and the wording of errors. For
+  these, generated conversations with the whole broker are compared with a plain one, which is in
+  src/model.tests.
+- Waking a subscriber and writing to its socket, how much may wait before it's marked, disconnecting
+  it then, and the timeouts.
+- Publishers that send at once, while a filter is replaced or removed.
+- When memory counts as short, and that the broker recovers once subscribers catch up or leave, or
+  filters are removed. test/memory.stet runs the built program with `STET_MEMORY=64M`.
 - The built program, with 20,000 filters against a plain version, and with the largest inputs.
 
-The refusal when memory is short was only tried by hand, with `STET_MEMORY=128M`.
+The refusal of a new connection when there's no room for one is neither proved nor tested.
 
 On one core, it matched about 100,000 events a second against 10,000 filters of three conditions,
 and 7,000 a second against 100,000 of them, which took 105 MB.
