@@ -126,6 +126,22 @@ fn check_doubling(port: net.Port, edit publisher: Publisher, count: Int) {
   newcomer.ask("unsubscribe f", "error no_such_filter ")
 }
 
+// One filter stays while many like it come and go. It mustn't keep their memory.
+fn check_survivors(port: net.Port, room: Int) {
+  values = List.filled_by(1000, i => "{i}").join(",")
+  var keeper = Client(port), crowd = Client(port)
+  for field in ["a", "b", "c"] {
+    keeper.ask("subscribe {field} {field} in ({values})", "ok subscribed ")
+    for i in 0..150 {
+      crowd.ask("subscribe f{i} {field} in ({values})", "ok subscribed ")
+    }
+
+    for i in 0..150 { crowd.ask("unsubscribe f{i}", "ok unsubscribed ") }
+  }
+
+  check_room(port, room, "once all but three filters had been removed")
+}
+
 fn fill_and_leave(port: net.Port, edit publisher: Publisher) {
   _subscribers = subscribe_many(port, 40, i => "to = {i}")
   _ = publisher.fill_memory(1, large_record)
@@ -154,5 +170,7 @@ fn main() {
     fill_and_leave(port, edit publisher)
     publisher.wait_until_alone()
     check_room(port, room, "once the subscribers had left")
+
+    check_survivors(port, room)
   })
 }
