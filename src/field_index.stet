@@ -2,6 +2,7 @@
 // that it satisfies.
 import sorted { SortedMap }
 import ./filter { Test }
+import ./peak { Peak }
 import ./tally { ConditionId, Tally }
 import ./value { Value }
 
@@ -65,20 +66,30 @@ fn comparisons_of(test: Test) -> List<Comparison> {
   }
 }
 
-type Users = Set<ConditionId>
+// The conditions that one comparison satisfies.
+type Users { ids: Set<ConditionId> = Set(), peak: Peak = Peak.new() }
+
+fn Users.remove(edit self, id: ConditionId) {
+  @ids.swap_remove(id)
+  if @peak.is_time_to_shrink(@ids.size) { @ids.shrink_to_fit() }
+}
 
 pub type FieldIndex {
   equal: Map<Value, Users> = Map(),
   not_equal: Map<Value, Users> = Map(),
   at_least: SortedMap<i128, Users> = SortedMap.new(),
   at_most: SortedMap<i128, Users> = SortedMap.new(),
+  equal_peak: Peak = Peak.new(),
+  not_equal_peak: Peak = Peak.new(),
+  at_least_peak: Peak = Peak.new(),
+  at_most_peak: Peak = Peak.new(),
 }
   claim @at_least.is_valid() and @at_most.is_valid()
   // A comparison goes with its last user, so no event is tested for a filter that has gone.
-  claim every _, users in @equal { not users.is_empty() }
-  claim every _, users in @not_equal { not users.is_empty() }
-  claim every entry in @at_least.entries() { not entry.value.is_empty() }
-  claim every entry in @at_most.entries() { not entry.value.is_empty() }
+  claim every _, users in @equal { not users.ids.is_empty() }
+  claim every _, users in @not_equal { not users.ids.is_empty() }
+  claim every entry in @at_least.entries() { not entry.value.ids.is_empty() }
+  claim every entry in @at_most.entries() { not entry.value.ids.is_empty() }
 
 // The comparisons that are kept. `comparisons_are_in_use` says which those are.
 pub spec fn FieldIndex.comparisons(self) -> [Comparison] {
@@ -105,10 +116,10 @@ pub proof fn comparisons_are_in_use(index: FieldIndex) {
 
 pub spec fn FieldIndex.lists(self, comparison: Comparison, user: ConditionId) -> Bool {
   match comparison {
-    :equal(value) => @equal.get(value) is some(users) and users.has(user)
-    :not_equal(value) => @not_equal.get(value) is some(users) and users.has(user)
-    :at_least(bound) => @at_least.get(bound) is some(users) and users.has(user)
-    :at_most(bound) => @at_most.get(bound) is some(users) and users.has(user)
+    :equal(value) => @equal.get(value) is some(users) and users.ids.has(user)
+    :not_equal(value) => @not_equal.get(value) is some(users) and users.ids.has(user)
+    :at_least(bound) => @at_least.get(bound) is some(users) and users.ids.has(user)
+    :at_most(bound) => @at_most.get(bound) is some(users) and users.ids.has(user)
   }
 }
 
@@ -185,10 +196,10 @@ fn FieldIndex.add(edit self, comparison: Comparison, user: ConditionId) {
   }
 
   match comparison {
-    :equal(value) => @equal.get_or_insert(value, Users()).add(user)
-    :not_equal(value) => @not_equal.get_or_insert(value, Users()).add(user)
-    :at_least(bound) => @at_least.get_or_insert(bound, Users()).add(user)
-    :at_most(bound) => @at_most.get_or_insert(bound, Users()).add(user)
+    :equal(value) => @equal.get_or_insert(value, Users {}).ids.add(user)
+    :not_equal(value) => @not_equal.get_or_insert(value, Users {}).ids.add(user)
+    :at_least(bound) => @at_least.get_or_insert(bound, Users {}).ids.add(user)
+    :at_most(bound) => @at_most.get_or_insert(bound, Users {}).ids.add(user)
   }
 }
 
@@ -201,38 +212,72 @@ fn FieldIndex.remove(edit self, comparison: Comparison, user: ConditionId) {
   }
 
   match comparison {
-    :equal(value) => remove_from_values(edit @equal, value, user)
-    :not_equal(value) => remove_from_values(edit @not_equal, value, user)
-    :at_least(bound) => remove_from_bounds(edit @at_least, bound, user)
-    :at_most(bound) => remove_from_bounds(edit @at_most, bound, user)
+    :equal(value) => remove_from_values(edit @equal, edit @equal_peak, value, user)
+    :not_equal(value) => remove_from_values(edit @not_equal, edit @not_equal_peak, value, user)
+    :at_least(bound) => remove_from_bounds(edit @at_least, edit @at_least_peak, bound, user)
+    :at_most(bound) => remove_from_bounds(edit @at_most, edit @at_most_peak, bound, user)
   }
 }
 
-fn remove_from_values(edit values: Map<Value, Users>, value: Value, user: ConditionId) {
+fn remove_from_values(
+  edit values: Map<Value, Users>,
+  edit peak: Peak,
+  value: Value,
+  user: ConditionId,
+) {
   claim every v: Value {
     every u: ConditionId {
-      (values.get(v) is some(now) and now.has(u))
-        == ((old values).get(v) is some(was) and was.has(u) and not (v == value and u == user))
+      (values.get(v) is some(now) and now.ids.has(u))
+        == ((old values).get(v) is some(was) and was.ids.has(u) and not (v == value and u == user))
     }
   }
 
   edit users = values.get(value) else return
-  users.swap_remove(user)
-  if users.is_empty() { values.swap_remove(value) }
+  users.remove(user)
+  if users.ids.is_empty() { values.swap_remove(value) }
+  if peak.is_time_to_shrink(values.size) { values.shrink_to_fit() }
 }
 
-fn remove_from_bounds(edit bounds: SortedMap<i128, Users>, bound: i128, user: ConditionId) {
+fn remove_from_bounds(
+  edit bounds: SortedMap<i128, Users>,
+  edit peak: Peak,
+  bound: i128,
+  user: ConditionId,
+) {
   proved require bounds.is_valid()
   claim every b: i128 {
     every u: ConditionId {
-      (bounds.get(b) is some(now) and now.has(u))
-        == ((old bounds).get(b) is some(was) and was.has(u) and not (b == bound and u == user))
+      (bounds.get(b) is some(now) and now.ids.has(u))
+        == ((old bounds).get(b) is some(was) and was.ids.has(u) and not (b == bound and u == user))
     }
   }
 
   edit users = bounds.get(bound) else return
-  users.swap_remove(user)
-  if users.is_empty() { _ = bounds.remove(bound) }
+  users.remove(user)
+  if users.ids.is_empty() { _ = bounds.remove(bound) }
+  prove every b: i128 {
+    every u: ConditionId {
+      (bounds.get(b) is some(now) and now.ids.has(u))
+        == ((old bounds).get(b) is some(was) and was.ids.has(u) and not (b == bound and u == user))
+    }
+  }
+
+  if peak.is_time_to_shrink(bounds.size) { shrink_bounds(edit bounds) }
+}
+
+// A SortedMap has no `shrink_to_fit`, and its last block keeps room for hundreds of entries.
+fn shrink_bounds(edit bounds: SortedMap<i128, Users>) {
+  proved require bounds.is_valid()
+  claim bounds.is_valid() and identical(bounds.entries(), (old bounds).entries())
+
+  var rest = replace(edit bounds, SortedMap.new())
+  while rest.pop_first() is some(entry) {
+    invariant bounds.is_valid() and rest.is_valid()
+    invariant identical(bounds.entries() + rest.entries(), (old bounds).entries())
+
+    proof greatest_goes_last(bounds.entries(), entry)
+    _ = bounds.put(entry.key, take entry.value)
+  }
 }
 
 // Counts every condition that `value` satisfies. Returns how many comparisons that took.
@@ -291,7 +336,7 @@ fn FieldIndex.count_equal(self, value: Value, edit tally: Tally) -> Size {
   claim result == Int(not @equal.is_empty())
 
   if @equal.is_empty() { return 0 }
-  if @equal.get(value) is some(users) { tally.count(users) }
+  if @equal.get(value) is some(users) { tally.count(users.ids) }
   1
 }
 
@@ -302,8 +347,8 @@ fn FieldIndex.count_not_equal(self, value: Value, edit tally: Tally) -> Size {
 
   proved require every a, a_users in @not_equal {
     every b, b_users in @not_equal {
-      every user in a_users {
-        if b_users.has(user) and differs(value, a) and differs(value, b) { a == b }
+      every user in a_users.ids {
+        if b_users.ids.has(user) and differs(value, a) and differs(value, b) { a == b }
       }
     }
   }
@@ -319,11 +364,11 @@ fn FieldIndex.count_not_equal(self, value: Value, edit tally: Tally) -> Size {
     invariant every user: ConditionId {
       tally.has_counted(user)
         == ((old tally).has_counted(user) or any done, done_users in @not_equal {
-          not _rest.has(done) and differs(value, done) and done_users.has(user)
+          not _rest.has(done) and differs(value, done) and done_users.ids.has(user)
         })
     }
 
-    if value.has_type_of(other) and value != other { tally.count(users) }
+    if value.has_type_of(other) and value != other { tally.count(users.ids) }
   }
 
   @not_equal.size
@@ -337,8 +382,8 @@ fn FieldIndex.count_at_least(self, rank: i128, edit tally: Tally) -> Size {
 
   proved require every i, a in @at_least.entries() {
     every j, b in @at_least.entries() {
-      every user in a.value {
-        if b.value.has(user) and rank >= a.key and rank >= b.key { i == j }
+      every user in a.value.ids {
+        if b.value.ids.has(user) and rank >= a.key and rank >= b.key { i == j }
       }
     }
   }
@@ -358,14 +403,14 @@ fn FieldIndex.count_at_least(self, rank: i128, edit tally: Tally) -> Size {
     invariant every user: ConditionId {
       tally.has_counted(user)
         == ((old tally).has_counted(user)
-          or any i in 0..comparisons { @at_least.entries()[i].value.has(user) })
+          or any i in 0..comparisons { @at_least.entries()[i].value.ids.has(user) })
     }
 
     // This step spares the claim on the result a long search.
     proof lower_bounds_stop(self, rank, comparisons)
     comparisons += 1
     if rank < entry.key { break }
-    tally.count(entry.value)
+    tally.count(entry.value.ids)
   }
 
   comparisons
@@ -378,8 +423,8 @@ fn FieldIndex.count_at_most(self, rank: i128, edit tally: Tally) -> Size {
 
   proved require every i, a in @at_most.entries() {
     every j, b in @at_most.entries() {
-      every user in a.value {
-        if b.value.has(user) and rank <= a.key and rank <= b.key { i == j }
+      every user in a.value.ids {
+        if b.value.ids.has(user) and rank <= a.key and rank <= b.key { i == j }
       }
     }
   }
@@ -403,13 +448,13 @@ fn FieldIndex.count_at_most(self, rank: i128, edit tally: Tally) -> Size {
     invariant every user: ConditionId {
       tally.has_counted(user)
         == ((old tally).has_counted(user) or any i in @at_most.size - comparisons..@at_most.size {
-          @at_most.entries()[i].value.has(user)
+          @at_most.entries()[i].value.ids.has(user)
         })
     }
 
     comparisons += 1
     if rank > entry.key { break }
-    tally.count(entry.value)
+    tally.count(entry.value.ids)
   }
 
   comparisons

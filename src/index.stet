@@ -5,6 +5,7 @@
 // A filter matches when all of its conditions have been counted.
 import ./field_index { Comparison, parts_stand_for_test, tests_needed }
 import ./filter { Filter }
+import ./peak { Peak }
 import ./postings { Postings, comparisons_are_listed, has_part }
 import ./tally { ConditionId, Tally, matched_when_all_counted }
 import ./value { Fields }
@@ -22,6 +23,7 @@ pub type Index {
   pub readonly filters: Map<FilterId, Filter> = Map(),
   needed: List<u16> = [],  // By slot, the number of conditions.
   postings: Postings = Postings.new(),
+  peak: Peak = Peak.new(),
 }
   claim @needed.size == @filters.size
   claim every slot, count in @needed { count == @filters.value_at(slot).conditions.size }
@@ -102,6 +104,10 @@ pub fn Index.remove(edit self, id: FilterId) {
 
   @filters.swap_remove(id)
   _ = @needed.swap_remove(slot)
+  if @peak.is_time_to_shrink(@filters.size) {
+    @filters.shrink_to_fit()
+    @needed.shrink_to_fit()
+  }
 }
 
 // Returns the filters that match, in no particular order.

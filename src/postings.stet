@@ -1,10 +1,11 @@
 // The comparisons of every filter, by field. A filter is known here only by its slot.
 import ./field_index { Comparison, FieldIndex, comparisons_are_in_use, tests_needed }
 import ./filter { Condition, Filter }
+import ./peak { Peak }
 import ./tally { ConditionId, Tally }
 import ./value { Fields, Value }
 
-pub type Postings { fields: Map<Text, FieldIndex> = Map() }
+pub type Postings { fields: Map<Text, FieldIndex> = Map(), peak: Peak = Peak.new() }
 
 pub spec fn Postings.lists(self, name: Str, comparison: Comparison, user: ConditionId) -> Bool {
   @fields.get(name) is some(field) and field.lists(comparison, user)
@@ -137,6 +138,7 @@ fn Postings.remove_condition(edit self, condition: Condition, id: ConditionId) {
   edit field = @fields.get(condition.field) else return
   field.remove_test(condition.test, id)
   if field.is_empty() { @fields.swap_remove(condition.field) }
+  if @peak.is_time_to_shrink(@fields.size) { @fields.shrink_to_fit() }
 }
 
 // Counts every condition that the record satisfies. Returns how many comparisons that took.

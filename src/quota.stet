@@ -1,11 +1,16 @@
 // The filters that one client has, and the limits on them.
+import ./peak { Peak }
 import ./refusal { Refusal }
 
 const max_filters = 10_000
 const max_total_size = 2 << 20
 
 // A filter's size is the number of bytes that it was written in.
-pub type Quota { pub readonly sizes: Map<Text, Size> = Map(), total_size: Int = 0 }
+pub type Quota {
+  pub readonly sizes: Map<Text, Size> = Map(),
+  total_size: Int = 0,
+  peak: Peak = Peak.new(),
+}
   claim @total_size == @sizes.values().sum()
   claim @sizes.size <= max_filters and @total_size <= max_total_size
 
@@ -56,5 +61,6 @@ pub fn Quota.release(edit self, name: Str) -> Bool {
 
   size = @sizes.swap_remove(name) else return false
   @total_size -= size
+  if @peak.is_time_to_shrink(@sizes.size) { @sizes.shrink_to_fit() }
   true
 }

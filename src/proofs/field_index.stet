@@ -23,15 +23,15 @@ pub proof fn parts_stand_for_test(test: Test, value: Value) {
 }
 
 spec fn FieldIndex.is_unequal(self, value: Value, user: ConditionId) -> Bool {
-  any other, users in @not_equal { differs(value, other) and users.has(user) }
+  any other, users in @not_equal { differs(value, other) and users.ids.has(user) }
 }
 
 spec fn FieldIndex.is_at_least(self, rank: i128, user: ConditionId) -> Bool {
-  any entry in @at_least.entries() { rank >= entry.key and entry.value.has(user) }
+  any entry in @at_least.entries() { rank >= entry.key and entry.value.ids.has(user) }
 }
 
 spec fn FieldIndex.is_at_most(self, rank: i128, user: ConditionId) -> Bool {
-  any entry in @at_most.entries() { rank <= entry.key and entry.value.has(user) }
+  any entry in @at_most.entries() { rank <= entry.key and entry.value.ids.has(user) }
 }
 
 spec fn FieldIndex.satisfies_by_kind(self, value: Value, user: ConditionId) -> Bool {
@@ -42,15 +42,15 @@ spec fn FieldIndex.satisfies_by_kind(self, value: Value, user: ConditionId) -> B
 
 proof fn entries_are_listed(index: FieldIndex) {
   claim every other, users in index.not_equal {
-    every user in users { index.lists(:not_equal(other), user) }
+    every user in users.ids { index.lists(:not_equal(other), user) }
   }
 
   claim every entry in index.at_least.entries() {
-    every user in entry.value { index.lists(:at_least(entry.key), user) }
+    every user in entry.value.ids { index.lists(:at_least(entry.key), user) }
   }
 
   claim every entry in index.at_most.entries() {
-    every user in entry.value { index.lists(:at_most(entry.key), user) }
+    every user in entry.value.ids { index.lists(:at_most(entry.key), user) }
   }
 }
 
@@ -93,7 +93,7 @@ proof fn kept_when_in_use(index: FieldIndex, comparison: Comparison) {
   }
 
   users = found else return
-  prove index.lists(comparison, users.keys()[0])
+  prove index.lists(comparison, users.ids.keys()[0])
 }
 
 spec fn FieldIndex.lower_bounds_tried(self, rank: i128) -> Int {
@@ -161,4 +161,12 @@ proof fn count_by_kind(index: FieldIndex, wanted: fn(Comparison) -> Bool) {
       + index.not_equal.keys().count(value => wanted(:not_equal(value)))
       + index.at_least.entries().count(entry => wanted(:at_least(entry.key)))
       + index.at_most.entries().count(entry => wanted(:at_most(entry.key)))
+}
+
+proof fn greatest_goes_last(entries: [sorted.Entry<i128, Users>], last: sorted.Entry<i128, Users>) {
+  require every entry in entries { entry.key < last.key }
+  claim identical(sorted.with_entry(entries, last), entries + [last])
+
+  prove identical(sorted.entries_below(entries, last.key), entries)
+  prove sorted.entries_above(entries, last.key).is_empty()
 }
