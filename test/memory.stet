@@ -111,7 +111,20 @@ fn fill_and_leave(port: net.Port, edit publisher: Publisher) {
   _ = publisher.fill_memory(1, large_record)
 }
 
+// Each of these filters adds to a thousand tables, which are equally large and so double together.
+fn check_tables_doubling(port: net.Port) {
+  values = List.filled_by(1000, i => "{i}").join(",")
+  var clients = [Client(port), Client(port)]
+  for i in 0..1000 {
+    clients[i % 2].send("subscribe f{i} a in ({values})")
+    if clients[i % 2].check_next("") == full { return }
+  }
+
+  panic("memory was never short")
+}
+
 fn main() {
+  with_broker([exec.EnvVar { name: "STET_MEMORY", value: "80M" }], check_tables_doubling)
   with_broker([exec.EnvVar { name: "STET_MEMORY", value: "64M" }], port => {
     var publisher = Publisher { client: Client(port) }
 
