@@ -4,7 +4,18 @@ import net
 import ./harness { Client, with_broker }
 import ./room { check_room, full, measure_room }
 
-type Operator = equal | unequal | above | below
+// Memory limits, in megabytes. They span a doubling, so whatever size a table doubles at, it does
+// so just before memory is short in one of them.
+const limits: List<(Setting, Int)> = [
+  ("32M", 32),
+  ("36M", 36),
+  ("40M", 40),
+  ("45M", 45),
+  ("50M", 50),
+  ("56M", 56),
+]
+
+type Operator = equal | unequal | above | below | among | not_among
 
 // What sets a filter's comparisons apart from those of the other filters.
 type Difference = nothing | value | field
@@ -12,30 +23,39 @@ type Difference = nothing | value | field
 // Each filter makes `width` comparisons.
 data Shape { operator: Operator, difference: Difference, width: Int }
 
+// A list of one value would be the same as `=` or `!=`.
 fn all_shapes() -> List<Shape> {
   Operator.all.flat_map(operator => Difference.all.flat_map(difference => {
-    [1, 100].map(width => Shape { operator, difference, width })
+    widths: List<Int> = if operator is :among | :not_among { [100] } else { [1, 100] }
+    widths.map(width => Shape { operator, difference, width })
   }))
 }
 
 fn Shape.filter(self, number: Int) -> Text {
-  conditions = List.filled_by(@width, at => {
-    serial = number * @width + at
-    (field, value) = match @difference {
-      :nothing => (at, 1)
-      :value => (at, serial + 1)
-      :field => (serial, 1)
-    }
+  field = if @difference is :field { number * @width } else { 0 }
+  value = if @difference is :value { number * @width + 1 } else { 1 }
+  values = List.filled_by(@width, at => value + at)
+  match @operator {
+    :equal => on_many_fields(field, "= ", values)
+    :unequal => on_many_fields(field, "!= ", values)
+    :above => on_many_fields(field, "> -", values)
+    :below => on_many_fields(field, "< ", values)
+    :among => "a{field} in ({values.map(it => "{it}").join(",")})"
+    :not_among => "a{field} not in ({values.map(it => "{it}").join(",")})"
+  }
+}
 
-    match @operator {
-      :equal => "a{field} = {value}"
-      :unequal => "a{field} != {value}"
-      :above => "a{field} > -{value}"
-      :below => "a{field} < {value}"
-    }
+fn on_many_fields(first_field: Int, operator: Str, values: [Int]) -> Text {
+  List.filled_by(values.size, at => "a{first_field + at} {operator}{values[at]}").join(" and ")
+}
+
+// This matches the first filter, and all that it can of the rest.
+fn Shape.record(self) -> Text {
+  members = List.filled_by(@width, at => {
+    "\"a{at}\":{if @operator is :equal | :among { at + 1 } else { 0 }}"
   })
 
-  conditions.join(" and ")
+  "\{{members.join(",")}}"
 }
 
 // A client, and the names of its filters.
@@ -68,15 +88,45 @@ fn fill(port: net.Port, shape: Shape) -> List<Owner> {
   }
 }
 
-fn Owner.unsubscribe_all(edit self) {
-  for names in @names.chunks(100) {
-    @client.send(names.map(name => "unsubscribe {name}").join("\n"))
-    for name in names { _ = @client.check_next("ok unsubscribed {name} ") }
+// Removes the client's newest filters, up to 100 of them.
+fn Owner.unsubscribe_some(edit self) {
+  names = @names.split_off(max(@names.size - 100, 0))
+  @client.send(names.map(name => "unsubscribe {name}").join("\n"))
+  for name in names { _ = @client.check_next("ok unsubscribed {name} ") }
+}
+
+fn with_memory<E>(limit: Setting, check: fn(net.Port) fails E) -> ignorable Int? {
+  with_broker([exec.EnvVar { name: "STET_MEMORY", value: limit }], check)
+}
+
+// Whatever the broker accepts, it has the memory to carry out. So nobody is cut off, and it stays
+// within its limit.
+fn check_growth(shape: Shape, limit: Setting, megabytes: Int) {
+  peak = with_memory(limit, port => {
+    var owners = fill(port, shape), publisher = Client(port)
+
+    // The event comes when there are as many filters as it can be accepted with.
+    loop {
+      publisher.send("publish {shape.record()}")
+      reply = publisher.check_next("")
+      if reply.starts_with("ok published event=1 ") { break }
+      if reply != full { panic("{shape}: the event got {reply}") }
+      edit owner = owners.last_where(it => not it.names.is_empty()) else panic("no filter is left")
+      owner.unsubscribe_some()
+    }
+
+    _ = owners[0].client.check_next("event 1 {owners[0].names[0]}")
+    for edit owner in owners { owner.check_connected() }
+  })
+
+  if peak is some(bytes) and bytes > megabytes << 20 {
+    panic("with filters of {shape}, a broker of {megabytes} MB used {bytes >> 10} KB")
   }
 }
 
-fn with_memory<E>(limit: Setting, check: fn(net.Port) fails E) {
-  with_broker([exec.EnvVar { name: "STET_MEMORY", value: limit }], check)
+fn Owner.check_connected(edit self) {
+  @client.send("unsubscribe nothing")
+  if @client.check_next("").starts_with("event 1 ") { _ = @client.check_next("error no_such_") }
 }
 
 // The room that's left depends on the filters that are there now, and not on those that have gone.
@@ -87,11 +137,17 @@ fn check_recovery(shape: Shape) {
     room = measure_room(port)
 
     var owners = fill(port, shape)
-    for edit owner in owners { owner.unsubscribe_all() }
+    for edit owner in owners {
+      while not owner.names.is_empty() { owner.unsubscribe_some() }
+    }
+
     check_room(port, room, "once filters of {shape} had been removed")
   })
 }
 
 fn main() {
-  for shape in all_shapes() { check_recovery(shape) }
+  for shape in all_shapes() {
+    for (limit, megabytes) in limits { check_growth(shape, limit, megabytes) }
+    check_recovery(shape)
+  }
 }

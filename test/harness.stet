@@ -2,6 +2,7 @@
 import exec
 import net
 import settings
+import tasks
 import unix
 import server/listener
 
@@ -39,7 +40,11 @@ pub fn Client.ask(edit self, line: Str, reply_start: Str) {
   _ = @check_next(reply_start)
 }
 
-pub fn with_broker<E>(variables: List<exec.EnvVar>, check: fn(net.Port) fails E) {
+// Returns the most memory that the broker used, in bytes, if the system says.
+pub fn with_broker<E>(
+  variables: List<exec.EnvVar>,
+  check: fn(net.Port) fails E,
+) -> ignorable Int? {
   program = Env.get("PROGRAM") else panic("PROGRAM isn't set")
   port = settings.port("PORT") else panic("PORT isn't set")
   command = exec.any_program(program, ["--listen", "127.0.0.1:{port}"])
@@ -49,9 +54,15 @@ pub fn with_broker<E>(variables: List<exec.EnvVar>, check: fn(net.Port) fails E)
 
   check(port)
 
+  _ = Exec.signal(server, :term, false)
+  _ = tasks.within(10s, () => Exec.wait_without_reaping(server))
+  usage = Exec.resource_usage(server)
+
   // On Windows, :term is a kill.
-  stopped = exec.stop(server, :term, 10s)
+  stopped = exec.stop(server, :term, 0s)
   if stopped is not :exited(0) and Process.system() is not :windows {
     panic("the server didn't stop cleanly")
   }
+
+  if usage is :ok(_, _, peak) { peak } else { none }
 }
