@@ -33,5 +33,7 @@
 - When memory is short, everyone's `publish` and `subscribe` are refused until some is freed, but
   `unsubscribe` still works. Many slow subscribers together can cause that, which is the one
   exception to rule 6. It ends when they catch up or leave.
-- Memory is short at 70% of `STET_MEMORY`, or else of the container's or the machine's. Each queued
-  message also counts for 64 bytes that it doesn't use yet, so that its queue has room to grow.
+- Memory is short at 70% of `STET_MEMORY`, or else of the container's or the machine's. Memory that one
+  command could need counts as used: 64 bytes for each queued message and 128 for each filter, and for
+  a `subscribe`, enough to double the parts of the index that it adds to. So a `subscribe` may be
+  refused while a `publish`, or a smaller filter, is still accepted.

@@ -1,6 +1,7 @@
 // The state that all connections share. It's edited in place, and each call of `Hub` runs to its
 // end before the next begins.
 import tasks
+import ./command { max_name_size }
 import ./contradiction { ConsistentFilter, is_consistent }
 import ./event { Event }
 import ./index { ClientId, FilterId, Index }
@@ -21,7 +22,8 @@ pub shared port Hub = Broker {
   has_filters,
   waiting_count,
   first_missed,
-  growth_reserve,
+  event_reserve,
+  filter_reserve,
   take_output,
 }
 
@@ -339,8 +341,18 @@ pub fn Broker.waiting_count(self, id: ClientId) -> Size { @client(id).outbox.mes
 
 pub fn Broker.first_missed(self, id: ClientId) -> Size? { @client(id).outbox.first_missed }
 
-// The memory to keep free. A queue that's full doubles, and one event can do that to all of them.
-pub fn Broker.growth_reserve(self) -> Int { @queued * overhead }
+// The memory to keep free for an event. It could double every queue that's full, and queue the name
+// of every filter.
+pub fn Broker.event_reserve(self) -> Int {
+  (@queued * overhead).saturating_add(
+    Int(@index.filters.size).saturating_mul(overhead + max_name_size)
+  )
+}
+
+// The memory to have free before this filter is subscribed. It has to leave room for an event.
+pub fn Broker.filter_reserve(self, checked: ConsistentFilter) -> Int {
+  @event_reserve().saturating_add(@index.growth_for(checked.filter))
+}
 
 pub fn Broker.take_output(edit self, id: ClientId) -> Batch {
   claim identical(@index, old @index) and @has_same_clients_except(old self, id)

@@ -4,7 +4,7 @@ import ./event { Event }
 import ./refusal { Refusal }
 import ./syntax
 
-const max_name_size = 64
+pub const max_name_size = 64
 const name_bytes = ascii_set_where(c => c is 'a'..='z' | 'A'..='Z' | '0'..='9' | '_' | '-' | '.')
 
 pub type Command =

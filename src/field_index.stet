@@ -8,6 +8,10 @@ import ./value { Value }
 
 part proofs/field_index
 
+// Roughly the bytes that an entry takes in a set of users, and in a table of values.
+const user_size = 32
+const value_size = 128
+
 pub type Comparison = equal(Value) | not_equal(Value) | at_least(i128) | at_most(i128)
 
 pub spec fn Comparison.holds(self, value: Value) -> Bool {
@@ -143,6 +147,29 @@ pub fn FieldIndex.is_empty(self) -> Bool {
   }
 
   @equal.is_empty() and @not_equal.is_empty() and @at_least.is_empty() and @at_most.is_empty()
+}
+
+// The most that the tables of values could grow by at once. Those of bounds grow a block at a time.
+pub fn FieldIndex.growth_of_values(self) -> Int {
+  (@equal.size + @not_equal.size).saturating_mul(value_size)
+}
+
+// The most that adding this test could grow the sets of users by.
+pub fn FieldIndex.growth_of_users(self, test: Test) -> Int {
+  var bytes = 0
+  for part in comparisons_of(test) { bytes = bytes.saturating_add(@user_count(part) * user_size) }
+  bytes
+}
+
+fn FieldIndex.user_count(self, comparison: Comparison) -> Size {
+  users = match comparison {
+    :equal(value) => @equal.get(value)
+    :not_equal(value) => @not_equal.get(value)
+    :at_least(bound) => @at_least.get(bound)
+    :at_most(bound) => @at_most.get(bound)
+  }
+
+  if users is some(it) { it.ids.size } else { 0 }
 }
 
 pub fn FieldIndex.add_test(edit self, test: Test, id: ConditionId) {

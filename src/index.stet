@@ -12,6 +12,9 @@ import ./value { Fields }
 
 part proofs/index
 
+// Roughly the bytes that an entry takes in the table of filters.
+const slot_size = 80
+
 pub type ClientId = Size
 
 // Each client chooses the names of its own filters.
@@ -71,6 +74,12 @@ pub fn Index.new() -> Index {
   claim result.filters.is_empty()
 
   Index {}
+}
+
+// The most memory that putting this filter could take, besides its own. A table that's full
+// doubles, and one filter can do that to every table that it's added to.
+pub fn Index.growth_for(self, filter: Filter) -> Int {
+  @postings.growth_for(filter).saturating_add(@filters.size * slot_size)
 }
 
 // Adds a filter, in place of any that has the same id.

@@ -5,6 +5,9 @@ import ./peak { Peak }
 import ./tally { ConditionId, Tally }
 import ./value { Fields, Value }
 
+// Roughly the bytes that an entry takes in the table of fields.
+const field_size = 384
+
 pub type Postings { fields: Map<Text, FieldIndex> = Map(), peak: Peak = Peak.new() }
 
 pub spec fn Postings.lists(self, name: Str, comparison: Comparison, user: ConditionId) -> Bool {
@@ -51,6 +54,18 @@ pub fn Postings.new() -> Postings {
 }
 
 pub fn Postings.is_empty(self) -> Bool { @fields.is_empty() }
+
+// The most that adding this filter could grow the tables by.
+pub fn Postings.growth_for(self, filter: Filter) -> Int {
+  var bytes = Int(@fields.size).saturating_mul(field_size), seen = Set<Text>()
+  for condition in filter.conditions {
+    field = @fields.get(condition.field) else continue
+    if seen.add(condition.field) { bytes = bytes.saturating_add(field.growth_of_values()) }
+    bytes = bytes.saturating_add(field.growth_of_users(condition.test))
+  }
+
+  bytes
+}
 
 pub fn Postings.add_filter(edit self, slot: Size, filter: Filter) {
   claim every name: Text {

@@ -130,7 +130,7 @@ fn run(client: ClientId, line: [u8]) fails Refusal {
   if line.trim().is_empty() { return }
   match take command.parse(line) {
     :publish(event) => {
-      check_memory()
+      check_memory(Hub.event_reserve())
       Receipt { number, subscribers, comparisons } = Hub.publish(event)
       Hub.reply(
         client,
@@ -138,7 +138,7 @@ fn run(client: ClientId, line: [u8]) fails Refusal {
       )
     }
     :subscribe(name, filter, size) => {
-      check_memory()
+      check_memory(Hub.filter_reserve(filter))
       Hub.subscribe(client, name, filter, size)
     }
     :unsubscribe(name) => Hub.unsubscribe(client, name)
@@ -151,8 +151,8 @@ spec fn line_of(receipt: Receipt) -> [u8] {
 }
 
 // Filters and outboxes are shared state, which the listener's limits don't cover.
-fn check_memory() fails Refusal {
-  if not config.has_memory_for_growth(Hub.growth_reserve()) {
+fn check_memory(reserve: Int) fails Refusal {
+  if not config.has_memory_for_growth(reserve) {
     fail Refusal { code: :full, detail: "the broker is short of memory" }
   }
 }

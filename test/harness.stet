@@ -41,10 +41,7 @@ pub fn Client.ask(edit self, line: Str, reply_start: Str) {
 }
 
 // Returns the most memory that the broker used, in bytes, if the system says.
-pub fn with_broker<E>(
-  variables: List<exec.EnvVar>,
-  check: fn(net.Port) fails E,
-) -> ignorable Int? {
+pub fn with_broker<E>(variables: List<exec.EnvVar>, check: fn(net.Port) fails E) -> ignorable Int? {
   program = Env.get("PROGRAM") else panic("PROGRAM isn't set")
   port = settings.port("PORT") else panic("PORT isn't set")
   command = exec.any_program(program, ["--listen", "127.0.0.1:{port}"])
