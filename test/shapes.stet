@@ -4,27 +4,16 @@ import net
 import ./harness { Client, with_broker }
 import ./room { check_room, full, measure_room }
 
-// Memory limits, in megabytes. They span a doubling, so whatever size a table doubles at, it does
-// so just before memory is short in one of them.
-const limits: List<(Setting, Int)> = [
-  ("32M", 32),
-  ("36M", 36),
-  ("40M", 40),
-  ("45M", 45),
-  ("50M", 50),
-  ("56M", 56),
-]
-
-type Operator = equal | unequal | above | below | among | not_among
+pub type Operator = equal | unequal | above | below | among | not_among
 
 // What sets a filter's comparisons apart from those of the other filters.
-type Difference = nothing | value | field
+pub type Difference = nothing | value | field
 
 // Each filter makes `width` comparisons.
-data Shape { operator: Operator, difference: Difference, width: Int }
+pub data Shape { operator: Operator, difference: Difference, width: Int }
 
 // A list of one value would be the same as `=` or `!=`.
-fn all_shapes() -> List<Shape> {
+pub fn all_shapes() -> List<Shape> {
   Operator.all.flat_map(operator => Difference.all.flat_map(difference => {
     widths: List<Int> = if operator is :among | :not_among { [100] } else { [1, 100] }
     widths.map(width => Shape { operator, difference, width })
@@ -101,7 +90,7 @@ fn with_memory<E>(limit: Setting, check: fn(net.Port) fails E) -> ignorable Int?
 
 // Whatever the broker accepts, it has the memory to carry out. So nobody is cut off, and it stays
 // within its limit.
-fn check_growth(shape: Shape, limit: Setting, megabytes: Int) {
+pub fn check_growth(shape: Shape, limit: Setting, megabytes: Int) {
   peak = with_memory(limit, port => {
     var owners = fill(port, shape), publisher = Client(port)
 
@@ -130,7 +119,7 @@ fn Owner.check_connected(edit self) {
 }
 
 // The room that's left depends on the filters that are there now, and not on those that have gone.
-fn check_recovery(shape: Shape) {
+pub fn check_recovery(shape: Shape) {
   with_memory("32M", port => {
     var keeper = Client(port)
     keeper.ask("subscribe stays {shape.filter(0)}", "ok subscribed ")
@@ -143,11 +132,4 @@ fn check_recovery(shape: Shape) {
 
     check_room(port, room, "once filters of {shape} had been removed")
   })
-}
-
-fn main() {
-  for shape in all_shapes() {
-    for (limit, megabytes) in limits { check_growth(shape, limit, megabytes) }
-    check_recovery(shape)
-  }
 }

@@ -1,0 +1,6 @@
+// Checks that the built broker gets back the memory of filters that are removed.
+import ./shapes { all_shapes, check_recovery }
+
+fn main() {
+  for shape in all_shapes() { check_recovery(shape) }
+}
