@@ -57,6 +57,29 @@ test "a shutdown doesn't wait for an idle client" with scenarios {
   })
 }
 
+test "a shutdown sends a subscriber the events that were queued for it" with scenarios {
+  record = "\{\"a\":1,\"padding\":\"{"x".repeat(60_000)}\"}"
+  with_server(() => {
+    _ = send("ann", "subscribe f a = 1")
+    for number in 1..=8 {
+      expect send("shop", "publish {record}") == [published(number, 1, 1)]
+    }
+
+    (_, lines) = tasks.all(
+      () => send_sigterm(),
+      () => {
+        wait(500ms)
+        receive("ann")
+      },
+    )
+
+    expect lines.size == 9
+    expect lines
+      == List.filled_by(8, i => "event {i + 1} f {record}")
+        + ["error shutting_down the broker is stopping"]
+  })
+}
+
 test "an event goes to the subscribers whose filters it matches" with scenarios {
   with_server(() => {
     filter = `amount > 500 and region in ("eu", "uk", "us")`
