@@ -1,5 +1,7 @@
 // These tests run the real main on a simulated network and clock.
+import net
 import tasks
+import server/listener
 import server/scenarios { checkpoint, close, send_sigterm, wait, write_bytes }
 import ./model { Filter, Model, Name, Record, Who }
 
@@ -77,6 +79,56 @@ test "a shutdown sends a subscriber the events that were queued for it" with sce
     expect lines
       == List.filled_by(8, i => "event {i + 1} f {record}")
         + ["error shutting_down the broker is stopping"]
+  })
+}
+
+table Ending      | goodbye: Str {
+  shutdown        | "error shutting_down the broker is stopping\n"
+  long_line       | "error too_long a line can have 65536 bytes\n"
+  bad_command     | "error bad_command expected publish, subscribe or unsubscribe\n"
+  unfinished_line | "error idle nothing was sent for too long\n"
+  half_close      | ""
+}
+
+// The client reads one line for each event that's published, so it stays behind to the end.
+test "however a connection ends, a client that reads gets each copy that was counted"
+    with scenarios {
+  ending = each(Ending.all)
+  backlog = each(1, 6)
+  record = "\{\"a\":1,\"padding\":\"{"x".repeat(40_000)}\"}"
+  with_server(() => {
+    socket = net.connect("127.0.0.1", 8090) catch _ { panic("the broker isn't listening") }
+    var ann = listener.wrap_outgoing(socket.id(), 10m)
+    _ = Net.write(socket, "subscribe f a = 1\n")
+    expect ann.read_line(100) == "ok subscribed f after=0"
+
+    var receipts = exchange("shop", "publish {record}\n".repeat(backlog)), received = ""
+    match ending {
+      :shutdown => {}
+      :long_line => _ = Net.write(socket, "x".repeat(65_540))
+      :bad_command => _ = Net.write(socket, "hello\n")
+      :unfinished_line => _ = Net.write(socket, "unsubscribe")
+      :half_close => Net.shutdown(socket)
+    }
+
+    _ = tasks.all(
+      () => {
+        for _ in 0..40 {
+          wait(if ending is :unfinished_line { 20s } else { 10ms })
+          line = ann.read_line(65_536) catch _ { return }
+          received.add("{line.utf8_lossy()}\n")
+          if ending is not :shutdown { receipts += send("shop", "publish {record}") }
+        }
+
+        panic("the connection didn't end")
+      },
+      () => if ending is :shutdown { send_sigterm() },
+    )
+
+    counted = receipts.count(line => line.contains(" subscribers=1 "))
+    events = List.filled_by(counted, i => "event {i + 1} f {record}\n").join("")
+    expect counted >= backlog and received.count("event ") == counted
+    expect received == events + ending.goodbye
   })
 }
 

@@ -94,10 +94,26 @@ fn check_half_close(port: net.Port) {
   publisher.ask(`publish {"last":true}`, "ok published event={event_count + 2} subscribers=0 ")
 }
 
+// It also gets the events that were queued for it, which are more than its socket can hold.
+fn check_half_close_when_behind(port: net.Port) {
+  var client = Client(port), publisher = Client(port)
+  client.ask("subscribe f last = true", "ok subscribed f ")
+  record = "\{\"last\":true,\"padding\":\"{"x".repeat(50_000)}\"}"
+  numbers = List.filled_by(250, at => event_count + 3 + at)
+  for number in numbers {
+    publisher.ask("publish {record}", "ok published event={number} subscribers=1 ")
+  }
+
+  client.stop_sending()
+  for number in numbers { _ = client.check_next("event {number} f {record}") }
+  client.check_closed()
+}
+
 fn main() {
   with_broker([], port => {
     check_many_filters(port)
     check_largest_inputs(port)
     check_half_close(port)
+    check_half_close_when_behind(port)
   })
 }
