@@ -28,6 +28,8 @@
 - A record is passed on without its white space. Its numbers and the order of its fields are kept.
 - A field has one type in any event, so `a != 1 and a != "x"` is a contradiction. `a in (1, "x")` isn't.
 - Blank lines get no reply. Closing the sending side ends a connection, and so its filters.
+- When a connection ends, its filters go first, and it's then sent all that was queued, ahead of any
+  error line but `full`. A shutdown allows about three seconds for that, and then resets it.
 - A client that reads nothing for a minute while there's output for it is reset, with no error line.
   So a publisher has to read its replies too.
 - When memory is short, everyone's `publish` and `subscribe` are refused until some is freed, but

@@ -17,6 +17,7 @@ pub shared port Hub = Broker {
   leave,
   subscribe,
   unsubscribe,
+  unsubscribe_all,
   publish,
   reply,
   has_filters,
@@ -57,7 +58,7 @@ pub type Broker {
     }
   }
   // A quota is only used up by subscribing.
-  claim every method except [subscribe, unsubscribe] {
+  claim every method except [subscribe, unsubscribe, unsubscribe_all] {
     every id, before in old @clients {
       if @clients.get(id) is some(after) { identical(after.quota, before.quota) }
     }
@@ -101,17 +102,24 @@ pub fn Broker.join(edit self) -> ClientId {
 // A connection's cleanup runs again if it's interrupted, so a client may leave twice.
 pub fn Broker.leave(edit self, id: ClientId) {
   claim not @clients.has(id) and @has_same_clients_except(old self, id)
-  claim every filter: FilterId {
-    if filter.client == id {
-      not @index.filters.has(filter)
-    } else {
-      @has_same_filter(old self, filter)
-    }
-  }
+  claim @has_removed_filters(old self, id)
 
-  client = @clients.swap_remove(id) else return
-  @queued -= client.outbox.messages.size
-  for name, _ in client.quota.sizes {
+  if not @clients.has(id) { return }
+  @unsubscribe_all(id)
+  @queued -= @waiting_count(id)
+  @clients.swap_remove(id)
+}
+
+// No more events are queued for the client after this. It gets no reply.
+pub fn Broker.unsubscribe_all(edit self, id: ClientId) {
+  claim @has_removed_filters(old self, id) and @has_same_clients_except(old self, id)
+  claim (old @clients).get(id) is some(before)
+    and @clients.get(id) is some(after)
+    and identical(after.outbox, before.outbox)
+
+  edit client = @clients.get(id) else not_connected()
+  removed = replace(edit client.quota, Quota.new())
+  for name, _ in removed.sizes {
     invariant every filter: FilterId {
       if filter.client == id {
         @index.filters.has(filter) == _rest.has(filter.name)
@@ -283,6 +291,17 @@ spec fn is_match(index: Index, client: ClientId, name: Text, record: Fields) -> 
 
 spec fn Broker.has_same_filter(self, other: Broker, id: FilterId) -> Bool {
   identical(@index.filters.get(id), other.index.filters.get(id))
+}
+
+// True if this client has no filters, and everyone else's are as they were.
+spec fn Broker.has_removed_filters(self, before: Broker, id: ClientId) -> Bool {
+  every filter: FilterId {
+    if filter.client == id {
+      not @index.filters.has(filter)
+    } else {
+      @has_same_filter(before, filter)
+    }
+  }
 }
 
 // True if every other client is still connected, with the same quota, messages and mark.

@@ -34,10 +34,11 @@ pub fn serve(edit connection: listener.Connection) {
   claim never uses Hub.publish except [run]
   claim never uses Hub.subscribe except [run]
   claim never uses Hub.unsubscribe except [run]
+  claim never uses Hub.unsubscribe_all except [finish, Hub.leave]
 
   member = Membership { client: Hub.join() }
   reason = converse(edit connection, member.client)
-  send_waiting(edit connection, member.client)
+  finish(edit connection, member.client)
   connection.send(reason.line())
 }
 
@@ -73,7 +74,19 @@ fn read_line_or_output(edit connection: listener.Connection, client: ClientId) -
   // A subscriber may only listen. TCP's keepalive finds one that has gone.
   connection.idle_timeout = if Hub.has_filters(client) { forever } else { options.idle_timeout }
   connection.mark_idle()
-  connection.read_line_or(max_line_size, output_signal(client), () => Hub.waiting_count(client) > 0)
+  signal = output_signal(client)
+  connection.read_line_or(max_line_size, signal, () => Hub.waiting_count(client) > 0) catch reason {
+    // The client may still be reading, unless the connection is broken or is being evicted.
+    if reason is :draining | :too_long | :idle | :closed { finish(edit connection, client) }
+    fail reason
+  }
+}
+
+// Sends the client all that it's owed. Its filters go first, or more could be queued meanwhile.
+fn finish(edit connection: listener.Connection, client: ClientId) {
+  Hub.unsubscribe_all(client)
+  send_waiting(edit connection, client)
+  connection.mark_idle()
 }
 
 // Sends what's waiting now. It doesn't go on until the outbox is empty, or a steady stream of
