@@ -40,8 +40,13 @@ pub fn Client.ask(edit self, line: Str, reply_start: Str) {
   _ = @check_next(reply_start)
 }
 
-// Returns the most memory that the broker used, in bytes, if the system says.
-pub fn with_broker<E>(variables: List<exec.EnvVar>, check: fn(net.Port) fails E) -> ignorable Int? {
+// What a broker used. `peak` is its most memory in bytes, if the system says.
+pub data Usage { cpu_ms: Int, peak: Int? }
+
+pub fn with_broker<E>(
+  variables: List<exec.EnvVar>,
+  check: fn(net.Port) fails E,
+) -> ignorable Usage {
   program = Env.get("PROGRAM") else panic("PROGRAM isn't set")
   port = settings.port("PORT") else panic("PORT isn't set")
   command = exec.any_program(program, ["--listen", "127.0.0.1:{port}"])
@@ -61,5 +66,6 @@ pub fn with_broker<E>(variables: List<exec.EnvVar>, check: fn(net.Port) fails E)
     panic("the server didn't stop cleanly")
   }
 
-  if usage is :ok(_, _, peak) { peak } else { none }
+  :ok(user_micros, _, peak) = usage else panic("the server didn't stop in time")
+  Usage { cpu_ms: user_micros / 1000, peak }
 }

@@ -1,7 +1,7 @@
 // Fills the built broker's memory with filters, in each way that they can share the index or not.
 import exec
 import net
-import ./harness { Client, with_broker }
+import ./harness { Client, Usage, with_broker }
 import ./room { check_room, full, measure_room }
 
 pub type Operator = equal | unequal | above | below | among | not_among
@@ -84,14 +84,14 @@ fn Owner.unsubscribe_some(edit self) {
   for name in names { _ = @client.check_next("ok unsubscribed {name} ") }
 }
 
-fn with_memory<E>(limit: Setting, check: fn(net.Port) fails E) -> ignorable Int? {
+fn with_memory<E>(limit: Setting, check: fn(net.Port) fails E) -> ignorable Usage {
   with_broker([exec.EnvVar { name: "STET_MEMORY", value: limit }], check)
 }
 
 // Whatever the broker accepts, it has the memory to carry out. So nobody is cut off, and it stays
 // within its limit.
 pub fn check_growth(shape: Shape, limit: Setting, megabytes: Int) {
-  peak = with_memory(limit, port => {
+  usage = with_memory(limit, port => {
     var owners = fill(port, shape), publisher = Client(port)
 
     // The event comes when there are as many filters as it can be accepted with.
@@ -108,7 +108,7 @@ pub fn check_growth(shape: Shape, limit: Setting, megabytes: Int) {
     for edit owner in owners { owner.check_connected() }
   })
 
-  if peak is some(bytes) and bytes > megabytes << 20 {
+  if usage.peak is some(bytes) and bytes > megabytes << 20 {
     panic("with filters of {shape}, a broker of {megabytes} MB used {bytes >> 10} KB")
   }
 }
