@@ -68,6 +68,13 @@ pub spec fn Index.tests_for(self, record: Fields) -> Int {
   record.entry_list().sum(field => tests_needed(@comparisons_on(field.key), field.value))
 }
 
+spec fn Index.slot_of(self, id: FilterId) -> Int? { @filters.position(id) }
+
+// A filter that changed its slot would have to be indexed again, at another filter's expense.
+spec fn Index.has_same_slots_except(self, before: Index, id: FilterId) -> Bool {
+  every other: FilterId { other == id or @slot_of(other) == before.slot_of(other) }
+}
+
 pub data Found { matches: List<FilterId>, comparisons: Int }
 
 pub fn Index.new() -> Index {
@@ -89,6 +96,8 @@ pub fn Index.put(edit self, id: FilterId, take filter: Filter) {
     other == id or identical(@filters.get(other), (old @filters).get(other))
   }
 
+  claim @has_same_slots_except(old self, id)
+
   @remove(id)
   @postings.add_filter(@filters.size, filter)
   @needed.push(u16(filter.conditions.size))
@@ -100,6 +109,8 @@ pub fn Index.remove(edit self, id: FilterId) {
   claim every other: FilterId {
     other == id or identical(@filters.get(other), (old @filters).get(other))
   }
+
+  claim @has_same_slots_except(old self, id)
 
   slot = @filters.position(id) else return
   @postings.remove_filter(slot, @filters.value_at(slot))
