@@ -7,36 +7,43 @@ import ./field_index { Comparison, parts_stand_for_test, tests_needed }
 import ./filter { Filter }
 import ./peak { Peak }
 import ./postings { Postings, comparisons_are_listed, has_part }
+import ./slots { Slots }
 import ./tally { ConditionId, Tally, matched_when_all_counted }
 import ./value { Fields }
 
 part proofs/index
 
-// Roughly the bytes that an entry takes in the table of filters.
-const slot_size = 80
+// Roughly the bytes that an entry takes in the tables of filters and slots.
+const slot_size = 104
 
 pub type ClientId = Size
 
 // Each client chooses the names of its own filters.
 pub data FilterId { client: ClientId, name: Text }
 
-// A filter's slot is its position in `filters`. The slots have no gaps, so that an event's counts
-// fit in a short array.
 pub type Index {
   pub readonly filters: Map<FilterId, Filter> = Map(),
-  needed: List<u16> = [],  // By slot, the number of conditions.
+  filter_slots: Set<Size> = Set(),  // Each filter's slot, in the same order as `filters`.
+  slots: Slots = Slots.new(),
   postings: Postings = Postings.new(),
   peak: Peak = Peak.new(),
 }
-  claim @needed.size == @filters.size
-  claim every slot, count in @needed { count == @filters.value_at(slot).conditions.size }
+  claim @filter_slots.size == @filters.size
+  claim every slot: Size {
+    @slots.needed_at(slot)
+      == if @filter_slots.position(slot) is some(at) {
+        @filters.value_at(at).conditions.size
+      } else {
+        0
+      }
+  }
   // The postings have the comparisons of the filters that are here now, and no others.
   claim every name: Text {
     every comparison: Comparison {
       every user: ConditionId {
         @postings.lists(name, comparison, user)
-          == (user.slot < @filters.size
-            and has_part(@filters.value_at(user.slot), user.position, name, comparison))
+          == (@filter_slots.position(user.slot) is some(at)
+            and has_part(@filters.value_at(at), user.position, name, comparison))
       }
     }
   }
@@ -56,9 +63,9 @@ pub proof fn comparisons_are_shared(index: Index, name: Text) {
 
 // True if some filter makes this comparison on this field.
 pub spec fn Index.makes(self, name: Text, comparison: Comparison) -> Bool {
-  any slot in 0..@filters.size {
-    any position in 0..@filters.value_at(slot).conditions.size {
-      has_part(@filters.value_at(slot), position, name, comparison)
+  any at in 0..@filters.size {
+    any position in 0..@filters.value_at(at).conditions.size {
+      has_part(@filters.value_at(at), position, name, comparison)
     }
   }
 }
@@ -68,7 +75,9 @@ pub spec fn Index.tests_for(self, record: Fields) -> Int {
   record.entry_list().sum(field => tests_needed(@comparisons_on(field.key), field.value))
 }
 
-spec fn Index.slot_of(self, id: FilterId) -> Int? { @filters.position(id) }
+spec fn Index.slot_of(self, id: FilterId) -> Size? {
+  @filter_slots.key_at(try @filters.position(id))
+}
 
 // A filter that changed its slot would have to be indexed again, at another filter's expense.
 spec fn Index.has_same_slots_except(self, before: Index, id: FilterId) -> Bool {
@@ -99,8 +108,9 @@ pub fn Index.put(edit self, id: FilterId, take filter: Filter) {
   claim @has_same_slots_except(old self, id)
 
   @remove(id)
-  @postings.add_filter(@filters.size, filter)
-  @needed.push(u16(filter.conditions.size))
+  slot = @slots.occupy(u16(filter.conditions.size))
+  @postings.add_filter(slot, filter)
+  @filter_slots.put(slot)
   @filters.put(id, filter)
 }
 
@@ -112,21 +122,15 @@ pub fn Index.remove(edit self, id: FilterId) {
 
   claim @has_same_slots_except(old self, id)
 
-  slot = @filters.position(id) else return
-  @postings.remove_filter(slot, @filters.value_at(slot))
-
-  // The last filter moves into the gap.
-  last = @filters.size - 1
-  if slot != last {
-    @postings.remove_filter(last, @filters.value_at(last))
-    @postings.add_filter(slot, @filters.value_at(last))
-  }
-
+  at = @filters.position(id) else return
+  slot = @filter_slots.key_at(at)
+  @postings.remove_filter(slot, @filters.value_at(at))
+  @slots.release(slot)
   @filters.swap_remove(id)
-  _ = @needed.swap_remove(slot)
+  @filter_slots.swap_remove(slot)
   if @peak.is_time_to_shrink(@filters.size) {
     @filters.shrink_to_fit()
-    @needed.shrink_to_fit()
+    @filter_slots.shrink_to_fit()
   }
 }
 
@@ -145,13 +149,22 @@ pub fn Index.find(self, record: Fields) -> Found {
     hit_when_it_holds(self, record, user)
   }
 
-  var tally = Tally.new(@needed)
+  var tally = Tally.new(@slots.needed)
   comparisons = @postings.count_satisfied(record, edit tally)
-  prove every slot in 0..@filters.size {
-    tally.matched.has(slot) == @filters.value_at(slot).matches(record)
-  } by {
+  prove every slot: Size { tally.matched.has(slot) == @is_match(record, slot) } by {
     matched_when_it_matches(self, record, tally, slot)
   }
 
-  Found { matches: tally.matched.map(slot => @filters.key_at(slot)), comparisons }
+  matches = tally.matched.map(slot => @owner_of(slot))
+  prove every at in 0..@filters.size {
+    if tally.matched.has(@filter_slots.key_at(at)) { matches.has(@filters.key_at(at)) }
+  }
+
+  Found { matches, comparisons }
+}
+
+fn Index.owner_of(self, slot: Size) -> FilterId {
+  proved require @filter_slots.has(slot)
+
+  @filters.key_at(@filter_slots.position(slot) else panic("the slot is in use"))
 }

@@ -13,7 +13,7 @@ pub type Tally {
 }
   claim @remaining.size == @needed.size
   claim every slot, left in @remaining { left == uncounted(@counted, slot, @needed[slot]) }
-  claim every slot, left in @remaining { @matched.has(slot) == (left == 0) }
+  claim every slot, left in @remaining { @matched.has(slot) == (left == 0 and @needed[slot] > 0) }
   claim every slot in @matched { slot < @remaining.size }
   claim @matched.all_distinct(slot => slot)
 
@@ -26,9 +26,8 @@ pub spec fn Tally.awaits(self, id: ConditionId) -> Bool {
   id.slot < @needed.size and id.position < @needed[id.slot] and not @has_counted(id)
 }
 
-// `needed` has the number of conditions in each slot's filter.
+// `needed` has the number of conditions in each slot's filter, or 0 if the slot is free.
 pub fn Tally.new(needed: [u16]) -> Tally {
-  proved require every count in needed { count > 0 }
   claim result.needed == needed
   claim every id: ConditionId { not result.has_counted(id) }
 
@@ -69,9 +68,9 @@ fn Tally.count_one(edit self, id: ConditionId) {
   if @remaining[id.slot] == 0 { @matched.push(id.slot) }
 }
 
-// A slot is matched exactly when all of its conditions have been counted.
+// A slot that's in use is matched exactly when all of its conditions have been counted.
 pub proof fn matched_when_all_counted(tally: Tally, slot: Size) {
-  require slot < tally.needed.size
+  require slot < tally.needed.size, tally.needed[slot] > 0
   claim tally.matched.has(slot)
     == every position in 0..tally.needed[slot] { tally.has_counted(ConditionId { slot, position }) }
 }
