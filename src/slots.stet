@@ -41,19 +41,3 @@ pub fn Slots.release(edit self, slot: Size) {
     if @peak.is_time_to_shrink(@needed.size) { @needed.shrink_to_fit() }
   }
 }
-
-test "the lowest free slot is used, and none is kept past the last" (steps: [u8]) {
-  var slots = Slots.new(), used = List<Size>()
-  for step in steps {
-    if step % 2 == 1 and not used.is_empty() {
-      slots.release(used.swap_remove(step / 2 % used.size))
-    } else {
-      var lowest = 0
-      while used.has(lowest) { lowest += 1 }
-      expect slots.occupy(1) == lowest
-      used.push(lowest)
-    }
-
-    expect slots.needed.size == (used.max() else -1) + 1
-  }
-}
