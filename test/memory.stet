@@ -123,7 +123,20 @@ fn check_tables_doubling(port: net.Port) {
   panic("memory was never short")
 }
 
+// These filters take far more memory than quota, so one client can add all that there's room for.
+fn check_greedy_client(port: net.Port) {
+  values = List.filled_by(1000, i => "{i}").join(",")
+  var greedy = Client(port), publisher = Client(port)
+  for i in 0..500 {
+    greedy.send("subscribe f{i} {i.zero_pad(256)} not in ({values})")
+    if greedy.check_next("") == full { return publisher.ask("publish \{}", "ok published ") }
+  }
+
+  panic("memory was never short")
+}
+
 fn main() {
+  with_broker([exec.EnvVar { name: "STET_MEMORY", value: "128M" }], check_greedy_client)
   with_broker([exec.EnvVar { name: "STET_MEMORY", value: "80M" }], check_tables_doubling)
   with_broker([exec.EnvVar { name: "STET_MEMORY", value: "64M" }], port => {
     var publisher = Publisher { client: Client(port) }
