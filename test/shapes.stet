@@ -89,21 +89,11 @@ fn with_memory<E>(limit: Setting, check: fn(net.Port) fails E) -> ignorable Usag
 }
 
 // Whatever the broker accepts, it has the memory to carry out. So nobody is cut off, and it stays
-// within its limit.
+// within its limit. However many filters it has accepted, there's still room for an event.
 pub fn check_growth(shape: Shape, limit: Setting, megabytes: Int) {
   usage = with_memory(limit, port => {
     var owners = fill(port, shape), publisher = Client(port)
-
-    // The event comes when there are as many filters as it can be accepted with.
-    loop {
-      publisher.send("publish {shape.record()}")
-      reply = publisher.check_next("")
-      if reply.starts_with("ok published event=1 ") { break }
-      if reply != full { panic("{shape}: the event got {reply}") }
-      edit owner = owners.last_where(it => not it.names.is_empty()) else panic("no filter is left")
-      owner.unsubscribe_some()
-    }
-
+    publisher.ask("publish {shape.record()}", "ok published event=1 ")
     _ = owners[0].client.check_next("event 1 {owners[0].names[0]}")
     for edit owner in owners { owner.check_connected() }
   })
