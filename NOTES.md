@@ -37,5 +37,5 @@
   exception to rule 6. It ends when they catch up or leave.
 - Memory is short at 70% of `STET_MEMORY`, or else of the container's or the machine's. Memory that one
   command could need counts as used: 64 bytes for each queued message and 128 for each filter, and for
-  a `subscribe`, enough to double the parts of the index that it adds to. So a `subscribe` may be
-  refused while a `publish`, or a smaller filter, is still accepted.
+  a `subscribe`, enough to double the parts of the index that it adds to, and 2 MiB more. So a
+  `subscribe` may be refused while a smaller filter isn't, and filters alone don't stop a `publish`.

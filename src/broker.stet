@@ -10,6 +10,10 @@ import ./quota { Quota }
 import ./refusal { Refusal }
 import ./value { Fields }
 
+// Subscribing stops this many bytes before publishing would, so that filters alone can't stop
+// events. It covers the filter's own memory too, which can be over half a megabyte.
+const filter_margin = 2 << 20
+
 const output_added = tasks.Notify.new()
 
 pub shared port Hub = Broker {
@@ -370,7 +374,7 @@ pub fn Broker.event_reserve(self) -> Int {
 
 // The memory to have free before this filter is subscribed. It has to leave room for an event.
 pub fn Broker.filter_reserve(self, checked: ConsistentFilter) -> Int {
-  @event_reserve().saturating_add(@index.growth_for(checked.filter))
+  @event_reserve().saturating_add(@index.growth_for(checked.filter)).saturating_add(filter_margin)
 }
 
 pub fn Broker.take_output(edit self, id: ClientId) -> Batch {
