@@ -159,6 +159,9 @@ fn main() {
 
     fill_and_leave(port, edit publisher)
     publisher.wait_until_alone()
+
+    // Up to 2 MB comes back a moment after their filters have gone.
+    _ = tasks.sleep(3s)
     check_room(port, room, "once the subscribers had left")
 
     check_survivors(port, room)
