@@ -135,7 +135,23 @@ fn check_greedy_client(port: net.Port) {
   panic("memory was never short")
 }
 
+// These take the most memory to read. They're answered however little is left.
+fn check_costly_commands(port: net.Port) {
+  members = List.filled_by(7500, i => "\"{i.to_radix(36)}\":1").join(",")
+  values = List.filled_by(1000, i => "{i}").join(",")
+  records: List<Text> = ["\{{members}}", "\{\"a\":[{"1,".repeat(32_000)}1]}"]
+  _subscribers = subscribe_many(port, 40, i => "to = {i}")
+  var publisher = Publisher { client: Client(port) }, count = 0
+  while publisher.publish(large_record(count)) is not none {
+    for record in records { _ = publisher.publish(record) }
+    count += 1
+  }
+
+  publisher.client.ask("subscribe f {"x".repeat(256)} not in ({values})", full)
+}
+
 fn main() {
+  with_broker([exec.EnvVar { name: "STET_MEMORY", value: "32M" }], check_costly_commands)
   with_broker([exec.EnvVar { name: "STET_MEMORY", value: "128M" }], check_greedy_client)
   with_broker([exec.EnvVar { name: "STET_MEMORY", value: "80M" }], check_tables_doubling)
   with_broker([exec.EnvVar { name: "STET_MEMORY", value: "64M" }], port => {
