@@ -12,7 +12,14 @@ pub type Command =
   | subscribe(name: Text, filter: ConsistentFilter, size: Size)
   | unsubscribe(name: Text)
 
+// True for a publish or a subscribe. Unlike `parse`, this takes no memory.
+pub fn adds_data(line: [u8]) -> Bool {
+  line.utf8() is some(text) and first_word(text).0 is "publish" | "subscribe"
+}
+
 pub fn parse(line: [u8]) -> Command fails Refusal {
+  claim if succeeds { adds_data(line) == (result is not :unsubscribe(_)) }
+
   text = line.utf8() else fail Refusal { code: :bad_command, detail: "a line has to be UTF-8" }
   (verb, rest) = first_word(text)
   match verb {

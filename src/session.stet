@@ -135,6 +135,13 @@ fn run(client: ClientId, line: [u8]) fails Refusal {
     == Int(command.parse returned _ and not config.has_memory_for_growth returned false)
   claim after command.parse returned :unsubscribe(_) { Hub.unsubscribe called }
 
+  // Reading such a command takes memory too, so a check comes first. No other line is checked.
+  claim before command.parse(parsed) {
+    not command.adds_data(parsed) or last config.has_memory_for_growth returned true
+  }
+
+  claim before config.has_memory_for_growth(_) { command.adds_data(line) }
+
   // A publisher is told what's in its receipt.
   claim after Hub.publish returned receipt {
     any Hub.reply(id, reply) returned _ { id == client and reply == line_of(receipt) }
