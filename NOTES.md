@@ -35,7 +35,8 @@
 - When memory is short, everyone's `publish` and `subscribe` are refused until some is freed, but
   `unsubscribe` still works. Many slow subscribers together can cause that, which is the one
   exception to rule 6. It ends when they catch up or leave.
-- Memory is short at 70% of `STET_MEMORY`, or else of the container's or the machine's. Memory that one
-  command could need counts as used: 64 bytes for each queued message and 128 for each filter, and for
-  a `subscribe`, enough to double the parts of the index that it adds to, and 2 MiB more. So a
-  `subscribe` may be refused while a smaller filter isn't, and filters alone don't stop a `publish`.
+- Memory is short at 70% of `STET_MEMORY`, or else of the container's or the machine's. Memory that a
+  command could need counts as used: 32 bytes for each byte of its line, or else 64 for each queued
+  message and 128 for each filter. A `subscribe` also needs enough to double the parts of the index
+  that it adds to, and 3 MiB more. So a command may be refused while a smaller one isn't, and filters
+  alone don't stop a `publish`. A malformed one may get `full` in place of its own error.

@@ -11,8 +11,8 @@ import ./refusal { Refusal }
 import ./value { Fields }
 
 // Subscribing stops this many bytes before publishing would, so that filters alone can't stop
-// events. It covers the filter's own memory too, which can be over half a megabyte.
-const filter_margin = 2 << 20
+// events. It covers reading the longest event (2 MiB), and the filter's own memory.
+const filter_margin = 3 << 20
 
 const output_added = tasks.Notify.new()
 
@@ -198,21 +198,21 @@ pub fn Broker.unsubscribe(edit self, id: ClientId, name: Str) fails Refusal {
 }
 
 // Numbers the event, from 1, and queues one copy for each client with a filter that it matches.
-pub fn Broker.publish(edit self, take event: Event) -> Receipt {
+pub fn Broker.publish(edit self, event: Event) -> Receipt {
   claim result.number == @event_count and @event_count == old @event_count + 1
   claim identical(@index, old @index)
   claim every id, before in old @clients {
     @clients.get(id) is some(after)
-      and is_served(@index, id, old event, @event_count, before.outbox, after.outbox)
+      and is_served(@index, id, event, @event_count, before.outbox, after.outbox)
   }
 
   // Each client got one copy or none, so this is the number that got one.
   claim result.subscribers == queued_count(@clients) - queued_count(old @clients)
-  claim result.comparisons == @index.tests_for((old event).fields)
+  claim result.comparisons == @index.tests_for(event.fields)
 
   @event_count += 1
   found = @index.find(event.fields)
-  record = Frozen.of(take event.record)
+  record = Frozen.of(event.record)
   var subscribers: Size = 0
   recipients = names_by_client(found.matches)
   for id, names in recipients {
@@ -225,7 +225,7 @@ pub fn Broker.publish(edit self, take event: Event) -> Receipt {
       @clients.get(other) is some(after)
         and identical(after.quota, before.quota)
         and if recipients.has(other) and not _rest.has(other) {
-          is_served(@index, other, old event, @event_count, before.outbox, after.outbox)
+          is_served(@index, other, event, @event_count, before.outbox, after.outbox)
         } else {
           identical(after.outbox, before.outbox)
         }

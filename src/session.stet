@@ -17,6 +17,9 @@ const max_read_ahead = 4 << 20
 // then reach each subscriber in one write.
 const max_burst = 64
 
+// To read a command, this much memory has to be free for each byte of its line.
+const memory_per_byte = 32
+
 pub const options: listener.Options = listener.Options {
   files_per_connection: 0,
   memory_per_connection: 256 << 10,
@@ -106,7 +109,10 @@ fn send_waiting(edit connection: listener.Connection, client: ClientId) {
   var unsent: Int = Hub.waiting_count(client)
   while unsent > 0 {
     batch = Hub.take_output(client)
-    connection.send_while_reading(batch.text, max_read_ahead)
+
+    // A slow client may hold this for a minute, and `check_memory` only counts it if it's Frozen.
+    text = Frozen.of(take batch.text)
+    connection.send_while_reading(text.value, max_read_ahead)
     unsent -= batch.count
   }
 }
@@ -148,6 +154,7 @@ fn run(client: ClientId, line: [u8]) fails Refusal {
   }
 
   if line.trim().is_empty() { return }
+  if command.adds_data(line) { check_memory(line.size * memory_per_byte) }
   match take command.parse(line) {
     :publish(event) => {
       check_memory(Hub.event_reserve())
