@@ -69,3 +69,7 @@ pub fn with_broker<E>(
   :ok(user_micros, _, peak) = usage else panic("the server didn't stop in time")
   Usage { cpu_ms: user_micros / 1000, peak }
 }
+
+pub fn with_memory<E>(limit: Setting, check: fn(net.Port) fails E) -> ignorable Usage {
+  with_broker([exec.EnvVar { name: "STET_MEMORY", value: limit }], check)
+}

@@ -1,8 +1,7 @@
 // Runs the built broker short of memory, and checks what it refuses and that it recovers.
-import exec
 import net
 import tasks
-import ./harness { Client, with_broker }
+import ./harness { Client, with_memory }
 import ./room { check_room, full, measure_room, padding }
 
 type Publisher { client: Client, event_count: Int = 0 }
@@ -150,11 +149,25 @@ fn check_costly_commands(port: net.Port) {
   publisher.client.ask("subscribe f {"x".repeat(256)} not in ({values})", full)
 }
 
+// In 32 MB there's room for 64 connections. Turning one away doesn't harm them.
+fn check_no_room_to_connect(port: net.Port) {
+  var subscribers = subscribe_many(port, 64, _ => "a = 1"), extra = Client(port)
+  extra.ask("subscribe f a = 1", "error full the broker has no room for this connection")
+  extra.check_closed()
+
+  subscribers[0].stop_sending()
+  subscribers[0].check_closed()
+  var newcomer = Client(port)
+  newcomer.ask(`publish {"a":1}`, "ok published event=1 subscribers=63 ")
+  for edit subscriber in subscribers[1..] { _ = subscriber.check_next("event 1 f ") }
+}
+
 fn main() {
-  with_broker([exec.EnvVar { name: "STET_MEMORY", value: "32M" }], check_costly_commands)
-  with_broker([exec.EnvVar { name: "STET_MEMORY", value: "128M" }], check_greedy_client)
-  with_broker([exec.EnvVar { name: "STET_MEMORY", value: "80M" }], check_tables_doubling)
-  with_broker([exec.EnvVar { name: "STET_MEMORY", value: "64M" }], port => {
+  with_memory("32M", check_no_room_to_connect)
+  with_memory("32M", check_costly_commands)
+  with_memory("128M", check_greedy_client)
+  with_memory("80M", check_tables_doubling)
+  with_memory("64M", port => {
     var publisher = Publisher { client: Client(port) }
 
     // 70% of the memory is 45 MB, and a filter takes at least 50 KB.

@@ -1,7 +1,6 @@
 // Fills the built broker's memory with filters, in each way that they can share the index or not.
-import exec
 import net
-import ./harness { Client, Usage, with_broker }
+import ./harness { Client, with_memory }
 import ./room { check_room, full, measure_room }
 
 pub type Operator = equal | unequal | above | below | among | not_among
@@ -82,10 +81,6 @@ fn Owner.unsubscribe_some(edit self) {
   names = @names.split_off(max(@names.size - 100, 0))
   @client.send(names.map(name => "unsubscribe {name}").join("\n"))
   for name in names { _ = @client.check_next("ok unsubscribed {name} ") }
-}
-
-fn with_memory<E>(limit: Setting, check: fn(net.Port) fails E) -> ignorable Usage {
-  with_broker([exec.EnvVar { name: "STET_MEMORY", value: limit }], check)
 }
 
 // Whatever the broker accepts, it has the memory to carry out. So nobody is cut off, and it stays
