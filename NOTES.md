@@ -8,6 +8,10 @@
   no comparison, not even `!=`, and a filter that uses `<` or `>` on a text is refused.
 - SPEC.md doesn't say who should lose when slow subscribers together use up memory. Today it's the
   publishers, who are refused, and not the slowest subscribers, who could be disconnected instead.
+  About one stalled subscriber for each 16 MB of memory is enough, until it's dropped a minute later.
+- SPEC.md sets no quota. Ours counts the bytes that filters are written in, and 2 MiB of `not in`
+  lists can take 260 MB. So one client can leave no room for others' filters. The quota could count
+  comparisons instead, and would then refuse some filters that are accepted today.
 
 ## Rules that must always hold
 1. I get an event exactly when one of my filters matches it, as if every filter had been checked in
@@ -27,13 +31,14 @@
   read as U+FFFD.
 - A record is passed on without its white space. Its numbers and the order of its fields are kept.
 - A field has one type in any event, so `a != 1 and a != "x"` is a contradiction. `a in (1, "x")` isn't.
+- Only numbers that a record can hold count, so a range with no 34-digit number in it is a contradiction.
 - Blank lines get no reply. Closing the sending side ends a connection, and so its filters.
 - When a connection ends, its filters go first, and it's then sent all that was queued, ahead of any
   error line but `full`. A shutdown allows about three seconds for that, and then resets it.
 - A client that reads nothing for a minute while there's output for it is reset, with no error line.
   So a publisher has to read its replies too.
 - When memory is short, everyone's `publish` and `subscribe` are refused until some is freed, but
-  `unsubscribe` still works. Many slow subscribers together can cause that, which is the one
+  `unsubscribe` still works. Slow subscribers can cause that, which is the one
   exception to rule 6. It ends when they catch up or leave.
 - Memory is short at 70% of `STET_MEMORY`, or else of the container's or the machine's. Memory that a
   command could need counts as used: 32 bytes for each byte of its line, or else 64 for each queued

@@ -88,7 +88,7 @@ Proved, for every input:
 - **A publisher's reply** has the event's number, the number of copies that were queued, and the
   count of comparisons that the rule above gives for the filters that are subscribed at the time.
 - **Subscribing** puts the whole filter in place or changes nothing, and never touches another
-  filter. A client's filters go when it leaves.
+  filter. A client's filters go when it leaves. No change moves another filter in the index.
 - **Refusing a filter.** Once a filter has been read, it's refused as a contradiction exactly when no
   value of some field could satisfy it, and the broker never holds such a filter. Any other is
   accepted exactly when it's within the client's quota, unless memory is short.
@@ -113,13 +113,13 @@ Only tested:
   these, generated conversations with the whole broker are compared with a plain one, which is in
   src/model.tests.
 - Waking a subscriber and writing to its socket, how much may wait before it's marked, disconnecting
-  it then, and the timeouts.
+  it then, the timeouts, and sending what's still queued when a connection ends.
 - Publishers that send at once, while a filter is replaced or removed.
-- When memory counts as short, and that the broker recovers once subscribers catch up or leave, or
-  filters are removed. test/memory.stet runs the built program with `STET_MEMORY=64M`.
+- When memory counts as short, that commands are then refused and nobody is cut off, that filters
+  leave room for events, and that the broker recovers once subscribers catch up or leave, or filters
+  are removed. Scripts in test/ and slow/ run the built program with a small `STET_MEMORY`.
+- The refusal of a new connection when there's no room for one.
 - The built program, with 20,000 filters against a plain version, and with the largest inputs.
-
-The refusal of a new connection when there's no room for one is neither proved nor tested.
 
 On one core, it matched about 100,000 events a second against 10,000 filters of three conditions,
 and 7,000 a second against 100,000 of them, which took 105 MB.
