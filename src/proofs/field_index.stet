@@ -166,7 +166,4 @@ proof fn count_by_kind(index: FieldIndex, wanted: fn(Comparison) -> Bool) {
 proof fn greatest_goes_last(entries: [sorted.Entry<i128, Users>], last: sorted.Entry<i128, Users>) {
   require every entry in entries { entry.key < last.key }
   claim identical(sorted.with_entry(entries, last), entries + [last])
-
-  prove identical(sorted.entries_below(entries, last.key), entries)
-  prove sorted.entries_above(entries, last.key).is_empty()
 }
