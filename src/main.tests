@@ -383,13 +383,24 @@ type Action =
 
 type Actions = List<Action> where it.size <= 24
 
-test "clients are sent the same lines as a plain broker would send" (actions: Actions)
-    with scenarios {
+// Uses up this many of the client's values, on a field that no record has.
+fn use_values(client: Str, count: Int) {
+  lines = List.filled_by(count.ceil_div(1000), i => {
+    "subscribe z{i} z in ({"true,".repeat(min(count - 1000 * i, 1000) - 1)}true)\n"
+  })
+
+  replies = exchange(client, lines.join(""))
+  expect replies.count(line => line.starts_with("ok subscribed ")) == lines.size
+}
+
+// Before its first subscribe, each connection uses up all but `spare_values` of its quota.
+fn compare_with_model(actions: [Action], spare_values: Int) {
   with_server(() => {
-    var plain = Model.new()
+    var plain = Model.new(spare_values), prepared = Set<Who>()
     for action in actions {
       match action {
         :subscribe(who, name, filter) => {
+          if prepared.add(who) { use_values(who.name, 100_000 - spare_values) }
           plain.subscribe(who, name, filter)
           expect send(who.name, "subscribe {name.name} {filter.source()}") == plain.read(who)
         }
@@ -405,6 +416,7 @@ test "clients are sent the same lines as a plain broker would send" (actions: Ac
         :leave(who) => {
           expect receive(who.name) == plain.read(who)
           plain.leave(who)
+          prepared.swap_remove(who)
           close(who.name)
           wait(100ms)
         }
@@ -413,4 +425,19 @@ test "clients are sent the same lines as a plain broker would send" (actions: Ac
 
     for who in Who.all { expect receive(who.name) == plain.read(who) }
   })
+}
+
+test "clients are sent the same lines as a plain broker would send" (actions: Actions)
+    with scenarios {
+  compare_with_model(actions, 100_000)
+}
+
+type FewValues = Int where 0 <= it <= 8
+
+test "clients near their quota of values are refused just what a plain broker would refuse" (
+  actions: Actions,
+  spare_values: FewValues,
+) with scenarios {
+  set_time_limit(120s)
+  compare_with_model(actions, spare_values)
 }

@@ -64,6 +64,10 @@ pub fn Filter.source(self) -> Text {
   @conditions().map(it => "{it.field.name} {it.test.source()}").join(" and ")
 }
 
+fn Filter.value_count(self) -> Int {
+  @conditions().sum(it => if it.test is :among(_, _) | :not_among(_, _) { 2 } else { 1 })
+}
+
 fn Record.get(self, field: Field) -> Value? {
   if field is :a { @a } else { @b }
 }
@@ -132,12 +136,13 @@ fn count_comparisons(tests: [Test], value: Value) -> Int {
 
 // `unread` is the lines that each client should get when it next reads.
 pub type Model {
+  max_values: Int,  // How many values one client's filters can have in all.
   filters: Map<(Who, Name), Filter> = Map(),
   unread: Map<Who, List<Text>> = Map(),
   event_count: Int = 0,
 }
 
-pub fn Model.new() -> Model { Model {} }
+pub fn Model.new(max_values: Int) -> Model { Model { max_values } }
 
 fn Model.tell(edit self, who: Who, line: Str) { @unread.get_or_insert(who, []).push(line) }
 
@@ -146,6 +151,13 @@ pub fn Model.read(edit self, who: Who) -> List<Text> { @unread.swap_remove(who) 
 pub fn Model.subscribe(edit self, who: Who, name: Name, filter: Filter) {
   if filter.contradicted_field() is some(field) {
     return @tell(who, "error contradiction no value of \"{field.name}\" could match")
+  }
+
+  others = Name.all.filter(it => it != name)
+  kept =
+    others.sum(it => if @filters.get((who, it)) is some(other) { other.value_count() } else { 0 })
+  if kept + filter.value_count() > @max_values {
+    return @tell(who, "error over_quota a connection's filters can have 100000 values in all")
   }
 
   outcome = if @filters.put((who, name), filter) is none { "subscribed" } else { "replaced" }

@@ -1,6 +1,7 @@
 // Checks that one connection's filters leave room in the built broker for everyone else's.
 import net
 import ./harness { Client, with_memory }
+import ./shapes { all_shapes, check_share }
 
 // These filters take far more memory than the bytes that they're written in.
 fn check_long_lists(port: net.Port) {
@@ -19,4 +20,7 @@ fn check_long_lists(port: net.Port) {
   }
 }
 
-fn main() { with_memory("256M", check_long_lists) }
+fn main() {
+  with_memory("256M", check_long_lists)
+  for shape in all_shapes() { check_share(shape) }
+}

@@ -118,3 +118,24 @@ pub fn check_recovery(shape: Shape) {
     check_room(port, room, "once filters of {shape} had been removed")
   })
 }
+
+// One connection runs out of quota long before the broker runs out of memory.
+pub fn check_share(shape: Shape) {
+  usage = with_memory("256M", port => {
+    var greedy = Client(port), other = Client(port), count = 0
+    loop {
+      greedy.send("subscribe {count.zero_pad(64)} {shape.filter(count)}")
+      reply = greedy.check_next("")
+      if reply.starts_with("error over_quota ") { break }
+      if not reply.starts_with("ok subscribed ") { panic("{shape}: filter {count} got {reply}") }
+      count += 1
+    }
+
+    if count * shape.width > 100_000 { panic("{shape}: {count} filters were accepted") }
+    other.ask("subscribe f customer = 1", "ok subscribed f ")
+  })
+
+  if usage.peak is some(bytes) and bytes > 128 << 20 {
+    panic("one connection's filters of {shape} took {bytes >> 20} MB")
+  }
+}
