@@ -9,9 +9,6 @@
 - SPEC.md doesn't say who should lose when slow subscribers together use up memory. Today it's the
   publishers, who are refused, and not the slowest subscribers, who could be disconnected instead.
   About one stalled subscriber for each 16 MB of memory is enough, until it's dropped a minute later.
-- SPEC.md sets no quota. Ours counts the bytes that filters are written in, and 2 MiB of `not in`
-  lists can take 260 MB. So one client can leave no room for others' filters. The quota could count
-  comparisons instead, and would then refuse some filters that are accepted today.
 
 ## Rules that must always hold
 1. I get an event exactly when one of my filters matches it, as if every filter had been checked in
@@ -22,6 +19,8 @@
    neither. If the new one is refused, the old one stays.
 5. My filter is refused as a contradiction exactly when no value of some field could satisfy it.
 6. I never miss an event without being disconnected, and a slow subscriber never holds me up.
+7. My filter is refused as over quota exactly when it would pass one of the three limits, and my old
+   filter then stays.
 
 ## Other rules that a user would notice
 - Delivery is at most once. Nothing is kept for a client that's away, and numbering starts again at

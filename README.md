@@ -65,7 +65,7 @@ or upper bound, up to the first that fails.
 | `contradiction` | No value of the named field could satisfy the filter | no |
 | `bad_name` | A name is 1 to 64 letters, digits, dots, dashes and underscores | no |
 | `no_such_filter` | There's nothing to unsubscribe | no |
-| `over_quota` | A connection can have 10,000 filters, of 2 MiB in all | no |
+| `over_quota` | A connection can have 10,000 filters, with 2 MiB and 100,000 values in all | no |
 | `full` | The broker is short of memory, or of room for connections | if it isn't a reply |
 | `bad_command` | The line isn't a command | yes |
 | `too_long` | A line can have 64 KiB | yes |

@@ -6,7 +6,7 @@ import ./contradiction { ConsistentFilter, is_consistent }
 import ./event { Event }
 import ./index { ClientId, FilterId, Index }
 import ./outbox { Batch, Delivery, Message, Outbox, is_taken, overhead }
-import ./quota { Quota }
+import ./quota { Cost, Quota }
 import ./refusal { Refusal }
 import ./value { Fields }
 
@@ -45,7 +45,7 @@ pub type Broker {
   // The index has the filters of the clients that are connected, and no others.
   claim every id: FilterId {
     @index.filters.has(id)
-      == (@clients.get(id.client) is some(client) and client.quota.sizes.has(id.name))
+      == (@clients.get(id.client) is some(client) and client.quota.costs.has(id.name))
   }
   claim every id: FilterId {
     if @index.filters.get(id) is some(filter) { is_consistent(filter) }
@@ -94,7 +94,7 @@ pub fn Broker.join(edit self) -> ClientId {
   claim @clients.get(result) is some(client)
     and client.outbox.messages.is_empty()
     and client.outbox.has_room()
-    and client.quota.sizes.is_empty()
+    and client.quota.costs.is_empty()
   claim identical(@index, old @index) and @has_same_clients_except(old self, result)
 
   id = @next_client
@@ -123,7 +123,7 @@ pub fn Broker.unsubscribe_all(edit self, id: ClientId) {
 
   edit client = @clients.get(id) else not_connected()
   removed = replace(edit client.quota, Quota.new())
-  for name, _ in removed.sizes {
+  for name, _ in removed.costs {
     invariant every filter: FilterId {
       if filter.client == id {
         @index.filters.has(filter) == _rest.has(filter.name)
@@ -143,11 +143,11 @@ pub fn Broker.subscribe(
   id: ClientId,
   name: Str,
   take checked: ConsistentFilter,
-  size: Size,
+  cost: Cost,
 ) fails Refusal {
-  // A filter is accepted exactly when it's within the client's quota, and is charged at its size.
-  claim (old @clients).get(id) is some(client) and succeeds == client.quota.allows(name, size)
-  claim if succeeds { @has_charged(old self, id, name, size) }
+  // A filter is accepted exactly when it's within the client's quota, and is charged at its cost.
+  claim (old @clients).get(id) is some(client) and succeeds == client.quota.allows(name, cost)
+  claim if succeeds { @has_charged(old self, id, name, cost) }
 
   // One call replaces the whole filter, or changes nothing. No other filter is touched.
   claim if succeeds {
@@ -168,7 +168,7 @@ pub fn Broker.subscribe(
   }
 
   edit client = @clients.get(id) else not_connected()
-  outcome = if client.quota.reserve(name, size) { "replaced" } else { "subscribed" }
+  outcome = if client.quota.reserve(name, cost) { "replaced" } else { "subscribed" }
   @index.put(FilterId { client: id, name }, checked.into_filter())
   client.outbox.reply("ok {outcome} {name} after={@event_count}\n")
   @queued += 1
@@ -315,11 +315,11 @@ spec fn Broker.has_same_clients_except(self, before: Broker, id: ClientId) -> Bo
   }
 }
 
-// True if the client's quota now has `size` for this name, and is otherwise as it was.
-spec fn Broker.has_charged(self, before: Broker, id: ClientId, name: Str, size: Size?) -> Bool {
+// True if the client's quota now has `cost` for this name, and is otherwise as it was.
+spec fn Broker.has_charged(self, before: Broker, id: ClientId, name: Str, cost: Cost?) -> Bool {
   before.clients.get(id) is some(was)
     and @clients.get(id) is some(now)
-    and now.quota.has_changed_only(was.quota, name, size)
+    and now.quota.has_changed_only(was.quota, name, cost)
 }
 
 // True if this line has been queued behind the client's messages, and nobody else was affected.
@@ -358,7 +358,7 @@ pub fn Broker.reply(edit self, id: ClientId, line: Str) {
   @queued += 1
 }
 
-pub fn Broker.has_filters(self, id: ClientId) -> Bool { not @client(id).quota.sizes.is_empty() }
+pub fn Broker.has_filters(self, id: ClientId) -> Bool { not @client(id).quota.costs.is_empty() }
 
 pub fn Broker.waiting_count(self, id: ClientId) -> Size { @client(id).outbox.messages.size }
 

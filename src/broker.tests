@@ -7,7 +7,10 @@ test "a client that leaves twice does no harm" {
   ann = broker.join()
   bob = broker.join()
   for id in [ann, bob] {
-    broker.subscribe(id, "f", contradiction.check(syntax.parse("a = 1")), 5)
+    broker.subscribe(id, "f", contradiction.check(syntax.parse("a = 1").filter), Cost {
+      size: 5,
+      value_count: 1,
+    })
   }
 
   broker.leave(ann)

@@ -1,6 +1,7 @@
 // Reads the lines that clients send.
 import ./contradiction { ConsistentFilter }
 import ./event { Event }
+import ./quota { Cost }
 import ./refusal { Refusal }
 import ./syntax
 
@@ -9,7 +10,7 @@ const name_bytes = ascii_set_where(c => c is 'a'..='z' | 'A'..='Z' | '0'..='9' |
 
 pub type Command =
   | publish(Event)
-  | subscribe(name: Text, filter: ConsistentFilter, size: Size)
+  | subscribe(name: Text, filter: ConsistentFilter, cost: Cost)
   | unsubscribe(name: Text)
 
 // True for a publish or a subscribe. Unlike `parse`, this takes no memory.
@@ -25,8 +26,10 @@ pub fn parse(line: [u8]) -> Command fails Refusal {
   match verb {
     "publish" => :publish(event.parse(rest))
     "subscribe" => {
-      (name, source) = first_word(rest)
-      :subscribe(parse_name(name), contradiction.check(syntax.parse(source)), source.size)
+      (word, source) = first_word(rest)
+      name = parse_name(word)
+      syntax.Parsed { filter, value_count } = take syntax.parse(source)
+      :subscribe(name, contradiction.check(filter), Cost { size: source.size, value_count })
     }
     "unsubscribe" => :unsubscribe(parse_name(rest))
     else => fail Refusal {

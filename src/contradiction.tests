@@ -1,7 +1,7 @@
 import ./samples { SmallTest }
 import ./syntax
 
-fn contradicted(source: Str) -> Text? { find(syntax.parse(source)) }
+fn contradicted(source: Str) -> Text? { find(syntax.parse(source).filter) }
 
 test "a filter that no value could satisfy is found out" {
   source = each(

@@ -49,7 +49,8 @@ test "the index agrees while thousands of filters are replaced and removed" {
       filters.swap_remove(client)
     } else {
       low = rng.below(1000)
-      filter = syntax.parse("a > {low} and a <= {low + rng.below(300)} and b != {rng.below(9)}")
+      filter =
+        syntax.parse("a > {low} and a <= {low + rng.below(300)} and b != {rng.below(9)}").filter
       index.put(id_of(client), filter)
       filters[client] = filter
     }
@@ -66,7 +67,7 @@ test "the index agrees while thousands of filters are replaced and removed" {
 
 test "a repeated or overlapping condition doesn't stand in for another" {
   var index = Index.new()
-  index.put(id_of(1), syntax.parse("a in (1, 2) and a in (1, 1.0) and a = 1 and b = 1"))
+  index.put(id_of(1), syntax.parse("a in (1, 2) and a in (1, 1.0) and a = 1 and b = 1").filter)
   expect found_by_index(index, event.parse(`{"a":1}`).fields) == []
   expect found_by_index(index, event.parse(`{"a":1,"b":1}`).fields) == [1]
 }

@@ -125,10 +125,10 @@ fn run(client: ClientId, line: [u8]) fails Refusal {
       and last config.has_memory_for_growth returned true
   }
 
-  claim before Hub.subscribe(id, name, filter, size) {
+  claim before Hub.subscribe(id, name, filter, cost) {
     id == client
       and last command.parse(line) returned parsed
-      and identical(parsed, :subscribe(name, filter, size))
+      and identical(parsed, :subscribe(name, filter, cost))
       and last config.has_memory_for_growth returned true
   }
 
@@ -164,9 +164,9 @@ fn run(client: ClientId, line: [u8]) fails Refusal {
         "ok published event={number} subscribers={subscribers} comparisons={comparisons}\n",
       )
     }
-    :subscribe(name, filter, size) => {
+    :subscribe(name, filter, cost) => {
       check_memory(Hub.filter_reserve(filter))
-      Hub.subscribe(client, name, filter, size)
+      Hub.subscribe(client, name, filter, cost)
     }
     :unsubscribe(name) => Hub.unsubscribe(client, name)
   }

@@ -16,13 +16,16 @@ const string_stops = ascii_set("\"\\")
 type Parser { scanner: Scanner, conditions: List<Condition> = [], value_count: Size = 0 }
   claim @conditions.size <= @value_count <= max_values
 
-pub fn parse(source: Str) -> Filter fails Refusal {
+// `value_count` is the number of values as written, so it includes any that a list repeats.
+pub data Parsed { filter: Filter, value_count: Size }
+
+pub fn parse(source: Str) -> Parsed fails Refusal {
   var parser = Parser { scanner: scan.new(source) }
   parser.read_conditions() catch e {
     fail Refusal { code: :bad_filter, detail: "at column {e.column}, {e.message}" }
   }
 
-  Filter { conditions: take parser.conditions }
+  Parsed { value_count: parser.value_count, filter: Filter { conditions: take parser.conditions } }
 }
 
 fn Parser.read_conditions(edit self) fails ParseError {

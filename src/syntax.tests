@@ -1,6 +1,8 @@
 import ./event
 
-fn matches(source: Str, record: Str) -> Bool { parse(source).matches(event.parse(record).fields) }
+fn matches(source: Str, record: Str) -> Bool {
+  parse(source).filter.matches(event.parse(record).fields)
+}
 
 fn error_in(source: Str) -> Text {
   _ = parse(source) catch refusal {
@@ -67,7 +69,7 @@ test "a mistake is reported with its column" {
 
 test "a filter can have 1000 values, and a field's name 256 bytes" {
   values = List.filled_by(1000, i => "{i}").join(",")
-  expect parse("a not in ({values})").conditions.size == 1000
+  expect parse("a not in ({values})").filter.conditions.size == 1000
   expect error_in("b = 1 and a in ({values})").ends_with("a filter can have 1000 values")
   expect error_in("{"a".repeat(256)} = 1") == "accepted"
   expect error_in("{"a".repeat(257)} = 1") == "at column 1, a field's name can have 256 bytes"

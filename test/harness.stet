@@ -14,6 +14,12 @@ pub fn Client.new(port: net.Port) -> Client {
   Client { socket, connection }
 }
 
+pub fn connect_many(port: net.Port, count: Int) -> List<Client> {
+  var clients = List<Client>()
+  for _ in 0..count { clients.push(Client(port)) }
+  clients
+}
+
 pub fn Client.send(edit self, line: Str) { @connection.send("{line}\n") }
 
 pub fn Client.stop_sending(edit self) {

@@ -1,7 +1,7 @@
 // Runs the built broker short of memory, and checks what it refuses and that it recovers.
 import net
 import tasks
-import ./harness { Client, with_memory }
+import ./harness { Client, connect_many, with_memory }
 import ./room { check_room, full, measure_room, padding }
 
 type Publisher { client: Client, event_count: Int = 0 }
@@ -92,14 +92,14 @@ fn check_doubling(port: net.Port, edit publisher: Publisher, count: Int) {
 // One filter stays while many like it come and go. It mustn't keep their memory.
 fn check_survivors(port: net.Port, room: Int) {
   values = List.filled_by(1000, i => "{i}").join(",")
-  var keeper = Client(port), crowd = Client(port)
+  var keeper = Client(port), crowd = [Client(port), Client(port)]
   for field in ["a", "b", "c"] {
     keeper.ask("subscribe {field} {field} in ({values})", "ok subscribed ")
     for i in 0..150 {
-      crowd.ask("subscribe f{i} {field} in ({values})", "ok subscribed ")
+      crowd[i % 2].ask("subscribe f{i} {field} in ({values})", "ok subscribed ")
     }
 
-    for i in 0..150 { crowd.ask("unsubscribe f{i}", "ok unsubscribed ") }
+    for i in 0..150 { crowd[i % 2].ask("unsubscribe f{i}", "ok unsubscribed ") }
   }
 
   check_room(port, room, "once all but three filters had been removed")
@@ -113,22 +113,23 @@ fn fill_and_leave(port: net.Port, edit publisher: Publisher) {
 // Each of these filters adds to a thousand tables, which are equally large and so double together.
 fn check_tables_doubling(port: net.Port) {
   values = List.filled_by(1000, i => "{i}").join(",")
-  var clients = [Client(port), Client(port)]
+  var clients = connect_many(port, 10)
   for i in 0..1000 {
-    clients[i % 2].send("subscribe f{i} a in ({values})")
-    if clients[i % 2].check_next("") == full { return }
+    clients[i % 10].send("subscribe f{i} a in ({values})")
+    if clients[i % 10].check_next("") == full { return }
   }
 
   panic("memory was never short")
 }
 
-// These filters take far more memory than quota, so one client can add all that there's room for.
-fn check_greedy_client(port: net.Port) {
+// These filters take far more memory than quota, so a few clients can add all that there's room
+// for.
+fn check_greedy_clients(port: net.Port) {
   values = List.filled_by(1000, i => "{i}").join(",")
-  var greedy = Client(port), publisher = Client(port)
+  var greedy = connect_many(port, 5), publisher = Client(port)
   for i in 0..500 {
-    greedy.send("subscribe f{i} {i.zero_pad(256)} not in ({values})")
-    if greedy.check_next("") == full { return publisher.ask("publish \{}", "ok published ") }
+    greedy[i % 5].send("subscribe f{i} {i.zero_pad(256)} not in ({values})")
+    if greedy[i % 5].check_next("") == full { return publisher.ask("publish \{}", "ok published ") }
   }
 
   panic("memory was never short")
@@ -165,7 +166,7 @@ fn check_no_room_to_connect(port: net.Port) {
 fn main() {
   with_memory("32M", check_no_room_to_connect)
   with_memory("32M", check_costly_commands)
-  with_memory("128M", check_greedy_client)
+  with_memory("128M", check_greedy_clients)
   with_memory("80M", check_tables_doubling)
   with_memory("64M", port => {
     var publisher = Publisher { client: Client(port) }

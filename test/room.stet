@@ -1,6 +1,6 @@
 // Measures how much memory a running broker has to spare.
 import net
-import ./harness { Client }
+import ./harness { Client, connect_many }
 
 pub const full = "error full the broker is short of memory"
 pub const padding = "x".repeat(50_000)
@@ -11,9 +11,7 @@ const filler_count = 24
 // Adds large filters until one is refused, removes them again, and returns how many there was room
 // for. Unlike events, filters can't hide in the system's socket buffers.
 pub fn measure_room(port: net.Port) -> Int {
-  var clients = List<Client>()
-  for _ in 0..filler_count { clients.push(Client(port)) }
-  var count = 0
+  var clients = connect_many(port, filler_count), count = 0
   loop {
     edit client = clients[count % filler_count]
     client.send("subscribe f{count} a = \"{count}{padding}\"")

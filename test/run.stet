@@ -65,18 +65,21 @@ fn check_many_filters(port: net.Port) {
   }
 }
 
-// One connection fills both of its quotas, and the longest record matches all of its filters.
+// One connection reaches all three limits, and the longest record matches all of its filters.
 fn check_largest_inputs(port: net.Port) {
   var client = Client(port)
   names = List.filled_by(10_000, i => i.zero_pad(64))
-  widest = "z not in ({List.filled_by(1000, i => "{i}").join(",")})"
-  widest_count = ((2 << 20) - 6 * names.size) / (widest.size - 6)
+  values = List.filled_by(1000, i => "1{i.zero_pad(20 + i % 2)}")
+  widest = "z not in ({values.join(",")})"
+  wide = List.filled(90, widest) + ["z not in ({values[..91].join(",")})"]
   for i, name in names {
-    client.ask("subscribe {name} {if i < widest_count { widest } else { "z = -1" }}", "ok ")
+    client.ask("subscribe {name} {wide.get(i) else "z = -1"}", "ok ")
   }
 
-  client.ask("subscribe more z = -1", "error over_quota ")
-  client.ask("subscribe {names[9999]} {widest}", "error over_quota ")
+  over = "error over_quota a connection"
+  client.ask("subscribe more z = -1", "{over} can have 10000 filters")
+  client.ask("subscribe {names[9999]} {widest}", "{over}'s filters can have 2097152 bytes")
+  client.ask("subscribe {names[9999]} z in (1, 2)", "{over}'s filters can have 100000 values")
 
   record = "\{\"z\":-1,\"a\":\"{"x".repeat(65_513)}\"}"
   client.ask("publish {record}", "event {event_count + 1} {names.join(",")} {record}")
