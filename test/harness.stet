@@ -32,6 +32,12 @@ pub fn Client.check_closed(edit self) {
   panic("expected the end, and got {line.utf8_lossy().first_bytes(200)}")
 }
 
+// Returns none if the connection was reset. A clean close is a failure.
+pub fn Client.next_unless_reset(edit self) -> Text? {
+  line = @connection.read_line(1 << 20) catch :aborted { return none }
+  line.utf8_lossy()
+}
+
 pub fn Client.check_next(edit self, start: Str) -> Text {
   line = @connection.read_line(1 << 20).utf8_lossy()
   if not line.starts_with(start) {
