@@ -1,5 +1,6 @@
 // These tests run the real main on a simulated network and clock.
 import net
+import runtime
 import tasks
 import server/listener
 import server/scenarios { checkpoint, close, send_sigterm, wait, write_bytes }
@@ -272,6 +273,41 @@ test "a subscriber that falls far behind is told where its events stop" with sce
     goodbye = "error too_slow you were sent no events from {sent_to_both + 1} on\n"
     expect reply.bytes() == events + goodbye
     expect reply.is_closed()
+  })
+}
+
+type Backlog = Int where 0 <= it <= 4
+
+// Nothing ends this shortage. A simulated connection takes 64 KB, which is one of these events.
+test "a command is only refused for memory once all who are behind have gone, and nobody else goes" (
+  backlogs: [Backlog; 3],
+) with scenarios {
+  command = each("publish \{}", "subscribe f a = 1")
+  records = List.filled_by(3, i => "\{\"k\":{i},\"padding\":\"{"x".repeat(40_000)}\"}")
+  with_server(() => {
+    for i, backlog in backlogs {
+      _ = send("client-{i}", "subscribe f k = {i}")
+      for _ in 0..backlog { _ = send("shop", "publish {records[i]}") }
+    }
+
+    runtime.simulate_memory_shortage(true)
+    expect send("shop", command) == ["error full the broker is short of memory"]
+    runtime.simulate_memory_shortage(false)
+
+    for i, backlog in backlogs {
+      first = backlogs[..i].sum(it => Int(it)) + 1
+      events = List.filled_by(backlog, at => "event {first + at} f {records[i]}\n").join("")
+      reply = write_bytes("client-{i}", "", 1s)
+      is_behind = backlog > 1
+      expect reply.is_closed() == is_behind
+      expect if is_behind {
+        events.bytes.starts_with(reply.bytes())
+      } else {
+        reply.bytes() == events
+      }
+
+      expect send("shop", "publish \{\"k\":{i}}")[0].contains(" subscribers={Int(not is_behind)} ")
+    }
   })
 }
 
