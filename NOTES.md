@@ -6,9 +6,6 @@
   the event's values. A comparison that many filters share is tested once.
 - "Text is never silently compared as a number" is taken strictly: a value of another type satisfies
   no comparison, not even `!=`, and a filter that uses `<` or `>` on a text is refused.
-- SPEC.md doesn't say who should lose when slow subscribers together use up memory. Today it's the
-  publishers, who are refused, and not the slowest subscribers, who could be disconnected instead.
-  About one stalled subscriber for each 16 MB of memory is enough, until it's dropped a minute later.
 
 ## Rules that must always hold
 1. I get an event exactly when one of my filters matches it, as if every filter had been checked in
@@ -18,7 +15,9 @@
 4. When I replace a filter, each event meets either the old one or the new one, never both and never
    neither. If the new one is refused, the old one stays.
 5. My filter is refused as a contradiction exactly when no value of some field could satisfy it.
-6. I never miss an event without being disconnected, and a slow subscriber never holds me up.
+6. I never miss an event without being disconnected, and can tell that I was cut off. A slow
+   subscriber never holds me up: a client that isn't reading never gets my command refused, or me
+   disconnected while I keep up.
 7. My filter is refused as over quota exactly when it would pass one of the three limits, and my old
    filter then stays.
 
@@ -36,9 +35,8 @@
   error line but `full`. A shutdown allows about three seconds for that, and then resets it.
 - A client that reads nothing for a minute while there's output for it is reset, with no error line.
   So a publisher has to read its replies too.
-- When memory is short, everyone's `publish` and `subscribe` are refused until some is freed, but
-  `unsubscribe` still works. Slow subscribers can cause that, which is the one
-  exception to rule 6. It ends when they catch up or leave.
+- When memory is short and nobody is behind, everyone's `publish` and `subscribe` are refused until
+  some is freed, but `unsubscribe` still works.
 - Memory is short at 70% of `STET_MEMORY`, or else of the container's or the machine's. Memory that a
   command could need counts as used: 32 bytes for each byte of its line, or else 64 for each queued
   message and 128 for each filter. A `subscribe` also needs enough to double the parts of the index

@@ -15,6 +15,7 @@ import ./value { Fields }
 const filter_margin = 3 << 20
 
 const output_added = tasks.Notify.new()
+const client_dropped = tasks.Notify.new()
 
 pub shared port Hub = Broker {
   join,
@@ -30,16 +31,30 @@ pub shared port Hub = Broker {
   event_reserve,
   filter_reserve,
   take_output,
+  fall_behind,
+  catch_up,
+  make_room,
+  is_dropped,
 }
 
-type Client { quota: Quota = Quota.new(), outbox: Outbox = Outbox.new() }
+type Client {
+  quota: Quota = Quota.new(),
+  outbox: Outbox = Outbox.new(),
+  stuck_size: Size = 0,  // The size of the batch that its connection won't take, if there is one.
+}
+
+fn Client.is_behind(self) -> Bool { @stuck_size > 0 }
+
+// The memory that the client would give back by reading. A record that's shared counts in full.
+fn Client.held(self) -> i128 { i128(@outbox.backlog) + @stuck_size }
 
 pub type Broker {
   clients: Map<ClientId, Client> = Map(),
   index: Index = Index.new(),
   next_client: ClientId = 0,
   event_count: Size = 0,
-  queued: Size = 0,  // The number of messages in all of the outboxes.
+  queued: Size = 0,                // The number of messages in all of the outboxes.
+  dropped: Set<ClientId> = Set(),  // Those dropped to make room, until their connections end.
 }
   claim @queued == queued_count(@clients)
   // The index has the filters of the clients that are connected, and no others.
@@ -54,8 +69,9 @@ pub type Broker {
   // A client's queued events are in order, with none twice and none that's yet to be published. So
   // a reply that's queued now is behind its events up to `event_count`, and ahead of the rest.
   claim every _, client in @clients { is_in_order(client.outbox.messages.items(), @event_count) }
-  // Whatever is called, a client's messages stay queued, in order, until it takes them or leaves.
-  claim every method except [take_output, leave] {
+  // Whatever is called, a client's messages stay queued, in order, until it takes them, leaves or
+  // is dropped.
+  claim every method except [take_output, leave, make_room] {
     every id, before in old @clients {
       @clients.get(id) is some(after)
         and before.outbox.messages.items().is_prefix_of(after.outbox.messages.items())
@@ -89,6 +105,9 @@ pub fn Broker.new() -> Broker { Broker {} }
 // This is woken when a message is queued for the client.
 pub fn output_signal(id: ClientId) -> tasks.Notify { output_added.derive(id) }
 
+// This is woken when the client is dropped to make room.
+pub fn drop_signal(id: ClientId) -> tasks.Notify { client_dropped.derive(id) }
+
 pub fn Broker.join(edit self) -> ClientId {
   claim not (old @clients).has(result)
   claim @clients.get(result) is some(client)
@@ -108,6 +127,7 @@ pub fn Broker.leave(edit self, id: ClientId) {
   claim not @clients.has(id) and @has_same_clients_except(old self, id)
   claim @has_removed_filters(old self, id)
 
+  @dropped.swap_remove(id)
   if not @clients.has(id) { return }
   @unsubscribe_all(id)
   @queued -= @waiting_count(id)
@@ -389,8 +409,86 @@ pub fn Broker.take_output(edit self, id: ClientId) -> Batch {
   batch
 }
 
+// Records that the client's connection won't take a batch of this size. From now until `catch_up`,
+// the client may be dropped at any wait, so its task has to ask `is_dropped` after each.
+pub fn Broker.fall_behind(edit self, id: ClientId, batch_size: Size) {
+  claim identical(@index, old @index) and @has_same_clients_except(old self, id)
+
+  edit client = @clients.get(id) else not_connected()
+  client.stuck_size = batch_size
+}
+
+pub fn Broker.catch_up(edit self, id: ClientId) {
+  claim identical(@index, old @index) and @has_same_clients_except(old self, id)
+  claim @clients.get(id) is some(client) and not client.is_behind()
+
+  edit client = @clients.get(id) else not_connected()
+  client.stuck_size = 0
+}
+
+pub fn Broker.is_dropped(self, id: ClientId) -> Bool { not @clients.has(id) }
+
+// What `make_room` did. After `:too_soon`, other connections need a turn before it can decide.
+pub type Relief = dropped(ClientId) | too_soon | nobody_behind
+
+// Of the clients that are behind, drops the one that holds the most memory.
+pub fn Broker.make_room(edit self, may_wait: Bool) -> Relief {
+  claim match result {
+    :dropped(id) => (old @clients).get(id) is some(gone)
+      and gone.is_behind()
+      and every _, other in old @clients {
+        if other.is_behind() { other.held() <= gone.held() }
+      }
+    :too_soon => may_wait
+    :nobody_behind => every _, client in @clients { not client.is_behind() }
+  }
+
+  // Everyone who stays keeps their filters and every message.
+  claim if result is :dropped(id) {
+    @is_dropped(id)
+      and @has_same_clients_except(old self, id)
+      and @has_removed_filters(old self, id)
+  } else {
+    identical(self, old self)
+  }
+
+  if may_wait and @is_settling() { return :too_soon }
+  id = @heaviest_behind() else return :nobody_behind
+  @leave(id)
+  @dropped.put(id)
+  drop_signal(id).wake_all()
+  :dropped(id)
+}
+
+fn Broker.heaviest_behind(self) -> ClientId? {
+  claim if result is some(id) {
+    @clients.get(id) is some(found) and found.is_behind() and every _, other in @clients {
+      if other.is_behind() { other.held() <= found.held() }
+    }
+  } else {
+    every _, client in @clients { not client.is_behind() }
+  }
+
+  var heaviest: ClientId? = none, most: i128 = 0
+  for id, client in @clients {
+    if client.is_behind() and (heaviest is none or client.held() > most) {
+      heaviest = id
+      most = client.held()
+    }
+  }
+
+  heaviest
+}
+
+// True if a dropped client's connection has yet to free its memory, or if the most is held by a
+// client whose output has yet to be tried. That one is about to take it, or else to fall behind.
+fn Broker.is_settling(self) -> Bool {
+  most: i128 = if @heaviest_behind() is some(id) { @client(id).held() } else { 0 }
+  not @dropped.is_empty() or @clients.any((_, client) => client.outbox.backlog > most)
+}
+
 fn Broker.client(self, id: ClientId) -> read Client { @clients.get(id) else not_connected() }
 
 fn not_connected() -> never {
-  panic("a client's id is only used between its join and its leave")
+  panic("a client's id is only used from its join until it leaves or is dropped")
 }

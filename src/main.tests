@@ -276,6 +276,19 @@ test "a subscriber that falls far behind is told where its events stop" with sce
   })
 }
 
+test "while memory is short a client can still unsubscribe, and what's refused changes nothing"
+    with scenarios {
+  full = "error full the broker is short of memory"
+  with_server(() => {
+    _ = send("ann", "subscribe f a = 1\nsubscribe g a = 1")
+    runtime.simulate_memory_shortage(true)
+    expect send("ann", "publish \{\"a\":1}\nsubscribe f a = 2\nunsubscribe g")
+      == [full, full, "ok unsubscribed g after=0"]
+    runtime.simulate_memory_shortage(false)
+    expect send("ann", `publish {"a":1}`) == [`event 1 f {"a":1}`, published(1, 1, 1)]
+  })
+}
+
 type Backlog = Int where 0 <= it <= 4
 
 // Nothing ends this shortage. A simulated connection takes 64 KB, which is one of these events.

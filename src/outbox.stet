@@ -20,7 +20,7 @@ pub type Message = reply(Text) | event(Delivery)
 
 pub type Outbox {
   pub readonly messages: Deque<Message> = Deque(),
-  backlog: Int = 0,                         // The total weight of the messages.
+  pub readonly backlog: Int = 0,            // The total weight of the messages.
   pub readonly first_missed: Size? = none,  // The first event for which there was no room.
   longest: Size = 0,                        // The most messages since the queue was last shrunk.
 }

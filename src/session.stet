@@ -3,7 +3,7 @@ import net
 import tasks
 import server/config
 import server/listener
-import ./broker { Hub, Receipt, output_signal }
+import ./broker { Hub, Receipt, drop_signal, output_signal }
 import ./command
 import ./index { ClientId }
 import ./refusal { Refusal }
@@ -19,6 +19,10 @@ const max_burst = 64
 
 // To read a command, this much memory has to be free for each byte of its line.
 const memory_per_byte = 32
+
+// A command waits this long for room at most, which leaves it the rest of a second to be carried
+// out.
+const max_wait_for_room = 750ms
 
 pub const options: listener.Options = listener.Options {
   files_per_connection: 0,
@@ -37,12 +41,13 @@ pub fn serve(edit connection: listener.Connection) {
   claim never uses Hub.publish except [run]
   claim never uses Hub.subscribe except [run]
   claim never uses Hub.unsubscribe except [run]
-  claim never uses Hub.unsubscribe_all except [finish, Hub.leave]
+  claim never uses Hub.unsubscribe_all except [finish, Hub.leave, Hub.make_room]
+  claim never uses Hub.make_room except [run_making_room]
 
   member = Membership { client: Hub.join() }
   reason = converse(edit connection, member.client)
   finish(edit connection, member.client)
-  connection.send(reason.line())
+  send(edit connection, member.client, reason.line())
 }
 
 // Sends messages and runs commands until there's a reason to close the connection, and returns it.
@@ -55,7 +60,7 @@ fn converse(edit connection: listener.Connection, client: ClientId) -> Refusal {
 
     var line = read_line_or_output(edit connection, client) else continue
     for count in 1..=max_burst {
-      run(client, line) catch refusal {
+      run_making_room(edit connection, client, line) catch Refusal(refusal) {
         // A client that sends something other than a command may be speaking another protocol.
         if refusal.code is :bad_command { return refusal }
         Hub.reply(client, refusal.line())
@@ -97,14 +102,12 @@ fn finish(edit connection: listener.Connection, client: ClientId) {
 fn send_waiting(edit connection: listener.Connection, client: ClientId) {
   // Each batch is taken from this client's outbox, and is sent once, before the next is taken.
   claim before Hub.take_output(id) {
-    id == client and Hub.take_output.calls.size == listener.Connection.send_while_reading.calls.size
+    id == client and Hub.take_output.calls.size == send.calls.size
   }
 
-  claim before listener.Connection.send_while_reading(_, text, _) {
-    last Hub.take_output returned batch and text == batch.text
-  }
+  claim before send(_, _, text) { last Hub.take_output returned batch and text == batch.text }
 
-  claim Hub.take_output.calls.size == listener.Connection.send_while_reading.calls.size
+  claim Hub.take_output.calls.size == send.calls.size
 
   var unsent: Int = Hub.waiting_count(client)
   while unsent > 0 {
@@ -112,9 +115,83 @@ fn send_waiting(edit connection: listener.Connection, client: ClientId) {
 
     // A slow client may hold this for a minute, and `check_memory` only counts it if it's Frozen.
     text = Frozen.of(take batch.text)
-    connection.send_while_reading(text.value, max_read_ahead)
+    send(edit connection, client, text.value)
     unsent -= batch.count
   }
+}
+
+// Sends all of the text. The client is behind for as long as its connection won't take it. If it's
+// dropped meanwhile, or reads nothing for too long, this fails with `:aborted`, which is a reset.
+fn send(edit connection: listener.Connection, client: ClientId, text: [u8]) {
+  // This tells the listener that a response has begun, so that a shutdown waits for it.
+  connection.send("")
+  var rest = write_some(connection.socket, text)
+  if rest.is_empty() { return }
+
+  Hub.fall_behind(client, text.size)
+  var deadline = Clock.monotonic() + options.write_timeout, is_sending = true
+  while not rest.is_empty() {
+    may_read = is_sending and connection.buffered_size() < max_read_ahead
+    wait_for_socket(connection.socket, client, may_read)
+    if may_read and Net.peek(connection.socket) is :has_input {
+      connection.fill_buffer() catch :closed { is_sending = false }
+    }
+
+    if Hub.is_dropped(client) or tasks.is_canceled() { fail listener.EndReason.aborted }
+    left = write_some(connection.socket, rest)
+    if left.size < rest.size { deadline = Clock.monotonic() + options.write_timeout }
+    if Clock.monotonic() >= deadline { fail listener.EndReason.aborted }
+    rest = left
+  }
+
+  Hub.catch_up(client)
+}
+
+// Writes what the connection will take at once, and returns the rest.
+fn write_some(socket: net.ConnId, text: [u8]) -> [u8] {
+  :sent(count) = Net.write_some(socket, text) else fail listener.EndReason.aborted
+  text[count..]
+}
+
+// Waits until it's worth trying to write or read, or the client is dropped. The system only reports
+// room to write in large steps, so this also returns after a second.
+fn wait_for_socket(socket: net.ConnId, client: ClientId, may_read: Bool) {
+  to_read: List<net.ConnId> = if may_read { [socket] } else { [] }
+  _ = tasks.cancel_on_wake(drop_signal(client), () => {
+    tasks.limit_waits(1s, () => Net.wait_for_any(to_read, [socket]))
+  })
+}
+
+// Runs a command. While memory is too short for it, clients that are behind are dropped.
+fn run_making_room(edit connection: listener.Connection, client: ClientId, line: [u8]) {
+  // A command is only tried again, and a client only dropped, if each try found memory short.
+  claim before run_if_room(id, tried) {
+    id == client and tried == line and not run_if_room returned true
+  }
+
+  claim before Hub.make_room(_) { last run_if_room returned false }
+  claim if succeeds { last run_if_room returned true }
+  claim if fails Refusal { code: :full, .. } { last Hub.make_room returned :nobody_behind }
+
+  if run_if_room(client, line) { return }
+
+  // This client's own output may be what fills memory. Only sending it shows whether it's behind.
+  send_waiting(edit connection, client)
+  deadline = Clock.monotonic() + max_wait_for_room
+  while not run_if_room(client, line) {
+    may_wait = Clock.monotonic() < deadline
+    if Hub.make_room(may_wait) is :nobody_behind { fail short_of_memory() }
+    if may_wait {
+      if tasks.sleep(1ms) is not :woke { fail listener.EndReason.aborted }
+      send_waiting(edit connection, client)
+    }
+  }
+}
+
+// Returns false if memory was too short for the command, which then changed nothing.
+fn run_if_room(client: ClientId, line: [u8]) -> Bool fails Refusal {
+  run(client, line) catch Refusal { code: :full, .. } { return false }
+  true
 }
 
 fn run(client: ClientId, line: [u8]) fails Refusal {
@@ -179,9 +256,11 @@ spec fn line_of(receipt: Receipt) -> [u8] {
 
 // Filters and outboxes are shared state, which the listener's limits don't cover.
 fn check_memory(reserve: Int) fails Refusal {
-  if not config.has_memory_for_growth(reserve) {
-    fail Refusal { code: :full, detail: "the broker is short of memory" }
-  }
+  if not config.has_memory_for_growth(reserve) { fail short_of_memory() }
+}
+
+fn short_of_memory() -> Refusal {
+  Refusal { code: :full, detail: "the broker is short of memory" }
 }
 
 // Tells the client why the listener is ending its connection.

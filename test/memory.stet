@@ -6,26 +6,21 @@ import ./room { check_room, full, measure_room, padding }
 
 type Publisher { client: Client, event_count: Int = 0 }
 
-// Returns the number of subscribers, or none if memory is short. A refused event takes no number.
-fn Publisher.publish(edit self, record: Str) -> Int? {
+// Returns the number of subscribers.
+fn Publisher.publish(edit self, record: Str) -> Int {
   @client.send("publish {record}")
   reply = @client.check_next("")
-  if reply == full { return none }
   @event_count += 1
   rest = reply.strip_prefix("ok published event={@event_count} subscribers=")
     else panic("event {@event_count} got {reply}")
   rest.cut(' ').0.to_int() else panic("no count in {reply}")
 }
 
-// Publishes until that's refused, and returns how many events were accepted. Each has to be queued
-// for `copies` subscribers, so this ends in a panic if the outboxes fill before memory does.
+// Publishes until an event has fewer than `copies` subscribers, which shows that one was dropped to
+// make room. Returns how many events that took.
 fn Publisher.fill_memory(edit self, copies: Int, record: fn(Int) -> Text) -> Int {
-  var count = 0
-  while @publish(record(count)) is some(subscribers) {
-    if subscribers != copies { panic("event {@event_count} had {subscribers} subscribers") }
-    count += 1
-  }
-
+  var count = 1
+  while @publish(record(count - 1)) == copies { count += 1 }
   count
 }
 
@@ -53,28 +48,49 @@ fn subscribe_many(port: net.Port, count: Int, filter: fn(Int) -> Text) -> List<C
 
 fn large_record(at: Int) -> Text { "\{\"to\":{at % 40},\"padding\":\"{padding}\"}" }
 
-// Forty subscribers stop reading, and each is sent events of its own. None of those is lost.
-fn check_catching_up(port: net.Port, edit publisher: Publisher, room: Int) {
-  var subscribers = subscribe_many(port, 40, i => "to = {i}")
-  first = publisher.event_count + 1
-  for at in 0..publisher.fill_memory(1, large_record) {
-    _ = subscribers[at % 40].check_next("event {first + at} f {large_record(at)}")
+// Reads these events, and returns false if the subscriber is reset before the last.
+fn catch_up(edit subscriber: Client, numbers: [Int], record: fn(Int) -> Text) -> Bool {
+  for number in numbers {
+    line = subscriber.next_unless_reset() else return false
+    if line != "event {number} f {record(number)}" {
+      panic("expected event {number}, and got {line.first_bytes(100)}")
+    }
   }
 
-  if publisher.publish(large_record(0)) != 1 { panic("the broker didn't recover") }
-  _ = subscribers[0].check_next("event {publisher.event_count} f {large_record(0)}")
+  true
+}
+
+// Those that caught up have to be just those that still have their filters. Dropping a few of the
+// forty makes enough room.
+fn Publisher.check_kept(edit self, count: Int) {
+  kept = @publish(`{"anyone":true}`)
+  if kept != count or not (30 <= kept < 40) { panic("{count} caught up, and {kept} were kept") }
+}
+
+// Forty subscribers stop reading, and each is sent events of its own. Those that stay lose none.
+fn check_catching_up(port: net.Port, edit publisher: Publisher, room: Int) {
+  var subscribers = subscribe_many(port, 40, i => "to = {i}"), caught_up = 0
+  first = publisher.event_count + 1
+  numbers = List.filled_by(publisher.fill_memory(1, large_record), at => first + at)
+  for i in 0..40 {
+    own = numbers.filter(number => (number - first) % 40 == i)
+    caught_up += Int(catch_up(edit subscribers[i], own, number => large_record(number - first)))
+  }
+
+  publisher.check_kept(caught_up)
   check_room(port, room, "once the subscribers had caught up")
 }
 
 // Small events make long queues, whose memory has to come back while their clients stay connected.
 fn check_long_queues(port: net.Port, edit publisher: Publisher, room: Int) {
-  var subscribers = subscribe_many(port, 40, _ => "a = 1")
+  var subscribers = subscribe_many(port, 40, _ => "a = 1"), caught_up = 0
   first = publisher.event_count + 1
-  count = publisher.fill_memory(40, _ => `{"a":1}`)
+  numbers = List.filled_by(publisher.fill_memory(40, _ => `{"a":1}`), at => first + at)
   for edit subscriber in subscribers {
-    for at in 0..count { _ = subscriber.check_next("event {first + at} f \{\"a\":1}") }
+    caught_up += Int(catch_up(edit subscriber, numbers, _ => `{"a":1}`))
   }
 
+  publisher.check_kept(caught_up)
   check_room(port, room, "once the long queues were empty")
 }
 
@@ -140,14 +156,23 @@ fn check_costly_commands(port: net.Port) {
   members = List.filled_by(7500, i => "\"{i.to_radix(36)}\":1").join(",")
   values = List.filled_by(1000, i => "{i}").join(",")
   records: List<Text> = ["\{{members}}", "\{\"a\":[{"1,".repeat(32_000)}1]}"]
-  _subscribers = subscribe_many(port, 40, i => "to = {i}")
   var publisher = Publisher { client: Client(port) }, count = 0
-  while publisher.publish(large_record(count)) is not none {
+  _subscribers = subscribe_many(port, 40, i => "to = {i}")
+  while publisher.publish(large_record(count)) == 1 {
     for record in records { _ = publisher.publish(record) }
     count += 1
   }
 
-  publisher.client.ask("subscribe f {"x".repeat(256)} not in ({values})", full)
+  // Filters then take the place of the subscribers, until there's nobody left to drop.
+  for i in 0..100 {
+    publisher.client.send("subscribe f{i} {i.zero_pad(256)} not in ({values})")
+    reply = publisher.client.check_next("")
+    for record in records { _ = publisher.publish(record) }
+    if reply == full { return }
+    if not reply.starts_with("ok subscribed ") { panic("filter {i} got {reply}") }
+  }
+
+  panic("memory was never short")
 }
 
 // In 32 MB there's room for 64 connections. Turning one away doesn't harm them.
