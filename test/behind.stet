@@ -2,7 +2,7 @@
 import net
 import random
 import tasks
-import ./harness { Client, connect_many, with_memory }
+import ./harness { Client, connect_many, flood, with_memory }
 import ./room { padding }
 
 fn large(key: Int) -> Text { "\{\"k\":{key},\"pad\":\"{padding}\"}" }
@@ -81,7 +81,23 @@ fn check_crowd(port: net.Port, crowd: Crowd, burst: Int) {
   })
 }
 
+// Publishers that don't read their replies leave the broker with input that it can't handle yet.
+fn check_deaf_publishers(port: net.Port, count: Int) {
+  var client = Client(port)
+  client.ask("subscribe a x = 1", "ok subscribed a ")
+  publishers = connect_many(port, count)
+  flood(publishers, "publish \{}")
+  client.ask("publish {large(0)}", "ok published ")
+  client.send(`publish {"x":1}`)
+  event = client.check_next("event ")
+  number = event.trim_prefix("event ").strip_suffix(` a {"x":1}`) else panic("got {event}")
+  _ = client.check_next("ok published event={number} subscribers=1 ")
+}
+
 fn main() {
+  with_memory("64M", port => check_deaf_publishers(port, 100))
+  with_memory("256M", port => check_deaf_publishers(port, 400))
+
   var rng = random.new(1)
   for _ in 0..24 {
     clients = 4 + rng.below(50)

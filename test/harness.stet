@@ -22,6 +22,21 @@ pub fn connect_many(port: net.Port, count: Int) -> List<Client> {
 
 pub fn Client.send(edit self, line: Str) { @connection.send("{line}\n") }
 
+// Has each client send the line over and over, and read nothing, until its writes have been blocked
+// for a second or it's disconnected.
+pub fn flood(clients: [Client], line: Str) {
+  text = "{line}\n".repeat(1 + (64 << 10) / line.size)
+  var offsets = List.filled(clients.size, 0), last_sent = Clock.monotonic()
+  while Clock.monotonic() - last_sent < 1s and tasks.sleep(1ms) is :woke {
+    for i, client in clients {
+      if Net.write_some(client.socket, text.bytes[offsets[i]..]) is :sent(count) and count > 0 {
+        offsets[i] = (offsets[i] + count) % text.size
+        last_sent = Clock.monotonic()
+      }
+    }
+  }
+}
+
 pub fn Client.stop_sending(edit self) {
   @connection.flush()
   Net.shutdown(@socket)
