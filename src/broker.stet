@@ -33,6 +33,8 @@ pub shared port Hub = Broker {
   take_output,
   fall_behind,
   catch_up,
+  release_input,
+  input_reserve,
   make_room,
   is_dropped,
 }
@@ -41,22 +43,26 @@ type Client {
   quota: Quota = Quota.new(),
   outbox: Outbox = Outbox.new(),
   stuck_size: Size = 0,  // The size of the batch that its connection won't take, if there is one.
+  // The most input that it has had waiting while behind, until that's handled.
+  input_size: Size = 0,
 }
 
 fn Client.is_behind(self) -> Bool { @stuck_size > 0 }
 
 // The memory that the client would give back by reading. A record that's shared counts in full.
-fn Client.held(self) -> i128 { i128(@outbox.backlog) + @stuck_size }
+fn Client.held(self) -> i128 { i128(@outbox.backlog) + @stuck_size + @input_size }
 
 pub type Broker {
   clients: Map<ClientId, Client> = Map(),
   index: Index = Index.new(),
   next_client: ClientId = 0,
   event_count: Size = 0,
-  queued: Size = 0,                // The number of messages in all of the outboxes.
+  queued: Size = 0,  // The number of messages in all of the outboxes.
+  input_total: Int = 0,
   dropped: Set<ClientId> = Set(),  // Those dropped to make room, until their connections end.
 }
   claim @queued == queued_count(@clients)
+  claim @input_total == input_count(@clients)
   // The index has the filters of the clients that are connected, and no others.
   claim every id: FilterId {
     @index.filters.has(id)
@@ -130,6 +136,7 @@ pub fn Broker.leave(edit self, id: ClientId) {
   @dropped.swap_remove(id)
   if not @clients.has(id) { return }
   @unsubscribe_all(id)
+  @release_input(id)
   @queued -= @waiting_count(id)
   @clients.swap_remove(id)
 }
@@ -239,6 +246,7 @@ pub fn Broker.publish(edit self, event: Event) -> Receipt {
     invariant identical(@index, old @index)
       and @event_count == old @event_count + 1
       and @next_client == old @next_client
+    invariant @input_total == input_count(@clients)
     invariant @queued == queued_count(@clients) and @queued == old @queued + subscribers
     invariant every other: ClientId { @clients.has(other) == (old @clients).has(other) }
     invariant every other, before in old @clients {
@@ -296,6 +304,10 @@ spec fn is_served(
 
 spec fn queued_count(clients: Map<ClientId, Client>) -> Int {
   clients.entry_list().sum(entry => entry.value.outbox.messages.size)
+}
+
+spec fn input_count(clients: Map<ClientId, Client>) -> Int {
+  clients.entry_list().sum(entry => entry.value.input_size)
 }
 
 // True if the events' numbers rise, and none is past `last`.
@@ -411,11 +423,16 @@ pub fn Broker.take_output(edit self, id: ClientId) -> Batch {
 
 // Records that the client's connection won't take a batch of this size. From now until `catch_up`,
 // the client may be dropped at any wait, so its task has to ask `is_dropped` after each.
-pub fn Broker.fall_behind(edit self, id: ClientId, batch_size: Size) {
+pub fn Broker.fall_behind(edit self, id: ClientId, batch_size: Size, input_size: Size) {
   claim identical(@index, old @index) and @has_same_clients_except(old self, id)
 
   edit client = @clients.get(id) else not_connected()
   client.stuck_size = batch_size
+  if input_size > client.input_size {
+    @input_total =
+      @input_total.checked_add(input_size - client.input_size) else panic("input is held in memory")
+    client.input_size = input_size
+  }
 }
 
 pub fn Broker.catch_up(edit self, id: ClientId) {
@@ -425,6 +442,18 @@ pub fn Broker.catch_up(edit self, id: ClientId) {
   edit client = @clients.get(id) else not_connected()
   client.stuck_size = 0
 }
+
+// Call this once all of the client's input has been handled. Its buffer is no smaller until then.
+pub fn Broker.release_input(edit self, id: ClientId) {
+  claim identical(@index, old @index) and @has_same_clients_except(old self, id)
+
+  edit client = @clients.get(id) else not_connected()
+  @input_total -= client.input_size
+  client.input_size = 0
+}
+
+// The memory that clients' unhandled input takes. A buffer can be twice the size of what it holds.
+pub fn Broker.input_reserve(self) -> Int { @input_total.saturating_mul(2) }
 
 pub fn Broker.is_dropped(self, id: ClientId) -> Bool { not @clients.has(id) }
 
@@ -471,6 +500,14 @@ fn Broker.heaviest_behind(self) -> ClientId? {
 
   var heaviest: ClientId? = none, most: i128 = 0
   for id, client in @clients {
+    invariant if heaviest is some(best) {
+      @clients.get(best) is some(found) and found.is_behind() and found.held() == most
+    }
+
+    invariant every seen, other in @clients {
+      if other.is_behind() and not _rest.has(seen) { heaviest is not none and other.held() <= most }
+    }
+
     if client.is_behind() and (heaviest is none or client.held() > most) {
       heaviest = id
       most = client.held()

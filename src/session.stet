@@ -13,6 +13,9 @@ const max_line_size = 64 << 10
 // How much a client may send while it isn't reading, before its writes have to wait.
 const max_read_ahead = 4 << 20
 
+// The listener reads up to this much at once, and keeps the room while any of it is unhandled.
+const read_size = 64 << 10
+
 // Up to this many commands that have already arrived are run before anything is sent. Their events
 // then reach each subscriber in one write.
 const max_burst = 64
@@ -42,7 +45,7 @@ pub fn serve(edit connection: listener.Connection) {
   claim never uses Hub.subscribe except [run]
   claim never uses Hub.unsubscribe except [run]
   claim never uses Hub.unsubscribe_all except [finish, Hub.leave, Hub.make_room]
-  claim never uses Hub.make_room except [run_making_room]
+  claim never uses Hub.make_room except [run_making_room, send]
 
   member = Membership { client: Hub.join() }
   reason = converse(edit connection, member.client)
@@ -58,6 +61,7 @@ fn converse(edit connection: listener.Connection, client: ClientId) -> Refusal {
       return Refusal { code: :too_slow, detail: "you were sent no events from {number} on" }
     }
 
+    if not has_line_buffered(connection) { Hub.release_input(client) }
     var line = read_line_or_output(edit connection, client) else continue
     for count in 1..=max_burst {
       run_making_room(edit connection, client, line) catch Refusal(refusal) {
@@ -123,16 +127,25 @@ fn send_waiting(edit connection: listener.Connection, client: ClientId) {
 // Sends all of the text. The client is behind for as long as its connection won't take it. If it's
 // dropped meanwhile, or reads nothing for too long, this fails with `:aborted`, which is a reset.
 fn send(edit connection: listener.Connection, client: ClientId, text: [u8]) {
+  claim before Hub.make_room(_) { last has_memory(0) returned false }
+
   // This tells the listener that a response has begun, so that a shutdown waits for it.
   connection.send("")
   var rest = write_some(connection.socket, text)
   if rest.is_empty() { return }
 
-  Hub.fall_behind(client, text.size)
   var deadline = Clock.monotonic() + options.write_timeout, is_sending = true
   while not rest.is_empty() {
-    may_read = is_sending and connection.buffered_size() < max_read_ahead
-    wait_for_socket(connection.socket, client, may_read)
+    unhandled = connection.buffered().size
+    Hub.fall_behind(client, text.size, if unhandled == 0 { 0 } else { max(unhandled, read_size) })
+
+    // Falling behind takes memory too. If that leaves no room for any command, room has to be made
+    // now, since the next client could be cut off by the runtime before its line had been read.
+    is_short = not has_memory(0)
+    if is_short and Hub.make_room(true) == :dropped(client) { fail listener.EndReason.aborted }
+
+    may_read = is_sending and unhandled < max_read_ahead and has_memory_to_read_ahead()
+    wait_for_socket(connection.socket, client, may_read, if is_short { 1ms } else { 1s })
     if may_read and Net.peek(connection.socket) is :has_input {
       connection.fill_buffer() catch :closed { is_sending = false }
     }
@@ -154,11 +167,11 @@ fn write_some(socket: net.ConnId, text: [u8]) -> [u8] {
 }
 
 // Waits until it's worth trying to write or read, or the client is dropped. The system only reports
-// room to write in large steps, so this also returns after a second.
-fn wait_for_socket(socket: net.ConnId, client: ClientId, may_read: Bool) {
+// room to write in large steps, so it's also worth trying after `limit`.
+fn wait_for_socket(socket: net.ConnId, client: ClientId, may_read: Bool, limit: Duration) {
   to_read: List<net.ConnId> = if may_read { [socket] } else { [] }
   _ = tasks.cancel_on_wake(drop_signal(client), () => {
-    tasks.limit_waits(1s, () => Net.wait_for_any(to_read, [socket]))
+    tasks.limit_waits(limit, () => Net.wait_for_any(to_read, [socket]))
   })
 }
 
@@ -254,9 +267,17 @@ spec fn line_of(receipt: Receipt) -> [u8] {
   "ok published event={number} subscribers={subscribers} comparisons={comparisons}\n"
 }
 
-// Filters and outboxes are shared state, which the listener's limits don't cover.
+// Filters and outboxes are shared state, which the listener's limits don't cover. The runtime
+// counts those, but not the input that connections hold.
+fn has_memory(reserve: Int) -> Bool {
+  config.has_memory_for_growth(reserve.saturating_add(Hub.input_reserve()))
+}
+
+// Reading ahead leaves as much again free, so that it doesn't itself make memory short.
+fn has_memory_to_read_ahead() -> Bool { has_memory(Hub.input_reserve()) }
+
 fn check_memory(reserve: Int) fails Refusal {
-  if not config.has_memory_for_growth(reserve) { fail short_of_memory() }
+  if not has_memory(reserve) { fail short_of_memory() }
 }
 
 fn short_of_memory() -> Refusal {
