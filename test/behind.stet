@@ -1,26 +1,10 @@
-// Runs the built broker with clients that don't read, and checks that only they suffer for it.
+// Runs the built broker with subscribers that don't read, and checks that only they suffer for it.
 import net
 import random
 import tasks
-import ./harness { Client, connect_many, flood, with_memory }
+import ./harness { Client, connect_many, with_memory }
 import ./room { padding }
-
-fn large(key: Int) -> Text { "\{\"k\":{key},\"pad\":\"{padding}\"}" }
-
-// Events go round subscribers that have stopped reading, which are returned. Every command has to
-// be accepted, and a subscriber that keeps up has to get every event.
-fn publish_to_stalled(port: net.Port, count: Int, events: Int, first: Int = 1) -> List<Client> {
-  var stalled = connect_many(port, count), reader = Client(port), publisher = Client(port)
-  for key in 0..count { stalled[key].ask("subscribe f k = {key}", "ok subscribed ") }
-  reader.ask("subscribe f k >= 0", "ok subscribed ")
-  for at in 0..events {
-    publisher.ask("publish {large(at % count)}", "ok published event={first + at} ")
-    _ = reader.check_next("event {first + at} f {large(at % count)}")
-    if at % 100 == 99 { publisher.ask("subscribe p other = 1", "ok ") }
-  }
-
-  stalled
-}
+import ./stalled { large, publish_to_stalled }
 
 // What each one is sent has no gaps, and it can tell that it was cut off.
 fn check_cut_off(port: net.Port) {
@@ -81,52 +65,7 @@ fn check_crowd(port: net.Port, crowd: Crowd, burst: Int) {
   })
 }
 
-// Publishers that don't read their replies leave the broker with input that it can't handle yet.
-fn check_deaf_publishers(port: net.Port, count: Int) {
-  var client = Client(port)
-  client.ask("subscribe a x = 1", "ok subscribed a ")
-  publishers = connect_many(port, count)
-  flood(publishers, "publish \{}")
-  client.ask("publish {large(0)}", "ok published ")
-  client.send(`publish {"x":1}`)
-  event = client.check_next("event ")
-  number = event.trim_prefix("event ").strip_suffix(` a {"x":1}`) else panic("got {event}")
-  _ = client.check_next("ok published event={number} subscribers=1 ")
-}
-
-// Whatever they send, and however much stalled subscribers hold already, a client that keeps up has
-// its costliest commands accepted, both while they send and afterward.
-fn check_flood(port: net.Port, line: Str, queued_events: Int) {
-  members = List.filled_by(7000, i => "\"{i.to_radix(36)}_\":1").join(",")
-  _stalled = publish_to_stalled(port, 4, queued_events)
-  senders = connect_many(port, 100)
-  _ = tasks.all(
-    () => flood(senders, line),
-    () => {
-      var client = Client(port)
-      for _ in 0..100 {
-        client.ask("publish \{{members}}", "ok published ")
-        client.ask("subscribe a x = \"{padding}\"", "ok ")
-        if tasks.sleep(20ms) is not :woke { return }
-      }
-    },
-  )
-
-  var latecomer = Client(port)
-  latecomer.ask("publish \{{members}}", "ok published ")
-}
-
 fn main() {
-  for line in ["publish \{}", "subscribe f y = 1", "unsubscribe f"] {
-    for queued_events in [0, 400, 750] {
-      Log.line("{line}, after {queued_events} events")
-      with_memory("64M", port => check_flood(port, line, queued_events))
-    }
-  }
-
-  with_memory("64M", port => check_deaf_publishers(port, 100))
-  with_memory("256M", port => check_deaf_publishers(port, 400))
-
   var rng = random.new(1)
   for _ in 0..24 {
     clients = 4 + rng.below(50)
