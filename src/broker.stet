@@ -83,6 +83,14 @@ pub type Broker {
         and before.outbox.messages.items().is_prefix_of(after.outbox.messages.items())
     }
   }
+  // Nothing that anyone else does can make a client count as behind, and so liable to be dropped.
+  claim every method except [fall_behind] {
+    every id, after in @clients {
+      if after.is_behind() {
+        (old @clients).get(id) is some(before) and before.is_behind()
+      }
+    }
+  }
   // A quota is only used up by subscribing.
   claim every method except [subscribe, unsubscribe, unsubscribe_all] {
     every id, before in old @clients {

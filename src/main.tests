@@ -374,6 +374,19 @@ test "every command in a burst is answered in order, up to a line that's too lon
   })
 }
 
+test "a client can send megabytes of commands before it reads any reply" with scenarios {
+  stops_sending = each(false, true)
+  with_server(() => {
+    socket = net.connect("127.0.0.1", 8090) catch _ { panic("the broker isn't listening") }
+    var shop = listener.wrap_outgoing(socket.id(), 10m)
+    expect Net.write(socket, "publish \{\"a\":\"{"x".repeat(700)}\"}\n".repeat(4000)) is :sent
+    if stops_sending { Net.shutdown(socket) }
+    wait(10s)
+    for number in 1..=4000 { expect shop.read_line(100) == published(number, 0, 0).bytes }
+    if stops_sending { expect shop.read_line(100) fails :closed }
+  })
+}
+
 test "events still arrive during an unfinished line, which has a minute to end" with scenarios {
   with_server(() => {
     _ = send("ann", "subscribe f a = 1")

@@ -46,6 +46,7 @@ pub fn serve(edit connection: listener.Connection) {
   claim never uses Hub.unsubscribe except [run]
   claim never uses Hub.unsubscribe_all except [finish, Hub.leave, Hub.make_room]
   claim never uses Hub.make_room except [run_making_room, send]
+  claim never uses Hub.fall_behind except [send]
 
   member = Membership { client: Hub.join() }
   reason = converse(edit connection, member.client)
@@ -127,6 +128,22 @@ fn send_waiting(edit connection: listener.Connection, client: ClientId) {
 // Sends all of the text. The client is behind for as long as its connection won't take it. If it's
 // dropped meanwhile, or reads nothing for too long, this fails with `:aborted`, which is a reset.
 fn send(edit connection: listener.Connection, client: ClientId, text: [u8]) {
+  // Each write begins where the last one ended, until nothing is left.
+  claim before write_some(_, bytes) {
+    if last write_some returned unsent { bytes == unsent } else { bytes == text }
+  }
+
+  claim if succeeds { last write_some returned unsent and unsent.is_empty() }
+
+  // The client is only behind while there's something left that its connection wouldn't take.
+  claim before Hub.fall_behind(id, _, _) {
+    id == client and last write_some returned unsent and not unsent.is_empty()
+  }
+
+  claim if succeeds {
+    after Hub.fall_behind returned _ { Hub.catch_up(client) called }
+  }
+
   claim before Hub.make_room(_) { last has_memory(0) returned false }
 
   // This tells the listener that a response has begun, so that a shutdown waits for it.

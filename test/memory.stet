@@ -175,6 +175,31 @@ fn check_costly_commands(port: net.Port) {
   panic("memory was never short")
 }
 
+// With nobody behind there's nobody to drop, so a filter is refused. There's room for an event.
+fn check_nobody_behind(port: net.Port) {
+  var clients = List<Client>(), count = 0
+  loop {
+    if count % 10_000 == 0 { clients.push(Client(port)) }
+    edit client = clients[count / 10_000]
+    client.send("subscribe f{(count % 10_000).zero_pad(4)} a = 1")
+    reply = client.check_next("")
+    if reply == full { break }
+    if not reply.starts_with("ok subscribed ") { panic("filter {count} got {reply}") }
+    count += 1
+  }
+
+  var publisher = Client(port)
+  publisher.ask(`publish {"a":1}`, "ok published event=1 subscribers={count.ceil_div(10_000)} ")
+  for i in 0..clients.size {
+    names = List.filled_by(min(count - i * 10_000, 10_000), at => "f{at.zero_pad(4)}")
+    if not names.is_empty() {
+      _ = clients[i].check_next("event 1 {names.join(",")} \{\"a\":1}")
+    }
+
+    clients[i].ask("unsubscribe nothing", "error no_such_filter ")
+  }
+}
+
 // In 32 MB there's room for 64 connections. Turning one away doesn't harm them.
 fn check_no_room_to_connect(port: net.Port) {
   var subscribers = subscribe_many(port, 64, _ => "a = 1"), extra = Client(port)
@@ -191,6 +216,7 @@ fn check_no_room_to_connect(port: net.Port) {
 fn main() {
   with_memory("32M", check_no_room_to_connect)
   with_memory("32M", check_costly_commands)
+  with_memory("64M", check_nobody_behind)
   with_memory("128M", check_greedy_clients)
   with_memory("80M", check_tables_doubling)
   with_memory("64M", port => {
