@@ -1,17 +1,14 @@
 # Notes
 
 ## Open questions about the spec
-- SPEC.md gives no protocol and no filter language, so both are our own. README.md describes them.
-- "How many comparisons each event needed" is taken to mean how many times the index tested one of
-  the event's values. A comparison that many filters share is tested once.
-- "Text is never silently compared as a number" is taken strictly: a value of another type satisfies
-  no comparison, not even `!=`, and a filter that uses `<` or `>` on a text is refused.
+None.
 
 ## Rules that must always hold
 1. I get an event exactly when one of my filters matches it, as if every filter had been checked in
    turn. I get it once, and in the order that it was published.
 2. A field that's missing never satisfies my comparison, not even `!=`.
-3. Text is never compared as a number, and no number is rounded before it's compared.
+3. Text is never compared as a number, and no number is rounded before it's compared. A value of
+   another type satisfies no comparison, not even `!=`.
 4. When I replace a filter, each event meets either the old one or the new one, never both and never
    neither. If the new one is refused, the old one stays.
 5. My filter is refused as a contradiction exactly when no value of some field could satisfy it.
@@ -37,8 +34,15 @@
   So a publisher has to read its replies too.
 - When memory is short and nobody is behind, everyone's `publish` and `subscribe` are refused until
   some is freed, but `unsubscribe` still works.
+- A client that's dropped to make room is always reset, with no error line.
+- The memory that a client holds is its waiting output, with a shared record counted in full, and
+  its unhandled input. That input counts at its peak, and as at least 64 KiB, until all is handled.
+- If clients that are behind leave no room for any `publish` or `subscribe`, they're dropped without
+  waiting for one to arrive, since there might be no room even to read it.
+- Up to 4 MiB of a client's input is read ahead while it's behind, or less if memory is getting short.
 - Memory is short at 70% of `STET_MEMORY`, or else of the container's or the machine's. Memory that a
   command could need counts as used: 32 bytes for each byte of its line, or else 64 for each queued
   message and 128 for each filter. A `subscribe` also needs enough to double the parts of the index
   that it adds to, and 3 MiB more. So a command may be refused while a smaller one isn't, and filters
   alone don't stop a `publish`. A malformed one may get `full` in place of its own error.
+  Unhandled input counts twice over.

@@ -66,12 +66,23 @@ or upper bound, up to the first that fails.
 | `bad_name` | A name is 1 to 64 letters, digits, dots, dashes and underscores | no |
 | `no_such_filter` | There's nothing to unsubscribe | no |
 | `over_quota` | A connection can have 10,000 filters, with 2 MiB and 100,000 values in all | no |
-| `full` | The broker is short of memory, or of room for connections | if it isn't a reply |
+| `full` | Memory is short and nobody is behind, or there's no room for a connection | if it isn't a reply |
 | `bad_command` | The line isn't a command | yes |
 | `too_long` | A line can have 64 KiB | yes |
 | `too_slow` | About 16 MiB was waiting for you. You've been sent every event before the one named | yes |
 | `idle` | For a minute, a client with no filters was silent, or a line was left unfinished | yes |
 | `shutting_down` | The broker got SIGTERM | yes |
+
+## When memory is short
+A client is **behind** when output is waiting for it that its connection won't take. When memory is
+too short for a `publish` or a `subscribe`, the broker drops clients that are behind until there's
+room, starting with the one that holds the most in waiting output and unhandled input. The command
+may wait up to a second for that. A dropped client loses its filters and what was waiting, and its
+connection is reset. What it did receive has no gaps.
+
+A connection's values are counted as written, with repeats and bounds. Within its quota, one
+connection's filters can take roughly 70 MB at worst. So several connections together can still fill
+the broker, and then everyone's `subscribe` gets `full`.
 
 ## What's proved, and what's tested
 Proved, for every input:
@@ -91,12 +102,16 @@ Proved, for every input:
   filter. A client's filters go when it leaves. No change moves another filter in the index.
 - **Refusing a filter.** Once a filter has been read, it's refused as a contradiction exactly when no
   value of some field could satisfy it, and the broker never holds such a filter. Any other is
-  accepted exactly when it's within the client's quota, unless memory is short.
+  accepted exactly when it's within the three limits of the quota, unless memory is short.
 - **`after=N`.** The reply to a subscribe or an unsubscribe has the last event's number. It's queued
   behind the client's events up to that one, and ahead of all later ones.
-- **Queued messages** stay in order until they're taken to be sent, or their client leaves. Nothing
-  that another client does can drop one. Each one that's taken is handed to its connection once, as
-  the line that the protocol gives.
+- **Queued messages** stay in order until they're taken to be sent, or their client leaves or is
+  dropped. A client that stays connected loses none. Each one that's taken is handed to its
+  connection once, as the line that the protocol gives.
+- **Making room** drops only a client that's recorded as behind, and of those the one that's counted
+  as holding the most, just after a check on memory has failed. Nobody else loses a filter or a
+  message by it. Only a write that its own connection didn't take makes a client behind. A command
+  only gets `full` once nobody is recorded as behind.
 - **Memory.** Nothing is published or subscribed unless the check on memory has just passed.
   Unsubscribing doesn't depend on it.
 - No index, sum or conversion in src/ goes out of range, apart from counters that would have to pass
@@ -106,18 +121,21 @@ The proofs begin once a line has been read as a command, apart from its numbers,
 output is handed to the connection. They don't say that output is ever taken.
 
 Checked at run time, by a panic: that a client's id is still in use, that a number's digits are
-digits, and that an outbox's size and an event's count of comparisons fit in 64 bits.
+digits, and that an outbox's size, all unhandled input and an event's count of comparisons each fit
+in 64 bits.
 
 Only tested:
-- Reading commands, filters and records, what each operator means, and the wording of errors. For
-  these, generated conversations with the whole broker are compared with a plain one, which is in
-  src/model.tests.
+- Reading commands, filters and records, counting a filter's values, what each operator means, and
+  the wording of errors. For these, generated conversations with the whole broker are compared with
+  a plain one, which is in src/model.tests.
 - Waking a subscriber and writing to its socket, how much may wait before it's marked, disconnecting
   it then, the timeouts, and sending what's still queued when a connection ends.
 - Publishers that send at once, while a filter is replaced or removed.
-- When memory counts as short, that commands are then refused and nobody is cut off, that filters
-  leave room for events, and that the broker recovers once subscribers catch up or leave, or filters
-  are removed. Scripts in test/ and slow/ run the built program with a small `STET_MEMORY`.
+- How much memory a client holds, that dropping those who are behind makes room, that they're reset,
+  and that clients that keep up are neither refused nor cut off meanwhile.
+- When memory counts as short, that filters leave room for events, that one connection's leave room
+  for another's, and that the broker recovers once subscribers catch up or leave, or filters are
+  removed. Scripts in test/ and slow/ run the built program with a small `STET_MEMORY`.
 - The refusal of a new connection when there's no room for one.
 - The built program, with 20,000 filters against a plain version, and with the largest inputs.
 
