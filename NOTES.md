@@ -5,18 +5,21 @@ None.
 
 ## Rules that must always hold
 1. I get an event exactly when one of my filters matches it, as if every filter had been checked in
-   turn. I get it once, and in the order that it was published.
-2. A field that's missing never satisfies my comparison, not even `!=`.
+   turn. I get it once, and in the order that it was published. Several items that satisfy one
+   condition never make up for another that fails, and the order or repetition of items changes
+   neither the match nor the count of comparisons.
+2. A path with no values never satisfies my comparison, not even `!=`.
 3. Text is never compared as a number, and no number is rounded before it's compared. A value of
    another type satisfies no comparison, not even `!=`.
 4. When I replace a filter, each event meets either the old one or the new one, never both and never
    neither. If the new one is refused, the old one stays.
-5. My filter is refused as a contradiction exactly when no value of some field could satisfy it.
+5. My filter is refused as a contradiction exactly when no record, however long, could match it.
 6. I never miss an event without being disconnected, and can tell that I was cut off. A slow
    subscriber never holds me up: a client that isn't reading never gets my command refused, or me
    disconnected while I keep up.
 7. My filter is refused as over quota exactly when it would pass one of the three limits, and my old
    filter then stays.
+8. No shape of record or filter exhausts memory or holds up other clients.
 
 ## Other rules that a user would notice
 - Delivery is at most once. Nothing is kept for a client that's away, and numbering starts again at
@@ -25,7 +28,10 @@ None.
 - Texts and field names are compared byte for byte, after JSON's escapes. Half a surrogate pair is
   read as U+FFFD.
 - A record is passed on without its white space. Its numbers and the order of its fields are kept.
-- A field has one type in any event, so `a != 1 and a != "x"` is a contradiction. `a in (1, "x")` isn't.
+- `!=` needs every value to be of its own type, so `a != 1 and a != "x"` is a contradiction, and so
+  is `a[] != 1 and a[] != "x"`. `a in (1, "x")` isn't.
+- A path's 256 bytes of names are counted after JSON's escapes, and without quotes, dots or `[]`.
+- An operator needs no space after `[]`, just as after a quoted name, so `a[]in (1)` is accepted.
 - Only numbers that a record can hold count, so a range with no 34-digit number in it is a contradiction.
 - Blank lines get no reply. Closing the sending side ends a connection, and so its filters.
 - When a connection ends, its filters go first, and it's then sent all that was queued, ahead of any
