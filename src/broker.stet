@@ -234,19 +234,20 @@ pub fn Broker.unsubscribe(edit self, id: ClientId, name: Str) fails Refusal {
 
 // Numbers the event, from 1, and queues one copy for each client with a filter that it matches.
 pub fn Broker.publish(edit self, event: Event) -> Receipt {
+  spec fields = event.fields(old @index)
   claim result.number == @event_count and @event_count == old @event_count + 1
   claim identical(@index, old @index)
   claim every id, before in old @clients {
     @clients.get(id) is some(after)
-      and is_served(@index, id, event, @event_count, before.outbox, after.outbox)
+      and is_served(@index, id, event, fields, @event_count, before.outbox, after.outbox)
   }
 
   // Each client got one copy or none, so this is the number that got one.
   claim result.subscribers == queued_count(@clients) - queued_count(old @clients)
-  claim result.comparisons == @index.tests_for(event.fields)
+  claim result.comparisons == @index.tests_for(fields)
 
   @event_count += 1
-  found = @index.find(event.fields)
+  found = @index.find(event.fields(@index))
   record = Frozen.of(event.record)
   var subscribers: Size = 0
   recipients = names_by_client(found.matches)
@@ -261,7 +262,7 @@ pub fn Broker.publish(edit self, event: Event) -> Receipt {
       @clients.get(other) is some(after)
         and identical(after.quota, before.quota)
         and if recipients.has(other) and not _rest.has(other) {
-          is_served(@index, other, event, @event_count, before.outbox, after.outbox)
+          is_served(@index, other, event, fields, @event_count, before.outbox, after.outbox)
         } else {
           identical(after.outbox, before.outbox)
         }
@@ -285,11 +286,12 @@ spec fn is_served(
   index: Index,
   client: ClientId,
   event: Event,
+  fields: Fields,
   number: Size,
   before: Outbox,
   after: Outbox,
 ) -> Bool {
-  if not any name: Text { is_match(index, client, name, event.fields) } {
+  if not any name: Text { is_match(index, client, name, fields) } {
     return identical(after, before)
   }
 
@@ -306,7 +308,7 @@ spec fn is_served(
     and delivery.record.value == event.record
     and delivery.names.all_distinct(name => name)
     and every name: Text {
-      delivery.names.has(name) == is_match(index, client, name, event.fields)
+      delivery.names.has(name) == is_match(index, client, name, fields)
     }
 }
 

@@ -2,9 +2,9 @@
 //
 // If any value passes a field's tests, then so does one that's named by a test or is just past one.
 // So it's enough to try those.
-import json
 import ./filter { Filter, Test }
 import ./number { Rank }
+import ./path { Path }
 import ./refusal { Refusal }
 import ./value { Fields, Value }
 
@@ -21,16 +21,16 @@ pub fn check(take filter: Filter) -> ConsistentFilter fails Refusal {
   claim if succeeds { identical(result.filter, old filter) }
   claim if fails { fails Refusal { code: :contradiction, .. } }
 
-  if find(filter) is some(field) {
-    fail Refusal { code: :contradiction, detail: "no value of {json.quote(field)} could match" }
+  if find(filter) is some(path) {
+    fail Refusal { code: :contradiction, detail: "no value of {path.quoted()} could match" }
   }
 
   ConsistentFilter { filter }
 }
 
 // Returns the first field for which no value could satisfy the filter.
-fn find(filter: Filter) -> Text? {
-  claim if result is some(field) { not is_satisfiable(filter, field) }
+fn find(filter: Filter) -> Path? {
+  claim if result is some(path) { not is_satisfiable(filter, path) }
   claim (result is none) == is_consistent(filter)
 
   // A filter that some record would match is never refused.
@@ -38,10 +38,10 @@ fn find(filter: Filter) -> Text? {
     if filter.matches(fields) { result is none }
   }
 
-  var tried = Set<Text>()
+  var tried = Set<Path>()
   for condition in filter.conditions {
-    if tried.add(condition.field) and not can_pass(tests_on(filter, condition.field)) {
-      return condition.field
+    if tried.add(condition.path) and not can_pass(tests_on(filter, condition.path)) {
+      return condition.path
     }
   }
 
@@ -49,16 +49,16 @@ fn find(filter: Filter) -> Text? {
 }
 
 pub spec fn is_consistent(filter: Filter) -> Bool {
-  every condition in filter.conditions { is_satisfiable(filter, condition.field) }
+  every condition in filter.conditions { is_satisfiable(filter, condition.path) }
 }
 
-pub spec fn is_satisfiable(filter: Filter, field: Str) -> Bool {
-  any value: Value { satisfies(filter, field, value) }
+pub spec fn is_satisfiable(filter: Filter, path: Path) -> Bool {
+  any value: Value { satisfies(filter, path, value) }
 }
 
-pub spec fn satisfies(filter: Filter, field: Str, value: Value) -> Bool {
+pub spec fn satisfies(filter: Filter, path: Path, value: Value) -> Bool {
   every condition in filter.conditions {
-    if condition.field == field { condition.test.accepts(value) }
+    if condition.path == path { condition.test.accepts(value) }
   }
 }
 
@@ -66,13 +66,13 @@ spec fn passes(tests: [Test], value: Value) -> Bool {
   every test in tests { test.accepts(value) }
 }
 
-fn tests_on(filter: Filter, field: Str) -> List<Test> {
-  claim every value: Value { passes(result, value) == satisfies(filter, field, value) }
-  claim if any condition in filter.conditions { condition.field == field } { result.size > 0 }
+fn tests_on(filter: Filter, path: Path) -> List<Test> {
+  claim every value: Value { passes(result, value) == satisfies(filter, path, value) }
+  claim if any condition in filter.conditions { condition.path == path } { result.size > 0 }
 
   var tests = List<Test>()
   for condition in filter.conditions {
-    if condition.field == field { tests.push(condition.test) }
+    if condition.path == path { tests.push(condition.test) }
   }
 
   tests

@@ -1,7 +1,7 @@
 import ./samples { SmallTest }
 import ./syntax
 
-fn contradicted(source: Str) -> Text? { find(syntax.parse(source).filter) }
+fn contradicted(source: Str) -> Text? { find(syntax.parse(source).filter)?.quoted() }
 
 test "a filter that no value could satisfy is found out" {
   source = each(
@@ -18,7 +18,7 @@ test "a filter that no value could satisfy is found out" {
     "a > 9.999999999999999999999999999999999e999",
     "a < -9.999999999999999999999999999999999e999",
   )
-  expect contradicted(source) == "a"
+  expect contradicted(source) == `"a"`
 }
 
 test "a filter that leaves one value is accepted" {
@@ -36,7 +36,7 @@ test "a filter that leaves one value is accepted" {
 }
 
 test "the field that's named is the one at fault" {
-  expect contradicted("a > 1 and b = 1 and a < 9 and b = 2") == "b"
+  expect contradicted("a > 1 and b = 1 and a < 9 and b = 2") == `"b"`
 }
 
 test "trying candidates agrees with trying every value" (first: SmallTest, rest: [SmallTest?; 4]) {

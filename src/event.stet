@@ -1,33 +1,51 @@
 // Reads the record that a publisher sends.
 import json
+import ./index { Index }
 import ./number
+import ./path { Path }
 import ./refusal { Refusal }
-import ./value { Fields }
+import ./value { Fields, Value }
 
 // `record` is the JSON that subscribers are sent.
-pub data Event { fields: Fields, record: Text }
+pub data Event { document: json.Doc, record: Text }
 
 pub fn parse(source: Str) -> Event fails Refusal {
   document = json.parse_with(source, json.Options {}) catch e { fail bad_record("{e}") }
   :object(members) = document.root().value() else fail bad_record("expected a JSON object")
-
-  var fields = Fields()
   for member in members {
-    fields[member.name] = match member.value.value() {
-      :number(digits) => :number(
-        number.parse(digits)
-          else fail bad_record("{json.quote(member.name)} has to be {number.limits()}")
-      )
-      :text(text) => :text(text)
-      :bool(truth) => :boolean(truth)
-
-      // These are passed on in the record, but to a filter the field is missing.
-      :null | :list(_) | :object(_) | :missing | :raw => continue
+    if member.value.value() is :number(digits) and number.parse(digits) is none {
+      fail bad_record("{json.quote(member.name)} has to be {number.limits()}")
     }
   }
 
   // The record is written again, since its white space could hold a carriage return.
-  Event { fields, record: document.json() }
+  Event { record: document.json(), document }
+}
+
+// Returns the record's values at the paths that the index's filters are on.
+pub fn Event.fields(self, index: Index) -> Fields {
+  from index
+
+  var fields = Fields(), path = Path("")
+  for member in @document.root().as_object() else panic("a record is an object") {
+    path.restart(member.name)
+    if index.find_path(path) is some(wanted) and value_of(member.value) is some(value) {
+      fields.put(wanted, value)
+    }
+  }
+
+  fields
+}
+
+fn value_of(node: json.Node) -> Value? {
+  match node.value() {
+    :number(digits) => :number(try number.parse(digits))
+    :text(text) => :text(text)
+    :bool(truth) => :boolean(truth)
+
+    // These are passed on in the record, but a filter doesn't see them.
+    :null | :list(_) | :object(_) | :missing | :raw => none
+  }
 }
 
 fn bad_record(detail: Str) -> Refusal { Refusal { code: :bad_record, detail } }

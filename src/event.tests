@@ -1,3 +1,7 @@
+import ./filter { Condition, Filter }
+import ./index { FilterId }
+import ./samples { index_with }
+
 test "a record is passed on without its white space, and with its numbers as written" {
   expect parse("\{ \"a\" :\r1.50, \"b\": [1e2, null] }").record == `{"a":1.50,"b":[1e2,null]}`
 }
@@ -8,15 +12,23 @@ test "a record is one JSON object, which names each field once" {
 }
 
 test "a field keeps the type that it was sent with" {
-  fields = parse(`{"amount":600,"code":"600","paid":true,"note":"true"}`).fields
-  expect fields["amount"] is :number(rank) and rank == number.parse("600")
-  expect fields["code"] == :text("600")
-  expect fields["paid"] == :boolean(true)
-  expect fields["note"] == :text("true")
+  index = index_with("amount = 1 and code = 1 and paid = 1 and note = 1")
+  fields = parse(`{"amount":600,"code":"600","paid":true,"note":"true"}`).fields(index)
+  expect fields[Path("amount")] is :number(rank) and rank == number.parse("600")
+  expect fields[Path("code")] == :text("600")
+  expect fields[Path("paid")] == :boolean(true)
+  expect fields[Path("note")] == :text("true")
 }
 
 test "a null, a list and an object count as missing" {
-  expect parse(`{"a":null,"b":[1],"c":{"d":1}}`).fields.is_empty()
+  index = index_with("a = 1 and b = 1 and c = 1")
+  expect parse(`{"a":null,"b":[1],"c":{"d":1}}`).fields(index).is_empty()
+}
+
+test "only the fields that a filter is on are kept" {
+  index = index_with("a = 1 and b = 1")
+  fields = parse(`{"b":2,"c":3}`).fields(index)
+  expect fields.size == 1 and fields.has(Path("b"))
 }
 
 test "a record is refused if one of its numbers would have to be rounded" {
@@ -53,5 +65,9 @@ test "a record that's passed on is one line, and has the fields that were matche
   quoted = json.quote(text)
   event = parse("\{{quoted}:\r\n{quoted}}")
   expect event.record.bytes.all(byte => byte >= ' ')
-  expect event.fields[text] == :text(text) and parse(event.record).fields == event.fields
+  var index = Index.new()
+  condition = Condition { path: Path(text), test: :above(0) }
+  index.put(FilterId { client: 0, name: "f" }, Filter { conditions: [condition] })
+  expect event.fields(index)[Path(text)] == :text(text)
+  expect parse(event.record).fields(index) == event.fields(index)
 }

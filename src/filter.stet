@@ -1,5 +1,6 @@
 // What a filter is, and what it means for a record to match one.
 import ./number { Rank }
+import ./path { Path }
 import ./value { Fields, Value }
 
 // The most values that one filter may compare fields with.
@@ -14,7 +15,7 @@ pub type Test =
   | below(Rank)
   | at_most(Rank)
 
-pub data Condition { field: Text, test: Test }
+pub data Condition { path: Path, test: Test }
 
 // A record has to satisfy all of the conditions.
 pub data Filter { conditions: List<Condition> } where 1 <= conditions.size <= max_values
@@ -46,13 +47,13 @@ spec fn are_same_type(a: Value, b: Value) -> Bool {
 }
 
 pub fn Condition.holds(self, fields: Fields) -> Bool {
-  fields.get(@field) is some(value) and @test.accepts(value)
+  fields.get(@path) is some(value) and @test.accepts(value)
 }
 
 pub fn Filter.matches(self, fields: Fields) -> Bool {
   // A missing field never satisfies a condition.
   claim if result {
-    every condition in @conditions { fields.has(condition.field) }
+    every condition in @conditions { fields.has(condition.path) }
   }
 
   @conditions.all(condition => condition.holds(fields))

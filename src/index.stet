@@ -5,6 +5,7 @@
 // A filter matches when all of its conditions have been counted.
 import ./field_index { Comparison, parts_stand_for_test, tests_needed }
 import ./filter { Filter }
+import ./path { Path }
 import ./peak { Peak }
 import ./postings { Postings, comparisons_are_listed, has_part }
 import ./slots { Slots }
@@ -38,34 +39,36 @@ pub type Index {
       }
   }
   // The postings have the comparisons of the filters that are here now, and no others.
-  claim every name: Text {
+  claim every path: Path {
     every comparison: Comparison {
       every user: ConditionId {
-        @postings.lists(name, comparison, user)
+        @postings.lists(path, comparison, user)
           == (@filter_slots.position(user.slot) is some(at)
-            and has_part(@filters.value_at(at), user.position, name, comparison))
+            and has_part(@filters.value_at(at), user.position, path, comparison))
       }
     }
   }
 
 // The comparisons that are kept for a field.
-pub spec fn Index.comparisons_on(self, name: Str) -> [Comparison] { @postings.comparisons_on(name) }
+pub spec fn Index.comparisons_on(self, path: Path) -> [Comparison] {
+  @postings.comparisons_on(path)
+}
 
 // They're the ones that today's filters make on it, and each is there once however many share it.
-pub proof fn comparisons_are_shared(index: Index, name: Text) {
-  claim index.comparisons_on(name).all_distinct(comparison => comparison)
+pub proof fn comparisons_are_shared(index: Index, path: Path) {
+  claim index.comparisons_on(path).all_distinct(comparison => comparison)
   claim every comparison: Comparison {
-    index.comparisons_on(name).has(comparison) == index.makes(name, comparison)
+    index.comparisons_on(path).has(comparison) == index.makes(path, comparison)
   } by {
-    listed_when_made(index, name, comparison)
+    listed_when_made(index, path, comparison)
   }
 }
 
 // True if some filter makes this comparison on this field.
-pub spec fn Index.makes(self, name: Text, comparison: Comparison) -> Bool {
+pub spec fn Index.makes(self, path: Path, comparison: Comparison) -> Bool {
   any at in 0..@filters.size {
     any position in 0..@filters.value_at(at).conditions.size {
-      has_part(@filters.value_at(at), position, name, comparison)
+      has_part(@filters.value_at(at), position, path, comparison)
     }
   }
 }
@@ -90,6 +93,13 @@ pub fn Index.new() -> Index {
   claim result.filters.is_empty()
 
   Index {}
+}
+
+// Returns the index's own copy of this path, if a filter has a condition on it.
+pub fn Index.find_path(self, path: Path) -> read Path? {
+  from self
+
+  @postings.find_path(path)
 }
 
 // The most memory that putting this filter could take, besides its own. A table that's full

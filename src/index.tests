@@ -56,7 +56,7 @@ test "the index agrees while thousands of filters are replaced and removed" {
     }
 
     if round % 100 == 0 {
-      record = event.parse("\{\"a\":{rng.below(1000)},\"b\":{rng.below(9)}}").fields
+      record = event.parse("\{\"a\":{rng.below(1000)},\"b\":{rng.below(9)}}").fields(index)
       expect found_by_index(index, record) == found_in_turn(filters, record)
       match_count += found_in_turn(filters, record).size
     }
@@ -68,6 +68,6 @@ test "the index agrees while thousands of filters are replaced and removed" {
 test "a repeated or overlapping condition doesn't stand in for another" {
   var index = Index.new()
   index.put(id_of(1), syntax.parse("a in (1, 2) and a in (1, 1.0) and a = 1 and b = 1").filter)
-  expect found_by_index(index, event.parse(`{"a":1}`).fields) == []
-  expect found_by_index(index, event.parse(`{"a":1,"b":1}`).fields) == [1]
+  expect found_by_index(index, event.parse(`{"a":1}`).fields(index)) == []
+  expect found_by_index(index, event.parse(`{"a":1,"b":1}`).fields(index)) == [1]
 }

@@ -1,6 +1,7 @@
 // The comparisons of every filter, by field. A filter is known here only by its slot.
 import ./field_index { Comparison, FieldIndex, comparisons_are_in_use, tests_needed }
 import ./filter { Condition, Filter }
+import ./path { Path }
 import ./peak { Peak }
 import ./tally { ConditionId, Tally }
 import ./value { Fields, Value }
@@ -8,45 +9,45 @@ import ./value { Fields, Value }
 // Roughly the bytes that an entry takes in the table of fields.
 const field_size = 384
 
-pub type Postings { fields: Map<Text, FieldIndex> = Map(), peak: Peak = Peak.new() }
+pub type Postings { fields: Map<Path, FieldIndex> = Map(), peak: Peak = Peak.new() }
 
-pub spec fn Postings.lists(self, name: Str, comparison: Comparison, user: ConditionId) -> Bool {
-  @fields.get(name) is some(field) and field.lists(comparison, user)
+pub spec fn Postings.lists(self, path: Path, comparison: Comparison, user: ConditionId) -> Bool {
+  @fields.get(path) is some(field) and field.lists(comparison, user)
 }
 
-pub spec fn Postings.comparisons_on(self, name: Str) -> [Comparison] {
-  if @fields.get(name) is some(field) { field.comparisons() } else { [] }
+pub spec fn Postings.comparisons_on(self, path: Path) -> [Comparison] {
+  if @fields.get(path) is some(field) { field.comparisons() } else { [] }
 }
 
-pub proof fn comparisons_are_listed(postings: Postings, name: Str) {
-  claim postings.comparisons_on(name).all_distinct(comparison => comparison)
+pub proof fn comparisons_are_listed(postings: Postings, path: Path) {
+  claim postings.comparisons_on(path).all_distinct(comparison => comparison)
   claim every comparison: Comparison {
-    postings.comparisons_on(name).has(comparison)
-      == any user: ConditionId { postings.lists(name, comparison, user) }
+    postings.comparisons_on(path).has(comparison)
+      == any user: ConditionId { postings.lists(path, comparison, user) }
   }
 
-  if postings.fields.get(name) is some(field) { comparisons_are_in_use(field) }
+  if postings.fields.get(path) is some(field) { comparisons_are_in_use(field) }
 }
 
 // True if the condition at `position` in the filter is on this field, and has this comparison.
-pub spec fn has_part(filter: Filter, position: Int, name: Str, comparison: Comparison) -> Bool {
+pub spec fn has_part(filter: Filter, position: Int, path: Path, comparison: Comparison) -> Bool {
   filter.conditions.get(position) is some(condition)
-    and condition.field == name
+    and condition.path == path
     and comparison.is_part_of(condition.test)
 }
 
 pub spec fn Postings.satisfies(self, record: Fields, user: ConditionId) -> Bool {
-  any name, value in record { @field_satisfies(name, value, user) }
+  any path, value in record { @field_satisfies(path, value, user) }
 }
 
-pub spec fn Postings.field_satisfies(self, name: Str, value: Value, user: ConditionId) -> Bool {
-  any comparison: Comparison { @lists(name, comparison, user) and comparison.holds(value) }
+pub spec fn Postings.field_satisfies(self, path: Path, value: Value, user: ConditionId) -> Bool {
+  any comparison: Comparison { @lists(path, comparison, user) and comparison.holds(value) }
 }
 
 pub fn Postings.new() -> Postings {
-  claim every name: Text {
+  claim every path: Path {
     every comparison: Comparison {
-      every user: ConditionId { not result.lists(name, comparison, user) }
+      every user: ConditionId { not result.lists(path, comparison, user) }
     }
   }
 
@@ -55,12 +56,19 @@ pub fn Postings.new() -> Postings {
 
 pub fn Postings.is_empty(self) -> Bool { @fields.is_empty() }
 
+// Returns the copy of this path that's kept here, if a condition is on it.
+pub fn Postings.find_path(self, path: Path) -> read Path? {
+  from self
+
+  @fields.key_at(try @fields.position(path))
+}
+
 // The most that adding this filter could grow the tables by.
 pub fn Postings.growth_for(self, filter: Filter) -> Int {
-  var bytes = Int(@fields.size).saturating_mul(field_size), seen = Set<Text>()
+  var bytes = Int(@fields.size).saturating_mul(field_size), seen = Set<Path>()
   for condition in filter.conditions {
-    field = @fields.get(condition.field) else continue
-    if seen.add(condition.field) { bytes = bytes.saturating_add(field.growth_of_values()) }
+    field = @fields.get(condition.path) else continue
+    if seen.add(condition.path) { bytes = bytes.saturating_add(field.growth_of_values()) }
     bytes = bytes.saturating_add(field.growth_of_users(condition.test))
   }
 
@@ -68,25 +76,25 @@ pub fn Postings.growth_for(self, filter: Filter) -> Int {
 }
 
 pub fn Postings.add_filter(edit self, slot: Size, filter: Filter) {
-  claim every name: Text {
+  claim every path: Path {
     every comparison: Comparison {
       every user: ConditionId {
-        @lists(name, comparison, user)
-          == ((old self).lists(name, comparison, user)
-            or (user.slot == slot and has_part(filter, user.position, name, comparison)))
+        @lists(path, comparison, user)
+          == ((old self).lists(path, comparison, user)
+            or (user.slot == slot and has_part(filter, user.position, path, comparison)))
       }
     }
   }
 
   for position, condition in filter.conditions {
-    invariant every name: Text {
+    invariant every path: Path {
       every comparison: Comparison {
         every user: ConditionId {
-          @lists(name, comparison, user)
-            == ((old self).lists(name, comparison, user)
+          @lists(path, comparison, user)
+            == ((old self).lists(path, comparison, user)
               or (user.slot == slot
                 and user.position < position
-                and has_part(filter, user.position, name, comparison)))
+                and has_part(filter, user.position, path, comparison)))
         }
       }
     }
@@ -96,25 +104,25 @@ pub fn Postings.add_filter(edit self, slot: Size, filter: Filter) {
 }
 
 pub fn Postings.remove_filter(edit self, slot: Size, filter: Filter) {
-  claim every name: Text {
+  claim every path: Path {
     every comparison: Comparison {
       every user: ConditionId {
-        @lists(name, comparison, user)
-          == ((old self).lists(name, comparison, user)
-            and not (user.slot == slot and has_part(filter, user.position, name, comparison)))
+        @lists(path, comparison, user)
+          == ((old self).lists(path, comparison, user)
+            and not (user.slot == slot and has_part(filter, user.position, path, comparison)))
       }
     }
   }
 
   for position, condition in filter.conditions {
-    invariant every name: Text {
+    invariant every path: Path {
       every comparison: Comparison {
         every user: ConditionId {
-          @lists(name, comparison, user)
-            == ((old self).lists(name, comparison, user)
+          @lists(path, comparison, user)
+            == ((old self).lists(path, comparison, user)
               and not (user.slot == slot
                 and user.position < position
-                and has_part(filter, user.position, name, comparison)))
+                and has_part(filter, user.position, path, comparison)))
         }
       }
     }
@@ -124,35 +132,35 @@ pub fn Postings.remove_filter(edit self, slot: Size, filter: Filter) {
 }
 
 fn Postings.add_condition(edit self, condition: Condition, id: ConditionId) {
-  claim every name: Text {
+  claim every path: Path {
     every comparison: Comparison {
       every user: ConditionId {
-        @lists(name, comparison, user)
-          == ((old self).lists(name, comparison, user)
-            or (user == id and name == condition.field and comparison.is_part_of(condition.test)))
+        @lists(path, comparison, user)
+          == ((old self).lists(path, comparison, user)
+            or (user == id and path == condition.path and comparison.is_part_of(condition.test)))
       }
     }
   }
 
-  @fields.get_or_insert(condition.field, FieldIndex.new()).add_test(condition.test, id)
+  @fields.get_or_insert(condition.path, FieldIndex.new()).add_test(condition.test, id)
 }
 
 fn Postings.remove_condition(edit self, condition: Condition, id: ConditionId) {
-  claim every name: Text {
+  claim every path: Path {
     every comparison: Comparison {
       every user: ConditionId {
-        @lists(name, comparison, user)
-          == ((old self).lists(name, comparison, user)
+        @lists(path, comparison, user)
+          == ((old self).lists(path, comparison, user)
             and not (user == id
-              and name == condition.field
+              and path == condition.path
               and comparison.is_part_of(condition.test)))
       }
     }
   }
 
-  edit field = @fields.get(condition.field) else return
+  edit field = @fields.get(condition.path) else return
   field.remove_test(condition.test, id)
-  if field.is_empty() { @fields.swap_remove(condition.field) }
+  if field.is_empty() { @fields.swap_remove(condition.path) }
   if @peak.is_time_to_shrink(@fields.size) { @fields.shrink_to_fit() }
 }
 
@@ -172,7 +180,7 @@ pub fn Postings.count_satisfied(self, record: Fields, edit tally: Tally) -> Int 
     == record.entry_list().sum(field => tests_needed(@comparisons_on(field.key), field.value))
 
   var comparisons = 0
-  for name, value in record {
+  for path, value in record {
     invariant tally.needed == (old tally).needed
     invariant every user: ConditionId {
       tally.has_counted(user)
@@ -181,9 +189,9 @@ pub fn Postings.count_satisfied(self, record: Fields, edit tally: Tally) -> Int 
         })
     }
 
-    field = @fields.get(name) else continue
+    field = @fields.get(path) else continue
     prove every user: ConditionId {
-      field.satisfies(value, user) == @field_satisfies(name, value, user)
+      field.satisfies(value, user) == @field_satisfies(path, value, user)
     }
 
     made = field.count_satisfied(value, edit tally)
@@ -196,15 +204,15 @@ pub fn Postings.count_satisfied(self, record: Fields, edit tally: Tally) -> Int 
 // True if the record reaches no condition by two fields, or by two comparisons.
 pub spec fn Postings.hits_once(self, record: Fields) -> Bool {
   every user: ConditionId {
-    every name, value in record {
-      every other_name, other_value in record {
+    every path, value in record {
+      every other_path, other_value in record {
         every a: Comparison {
           every b: Comparison {
-            if @lists(name, a, user)
+            if @lists(path, a, user)
                 and a.holds(value)
-                and @lists(other_name, b, user)
+                and @lists(other_path, b, user)
                 and b.holds(other_value) {
-              name == other_name and a == b
+              path == other_path and a == b
             }
           }
         }

@@ -1,7 +1,12 @@
 // Small filters and records for generated tests. They have so few fields and values that they often
 // overlap.
 import ./filter { Condition, Filter, Test }
+import ./index { FilterId, Index }
+import ./path { Path }
+import ./syntax
 import ./value { Fields, Value }
+
+const paths = [Path("a"), Path("b"), Path("c")]
 
 pub type FieldName = a | b | c
 pub type SmallRank = Int where -2 <= it <= 2
@@ -40,13 +45,22 @@ pub fn SmallTest.real(self) -> Test {
 
 pub fn SmallFilter.real(self) -> Filter {
   small = [@first] + @rest.filter_map(condition => condition)
-  Filter { conditions: small.map(it => Condition { field: it.field.name, test: it.test.real() }) }
+  Filter {
+    conditions: small.map(it => Condition { path: paths[Int(it.field)], test: it.test.real() }),
+  }
 }
 
 pub fn SmallRecord.real(self) -> Fields {
   var fields = Fields()
-  if @a is some(value) { fields["a"] = value.real() }
-  if @b is some(value) { fields["b"] = value.real() }
-  if @c is some(value) { fields["c"] = value.real() }
+  if @a is some(value) { fields.put(paths[0], value.real()) }
+  if @b is some(value) { fields.put(paths[1], value.real()) }
+  if @c is some(value) { fields.put(paths[2], value.real()) }
   fields
+}
+
+// Returns an index that has just this filter.
+pub fn index_with(source: Str) -> Index {
+  var index = Index.new()
+  index.put(FilterId { client: 0, name: "f" }, syntax.parse(source).filter)
+  index
 }

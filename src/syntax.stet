@@ -3,6 +3,7 @@ import json
 import scan { ParseError, Scanner }
 import ./filter { Condition, Filter, Test, max_values }
 import ./number { Rank }
+import ./path { Path }
 import ./refusal { Refusal }
 import ./value { Value }
 
@@ -39,15 +40,15 @@ fn Parser.read_conditions(edit self) fails ParseError {
 fn Parser.read_condition(edit self) fails ParseError {
   claim if succeeds { @conditions.size >= 1 }
 
-  field = @read_field()
+  path = Path(@read_field())
   if @eat_keyword("not") {
     if not @eat_keyword("in") { fail @scanner.error("expected `in`") }
     for value in @read_list() {
-      @conditions.push(Condition { field, test: :not_equal(value) })
+      @conditions.push(Condition { path, test: :not_equal(value) })
     }
   } else {
     test = @read_test()
-    @conditions.push(Condition { field, test })
+    @conditions.push(Condition { path, test })
   }
 }
 

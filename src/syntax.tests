@@ -1,7 +1,8 @@
 import ./event
+import ./samples { index_with }
 
 fn matches(source: Str, record: Str) -> Bool {
-  parse(source).filter.matches(event.parse(record).fields)
+  parse(source).filter.matches(event.parse(record).fields(index_with(source)))
 }
 
 fn error_in(source: Str) -> Text {

@@ -1,10 +1,12 @@
 // The typed values that records hold and filters compare them with.
 import ./number { Rank }
+import ./path { Path }
 
 pub type Value = number(Rank) | text(Text) | boolean(Bool)
 
-// The fields of a record that can be compared, by name.
-pub type Fields = Map<Text, Value>
+// What a record has that can be compared, by path. The paths are borrowed, since thousands of them
+// can begin with a long name that the record only spells once.
+pub type Fields = Map<read Path, Value>
 
 pub fn Value.has_type_of(self, other: Value) -> Bool {
   match self {

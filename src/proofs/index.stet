@@ -23,7 +23,7 @@ proof fn hit_when_it_holds(index: Index, record: Fields, id: ConditionId) {
   at = index.filter_slots.position(id.slot) else return
   condition = index.filters.value_at(at).conditions.get(id.position) else return
 
-  value = record.get(condition.field) else return
+  value = record.get(condition.path) else return
   parts_stand_for_test(condition.test, value)
 }
 
@@ -35,14 +35,14 @@ proof fn matched_when_it_matches(index: Index, record: Fields, tally: Tally, slo
   if index.slots.needed_at(slot) > 0 { matched_when_all_counted(tally, slot) }
 }
 
-proof fn listed_when_made(index: Index, name: Text, comparison: Comparison) {
-  claim index.comparisons_on(name).has(comparison) == index.makes(name, comparison)
+proof fn listed_when_made(index: Index, path: Path, comparison: Comparison) {
+  claim index.comparisons_on(path).has(comparison) == index.makes(path, comparison)
 
-  comparisons_are_listed(index.postings, name)
+  comparisons_are_listed(index.postings, path)
   prove every at in 0..index.filters.size {
     every position in 0..index.filters.value_at(at).conditions.size {
-      has_part(index.filters.value_at(at), position, name, comparison)
-        == index.postings.lists(name, comparison, ConditionId {
+      has_part(index.filters.value_at(at), position, path, comparison)
+        == index.postings.lists(path, comparison, ConditionId {
           slot: index.filter_slots.key_at(at),
           position,
         })
