@@ -29,14 +29,41 @@ pub fn Event.fields(self, index: Index) -> Fields {
   var fields = Fields(), path = Path("")
   for member in @document.root().as_object() else panic("a record is an object") {
     path.restart(member.name)
-    if index.find_path(path) is some(wanted) and value_of(member.value) is some(value) {
-      fields.put(wanted, value)
+    if index.looks_inside(member.name) {
+      collect_all(member.value, edit path, index, edit fields)
+    } else {
+      collect_value(member.value, path, index, edit fields)
     }
   }
 
   fields
 }
 
+// Collects from the node that's at `path`, and from all that's inside it.
+fn collect_all(node: json.Node, edit path: Path, index: Index, edit fields: Fields) {
+  from index
+
+  // Otherwise a very long name would be hashed again for everything inside it.
+  if path.is_too_long() { return }
+
+  size = path.bytes.size
+  :object(members) = node.value() else return collect_value(node, path, index, edit fields)
+  for member in members {
+    path.push_member(member.name)
+    collect_all(member.value, edit path, index, edit fields)
+    path.truncate(size)
+  }
+}
+
+fn collect_value(node: json.Node, path: Path, index: Index, edit fields: Fields) {
+  from index
+
+  if index.find_path(path) is some(wanted) and value_of(node) is some(value) {
+    fields.put(wanted, value)
+  }
+}
+
+// A number that's beyond the limits is skipped. `parse` only lets a nested one through.
 fn value_of(node: json.Node) -> Value? {
   match node.value() {
     :number(digits) => :number(try number.parse(digits))

@@ -102,6 +102,9 @@ pub fn Index.find_path(self, path: Path) -> read Path? {
   @postings.find_path(path)
 }
 
+// True if a filter's path goes inside the record's field of this name.
+pub fn Index.looks_inside(self, name: [u8]) -> Bool { @postings.looks_inside(name) }
+
 // The most memory that putting this filter could take, besides its own. A table that's full
 // doubles, and one filter can do that to every table that it's added to.
 pub fn Index.growth_for(self, filter: Filter) -> Int {

@@ -71,3 +71,18 @@ test "a repeated or overlapping condition doesn't stand in for another" {
   expect found_by_index(index, event.parse(`{"a":1}`).fields(index)) == []
   expect found_by_index(index, event.parse(`{"a":1,"b":1}`).fields(index)) == [1]
 }
+
+test "a field is looked inside for as long as any filter's path goes there" {
+  var index = Index.new()
+  for client, source in ["a.b = 1 and a.b > 0", "a.b = 1", "a.c = 1", "a = 1"] {
+    index.put(id_of(client), syntax.parse(source).filter)
+  }
+
+  for client in 0..3 {
+    found = found_by_index(index, event.parse(`{"a":{"b":1,"c":1}}`).fields(index))
+    expect found == [0, 1, 2][client..]
+    index.remove(id_of(client))
+  }
+
+  expect not index.looks_inside("a")
+}

@@ -6,10 +6,19 @@ import ./peak { Peak }
 import ./tally { ConditionId, Tally }
 import ./value { Fields, Value }
 
-// Roughly the bytes that an entry takes in the table of fields.
+// Roughly the bytes that an entry takes in the table of fields, and in that of outer names.
 const field_size = 384
+const outer_name_size = 64
 
-pub type Postings { fields: Map<Path, FieldIndex> = Map(), peak: Peak = Peak.new() }
+pub type Postings {
+  fields: Map<Path, FieldIndex> = Map(),
+  outer_names: Map<List<u8>, Size> = Map(),  // How many of those paths go inside each of these.
+  peak: Peak = Peak.new(),
+  outer_peak: Peak = Peak.new(),
+}
+  claim every name: List<u8> {
+    (@outer_names.get(name) else 0) == @fields.keys().count(path => path.outer_name() == name)
+  }
 
 pub spec fn Postings.lists(self, path: Path, comparison: Comparison, user: ConditionId) -> Bool {
   @fields.get(path) is some(field) and field.lists(comparison, user)
@@ -54,7 +63,7 @@ pub fn Postings.new() -> Postings {
   Postings {}
 }
 
-pub fn Postings.is_empty(self) -> Bool { @fields.is_empty() }
+pub fn Postings.is_empty(self) -> Bool { @fields.is_empty() and @outer_names.is_empty() }
 
 // Returns the copy of this path that's kept here, if a condition is on it.
 pub fn Postings.find_path(self, path: Path) -> read Path? {
@@ -62,6 +71,8 @@ pub fn Postings.find_path(self, path: Path) -> read Path? {
 
   @fields.key_at(try @fields.position(path))
 }
+
+pub fn Postings.looks_inside(self, name: [u8]) -> Bool { @outer_names.has(name) }
 
 // The most that adding this filter could grow the tables by.
 pub fn Postings.growth_for(self, filter: Filter) -> Int {
@@ -72,7 +83,7 @@ pub fn Postings.growth_for(self, filter: Filter) -> Int {
     bytes = bytes.saturating_add(field.growth_of_users(condition.test))
   }
 
-  bytes
+  bytes.saturating_add(@outer_names.size * outer_name_size)
 }
 
 pub fn Postings.add_filter(edit self, slot: Size, filter: Filter) {
@@ -142,6 +153,10 @@ fn Postings.add_condition(edit self, condition: Condition, id: ConditionId) {
     }
   }
 
+  if condition.path.outer_name() is some(name) and not @fields.has(condition.path) {
+    @outer_names.get_or_insert(name, 0) += 1
+  }
+
   @fields.get_or_insert(condition.path, FieldIndex.new()).add_test(condition.test, id)
 }
 
@@ -160,8 +175,14 @@ fn Postings.remove_condition(edit self, condition: Condition, id: ConditionId) {
 
   edit field = @fields.get(condition.path) else return
   field.remove_test(condition.test, id)
-  if field.is_empty() { @fields.swap_remove(condition.path) }
+  if not field.is_empty() { return }
+  @fields.swap_remove(condition.path)
   if @peak.is_time_to_shrink(@fields.size) { @fields.shrink_to_fit() }
+
+  name = condition.path.outer_name() else return
+  @outer_names[name] -= 1
+  if @outer_names[name] == 0 { @outer_names.swap_remove(name) }
+  if @outer_peak.is_time_to_shrink(@outer_names.size) { @outer_names.shrink_to_fit() }
 }
 
 // Counts every condition that the record satisfies. Returns how many comparisons that took.

@@ -3,12 +3,9 @@ import json
 import scan { ParseError, Scanner }
 import ./filter { Condition, Filter, Test, max_values }
 import ./number { Rank }
-import ./path { Path }
+import ./path { Path, max_names_size, max_steps }
 import ./refusal { Refusal }
 import ./value { Value }
-
-// `not in` copies its field's name for each value, so a name can't be as long as a line.
-const max_field_size = 256
 
 const word_bytes = ascii_set_where(c => c is 'a'..='z' | 'A'..='Z' | '0'..='9' | '_')
 const literal_bytes = ascii_set_where(c => word_bytes.has(c) or c is '+' | '-' | '.')
@@ -40,7 +37,7 @@ fn Parser.read_conditions(edit self) fails ParseError {
 fn Parser.read_condition(edit self) fails ParseError {
   claim if succeeds { @conditions.size >= 1 }
 
-  path = Path(@read_field())
+  path = @read_path()
   if @eat_keyword("not") {
     if not @eat_keyword("in") { fail @scanner.error("expected `in`") }
     for value in @read_list() {
@@ -52,16 +49,39 @@ fn Parser.read_condition(edit self) fails ParseError {
   }
 }
 
-fn Parser.read_field(edit self) -> Text fails ParseError {
-  is_quoted = @scanner.skip_to_token() == '"'
+// `not in` copies its path for each value, so a path can't be as long as a line.
+fn Parser.read_path(edit self) -> Path fails ParseError {
+  _ = @scanner.skip_to_token()
   start = @scanner.offset()
-  field: Text = if is_quoted { @read_string() } else { @scanner.eat_while(word_bytes) }
-  if not is_quoted and field.is_empty() { fail @scanner.error("expected a field's name") }
-  if field.size > max_field_size {
-    fail @scanner.error_at(start, "a field's name can have {max_field_size} bytes")
+  first = @read_name()
+  var path = Path(first), step_count = 1, names_size = first.size
+  while @scanner.eat(".") {
+    name = @read_name()
+    path.push_member(name)
+    names_size += name.size
+    step_count += 1
+    if step_count > max_steps or names_size > max_names_size {
+      fail @scanner.error_at(
+        start,
+        "a path can have {max_steps} steps, and {max_names_size} bytes of names",
+      )
+    }
   }
 
-  field
+  path
+}
+
+// Reads a name that begins just here, with no space before it.
+fn Parser.read_name(edit self) -> Text fails ParseError {
+  is_quoted = @scanner.peek_byte() == '"'
+  start = @scanner.offset()
+  name: Text = if is_quoted { @read_string() } else { @scanner.eat_while(word_bytes) }
+  if not is_quoted and name.is_empty() { fail @scanner.error("expected a field's name") }
+  if name.size > max_names_size {
+    fail @scanner.error_at(start, "a field's name can have {max_names_size} bytes")
+  }
+
+  name
 }
 
 fn Parser.read_test(edit self) -> Test fails ParseError {

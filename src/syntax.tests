@@ -58,7 +58,7 @@ test "a mistake is reported with its column" {
   expect error_in("") == "at column 1, expected a field's name"
   expect error_in("a = 1 and") == "at column 10, expected a field's name"
   expect error_in("a = 1 or b = 2") == "at column 7, expected `and`"
-  expect error_in("a.b = 1") == "at column 2, expected =, !=, <, <=, >, >=, `in` or `not in`"
+  expect error_in("a-b = 1") == "at column 2, expected =, !=, <, <=, >, >=, `in` or `not in`"
   expect error_in("a not (1)") == "at column 7, expected `in`"
   expect error_in(`a > "500"`) == "at column 5, only numbers have an order"
   expect error_in("a <= true") == "at column 6, only numbers have an order"
@@ -95,4 +95,41 @@ test "neither a filter nor a record rounds its numbers" {
   expect not matches("a = 9007199254740993", `{"a":9007199254740992}`)
   expect matches("a > 0 and b > 1e998", `{"a":1e-999,"b":1e999}`)
   expect error_in("a > {nearly_one}9") != "accepted"
+}
+
+test "a dot goes to an object's member, and reaches nothing in anything else" {
+  source = each("a.b = 1", `"a".b = 1`, `a."\u0062"=1`, "a.b != 2")
+  expect matches(source, `{"b":2,"a":{"a":{"b":2},"b":1,"c":2}}`)
+  expect not matches(
+    source,
+    each(`{"a":1}`, `{"a.b":1}`, `{"ab":1}`, `{"a":[{"b":1}]}`, `{"a":{"b":[1]}}`, `{"a":null}`),
+  )
+}
+
+test "a name in a path can be empty, a number or a keyword" {
+  expect matches(
+    `""."" = 1 and a.0 = 2 and in.not in (3)`,
+    `{"":{"":1},"a":{"0":2},"in":{"not":3}}`,
+  )
+  expect not matches(`a."" = 1`, `{"a":1}`) and not matches("a.0 = 1", `{"a":[1]}`)
+}
+
+test "a nested number that's beyond the limits is missing" {
+  expect not matches(each("a.b > 1", "a.b != 1"), `{"a":{"b":1e2000}}`)
+}
+
+test "each dot is between two names, with no spaces" {
+  expect error_in(each("a. = 1", "a..b = 1", "a. b = 1", `a. "b" = 1`))
+    == "at column 3, expected a field's name"
+  expect error_in(each("a .b = 1", ".a = 1", `"a""b" = 1`)) != "accepted"
+}
+
+test "a path can have 16 steps, and 256 bytes of names" {
+  too_long = "at column 1, a path can have 16 steps, and 256 bytes of names"
+  name = "\"{`\u0001`.repeat(16)}\""
+  longest = List.filled(16, name).join(".")
+  expect matches("{longest} = 1", "{"\{{name}:".repeat(16)}1{"}".repeat(16)}")
+  expect error_in("a{".a".repeat(16)} = 1") == too_long
+  expect error_in("{"a".repeat(128)}.\"{"é".repeat(64)}\" = 1") == "accepted"
+  expect error_in("{"a".repeat(129)}.\"{"é".repeat(64)}\" = 1") == too_long
 }
