@@ -58,8 +58,12 @@ fn collect_all(node: json.Node, edit path: Path, index: Index, edit fields: Fiel
 fn collect_value(node: json.Node, path: Path, index: Index, edit fields: Fields) {
   from index
 
-  if index.find_path(path) is some(wanted) and value_of(node) is some(value) {
-    fields.put(wanted, value)
+  wanted = index.find_path(path) else return
+  value = value_of(node) else return
+  if edit fields.get(wanted) is some(values) {
+    values.push(value)
+  } else {
+    fields.put(wanted, [value])
   }
 }
 

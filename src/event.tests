@@ -14,10 +14,10 @@ test "a record is one JSON object, which names each field once" {
 test "a field keeps the type that it was sent with" {
   index = index_with("amount = 1 and code = 1 and paid = 1 and note = 1")
   fields = parse(`{"amount":600,"code":"600","paid":true,"note":"true"}`).fields(index)
-  expect fields[Path("amount")] is :number(rank) and rank == number.parse("600")
-  expect fields[Path("code")] == :text("600")
-  expect fields[Path("paid")] == :boolean(true)
-  expect fields[Path("note")] == :text("true")
+  expect fields[Path("amount")] is [:number(rank)] and rank == number.parse("600")
+  expect fields[Path("code")] == [:text("600")]
+  expect fields[Path("paid")] == [:boolean(true)]
+  expect fields[Path("note")] == [:text("true")]
 }
 
 test "a null, a list and an object count as missing" {
@@ -68,6 +68,6 @@ test "a record that's passed on is one line, and has the fields that were matche
   var index = Index.new()
   condition = Condition { path: Path(text), test: :above(0) }
   index.put(FilterId { client: 0, name: "f" }, Filter { conditions: [condition] })
-  expect event.fields(index)[Path(text)] == :text(text)
+  expect event.fields(index)[Path(text)] == [:text(text)]
   expect parse(event.record).fields(index) == event.fields(index)
 }

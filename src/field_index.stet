@@ -1,8 +1,10 @@
 // The simple comparisons that filters make on one field. Each is kept once, with the conditions
 // that it satisfies.
 import sorted { SortedMap }
+import ./condition_set { ConditionSet }
 import ./filter { Test }
 import ./peak { Peak }
+import ./summary { Summary, all_differ, count_distinct, largest, smallest }
 import ./tally { ConditionId, Tally }
 import ./value { Value }
 
@@ -14,16 +16,19 @@ const value_size = 128
 
 pub type Comparison = equal(Value) | not_equal(Value) | at_least(i128) | at_most(i128)
 
-pub spec fn Comparison.holds(self, value: Value) -> Bool {
+pub spec fn Comparison.holds(self, values: [Value]) -> Bool {
   match self {
-    :equal(other) => value == other
-    :not_equal(other) => differs(value, other)
-    :at_least(bound) => value is :number(rank) and rank >= bound
-    :at_most(bound) => value is :number(rank) and rank <= bound
+    :equal(other) => values.has(other)
+    :not_equal(other) => all_differ(values, other)
+    :at_least(bound) => largest(values) is some(rank) and rank >= bound
+    :at_most(bound) => smallest(values) is some(rank) and rank <= bound
   }
 }
 
-spec fn differs(value: Value, other: Value) -> Bool { value.has_type_of(other) and value != other }
+// Only an `in` is broken into several comparisons.
+pub spec fn may_share_user(a: Comparison, b: Comparison) -> Bool {
+  a == b or (a is :equal(_) and b is :equal(_))
+}
 
 pub spec fn Comparison.is_part_of(self, test: Test) -> Bool {
   match test {
@@ -36,21 +41,21 @@ pub spec fn Comparison.is_part_of(self, test: Test) -> Bool {
   }
 }
 
-// How many tests it takes to settle these comparisons for a value, as README.md counts them.
-pub spec fn tests_needed(comparisons: [Comparison], value: Value) -> Int {
+// How many tests it takes to settle these comparisons for the values, as README.md counts them.
+pub spec fn tests_needed(comparisons: [Comparison], values: [Value]) -> Int {
   opaque
 
-  lookups = Int(comparisons.any(it => it is :equal(_)))
+  lookups = if comparisons.any(it => it is :equal(_)) { count_distinct(values) } else { 0 }
   exclusions = comparisons.count(it => it is :not_equal(_))
-  if value is not :number(_) { return lookups + exclusions }
+  if not values.any(value => value is :number(_)) { return lookups + exclusions }
 
   // Each bound that holds is tested, and so is one that doesn't, if there is one.
   lower = min(
-    comparisons.count(it => it is :at_least(_) and it.holds(value)) + 1,
+    comparisons.count(it => it is :at_least(_) and it.holds(values)) + 1,
     comparisons.count(it => it is :at_least(_)),
   )
   upper = min(
-    comparisons.count(it => it is :at_most(_) and it.holds(value)) + 1,
+    comparisons.count(it => it is :at_most(_) and it.holds(values)) + 1,
     comparisons.count(it => it is :at_most(_)),
   )
   lookups + exclusions + lower + upper
@@ -127,8 +132,8 @@ pub spec fn FieldIndex.lists(self, comparison: Comparison, user: ConditionId) ->
   }
 }
 
-pub spec fn FieldIndex.satisfies(self, value: Value, user: ConditionId) -> Bool {
-  any comparison: Comparison { @lists(comparison, user) and comparison.holds(value) }
+pub spec fn FieldIndex.satisfies(self, values: [Value], user: ConditionId) -> Bool {
+  any comparison: Comparison { @lists(comparison, user) and comparison.holds(values) }
 }
 
 pub fn FieldIndex.new() -> FieldIndex {
@@ -307,82 +312,100 @@ fn shrink_bounds(edit bounds: SortedMap<i128, Users>) {
   }
 }
 
-// Counts every condition that `value` satisfies. Returns how many comparisons that took.
-pub fn FieldIndex.count_satisfied(self, value: Value, edit tally: Tally) -> Int {
+// Counts every condition that the values satisfy. Returns how many comparisons that took.
+pub fn FieldIndex.count_satisfied(self, values: [Value], edit tally: Tally) -> Int {
+  proved require values.size > 0
   proved require every user: ConditionId {
-    if @satisfies(value, user) { tally.awaits(user) }
+    if @satisfies(values, user) { tally.awaits(user) }
   }
 
   proved require every a: Comparison {
     every b: Comparison {
       every user: ConditionId {
-        if @lists(a, user) and @lists(b, user) and a.holds(value) and b.holds(value) { a == b }
+        if @lists(a, user) and @lists(b, user) and a.holds(values) and b.holds(values) {
+          may_share_user(a, b)
+        }
       }
     }
   }
 
   claim tally.needed == (old tally).needed
   claim every user: ConditionId {
-    tally.has_counted(user) == ((old tally).has_counted(user) or @satisfies(value, user))
+    tally.has_counted(user) == ((old tally).has_counted(user) or @satisfies(values, user))
   }
 
-  claim result == tests_needed(@comparisons(), value)
+  claim result == tests_needed(@comparisons(), values)
 
   proof entries_are_listed(self)
-  proof tests_by_kind(self, value)
-  prove every user: ConditionId { @satisfies(value, user) == @satisfies_by_kind(value, user) } by {
-    kinds_are_all(self, value, user)
+  proof tests_by_kind(self, values)
+  prove every user: ConditionId {
+    @satisfies(values, user) == @satisfies_by_kind(values, user)
+  } by {
+    kinds_are_all(self, values, user)
   }
 
   // This keeps the searches for the four calls' conditions short.
-  prove every user: ConditionId { @kinds_satisfied(value, user) <= 1 } by {
-    kinds_are_apart(self, value, user)
+  prove every user: ConditionId { @kinds_satisfied(values, user) <= 1 } by {
+    kinds_are_apart(self, values, user)
   }
 
-  var comparisons: Int = @count_equal(value, edit tally)
-  comparisons += @count_not_equal(value, edit tally)
-  if value is :number(rank) {
-    comparisons += @count_at_least(rank, edit tally)
-    comparisons += @count_at_most(rank, edit tally)
-  }
-
+  summary = Summary(values)
+  var comparisons: Int = @count_equal(summary, edit tally)
+  comparisons += @count_not_equal(summary, edit tally)
+  if largest(values) is some(rank) { comparisons += @count_at_least(rank, edit tally) }
+  if smallest(values) is some(rank) { comparisons += @count_at_most(rank, edit tally) }
   comparisons
 }
 
-// One lookup settles every `=` and `in`.
-fn FieldIndex.count_equal(self, value: Value, edit tally: Tally) -> Size {
+// One lookup for each distinct value settles every `=` and `in`.
+fn FieldIndex.count_equal(self, summary: Summary, edit tally: Tally) -> Size {
+  spec values = summary.values
   proved require every user: ConditionId {
-    if @lists(:equal(value), user) { tally.awaits(user) }
+    if @is_equal(values, user) { tally.awaits(user) }
   }
 
   claim tally.needed == (old tally).needed
   claim every user: ConditionId {
-    tally.has_counted(user) == ((old tally).has_counted(user) or @lists(:equal(value), user))
+    tally.has_counted(user) == ((old tally).has_counted(user) or @is_equal(values, user))
   }
 
-  claim result == Int(not @equal.is_empty())
+  claim result == if @equal.is_empty() { 0 } else { count_distinct(values) }
 
   if @equal.is_empty() { return 0 }
-  if @equal.get(value) is some(users) { tally.count(users.ids) }
-  1
+  if summary.distinct_count() == 1 {
+    if @equal.get(summary.distinct_at(0)) is some(users) { tally.count(users.ids) }
+    return 1
+  }
+
+  // Several values can satisfy the same `in`, which mustn't make up for another condition.
+  var counted = ConditionSet.new()
+  for at in 0..summary.distinct_count() {
+    users = @equal.get(summary.distinct_at(at)) else continue
+    for user in users.ids {
+      if counted.add(user) { tally.count_one(user) }
+    }
+  }
+
+  summary.distinct_count()
 }
 
-fn FieldIndex.count_not_equal(self, value: Value, edit tally: Tally) -> Size {
+fn FieldIndex.count_not_equal(self, summary: Summary, edit tally: Tally) -> Size {
+  spec values = summary.values
   proved require every user: ConditionId {
-    if @is_unequal(value, user) { tally.awaits(user) }
+    if @is_unequal(values, user) { tally.awaits(user) }
   }
 
   proved require every a, a_users in @not_equal {
     every b, b_users in @not_equal {
       every user in a_users.ids {
-        if b_users.ids.has(user) and differs(value, a) and differs(value, b) { a == b }
+        if b_users.ids.has(user) and all_differ(values, a) and all_differ(values, b) { a == b }
       }
     }
   }
 
   claim tally.needed == (old tally).needed
   claim every user: ConditionId {
-    tally.has_counted(user) == ((old tally).has_counted(user) or @is_unequal(value, user))
+    tally.has_counted(user) == ((old tally).has_counted(user) or @is_unequal(values, user))
   }
 
   claim result == @not_equal.size
@@ -391,11 +414,11 @@ fn FieldIndex.count_not_equal(self, value: Value, edit tally: Tally) -> Size {
     invariant every user: ConditionId {
       tally.has_counted(user)
         == ((old tally).has_counted(user) or any done, done_users in @not_equal {
-          not _rest.has(done) and differs(value, done) and done_users.ids.has(user)
+          not _rest.has(done) and all_differ(values, done) and done_users.ids.has(user)
         })
     }
 
-    if value.has_type_of(other) and value != other { tally.count(users.ids) }
+    if summary.differs_from(other) { tally.count(users.ids) }
   }
 
   @not_equal.size

@@ -6,7 +6,7 @@ import ./value { Fields, Value }
 // The most values that one filter may compare fields with.
 pub const max_values = 1000
 
-// What a filter asks of one field's value. Only numbers have an order.
+// What a filter asks of a value. Only numbers have an order.
 pub type Test =
   | one_of(Set<Value>)
   | not_equal(Value)
@@ -46,8 +46,17 @@ spec fn are_same_type(a: Value, b: Value) -> Bool {
   (a is :number(_)) == (b is :number(_)) and (a is :text(_)) == (b is :text(_))
 }
 
+// `!=` has to accept every value, and any other test needs just one.
+pub fn Test.holds(self, values: [Value]) -> Bool {
+  if self is :not_equal(_) {
+    not values.is_empty() and values.all(value => @accepts(value))
+  } else {
+    values.any(value => @accepts(value))
+  }
+}
+
 pub fn Condition.holds(self, fields: Fields) -> Bool {
-  fields.get(@path) is some(value) and @test.accepts(value)
+  fields.get(@path) is some(values) and @test.holds(values)
 }
 
 pub fn Filter.matches(self, fields: Fields) -> Bool {

@@ -1,5 +1,7 @@
 // The comparisons of every filter, by field. A filter is known here only by its slot.
-import ./field_index { Comparison, FieldIndex, comparisons_are_in_use, tests_needed }
+import ./field_index {
+  Comparison, FieldIndex, comparisons_are_in_use, may_share_user, tests_needed,
+}
 import ./filter { Condition, Filter }
 import ./path { Path }
 import ./peak { Peak }
@@ -46,11 +48,11 @@ pub spec fn has_part(filter: Filter, position: Int, path: Path, comparison: Comp
 }
 
 pub spec fn Postings.satisfies(self, record: Fields, user: ConditionId) -> Bool {
-  any path, value in record { @field_satisfies(path, value, user) }
+  any path, values in record { @field_satisfies(path, values, user) }
 }
 
-pub spec fn Postings.field_satisfies(self, path: Path, value: Value, user: ConditionId) -> Bool {
-  any comparison: Comparison { @lists(path, comparison, user) and comparison.holds(value) }
+pub spec fn Postings.field_satisfies(self, path: Path, values: [Value], user: ConditionId) -> Bool {
+  any comparison: Comparison { @lists(path, comparison, user) and comparison.holds(values) }
 }
 
 pub fn Postings.new() -> Postings {
@@ -201,39 +203,39 @@ pub fn Postings.count_satisfied(self, record: Fields, edit tally: Tally) -> Int 
     == record.entry_list().sum(field => tests_needed(@comparisons_on(field.key), field.value))
 
   var comparisons = 0
-  for path, value in record {
+  for path, values in record {
     invariant tally.needed == (old tally).needed
     invariant every user: ConditionId {
       tally.has_counted(user)
-        == ((old tally).has_counted(user) or any done, done_value in record {
-          not _rest.has(done) and @field_satisfies(done, done_value, user)
+        == ((old tally).has_counted(user) or any done, done_values in record {
+          not _rest.has(done) and @field_satisfies(done, done_values, user)
         })
     }
 
     field = @fields.get(path) else continue
     prove every user: ConditionId {
-      field.satisfies(value, user) == @field_satisfies(path, value, user)
+      field.satisfies(values, user) == @field_satisfies(path, values, user)
     }
 
-    made = field.count_satisfied(value, edit tally)
+    made = field.count_satisfied(values, edit tally)
     comparisons = comparisons.checked_add(made) else panic("every comparison is held in memory")
   }
 
   comparisons
 }
 
-// True if the record reaches no condition by two fields, or by two comparisons.
+// True if the record reaches no condition by two paths, and only an `in` by two comparisons.
 pub spec fn Postings.hits_once(self, record: Fields) -> Bool {
   every user: ConditionId {
-    every path, value in record {
-      every other_path, other_value in record {
+    every path, values in record {
+      every other_path, other_values in record {
         every a: Comparison {
           every b: Comparison {
             if @lists(path, a, user)
-                and a.holds(value)
+                and a.holds(values)
                 and @lists(other_path, b, user)
-                and b.holds(other_value) {
-              path == other_path and a == b
+                and b.holds(other_values) {
+              path == other_path and may_share_user(a, b)
             }
           }
         }

@@ -4,7 +4,7 @@ import ./filter { Condition, Filter, Test }
 import ./index { FilterId, Index }
 import ./path { Path }
 import ./syntax
-import ./value { Fields, Value }
+import ./value { Fields, Value, Values }
 
 const paths = [Path("a"), Path("b"), Path("c")]
 
@@ -22,7 +22,8 @@ pub type SmallTest =
 
 pub data SmallCondition { field: FieldName, test: SmallTest }
 pub data SmallFilter { first: SmallCondition, rest: [SmallCondition?; 3] }
-pub data SmallRecord { a: SmallValue?, b: SmallValue?, c: SmallValue? }
+pub data SmallValues { first: SmallValue, rest: [SmallValue?; 3] }
+pub data SmallRecord { a: SmallValue?, b: SmallValues?, c: SmallValues? }
 
 pub fn SmallValue.real(self) -> Value {
   match self {
@@ -30,6 +31,10 @@ pub fn SmallValue.real(self) -> Value {
     :text(digit) => :text("{digit}")
     :boolean(truth) => :boolean(truth)
   }
+}
+
+pub fn SmallValues.real(self) -> Values {
+  ([@first] + @rest.filter_map(value => value)).map(value => value.real())
 }
 
 pub fn SmallTest.real(self) -> Test {
@@ -52,9 +57,9 @@ pub fn SmallFilter.real(self) -> Filter {
 
 pub fn SmallRecord.real(self) -> Fields {
   var fields = Fields()
-  if @a is some(value) { fields.put(paths[0], value.real()) }
-  if @b is some(value) { fields.put(paths[1], value.real()) }
-  if @c is some(value) { fields.put(paths[2], value.real()) }
+  if @a is some(value) { fields.put(paths[0], [value.real()]) }
+  if @b is some(values) { fields.put(paths[1], values.real()) }
+  if @c is some(values) { fields.put(paths[2], values.real()) }
   fields
 }
 

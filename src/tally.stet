@@ -49,7 +49,7 @@ pub fn Tally.count(edit self, conditions: Set<ConditionId>) {
   for condition in conditions { @count_one(condition) }
 }
 
-fn Tally.count_one(edit self, id: ConditionId) {
+pub fn Tally.count_one(edit self, id: ConditionId) {
   proved require @awaits(id)
   claim @needed == old @needed
   claim every other: ConditionId {

@@ -1,17 +1,13 @@
 // Relates a test to its comparisons, and the four kinds of comparison to the whole field.
 part of field_index
 
-// A value passes a test exactly when it satisfies one of its comparisons, and never satisfies two.
-pub proof fn parts_stand_for_test(test: Test, value: Value) {
-  claim test.accepts(value) == any part: Comparison { part.is_part_of(test) and part.holds(value) }
-  claim every a: Comparison {
-    every b: Comparison {
-      if a.is_part_of(test) and b.is_part_of(test) and a.holds(value) and b.holds(value) { a == b }
-    }
-  }
+// A test holds exactly when one of its comparisons does.
+pub proof fn parts_stand_for_test(test: Test, values: [Value]) {
+  require values.size > 0
+  claim test.holds(values) == any part: Comparison { part.is_part_of(test) and part.holds(values) }
 
   part: Comparison = match test {
-    :one_of(_) => :equal(value)
+    :one_of(choices) => :equal(values.first_where(value => choices.has(value)) else values[0])
     :not_equal(other) => :not_equal(other)
     :above(bound) => :at_least(bound + 1)
     :at_least(bound) => :at_least(bound)
@@ -19,11 +15,15 @@ pub proof fn parts_stand_for_test(test: Test, value: Value) {
     :at_most(bound) => :at_most(bound)
   }
 
-  prove if test.accepts(value) { part.is_part_of(test) and part.holds(value) }
+  prove if test.holds(values) { part.is_part_of(test) and part.holds(values) }
 }
 
-spec fn FieldIndex.is_unequal(self, value: Value, user: ConditionId) -> Bool {
-  any other, users in @not_equal { differs(value, other) and users.ids.has(user) }
+spec fn FieldIndex.is_equal(self, values: [Value], user: ConditionId) -> Bool {
+  any value in values { @lists(:equal(value), user) }
+}
+
+spec fn FieldIndex.is_unequal(self, values: [Value], user: ConditionId) -> Bool {
+  any other, users in @not_equal { all_differ(values, other) and users.ids.has(user) }
 }
 
 spec fn FieldIndex.is_at_least(self, rank: i128, user: ConditionId) -> Bool {
@@ -34,10 +34,11 @@ spec fn FieldIndex.is_at_most(self, rank: i128, user: ConditionId) -> Bool {
   any entry in @at_most.entries() { rank <= entry.key and entry.value.ids.has(user) }
 }
 
-spec fn FieldIndex.satisfies_by_kind(self, value: Value, user: ConditionId) -> Bool {
-  @lists(:equal(value), user)
-    or @is_unequal(value, user)
-    or (value is :number(rank) and (@is_at_least(rank, user) or @is_at_most(rank, user)))
+spec fn FieldIndex.satisfies_by_kind(self, values: [Value], user: ConditionId) -> Bool {
+  @is_equal(values, user)
+    or @is_unequal(values, user)
+    or (largest(values) is some(most) and @is_at_least(most, user))
+    or (smallest(values) is some(least) and @is_at_most(least, user))
 }
 
 proof fn entries_are_listed(index: FieldIndex) {
@@ -54,29 +55,29 @@ proof fn entries_are_listed(index: FieldIndex) {
   }
 }
 
-proof fn kinds_are_all(index: FieldIndex, value: Value, user: ConditionId) {
-  claim index.satisfies(value, user) == index.satisfies_by_kind(value, user)
+proof fn kinds_are_all(index: FieldIndex, values: [Value], user: ConditionId) {
+  claim index.satisfies(values, user) == index.satisfies_by_kind(values, user)
 
   entries_are_listed(index)
 }
 
-spec fn FieldIndex.kinds_satisfied(self, value: Value, user: ConditionId) -> Int {
-  Int(@lists(:equal(value), user))
-    + Int(@is_unequal(value, user))
-    + Int(value is :number(rank) and @is_at_least(rank, user))
-    + Int(value is :number(rank) and @is_at_most(rank, user))
+spec fn FieldIndex.kinds_satisfied(self, values: [Value], user: ConditionId) -> Int {
+  Int(@is_equal(values, user))
+    + Int(@is_unequal(values, user))
+    + Int(largest(values) is some(rank) and @is_at_least(rank, user))
+    + Int(smallest(values) is some(rank) and @is_at_most(rank, user))
 }
 
-proof fn kinds_are_apart(index: FieldIndex, value: Value, user: ConditionId) {
+proof fn kinds_are_apart(index: FieldIndex, values: [Value], user: ConditionId) {
   require every a: Comparison {
     every b: Comparison {
-      if index.lists(a, user) and index.lists(b, user) and a.holds(value) and b.holds(value) {
-        a == b
+      if index.lists(a, user) and index.lists(b, user) and a.holds(values) and b.holds(values) {
+        may_share_user(a, b)
       }
     }
   }
 
-  claim index.kinds_satisfied(value, user) <= 1
+  claim index.kinds_satisfied(values, user) <= 1
 
   entries_are_listed(index)
 }
@@ -126,33 +127,31 @@ spec fn FieldIndex.upper_bounds_tried(self, rank: i128) -> Int {
   min(@at_most.entries().count(entry => rank <= entry.key) + 1, @at_most.size)
 }
 
-proof fn tests_by_kind(index: FieldIndex, value: Value) {
-  claim tests_needed(index.comparisons(), value)
-    == Int(not index.equal.is_empty())
+proof fn tests_by_kind(index: FieldIndex, values: [Value]) {
+  claim tests_needed(index.comparisons(), values)
+    == (if index.equal.is_empty() { 0 } else { count_distinct(values) })
       + index.not_equal.size
-      + if value is :number(rank) {
-        index.lower_bounds_tried(rank) + index.upper_bounds_tried(rank)
-      } else {
-        0
-      }
+      + (if largest(values) is some(rank) { index.lower_bounds_tried(rank) } else { 0 })
+      + (if smallest(values) is some(rank) { index.upper_bounds_tried(rank) } else { 0 })
 
   all = index.comparisons()
   count_by_kind(index, it => it is :equal(_))
   count_by_kind(index, it => it is :not_equal(_))
   count_by_kind(index, it => it is :at_least(_))
   count_by_kind(index, it => it is :at_most(_))
-  count_by_kind(index, it => it is :at_least(_) and it.holds(value))
-  count_by_kind(index, it => it is :at_most(_) and it.holds(value))
+  count_by_kind(index, it => it is :at_least(_) and it.holds(values))
+  count_by_kind(index, it => it is :at_most(_) and it.holds(values))
   prove all.count(it => it is :equal(_)) == index.equal.size
   prove all.any(it => it is :equal(_)) == not index.equal.is_empty()
   prove all.count(it => it is :not_equal(_)) == index.not_equal.size
   prove all.count(it => it is :at_least(_)) == index.at_least.size
   prove all.count(it => it is :at_most(_)) == index.at_most.size
-  :number(rank) = value else return
-  prove all.count(it => it is :at_least(_) and it.holds(value))
-    == index.at_least.entries().count(entry => rank >= entry.key)
-  prove all.count(it => it is :at_most(_) and it.holds(value))
-    == index.at_most.entries().count(entry => rank <= entry.key)
+  most = largest(values) else return
+  least = smallest(values) else return
+  prove all.count(it => it is :at_least(_) and it.holds(values))
+    == index.at_least.entries().count(entry => most >= entry.key)
+  prove all.count(it => it is :at_most(_) and it.holds(values))
+    == index.at_most.entries().count(entry => least <= entry.key)
 }
 
 proof fn count_by_kind(index: FieldIndex, wanted: fn(Comparison) -> Bool) {

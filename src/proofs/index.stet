@@ -23,8 +23,8 @@ proof fn hit_when_it_holds(index: Index, record: Fields, id: ConditionId) {
   at = index.filter_slots.position(id.slot) else return
   condition = index.filters.value_at(at).conditions.get(id.position) else return
 
-  value = record.get(condition.path) else return
-  parts_stand_for_test(condition.test, value)
+  values = record.get(condition.path) else return
+  parts_stand_for_test(condition.test, values)
 }
 
 proof fn matched_when_it_matches(index: Index, record: Fields, tally: Tally, slot: Size) {
