@@ -1,6 +1,6 @@
-// Finds a field on which a filter contradicts itself.
+// Finds a path on which a filter contradicts itself.
 //
-// If any value passes a field's tests, then so does one that's named by a test or is just past one.
+// If any value passes a path's tests, then so does one that's named by a test or is just past one.
 // So it's enough to try those.
 import ./filter { Filter, Test }
 import ./number { Rank }
@@ -28,7 +28,7 @@ pub fn check(take filter: Filter) -> ConsistentFilter fails Refusal {
   ConsistentFilter { filter }
 }
 
-// Returns the first field for which no value could satisfy the filter.
+// Returns the first path for which no values could satisfy the filter.
 fn find(filter: Filter) -> Path? {
   claim if result is some(path) { not is_satisfiable(filter, path) }
   claim (result is none) == is_consistent(filter)
@@ -40,9 +40,11 @@ fn find(filter: Filter) -> Path? {
 
   var tried = Set<Path>()
   for condition in filter.conditions {
-    if tried.add(condition.path) and not can_pass(tests_on(filter, condition.path)) {
-      return condition.path
-    }
+    path = condition.path
+    if not tried.add(path) { continue }
+    tests = tests_on(filter, path)
+    can_hold = if path.goes_through_list() { can_pass_apart(tests) } else { can_pass(tests) }
+    if not can_hold { return path }
   }
 
   none
@@ -95,7 +97,25 @@ fn can_pass(tests: [Test]) -> Bool {
   false
 }
 
-// Of the numbers that pass a field's tests, the least is a candidate of one of them. Of the texts
+// Returns whether the items of a list could pass all of the tests between them. Each test can have
+// an item of its own, but every item has to pass every `!=`.
+fn can_pass_apart(tests: [Test]) -> Bool {
+  proved require tests.size > 0
+
+  var unmet = copy tests
+  for test in tests {
+    for value in candidates(test) {
+      if tests.all(other => other is not :not_equal(_) or other.accepts(value)) {
+        unmet.retain(other => not other.accepts(value))
+        if unmet.is_empty() { return true }
+      }
+    }
+  }
+
+  false
+}
+
+// Of the numbers that pass a path's tests, the least is a candidate of one of them. Of the texts
 // that are only excluded, the longest has a candidate that's longer than them all.
 fn candidates(test: Test) -> List<Value> {
   claim every value: Value {

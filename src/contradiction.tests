@@ -47,3 +47,39 @@ test "trying candidates agrees with trying every value" (first: SmallTest, rest:
   for n in -3..=3 { values.extend([:number(n), :text("{n}")]) }
   expect can_pass(tests) == values.any(value => tests.all(test => test.accepts(value)))
 }
+
+test "a list's items can differ, but each has to pass every `!=`" {
+  accepted = each(
+    "a[] > 5 and a[] < 1",
+    `a[] = 1 and a[] = "x"`,
+    "a[].b = 1 and a[].b = 2",
+    "a[] in (1, 2) and a[] in (2, 3) and a[] != 2",
+    "a[] >= 5 and a[] <= 5 and a[] != 5",
+    "a[] = 1 and a[][] != 1",
+  )
+  expect contradicted(accepted) is none
+
+  refused = each(
+    "a[] = 1 and a[] != 1",
+    `a[] > 1 and a[] != "x"`,
+    `a[] != 1 and a[] != "x"`,
+    "a[] not in (true, false)",
+    `a[] = 3 and a[] in (1, "x") and a[] != 1`,
+    "a[] = 1 and a[] > 9.999999999999999999999999999999999e999",
+  )
+  expect contradicted(refused) == `"a"[]`
+}
+
+test "trying candidates agrees with trying the fullest list" (
+  first: SmallTest,
+  rest: [SmallTest?; 4],
+) {
+  tests = ([first] + rest.filter_map(test => test)).map(test => test.real())
+  var values: List<Value> = [:boolean(false), :boolean(true)]
+  for n in -3..=3 { values.extend([:number(n), :text("{n}")]) }
+  for test in tests {
+    if test is :not_equal(_) { values.retain(value => test.accepts(value)) }
+  }
+
+  expect can_pass_apart(tests) == tests.all(test => test.holds(values))
+}

@@ -47,11 +47,18 @@ fn collect_all(node: json.Node, edit path: Path, index: Index, edit fields: Fiel
   if path.is_too_long() { return }
 
   size = path.bytes.size
-  :object(members) = node.value() else return collect_value(node, path, index, edit fields)
-  for member in members {
-    path.push_member(member.name)
-    collect_all(member.value, edit path, index, edit fields)
-    path.truncate(size)
+  match node.value() {
+    :object(members) => for member in members {
+      path.push_member(member.name)
+      collect_all(member.value, edit path, index, edit fields)
+      path.truncate(size)
+    }
+    :list(items) => {
+      path.push_items()
+      for item in items { collect_all(item, edit path, index, edit fields) }
+      path.truncate(size)
+    }
+    else => collect_value(node, path, index, edit fields)
   }
 }
 

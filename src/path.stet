@@ -1,14 +1,15 @@
-// The place in a record that a condition is about, such as `customer.tier`.
+// The place in a record that a condition is about, such as `customer.tier` or `items[].qty`.
 import json
 
 pub const max_steps = 16
 pub const max_names_size = 256
 
-// No name has this byte, since UTF-8 doesn't use it.
-const member_mark: u8 = 0xff
+// No name has these bytes, since UTF-8 doesn't use them.
+pub const items_mark: u8 = 0xfe
+pub const member_mark: u8 = 0xff
 
-// The first name, and then a mark and a name for each member. So every spelling of a path has the
-// same bytes, and they take hardly more memory than its names.
+// The path's names, with a mark in place of each dot and each `[]`. So every spelling of a path has
+// the same bytes, and they take hardly more memory than its names.
 pub type Path { pub readonly bytes: List<u8> }
 
 pub fn Path.new(name: Str) -> Path { Path { bytes: copy name.bytes } }
@@ -24,6 +25,8 @@ pub fn Path.push_member(edit self, name: Str) {
   @bytes.extend(name)
 }
 
+pub fn Path.push_items(edit self) { @bytes.push(items_mark) }
+
 // Takes back the steps that were pushed since the path had this many bytes.
 pub fn Path.truncate(edit self, size: Size) { @bytes.truncate(size) }
 
@@ -31,9 +34,19 @@ pub fn Path.truncate(edit self, size: Size) { @bytes.truncate(size) }
 pub fn Path.is_too_long(self) -> Bool { @bytes.size >= max_names_size + max_steps }
 
 // Returns the first name, if there are steps after it.
-pub fn Path.outer_name(self) -> [u8]? { @bytes[..try @bytes.find(member_mark)] }
+pub fn Path.outer_name(self) -> [u8]? { @bytes[..try @bytes.find_where(is_mark)] }
+
+// Only such a path can have more than one value.
+pub fn Path.goes_through_list(self) -> Bool { @bytes.has(items_mark) }
 
 // Spells the path as a filter could, with each name in quotes.
 pub fn Path.quoted(self) -> Text {
-  @bytes.split(member_mark).map(name => json.quote(name.utf8_lossy())).join(".")
+  pieces = @bytes.split(member_mark).map(piece => {
+    name = piece.cut(items_mark).0
+    json.quote(name.utf8_lossy()) + "[]".repeat(piece.size - name.size)
+  })
+
+  pieces.join(".")
 }
+
+pub fn is_mark(byte: u8) -> Bool { byte == items_mark or byte == member_mark }

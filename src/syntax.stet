@@ -55,10 +55,17 @@ fn Parser.read_path(edit self) -> Path fails ParseError {
   start = @scanner.offset()
   first = @read_name()
   var path = Path(first), step_count = 1, names_size = first.size
-  while @scanner.eat(".") {
-    name = @read_name()
-    path.push_member(name)
-    names_size += name.size
+  loop {
+    if @scanner.eat(".") {
+      name = @read_name()
+      path.push_member(name)
+      names_size += name.size
+    } else if @scanner.eat("[]") {
+      path.push_items()
+    } else {
+      return path
+    }
+
     step_count += 1
     if step_count > max_steps or names_size > max_names_size {
       fail @scanner.error_at(
@@ -67,8 +74,6 @@ fn Parser.read_path(edit self) -> Path fails ParseError {
       )
     }
   }
-
-  path
 }
 
 // Reads a name that begins just here, with no space before it.

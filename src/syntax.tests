@@ -133,3 +133,33 @@ test "a path can have 16 steps, and 256 bytes of names" {
   expect error_in("{"a".repeat(128)}.\"{"é".repeat(64)}\" = 1") == "accepted"
   expect error_in("{"a".repeat(129)}.\"{"é".repeat(64)}\" = 1") == too_long
 }
+
+test "`[]` goes to every item of a list, and reaches nothing in anything else" {
+  expect matches("a[].b[][] = 1", `{"a":[1,{"b":[[2]]},{"b":[[],3,[4,1]]}]}`)
+  expect not matches(
+    each("a[] = 1", "a[] != 2"),
+    each(`{"a":1}`, `{"a":[]}`, `{"a":[[1]]}`, `{"a":{"":1}}`, `{"a":{"[]":1}}`, `{"a[]":1}`),
+  )
+}
+
+test "`!=` needs every value, and other conditions need one" {
+  record = `{"a":[3,null,1e2000,{},["x"],7]}`
+  expect matches(
+    each("a[] != 5", "a[]not in (1, 2)", "a[] > 6 and a[] < 4", "a[]in (7, 8)"),
+    record,
+  )
+  expect not matches(each("a[] != 7", "a[] not in (1, 3)", "a[] > 7", "a[] < 3", "a[] = 5"), record)
+  expect not matches(each("a[] != 5", `a[] != "x"`), `{"a":[3,"y"]}`)
+}
+
+test "each `[]` is a step, and holds nothing" {
+  expect matches("a{"[]".repeat(15)} = 1", "\{\"a\":{"[".repeat(15)}1{"]".repeat(15)}}")
+  expect error_in("a{"[]".repeat(16)} = 1").starts_with("at column 1, a path can have 16 steps")
+  expect error_in(each("a [] = 1", "a[] [] = 1", "a[] .b = 1", "a.[] = 1", "a[ = 1")) != "accepted"
+}
+
+test "a path is quoted in a way that reads back the same" {
+  path = parse(`items[][]."a.\"b[]\n".""[].0 = 1`).filter.conditions[0].path
+  expect path.quoted() == `"items"[][]."a.\"b[]\n".""[]."0"`
+  expect parse("{path.quoted()} = 1").filter.conditions[0].path == path
+}
