@@ -6,6 +6,7 @@ import ./filter { Filter, Test }
 import ./number { Rank }
 import ./path { Path }
 import ./refusal { Refusal }
+import ./shape { find_clash }
 import ./value { Fields, Value }
 
 part proofs/contradiction
@@ -28,7 +29,8 @@ pub fn check(take filter: Filter) -> ConsistentFilter fails Refusal {
   ConsistentFilter { filter }
 }
 
-// Returns the first path for which no values could satisfy the filter.
+// Returns the first path for which no values could satisfy the filter, or else a place that would
+// have to be two things.
 fn find(filter: Filter) -> Path? {
   claim if result is some(path) { not is_satisfiable(filter, path) }
   claim (result is none) == is_consistent(filter)
@@ -47,7 +49,7 @@ fn find(filter: Filter) -> Path? {
     if not can_hold { return path }
   }
 
-  none
+  find_clash(filter)
 }
 
 pub spec fn is_consistent(filter: Filter) -> Bool {

@@ -83,3 +83,20 @@ test "trying candidates agrees with trying the fullest list" (
 
   expect can_pass_apart(tests) == tests.all(test => test.holds(values))
 }
+
+test "a place can't be two of a value, an object and a list" {
+  place = each(`"a"`, `""`, `"a"."b"`, `"a".""`)
+  (one, other) = each(("", ".x"), ("", "[]"), (".x.y", "[][]"), (`.""`, ""), ("[].x", ".x"))
+  expect contradicted("{place}{one} = 1 and z.z = 1 and {place}{other} != 2") == place
+}
+
+test "places that differ, or are inside a list, can be different things" {
+  source = each(
+    "a = 1 and ab.c = 1",
+    "a.b = 1 and a.bc[] = 1 and a.c.b = 1",
+    `a = 1 and "a.b" = 1 and "a[]" = 1`,
+    "a[] != 1 and a[].b = 1 and a[][] = 1",
+    "a.b[].c = 1 and a.b[].c.d = 1 and a.b[].c[] = 1",
+  )
+  expect contradicted(source) is none
+}

@@ -30,6 +30,13 @@ pub fn Path.push_items(edit self) { @bytes.push(items_mark) }
 // Takes back the steps that were pushed since the path had this many bytes.
 pub fn Path.truncate(edit self, size: Size) { @bytes.truncate(size) }
 
+// Returns the steps that are in the first `size` bytes.
+pub fn Path.start(self, size: Size) -> Path {
+  proved require size <= @bytes.size
+
+  Path { bytes: copy @bytes[..size] }
+}
+
 // True if no filter could have this path, or one that begins with it.
 pub fn Path.is_too_long(self) -> Bool { @bytes.size >= max_names_size + max_steps }
 
