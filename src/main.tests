@@ -4,7 +4,8 @@ import runtime
 import tasks
 import server/listener
 import server/scenarios { checkpoint, close, send_sigterm, wait, write_bytes }
-import ./model { Filter, Model, Name, Record, Who }
+import ./model { FlatFilter, FlatRecord, Model, Name, Who }
+import ./nested_samples { Sampler }
 
 fn with_server(scenario: fn()) {
   scenarios.run(main, settings: ["--listen", "127.0.0.1:8090"], scenario)
@@ -565,9 +566,9 @@ test "a bad path leaves the old filter, which skips nested numbers that are too 
 }
 
 type Action =
-  | subscribe(Who, Name, Filter)
+  | subscribe(Who, Name, FlatFilter)
   | unsubscribe(Who, Name)
-  | publish(Who, [Record; 4])
+  | publish(Who, [FlatRecord; 4])
   | leave(Who)
 
 type Actions = List<Action> where it.size <= 24
@@ -588,7 +589,8 @@ fn compare_with_model(actions: [Action], spare_values: Int) {
     var plain = Model.new(spare_values), prepared = Set<Who>()
     for action in actions {
       match action {
-        :subscribe(who, name, filter) => {
+        :subscribe(who, name, flat) => {
+          filter = flat.filter()
           if prepared.add(who) { use_values(who.name, 100_000 - spare_values) }
           plain.subscribe(who, name, filter)
           expect send(who.name, "subscribe {name.name} {filter.source()}") == plain.read(who)
@@ -597,7 +599,8 @@ fn compare_with_model(actions: [Action], spare_values: Int) {
           plain.unsubscribe(who, name)
           expect send(who.name, "unsubscribe {name.name}") == plain.read(who)
         }
-        :publish(who, records) => {
+        :publish(who, flat) => {
+          records = flat.map(record => record.node())
           for record in records { plain.publish(who, record) }
           burst = records.map(record => "publish {record.json()}").join("\n")
           expect send(who.name, burst) == plain.read(who)
@@ -629,4 +632,23 @@ test "clients near their quota of values are refused just what a plain broker wo
 ) with scenarios {
   set_time_limit(120s)
   compare_with_model(actions, spare_values)
+}
+
+// Each filter is followed by a record that was built to match it, if any could.
+test "nested filters and records get the same lines as a plain broker would send" (seed: u32)
+    with scenarios {
+  with_server(() => {
+    var plain = Model.new(100_000), sampler = Sampler(seed)
+    for round in 0..12 {
+      (who, name, filter) = (Who.all[round % 2], Name.all[round / 2 % 2], sampler.filter())
+      plain.subscribe(who, name, filter)
+      expect send(who.name, "subscribe {name.name} {filter.source()}") == plain.read(who)
+
+      var records = [filter.best_record()] + List.filled_by(6, _ => sampler.record())
+      expect records.any(record => filter.matches(record)) == filter.matches(records[0])
+      for record in records { plain.publish(who, record) }
+      burst = records.map(record => "publish {record.json()}").join("\n")
+      expect send(who.name, burst) == plain.read(who)
+    }
+  })
 }

@@ -20,9 +20,29 @@ pub type Test =
   | more(Whole)
   | at_least(Whole)
 
-pub data Condition { field: Field, test: Test }
-pub data Filter { first: Condition, rest: [Condition?; 2] }
-pub data Record { a: Value?, b: Value? }
+pub type Step = member(Field) | items
+pub data Condition { path: List<Step>, test: Test }
+pub data Filter { conditions: List<Condition> }
+
+// A record is an object.
+pub type Node = value(Value) | null | huge_number | object(Map<Field, Node>) | list(List<Node>)
+
+// These have no nesting, so that the filters and records that are generated often overlap.
+pub data FlatCondition { field: Field, test: Test }
+pub data FlatFilter { first: FlatCondition, rest: [FlatCondition?; 2] }
+pub data FlatRecord { a: Value?, b: Value? }
+
+pub fn FlatFilter.filter(self) -> Filter {
+  all = [@first] + @rest.filter_map(it => it)
+  Filter { conditions: all.map(it => Condition { path: [:member(it.field)], test: it.test }) }
+}
+
+pub fn FlatRecord.node(self) -> Node {
+  var members = Map<Field, Node>()
+  if @a is some(value) { members[:a] = :value(value) }
+  if @b is some(value) { members[:b] = :value(value) }
+  :object(members)
+}
 
 fn Literal.value(self) -> Value {
   match self {
@@ -58,23 +78,37 @@ fn Test.source(self) -> Text {
   }
 }
 
-fn Filter.conditions(self) -> List<Condition> { [@first] + @rest.filter_map(it => it) }
+fn spell(path: [Step], quote: Str) -> Text {
+  steps =
+    path.map(step => if step is :member(field) { ".{quote}{field.name}{quote}" } else { "[]" })
+  steps.join("").trim_prefix(".")
+}
 
 pub fn Filter.source(self) -> Text {
-  @conditions().map(it => "{it.field.name} {it.test.source()}").join(" and ")
+  @conditions.map(it => "{spell(it.path, "")} {it.test.source()}").join(" and ")
 }
 
 fn Filter.value_count(self) -> Int {
-  @conditions().sum(it => if it.test is :among(_, _) | :not_among(_, _) { 2 } else { 1 })
+  @conditions.sum(it => if it.test is :among(_, _) | :not_among(_, _) { 2 } else { 1 })
 }
 
-fn Record.get(self, field: Field) -> Value? {
-  if field is :a { @a } else { @b }
+pub fn Node.json(self) -> Text {
+  match self {
+    :value(value) => value.json()
+    :null => "null"
+    :huge_number => "1e2000"
+    :object(members) => "\{{members.map((field, it) => "\"{field.name}\":{it.json()}").join(",")}}"
+    :list(items) => "[{items.map(it => it.json()).join(",")}]"
+  }
 }
 
-pub fn Record.json(self) -> Text {
-  members = Field.all.filter_map(field => @get(field).map(it => "\"{field.name}\":{it.json()}"))
-  "\{{members.join(",")}}"
+fn Node.values_at(self, path: [Step]) -> List<Value> {
+  match (self, path.first()) {
+    (:value(value), none) => [value]
+    (:object(members), some(:member(field))) => members.get(field)?.values_at(path[1..]) else []
+    (:list(items), some(:items)) => items.flat_map(item => item.values_at(path[1..]))
+    else => []
+  }
 }
 
 fn differs(value: Value, literal: Literal) -> Bool {
@@ -98,30 +132,90 @@ fn Test.passes(self, value: Value) -> Bool {
   }
 }
 
-fn Filter.matches(self, record: Record) -> Bool {
-  @conditions().all(it => record.get(it.field) is some(value) and it.test.passes(value))
+fn Test.needs_all(self) -> Bool { self is :unequal(_) | :not_among(_, _) }
+
+fn Test.holds(self, values: [Value]) -> Bool {
+  passed = values.count(value => @passes(value))
+  passed > 0 and (passed == values.size or not @needs_all())
 }
 
-fn tests_on(conditions: [Condition], field: Field) -> List<Test> {
-  conditions.filter(it => it.field == field).map(it => it.test)
+pub fn Filter.matches(self, record: Node) -> Bool {
+  @conditions.all(it => it.test.holds(record.values_at(it.path)))
 }
 
-fn Filter.contradicted_field(self) -> Field? {
+fn tests_on(conditions: [Condition], path: [Step]) -> List<Test> {
+  conditions.filter(it => it.path == path).map(it => it.test)
+}
+
+pub fn all_values() -> List<Value> {
   var values: List<Value> = [:boolean(false), :boolean(true)]
   for halves in -1..=5 { values.extend([:number(halves), :text(halves)]) }
-  for condition in @conditions() {
-    tests = tests_on(@conditions(), condition.field)
-    if not values.any(value => tests.all(test => test.passes(value))) { return condition.field }
-  }
-
-  none
+  values
 }
 
-fn count_comparisons(tests: [Test], value: Value) -> Int {
+// Returns the values that give the path's conditions their best chance.
+fn Filter.best_values(self, path: [Step]) -> List<Value> {
+  tests = tests_on(@conditions, path).filter(test => test.needs_all() or not path.has(:items))
+  all_values().filter(value => tests.all(test => test.passes(value)))
+}
+
+// Returns a record that matches, if any does.
+pub fn Filter.best_record(self) -> Node {
+  var record = Node.object(Map())
+  for it in @conditions {
+    for value in @best_values(it.path) { record = record.with_leaf(it.path, :value(value)) }
+  }
+
+  record
+}
+
+// Puts the leaf in a new item if the path has a list, and replaces whatever is in its way.
+pub fn Node.with_leaf(self, path: [Step], leaf: Node) -> Node {
+  match path.first() else return leaf {
+    :member(field) => {
+      var members = if self is :object(all) { copy all } else { Map<Field, Node>() }
+      members[field] = (members.get(field) else Node.null).with_leaf(path[1..], leaf)
+      :object(members)
+    }
+    :items => {
+      item = Node.null.with_leaf(path[1..], leaf)
+      if self is :list(items) { :list(items + [item]) } else { :list([item]) }
+    }
+  }
+}
+
+// Of several faults the broker may name any. This is the one that it does name.
+fn Filter.fault(self) -> List<Step> {
+  for it in @conditions {
+    values = @best_values(it.path)
+    if not tests_on(@conditions, it.path).all(test => test.holds(values)) { return it.path }
+  }
+
+  for at, it in @conditions {
+    for size in 1..=it.path.size {
+      place = it.path[..size]
+      through = @conditions[..at].filter(other => other.path.first_items(size) == place)
+      if through.any(other => kind_at(other.path, size) != kind_at(it.path, size)) { return place }
+      if it.path.get(size) == :items { break }
+    }
+  }
+
+  panic("nothing is at fault in {@source()}")
+}
+
+type Kind = value | object | list
+
+fn kind_at(path: [Step], size: Int) -> Kind {
+  step = path.get(size) else return :value
+  if step is :items { :list } else { :object }
+}
+
+fn count_comparisons(tests: [Test], values: [Value]) -> Int {
+  if values.is_empty() { return 0 }
   var lookups = 0, excluded = List<Literal>(), lower = List<Test>(), upper = List<Test>()
   for test in tests {
     match test {
-      :equal(_) | :among(_, _) => lookups = 1
+      :equal(_) | :among(_, _) => lookups = Set.of(values).size
       :unequal(it) => _ = excluded.push_unique(it)
       :not_among(first, second) => for it in [first, second] { _ = excluded.push_unique(it) }
       :more(_) | :at_least(_) => _ = lower.push_unique(test)
@@ -129,8 +223,8 @@ fn count_comparisons(tests: [Test], value: Value) -> Int {
     }
   }
 
-  if value is not :number(_) { return lookups + excluded.size }
-  tried = [lower, upper].sum(bounds => min(bounds.count(it => it.passes(value)) + 1, bounds.size))
+  if not values.any(value => value is :number(_)) { return lookups + excluded.size }
+  tried = [lower, upper].sum(bounds => min(bounds.count(it => it.holds(values)) + 1, bounds.size))
   lookups + excluded.size + tried
 }
 
@@ -149,8 +243,8 @@ fn Model.tell(edit self, who: Who, line: Str) { @unread.get_or_insert(who, []).p
 pub fn Model.read(edit self, who: Who) -> List<Text> { @unread.swap_remove(who) else [] }
 
 pub fn Model.subscribe(edit self, who: Who, name: Name, filter: Filter) {
-  if filter.contradicted_field() is some(field) {
-    return @tell(who, "error contradiction no value of \"{field.name}\" could match")
+  if not filter.matches(filter.best_record()) {
+    return @tell(who, "error contradiction no value of {spell(filter.fault(), `"`)} could match")
   }
 
   others = Name.all.filter(it => it != name)
@@ -172,7 +266,15 @@ pub fn Model.unsubscribe(edit self, who: Who, name: Name) {
   @tell(who, "ok unsubscribed {name.name} after={@event_count}")
 }
 
-pub fn Model.publish(edit self, from: Who, record: Record) {
+pub fn Model.publish(edit self, from: Who, record: Node) {
+  :object(members) = record else panic("a record is an object")
+  for field, member in members {
+    if member is :huge_number {
+      limits = "at most 34 digits, with an exponent from -999 to 999"
+      return @tell(from, "error bad_record \"{field.name}\" has to be a number of {limits}")
+    }
+  }
+
   @event_count += 1
   var copies = 0
   for who in Who.all {
@@ -182,15 +284,10 @@ pub fn Model.publish(edit self, from: Who, record: Record) {
     copies += 1
   }
 
-  conditions = @filters.values().flat_map(filter => filter.conditions())
-  comparisons = Field.all.sum(field => {
-    if record.get(field) is some(it) {
-      count_comparisons(tests_on(conditions, field), it)
-    } else {
-      0
-    }
-  })
-
+  conditions = @filters.values().flat_map(filter => filter.conditions)
+  paths = Set.of(conditions.map(it => it.path)).keys()
+  comparisons =
+    paths.sum(path => count_comparisons(tests_on(conditions, path), record.values_at(path)))
   @tell(from, "ok published event={@event_count} subscribers={copies} comparisons={comparisons}")
 }
 
