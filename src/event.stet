@@ -13,13 +13,19 @@ pub fn parse(source: Str) -> Event fails Refusal {
   document = json.parse_with(source, json.Options {}) catch e { fail bad_record("{e}") }
   :object(members) = document.root().value() else fail bad_record("expected a JSON object")
   for member in members {
-    if member.value.value() is :number(digits) and number.parse(digits) is none {
+    if member.value.value() is :number(digits) and not is_within_limits(digits) {
       fail bad_record("{json.quote(member.name)} has to be {number.limits()}")
     }
   }
 
   // The record is written again, since its white space could hold a carriage return.
   Event { record: document.json(), document }
+}
+
+// Most numbers are too short to be beyond the limits, and needn't be read until a filter asks.
+fn is_within_limits(digits: Str) -> Bool {
+  is_short = digits.size <= number.max_digits and not digits.has('e') and not digits.has('E')
+  is_short or number.parse(digits) is not none
 }
 
 // Returns the record's values at the paths that the index's filters are on.

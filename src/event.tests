@@ -71,3 +71,10 @@ test "a record that's passed on is one line, and has the fields that were matche
   expect event.fields(index)[Path(text)] == [:text(text)]
   expect parse(event.record).fields(index) == event.fields(index)
 }
+
+test "a field's number is refused just when it can't be read, whatever its length" {
+  run = "9".repeat(each(1..=36))
+  digits = each("", "-") + each(run, "0.{run}", "1.{run}", "{run}e990", "{run}E990")
+  is_accepted = (parse("\{\"a\":{digits}}").record.size > 0) catch _ { false }
+  expect is_accepted == (number.parse(digits) is not none)
+}
