@@ -46,6 +46,7 @@ pub fn Event.fields(self, index: Index) -> Fields {
 }
 
 // Collects from the node that's at `path`, and from all that's inside it.
+// allow(may-not-terminate): each call adds to the path, and one that's too long returns.
 fn collect_all(node: json.Node, edit path: Path, index: Index, edit fields: Fields) {
   from index
 

@@ -8,8 +8,8 @@ pub type Operator = equal | unequal | above | below | among | not_among
 // What sets a filter's comparisons apart from those of the other filters.
 pub type Difference = nothing | value | field
 
-// Each filter makes `width` comparisons.
-pub data Shape { operator: Operator, difference: Difference, width: Int }
+// Each filter makes `width` comparisons, on values that are inside `depth` lists.
+pub data Shape { operator: Operator, difference: Difference, width: Int, depth: Size = 0 }
 
 // A list of one value would be the same as `=` or `!=`.
 pub fn all_shapes() -> List<Shape> {
@@ -19,28 +19,33 @@ pub fn all_shapes() -> List<Shape> {
   }))
 }
 
+fn Shape.path(self, field: Int) -> Text { "a{field}{"[]".repeat(@depth)}" }
+
 fn Shape.filter(self, number: Int) -> Text {
   field = if @difference is :field { number * @width } else { 0 }
   value = if @difference is :value { number * @width + 1 } else { 1 }
   values = List.filled_by(@width, at => value + at)
   match @operator {
-    :equal => on_many_fields(field, "= ", values)
-    :unequal => on_many_fields(field, "!= ", values)
-    :above => on_many_fields(field, "> -", values)
-    :below => on_many_fields(field, "< ", values)
-    :among => "a{field} in ({values.map(it => "{it}").join(",")})"
-    :not_among => "a{field} not in ({values.map(it => "{it}").join(",")})"
+    :equal => @on_many_fields(field, "= ", values)
+    :unequal => @on_many_fields(field, "!= ", values)
+    :above => @on_many_fields(field, "> -", values)
+    :below => @on_many_fields(field, "< ", values)
+    :among => "{@path(field)} in ({values.map(it => "{it}").join(",")})"
+    :not_among => "{@path(field)} not in ({values.map(it => "{it}").join(",")})"
   }
 }
 
-fn on_many_fields(first_field: Int, operator: Str, values: [Int]) -> Text {
-  List.filled_by(values.size, at => "a{first_field + at} {operator}{values[at]}").join(" and ")
+fn Shape.on_many_fields(self, first_field: Int, operator: Str, values: [Int]) -> Text {
+  List
+    .filled_by(values.size, at => "{@path(first_field + at)} {operator}{values[at]}")
+    .join(" and ")
 }
 
 // This matches the first filter, and all that it can of the rest.
 fn Shape.record(self) -> Text {
   members = List.filled_by(@width, at => {
-    "\"a{at}\":{if @operator is :equal | :among { at + 1 } else { 0 }}"
+    value = if @operator is :equal | :among { at + 1 } else { 0 }
+    "\"a{at}\":{"[".repeat(@depth)}{value}{"]".repeat(@depth)}"
   })
 
   "\{{members.join(",")}}"
