@@ -6,6 +6,8 @@ import ./tally { ConditionId }
 pub type ConditionSet { words: Map<(Size, Size), u64> = Map() }
 
 pub spec fn ConditionSet.has(self, id: ConditionId) -> Bool {
+  opaque
+
   has_bit(@words.get((id.slot, id.position / 64)) else 0, id.position % 64)
 }
 

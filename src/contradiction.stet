@@ -6,8 +6,8 @@ import ./filter { Filter, Test }
 import ./number { Rank }
 import ./path { Path }
 import ./refusal { Refusal }
-import ./shape { find_clash }
-import ./value { Fields, Value }
+import ./shape { find_clash, has_clash_at, has_one_shape }
+import ./value { Value }
 
 part proofs/contradiction
 
@@ -32,32 +32,57 @@ pub fn check(take filter: Filter) -> ConsistentFilter fails Refusal {
 // Returns the first path for which no values could satisfy the filter, or else a place that would
 // have to be two things.
 fn find(filter: Filter) -> Path? {
-  claim if result is some(path) { not is_satisfiable(filter, path) }
-  claim (result is none) == is_consistent(filter)
-
-  // A filter that some record would match is never refused.
-  claim every fields: Fields {
-    if filter.matches(fields) { result is none }
+  claim if result is some(path) {
+    not is_satisfiable(filter, path) or has_clash_at(filter, path.bytes)
   }
 
+  claim (result is none) == is_consistent(filter)
+
   var tried = Set<Path>()
-  for condition in filter.conditions {
-    path = condition.path
-    if not tried.add(path) { continue }
-    tests = tests_on(filter, path)
-    can_hold = if path.goes_through_list() { can_pass_apart(tests) } else { can_pass(tests) }
-    if not can_hold { return path }
+  for at, condition in filter.conditions {
+    invariant every path in tried { is_satisfiable(filter, path) }
+    invariant every i in 0..at { tried.has(filter.conditions[i].path) }
+
+    if tried.add(condition.path) and not can_satisfy(filter, condition.path) {
+      return condition.path
+    }
   }
 
   find_clash(filter)
 }
 
+fn can_satisfy(filter: Filter, path: Path) -> Bool {
+  proved require any condition in filter.conditions { condition.path == path }
+  claim result == is_satisfiable(filter, path)
+
+  tests = tests_on(filter, path)
+  if path.goes_through_list() { can_pass_apart(tests) } else { can_pass(tests) }
+}
+
 pub spec fn is_consistent(filter: Filter) -> Bool {
-  every condition in filter.conditions { is_satisfiable(filter, condition.path) }
+  has_one_shape(filter)
+    and every condition in filter.conditions { is_satisfiable(filter, condition.path) }
 }
 
 pub spec fn is_satisfiable(filter: Filter, path: Path) -> Bool {
-  any value: Value { satisfies(filter, path, value) }
+  if not path.goes_through_list() {
+    return any value: Value { satisfies(filter, path, value) }
+  }
+
+  every condition in filter.conditions {
+    if condition.path == path {
+      any value: Value {
+        condition.test.accepts(value) and tolerates(filter, path, value)
+      }
+    }
+  }
+}
+
+// True if the value passes every `!=` on the path.
+pub spec fn tolerates(filter: Filter, path: Path, value: Value) -> Bool {
+  every condition in filter.conditions {
+    if condition.path == path and condition.test is :not_equal(_) { condition.test.accepts(value) }
+  }
 }
 
 pub spec fn satisfies(filter: Filter, path: Path, value: Value) -> Bool {
@@ -70,7 +95,28 @@ spec fn passes(tests: [Test], value: Value) -> Bool {
   every test in tests { test.accepts(value) }
 }
 
+spec fn is_allowed(tests: [Test], value: Value) -> Bool {
+  every test in tests { test is not :not_equal(_) or test.accepts(value) }
+}
+
+spec fn can_be_met(tests: [Test], test: Test) -> Bool {
+  any value: Value { test.accepts(value) and is_allowed(tests, value) }
+}
+
 fn tests_on(filter: Filter, path: Path) -> List<Test> {
+  claim every value: Value { is_allowed(result, value) == tolerates(filter, path, value) }
+  claim every test in result {
+    any condition in filter.conditions {
+      condition.path == path and identical(condition.test, test)
+    }
+  }
+
+  claim every condition in filter.conditions {
+    if condition.path == path {
+      any test in result { identical(condition.test, test) }
+    }
+  }
+
   claim every value: Value { passes(result, value) == satisfies(filter, path, value) }
   claim if any condition in filter.conditions { condition.path == path } { result.size > 0 }
 
@@ -103,17 +149,40 @@ fn can_pass(tests: [Test]) -> Bool {
 // an item of its own, but every item has to pass every `!=`.
 fn can_pass_apart(tests: [Test]) -> Bool {
   proved require tests.size > 0
+  claim result == every test in tests { can_be_met(tests, test) }
 
-  var unmet = copy tests
-  for test in tests {
-    for value in candidates(test) {
+  var unmet = List.filled_by(tests.size, at => at)
+  for at, test in tests {
+    invariant unmet.size > 0
+    invariant every i in unmet { 0 <= i < tests.size }
+    invariant every i in 0..tests.size { unmet.has(i) or can_be_met(tests, tests[i]) }
+    invariant every i in unmet {
+      every j in 0..at { is_no_help(tests, tests[j], tests[i]) }
+    }
+
+    values = candidates(test)
+    for tried, value in values {
+      invariant unmet.size > 0
+      invariant every i in unmet { 0 <= i < tests.size }
+      invariant every i in 0..tests.size { unmet.has(i) or can_be_met(tests, tests[i]) }
+      invariant every i in unmet {
+        every j in 0..at { is_no_help(tests, tests[j], tests[i]) }
+      }
+
+      invariant every i in unmet {
+        every k in 0..tried {
+          not (tests[i].accepts(values[k]) and is_allowed(tests, values[k]))
+        }
+      }
+
       if tests.all(other => other is not :not_equal(_) or other.accepts(value)) {
-        unmet.retain(other => not other.accepts(value))
+        unmet.retain(i => not tests[i].accepts(value))
         if unmet.is_empty() { return true }
       }
     }
   }
 
+  proof none_meets(tests, unmet[0])
   false
 }
 

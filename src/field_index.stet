@@ -4,7 +4,7 @@ import sorted { SortedMap }
 import ./condition_set { ConditionSet }
 import ./filter { Test }
 import ./peak { Peak }
-import ./summary { Summary, all_differ, count_distinct, largest, smallest }
+import ./summary { Summary, all_differ, count_distinct, distinct_are_all, largest, smallest }
 import ./tally { ConditionId, Tally }
 import ./value { Value }
 
@@ -337,6 +337,7 @@ pub fn FieldIndex.count_satisfied(self, values: [Value], edit tally: Tally) -> I
   claim result == tests_needed(@comparisons(), values)
 
   proof entries_are_listed(self)
+  proof bounds_are_apart(self, values)
   proof tests_by_kind(self, values)
   prove every user: ConditionId {
     @satisfies(values, user) == @satisfies_by_kind(values, user)
@@ -372,21 +373,57 @@ fn FieldIndex.count_equal(self, summary: Summary, edit tally: Tally) -> Size {
   claim result == if @equal.is_empty() { 0 } else { count_distinct(values) }
 
   if @equal.is_empty() { return 0 }
+  proof distinct_are_all(summary)
   if summary.distinct_count() == 1 {
     if @equal.get(summary.distinct_at(0)) is some(users) { tally.count(users.ids) }
     return 1
   }
 
-  // Several values can satisfy the same `in`, which mustn't make up for another condition.
   var counted = ConditionSet.new()
   for at in 0..summary.distinct_count() {
-    users = @equal.get(summary.distinct_at(at)) else continue
-    for user in users.ids {
-      if counted.add(user) { tally.count_one(user) }
+    invariant tally.needed == (old tally).needed
+    invariant every user: ConditionId {
+      tally.has_counted(user) == ((old tally).has_counted(user) or counted.has(user))
     }
+
+    invariant every user: ConditionId {
+      counted.has(user) == any i in 0..at { @lists(:equal(summary.distinct_at(i)), user) }
+    }
+
+    users = @equal.get(summary.distinct_at(at)) else continue
+    prove every user in users.ids { @is_equal(values, user) }
+    count_new(users.ids, edit counted, edit tally)
   }
 
   summary.distinct_count()
+}
+
+// Several values can satisfy the same `in`, which mustn't make up for another condition.
+fn count_new(users: Set<ConditionId>, edit counted: ConditionSet, edit tally: Tally) {
+  proved require every user in users { counted.has(user) or tally.awaits(user) }
+  claim tally.needed == (old tally).needed
+  claim every user: ConditionId {
+    counted.has(user) == ((old counted).has(user) or users.has(user))
+  }
+
+  claim every user: ConditionId {
+    tally.has_counted(user)
+      == ((old tally).has_counted(user) or (users.has(user) and not (old counted).has(user)))
+  }
+
+  for id in users {
+    invariant tally.needed == (old tally).needed
+    invariant every user: ConditionId {
+      counted.has(user) == ((old counted).has(user) or (users.has(user) and not _rest.has(user)))
+    }
+
+    invariant every user: ConditionId {
+      tally.has_counted(user)
+        == ((old tally).has_counted(user) or (counted.has(user) and not (old counted).has(user)))
+    }
+
+    if counted.add(id) { tally.count_one(id) }
+  }
 }
 
 fn FieldIndex.count_not_equal(self, summary: Summary, edit tally: Tally) -> Size {

@@ -98,12 +98,25 @@ pub fn Index.new() -> Index {
 // Returns the index's own copy of this path, if a filter has a condition on it.
 pub fn Index.find_path(self, path: Path) -> read Path? {
   from self
+  claim if result is some(found) { found == path }
+  claim (result is not none) == @postings.has_path(path)
+  claim every comparison: Comparison {
+    if @makes(path, comparison) { result is not none }
+  } by {
+    listed_when_made(self, path, comparison)
+  }
 
   @postings.find_path(path)
 }
 
 // True if a filter's path goes inside the record's field of this name.
-pub fn Index.looks_inside(self, name: [u8]) -> Bool { @postings.looks_inside(name) }
+pub fn Index.looks_inside(self, name: [u8]) -> Bool {
+  claim every path: Path {
+    if @postings.has_path(path) and path.outer_name() == name { result }
+  }
+
+  @postings.looks_inside(name)
+}
 
 // The most memory that putting this filter could take, besides its own. A table that's full
 // doubles, and one filter can do that to every table that it's added to.

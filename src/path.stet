@@ -33,6 +33,7 @@ pub fn Path.truncate(edit self, size: Size) { @bytes.truncate(size) }
 // Returns the steps that are in the first `size` bytes.
 pub fn Path.start(self, size: Size) -> Path {
   proved require size <= @bytes.size
+  claim result.bytes == @bytes[..size]
 
   Path { bytes: copy @bytes[..size] }
 }

@@ -26,6 +26,8 @@ pub spec fn Postings.lists(self, path: Path, comparison: Comparison, user: Condi
   @fields.get(path) is some(field) and field.lists(comparison, user)
 }
 
+pub spec fn Postings.has_path(self, path: Path) -> Bool { @fields.has(path) }
+
 pub spec fn Postings.comparisons_on(self, path: Path) -> [Comparison] {
   if @fields.get(path) is some(field) { field.comparisons() } else { [] }
 }

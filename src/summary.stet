@@ -40,8 +40,17 @@ pub fn Summary.distinct_count(self) -> Size { @others.size + 1 }
 
 pub fn Summary.distinct_at(self, at: Size) -> read Value {
   proved require at < @distinct_count()
+  claim @values.has(result)
 
   if at == 0 { @values[0] } else { @others.key_at(at - 1) }
+}
+
+pub proof fn distinct_are_all(summary: Summary) {
+  claim every value in summary.values {
+    any at in 0..summary.distinct_count() { summary.distinct_at(at) == value }
+  } by {
+    prove summary.distinct_at((summary.others.position(value) else -1) + 1) == value
+  }
 }
 
 pub fn Summary.differs_from(self, other: Value) -> Bool {

@@ -1,4 +1,4 @@
-// Shows that if no candidate passes a field's tests, no value does.
+// Shows that if no candidate passes a path's tests, no value does.
 part of contradiction
 
 spec fn is_candidate(test: Test, value: Value) -> Bool {
@@ -41,6 +41,29 @@ proof fn none_passes(tests: [Test], value: Value) {
     }
     :boolean(_) => prove is_candidate(tests[0], value)
   }
+}
+
+// True if none of the candidates of `test` is an item that could satisfy `wanted`.
+spec fn is_no_help(tests: [Test], test: Test, wanted: Test) -> Bool {
+  has_candidate_if_text(test) and every value: Value {
+    if is_candidate(test, value) { not (wanted.accepts(value) and is_allowed(tests, value)) }
+  }
+}
+
+// An item for one test is a single value that passes both it and every `!=`.
+proof fn none_meets(tests: [Test], at: Int) {
+  require 0 <= at < tests.size, every test in tests { is_no_help(tests, test, tests[at]) }
+  claim not can_be_met(tests, tests[at])
+
+  needed = [tests[at]] + tests.filter(test => test is :not_equal(_))
+  prove every value: Value {
+    passes(needed, value) == (tests[at].accepts(value) and is_allowed(tests, value))
+  } by {
+    prove identical(needed[0], tests[at])
+  }
+
+  prove every test in needed { is_no_help(tests, test, tests[at]) }
+  prove every value: Value { not passes(needed, value) } by { none_passes(needed, value) }
 }
 
 // A number that passes is a candidate, unless the number before it passes too.

@@ -82,6 +82,54 @@ proof fn kinds_are_apart(index: FieldIndex, values: [Value], user: ConditionId) 
   entries_are_listed(index)
 }
 
+proof fn bounds_are_apart(index: FieldIndex, values: [Value]) {
+  require every a: Comparison {
+    every b: Comparison {
+      every user: ConditionId {
+        if index.lists(a, user) and index.lists(b, user) and a.holds(values) and b.holds(values) {
+          may_share_user(a, b)
+        }
+      }
+    }
+  }
+
+  claim every i, a in index.at_least.entries() {
+    every j, b in index.at_least.entries() {
+      every user in a.value.ids {
+        if b.value.ids.has(user)
+            and largest(values) is some(rank)
+            and rank >= a.key
+            and rank >= b.key {
+          i == j
+        }
+      }
+    }
+  } by {
+    entries_are_listed(index)
+    prove index.lists(:at_least(a.key), user) and Comparison.at_least(a.key).holds(values)
+    prove index.lists(:at_least(b.key), user) and Comparison.at_least(b.key).holds(values)
+    prove a.key == b.key
+  }
+
+  claim every i, a in index.at_most.entries() {
+    every j, b in index.at_most.entries() {
+      every user in a.value.ids {
+        if b.value.ids.has(user)
+            and smallest(values) is some(rank)
+            and rank <= a.key
+            and rank <= b.key {
+          i == j
+        }
+      }
+    }
+  } by {
+    entries_are_listed(index)
+    prove index.lists(:at_most(a.key), user) and Comparison.at_most(a.key).holds(values)
+    prove index.lists(:at_most(b.key), user) and Comparison.at_most(b.key).holds(values)
+    prove a.key == b.key
+  }
+}
+
 proof fn kept_when_in_use(index: FieldIndex, comparison: Comparison) {
   claim index.comparisons().has(comparison)
     == any user: ConditionId { index.lists(comparison, user) }
