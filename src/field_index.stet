@@ -4,7 +4,9 @@ import sorted { SortedMap }
 import ./condition_set { ConditionSet }
 import ./filter { Test }
 import ./peak { Peak }
-import ./summary { Summary, all_differ, count_distinct, distinct_are_all, largest, smallest }
+import ./summary {
+  Summary, all_differ, count_distinct, distinct_are_all, largest, same_values_count_alike, smallest,
+}
 import ./tally { ConditionId, Tally }
 import ./value { Value }
 
@@ -59,6 +61,19 @@ pub spec fn tests_needed(comparisons: [Comparison], values: [Value]) -> Int {
     comparisons.count(it => it is :at_most(_)),
   )
   lookups + exclusions + lower + upper
+}
+
+// The order and the repetition of items change neither what holds nor the count.
+pub proof fn only_distinct_values_matter(a: [Value], b: [Value], comparisons: [Comparison]) {
+  require every value: Value { a.has(value) == b.has(value) }
+  claim every test: Test { test.holds(a) == test.holds(b) }
+  claim tests_needed(comparisons, a) == tests_needed(comparisons, b)
+
+  same_values_count_alike(a, b)
+  prove every value in a { b.has(value) }
+  prove every value in b { a.has(value) }
+  prove largest(a) == largest(b) and smallest(a) == smallest(b)
+  prove every comparison: Comparison { comparison.holds(a) == comparison.holds(b) }
 }
 
 // Breaks a test into comparisons.

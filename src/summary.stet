@@ -2,6 +2,8 @@
 import ./number { Rank }
 import ./value { Value }
 
+part proofs/summary
+
 pub type Summary {
   pub readonly values: [Value],
   others: Set<read Value>,  // Those that aren't the same as the first. So one value needs no table.
@@ -43,14 +45,6 @@ pub fn Summary.distinct_at(self, at: Size) -> read Value {
   claim @values.has(result)
 
   if at == 0 { @values[0] } else { @others.key_at(at - 1) }
-}
-
-pub proof fn distinct_are_all(summary: Summary) {
-  claim every value in summary.values {
-    any at in 0..summary.distinct_count() { summary.distinct_at(at) == value }
-  } by {
-    prove summary.distinct_at((summary.others.position(value) else -1) + 1) == value
-  }
 }
 
 pub fn Summary.differs_from(self, other: Value) -> Bool {
