@@ -1,7 +1,7 @@
 # Content filter broker
 
 A TCP broker that routes events by conditions on their fields. It breaks each filter into simple
-comparisons and indexes them by field, so a comparison that thousands of filters share is made once.
+comparisons and indexes them by path, so a comparison that thousands of filters share is made once.
 
     stet build
     tmp/main --listen 127.0.0.1:7000
@@ -39,30 +39,55 @@ with it. A subscriber gets one line for each event, which names all of its filte
 
     event N NAME,NAME RECORD
 
-**A record** is a JSON object. Its numbers, texts and booleans can be compared. A null, a list or an
-object is passed on, but counts as missing. Numbers are exact decimals, so `5e2` equals `500.0`.
+**A record** is a JSON object. Its numbers, texts and booleans can be compared, including those
+inside its objects and lists. Numbers are exact decimals, so `5e2` equals `500.0`.
 
 **A filter** is one or more conditions, joined by `and`. For "or", subscribe to several filters.
-Write values as in JSON, and put a field's name in quotes unless it's only ASCII letters, digits and
+Write values as in JSON, and put a name in quotes unless it's only ASCII letters, digits and
 underscores.
 
-| Condition | Holds when the field is |
-|-|-|
-| `a = 1`, `a in (1, 2)` | one of the values |
-| `a != 1`, `a not in (1, 2)` | of the same type as the values, and none of them |
-| `a < 1`, `a <= 1`, `a > 1`, `a >= 1` | a number on that side of the bound, which has to be a number |
+**A path** says what a condition is about. It's a name, followed by any mix of `.name` and `[]`, with
+no spaces. `.name` goes to an object's member, and `[]` to every item of a list. On anything else, a
+step reaches nothing. There are no positions such as `a[0]`, and `"a.b"` is one name. This filter
+matches this record:
 
-**`comparisons`** is how many times the index tested one of the event's values. On each field, that's
-one lookup for every `=` and `in`, one test for each distinct `!=`, and one for each distinct lower
-or upper bound, up to the first that fails.
+    customer.tier = "gold" and tags[] = "urgent" and items[].qty > 5
+    {"customer": {"tier": "gold"}, "tags": ["gift", "urgent"], "items": [{"qty": 1}, {"qty": 9}]}
+
+A path's *values* are the numbers, texts and booleans at its end. Nulls, objects and lists there are
+skipped. A path with no values is missing, and satisfies no condition.
+
+| Condition | Holds when |
+|-|-|
+| `a = 1`, `a in (1, 2)` | at least one value is one of those |
+| `a != 1`, `a not in (1, 2)` | every value is of the same type as those, and is none of them |
+| `a < 1`, `a <= 1`, `a > 1`, `a >= 1` | at least one value is a number on that side of the bound, which has to be a number |
+
+Three things may surprise you:
+- **An empty list is missing.** `tags[] != "spam"` doesn't match `{"tags": []}`.
+- **A nested number beyond the limits is skipped,** where one at the top gets `bad_record`. So
+  `n[] > 5` doesn't match `{"n": [1e2000]}`. The number is still passed on as written.
+- **Different items can meet different conditions.** `items[].sku = "A" and items[].qty > 5` matches
+  an order for one A and nine B. There's no way to ask that it be the same item.
+
+**A contradiction** is a filter that no record could match. `n[] > 5 and n[] < 1` isn't one, since a
+list can hold both. `n[] = 1 and n[] != 1` is, and so is `a = 1 and a.b = 1`, which needs `a` to be
+both a value and an object.
+
+**`comparisons`** is how many times the index tested the event's values. On each path that has
+values, that's:
+- one lookup for each distinct value, if any filter has `=` or `in` there;
+- one test for each distinct `!=`, however many values there are;
+- each distinct lower bound against the largest number, and each distinct upper bound against the
+  smallest, up to the first that fails on each side.
 
 **An error** is `error CODE DETAIL`. A refused command changes nothing.
 
 | Code | Meaning | Closes the connection |
 |-|-|-|
-| `bad_record` | It isn't a JSON object, repeats a field, is over 100 levels deep, or has a field whose number is over 34 digits or has an exponent beyond ±999 | no |
-| `bad_filter` | It can't be read, or has over 1000 values or a field's name of over 256 bytes | no |
-| `contradiction` | No value of the named field could satisfy the filter | no |
+| `bad_record` | It isn't a JSON object, repeats a field, is over 100 levels deep, or has a top-level field whose number is over 34 digits or has an exponent beyond ±999 | no |
+| `bad_filter` | It can't be read, has over 1000 values, or has a path with over 16 steps (names and `[]`) or over 256 bytes of names | no |
+| `contradiction` | The named path's conditions clash, or it would have to be two of a value, an object and a list | no |
 | `bad_name` | A name is 1 to 64 letters, digits, dots, dashes and underscores | no |
 | `no_such_filter` | There's nothing to unsubscribe | no |
 | `over_quota` | A connection can have 10,000 filters, with 2 MiB and 100,000 values in all | no |
@@ -81,14 +106,15 @@ may wait up to a second for that. A dropped client loses its filters and what wa
 connection is reset. What it did receive has no gaps.
 
 A connection's values are counted as written, with repeats and bounds. Within its quota, one
-connection's filters can take roughly 70 MB at worst. So several connections together can still fill
+connection's filters can take roughly 80 MB at worst. So several connections together can still fill
 the broker, and then everyone's `subscribe` gets `full`.
 
 ## What's proved, and what's tested
 Proved, for every input:
 - **Matching.** The index finds exactly the filters that checking each in turn would, however
-  filters have been added, replaced and removed. A filter doesn't match if one of its fields is
-  missing, and a value only passes a comparison with a value of its own type.
+  filters have been added, replaced and removed. A filter doesn't match if one of its paths is
+  missing, and a value only passes a comparison with a value of its own type. The order and the
+  repetition of a path's values change neither what holds nor the count of comparisons.
 - **Numbers.** Two numbers compare as exact arithmetic says, however they're spelled. A number is
   accepted exactly when it's spelled as in JSON and fits the limits above without rounding. (A zero
   can have any exponent that fits in 64 bits.)
@@ -101,8 +127,9 @@ Proved, for every input:
 - **Subscribing** puts the whole filter in place or changes nothing, and never touches another
   filter. A client's filters go when it leaves. No change moves another filter in the index.
 - **Refusing a filter.** Once a filter has been read, it's refused as a contradiction exactly when no
-  value of some field could satisfy it, and the broker never holds such a filter. Any other is
-  accepted exactly when it's within the three limits of the quota, unless memory is short.
+  record, however long, could match it. The path that's blamed is one that's at fault, and the
+  broker never holds such a filter. Any other is accepted exactly when it's within the three limits
+  of the quota, unless memory is short.
 - **`after=N`.** The reply to a subscribe or an unsubscribe has the last event's number. It's queued
   behind the client's events up to that one, and ahead of all later ones.
 - **Queued messages** stay in order until they're taken to be sent, or their client leaves or is
@@ -117,17 +144,18 @@ Proved, for every input:
 - No index, sum or conversion in src/ goes out of range, apart from counters that would have to pass
   2^56.
 
-The proofs begin once a line has been read as a command, apart from its numbers, and end where
-output is handed to the connection. They don't say that output is ever taken.
+Apart from numbers, the proofs begin once a line has been read as a command, and a record's values
+have been found at the filters' paths. They end where output is handed to the connection, and don't
+say that output is ever taken.
 
 Checked at run time, by a panic: that a client's id is still in use, that a number's digits are
-digits, and that an outbox's size, all unhandled input and an event's count of comparisons each fit
-in 64 bits.
+digits, that an event's record is an object, and that an outbox's size, all unhandled input and an
+event's count of comparisons each fit in 64 bits.
 
 Only tested:
-- Reading commands, filters and records, counting a filter's values, what each operator means, and
-  the wording of errors. For these, generated conversations with the whole broker are compared with
-  a plain one, which is in src/model.tests.
+- Reading commands, filters and records, finding a record's values at each path, counting a filter's
+  values, what each operator means, and the wording of errors. For these, generated conversations
+  with the whole broker are compared with a plain one, which is in src/model.tests.
 - Waking a subscriber and writing to its socket, how much may wait before it's marked, disconnecting
   it then, the timeouts, and sending what's still queued when a connection ends.
 - Publishers that send at once, while a filter is replaced or removed.
@@ -136,6 +164,7 @@ Only tested:
 - When memory counts as short, that filters leave room for events, that one connection's leave room
   for another's, and that the broker recovers once subscribers catch up or leave, or filters are
   removed. Scripts in test/ and slow/ run the built program with a small `STET_MEMORY`.
+- That the costliest nested records and filters fit when memory is short, and hold nobody up.
 - The refusal of a new connection when there's no room for one.
 - The built program, with 20,000 filters against a plain version, and with the largest inputs.
 

@@ -1,4 +1,4 @@
-// The simple comparisons that filters make on one field. Each is kept once, with the conditions
+// The simple comparisons that filters make on one path. Each is kept once, with the conditions
 // that it satisfies.
 import sorted { SortedMap }
 import ./condition_set { ConditionSet }

@@ -1,6 +1,6 @@
 // Finds the filters that a record matches, without checking each in turn.
 //
-// Every filter is broken into simple comparisons, which are indexed by field. A record's values
+// Every filter is broken into simple comparisons, which are indexed by path. A record's values
 // find the comparisons that they satisfy, and each of those counts toward the filters that use it.
 // A filter matches when all of its conditions have been counted.
 import ./field_index { Comparison, parts_stand_for_test, tests_needed }
@@ -49,7 +49,7 @@ pub type Index {
     }
   }
 
-// The comparisons that are kept for a field.
+// The comparisons that are kept for a path.
 pub spec fn Index.comparisons_on(self, path: Path) -> [Comparison] {
   @postings.comparisons_on(path)
 }
@@ -64,7 +64,7 @@ pub proof fn comparisons_are_shared(index: Index, path: Path) {
   }
 }
 
-// True if some filter makes this comparison on this field.
+// True if some filter makes this comparison on this path.
 pub spec fn Index.makes(self, path: Path, comparison: Comparison) -> Bool {
   any at in 0..@filters.size {
     any position in 0..@filters.value_at(at).conditions.size {

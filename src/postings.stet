@@ -1,4 +1,4 @@
-// The comparisons of every filter, by field. A filter is known here only by its slot.
+// The comparisons of every filter, by path. A filter is known here only by its slot.
 import ./field_index {
   Comparison, FieldIndex, comparisons_are_in_use, may_share_user, tests_needed,
 }
