@@ -39,9 +39,8 @@ fn find(filter: Filter) -> Path? {
   claim (result is none) == is_consistent(filter)
 
   var tried = Set<Path>()
-  for at, condition in filter.conditions {
+  for condition in filter.conditions {
     invariant every path in tried { is_satisfiable(filter, path) }
-    invariant every i in 0..at { tried.has(filter.conditions[i].path) }
 
     if tried.add(condition.path) and not can_satisfy(filter, condition.path) {
       return condition.path
@@ -133,9 +132,7 @@ fn can_pass(tests: [Test]) -> Bool {
   proved require tests.size > 0
   claim result == any value: Value { passes(tests, value) }
 
-  for at, test in tests {
-    invariant every i in 0..at { is_ruled_out(tests, tests[i]) }
-
+  for test in tests {
     for value in candidates(test) {
       if tests.all(other => other.accepts(value)) { return true }
     }
@@ -154,7 +151,6 @@ fn can_pass_apart(tests: [Test]) -> Bool {
   var unmet = List.filled_by(tests.size, at => at)
   for at, test in tests {
     invariant unmet.size > 0
-    invariant every i in unmet { 0 <= i < tests.size }
     invariant every i in 0..tests.size { unmet.has(i) or can_be_met(tests, tests[i]) }
     invariant every i in unmet {
       every j in 0..at { is_no_help(tests, tests[j], tests[i]) }
@@ -162,7 +158,6 @@ fn can_pass_apart(tests: [Test]) -> Bool {
 
     values = candidates(test)
     for tried, value in values {
-      invariant unmet.size > 0
       invariant every i in unmet { 0 <= i < tests.size }
       invariant every i in 0..tests.size { unmet.has(i) or can_be_met(tests, tests[i]) }
       invariant every i in unmet {

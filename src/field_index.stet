@@ -427,7 +427,6 @@ fn count_new(users: Set<ConditionId>, edit counted: ConditionSet, edit tally: Ta
   }
 
   for id in users {
-    invariant tally.needed == (old tally).needed
     invariant every user: ConditionId {
       counted.has(user) == ((old counted).has(user) or (users.has(user) and not _rest.has(user)))
     }

@@ -93,13 +93,4 @@ pub proof fn fields_stand_for_record(filter: Filter, record: Node, fields: Field
   }
 
   claim filter.matches(fields) == record.matches(filter)
-
-  prove every condition in filter.conditions {
-    condition.holds(fields) == record.meets(condition)
-  } by {
-    if fields.get(condition.path) is some(values) {
-      prove every value in values { record.has(condition.path, value) }
-      prove record.has(condition.path, values[0])
-    }
-  }
 }

@@ -56,13 +56,7 @@ proof fn none_meets(tests: [Test], at: Int) {
   claim not can_be_met(tests, tests[at])
 
   needed = [tests[at]] + tests.filter(test => test is :not_equal(_))
-  prove every value: Value {
-    passes(needed, value) == (tests[at].accepts(value) and is_allowed(tests, value))
-  } by {
-    prove identical(needed[0], tests[at])
-  }
 
-  prove every test in needed { is_no_help(tests, test, tests[at]) }
   prove every value: Value { not passes(needed, value) } by { none_passes(needed, value) }
 }
 

@@ -106,9 +106,6 @@ proof fn bounds_are_apart(index: FieldIndex, values: [Value]) {
     }
   } by {
     entries_are_listed(index)
-    prove index.lists(:at_least(a.key), user) and Comparison.at_least(a.key).holds(values)
-    prove index.lists(:at_least(b.key), user) and Comparison.at_least(b.key).holds(values)
-    prove a.key == b.key
   }
 
   claim every i, a in index.at_most.entries() {
@@ -124,9 +121,6 @@ proof fn bounds_are_apart(index: FieldIndex, values: [Value]) {
     }
   } by {
     entries_are_listed(index)
-    prove index.lists(:at_most(a.key), user) and Comparison.at_most(a.key).holds(values)
-    prove index.lists(:at_most(b.key), user) and Comparison.at_most(b.key).holds(values)
-    prove a.key == b.key
   }
 }
 

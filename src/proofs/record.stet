@@ -48,11 +48,6 @@ proof fn added_is_reached(node: Node, steps: [u8], value: Value) {
   size = step_size(steps)
   if steps[0] == items_mark {
     added_is_reached(:skipped, steps[size..], value)
-    prove reaches(
-      items_of(with_value(node, steps, value))[items_of(node).size],
-      steps[size..],
-      value,
-    )
   } else {
     added_is_reached(member_of(node, steps[..size]), steps[size..], value)
   }
@@ -65,10 +60,8 @@ proof fn nothing_else_is_added(node: Node, a: [u8], added: Value, b: [u8], value
 
   if a.is_empty() or b.is_empty() or reaches(node, b, value) { return }
   size = step_size(a)
-  prove step_size(b) == size and a[..size] == b[..size]
   inner = if a[0] == items_mark { Node.skipped } else { member_of(node, a[..size]) }
   nothing_else_is_added(inner, a[size..], added, b[size..], value)
-  prove a == a[..size] + a[size..] and b == b[..size] + b[size..]
 }
 
 proof fn what_fits_is_kept(node: Node, a: [u8], added: Value, b: [u8], value: Value) {
@@ -78,11 +71,7 @@ proof fn what_fits_is_kept(node: Node, a: [u8], added: Value, b: [u8], value: Va
 
   if a.is_empty() or b.is_empty() { return }
   size = step_size(a)
-  if a[0] == items_mark {
-    prove every at, item in items_of(node) {
-      identical(items_of(with_value(node, a, added))[at], item)
-    }
-  } else if a[..size] == b[..step_size(b)] {
+  if a[0] == items_mark {} else if a[..size] == b[..step_size(b)] {
     what_fits_is_kept(member_of(node, a[..size]), a[size..], added, b[step_size(b)..], value)
   }
 }
@@ -99,69 +88,15 @@ proof fn what_is_reached_fits(node: Node, a: [u8], first: Value, b: [u8], second
   }
 }
 
-// A start that two paths share makes no difference, if it has no list.
-proof fn agree_after_start(a: [u8], b: [u8], start: Int) {
-  require 0 <= start <= min(a.size, b.size), a[..start] == b[..start]
-  require every at in 0..start { a[at] != items_mark }
-  claim agree(a, b) == agree(a[start..], b[start..])
-
-  prove every size in 0..=a.size {
-    if clash_at(a[..size], a, b) { not agree(a[start..], b[start..]) }
-  } by {
-    prove size >= start
-    clash_after_start(a, b, start, size - start)
-  }
-
-  prove every size in 0..=a.size - start {
-    if clash_at(a[start..][..size], a[start..], b[start..]) { not agree(a, b) }
-  } by {
-    clash_after_start(a, b, start, size)
-  }
-}
-
-proof fn clash_after_start(a: [u8], b: [u8], start: Int, size: Int) {
-  require 0 <= start, 0 <= size, start + size <= min(a.size, b.size), a[..start] == b[..start]
-  require every at in 0..start { a[at] != items_mark }
-  claim clash_at(a[..start + size], a, b) == clash_at(a[start..][..size], a[start..], b[start..])
-
-  prove is_single_place(a, start + size) == is_single_place(a[start..], size)
-  prove is_single_place(b, start + size) == is_single_place(b[start..], size)
-  prove a[..start + size] == a[..start] + a[start..][..size]
-  prove b[..start + size] == b[..start] + b[start..][..size]
-  prove (a[..start + size] == b[..start + size]) == (a[start..][..size] == b[start..][..size])
-}
-
-proof fn other_names_agree(a: [u8], b: [u8]) {
-  require a.first() == member_mark, b.first() == member_mark
-  require a[..step_size(a)] != b[..step_size(b)]
-  claim agree(a, b)
-
-  prove every size in 0..=a.size { not clash_at(a[..size], a, b) } by {
-    if clash_at(a[..size], a, b) {
-      prove step_size(a) <= size and step_size(b) <= size
-      prove every at in 0..size { a[at] == b[at] }
-      prove step_size(a) == step_size(b)
-    }
-  }
-}
-
 proof fn fit_when_they_agree(a: [u8], b: [u8], is_same: Bool) {
   require is_single_place(a, 0), is_single_place(b, 0)
   claim fit(a, b, is_same) == (agree(a, b) and (is_same or a != b or a.has(items_mark)))
   decreases a.size
 
-  if a.get(0) != b.get(0) {
-    prove clash_at(a[..0], a, b)
-  } else if a.is_empty() or a[0] == items_mark {
-    prove agree(a, b)
-  } else if a[..step_size(a)] != b[..step_size(b)] {
-    other_names_agree(a, b)
-  } else {
+  if a.get(0) != b.get(0) {} else if a.is_empty() or a[0] == items_mark {} else if a[..step_size(a)]
+      != b[..step_size(b)] {} else {
     size = step_size(a)
-    agree_after_start(a, b, size)
     fit_when_they_agree(a[size..], b[size..], is_same)
-    prove a == a[..size] + a[size..] and b == b[..size] + b[size..]
-    prove a.has(items_mark) == a[size..].has(items_mark)
   }
 }
 
@@ -170,8 +105,6 @@ proof fn paths_fit_when_they_agree(a: Path, b: Path, is_same: Bool) {
     == (agree(a.bytes, b.bytes) and (is_same or a != b or a.goes_through_list()))
 
   fit_when_they_agree(steps_of(a), steps_of(b), is_same)
-  agree_after_start(steps_of(a), steps_of(b), 1)
-  prove steps_of(a)[1..] == a.bytes and steps_of(b)[1..] == b.bytes
 }
 
 proof fn found_together(record: Node, a: Path, b: Path) {
@@ -199,9 +132,6 @@ proof fn matched_is_consistent(filter: Filter, record: Node) {
 
   prove every condition in filter.conditions { is_satisfiable(filter, condition.path) } by {
     found_together(record, condition.path, condition.path)
-    prove every value: Value {
-      if record.has(condition.path, value) { is_harmless(filter, condition.path, value) }
-    }
   }
 }
 
@@ -236,19 +166,12 @@ proof fn draft_can_be_finished(filter: Filter, draft: Node, count: Int) {
   claim any record: Node { record.matches(filter) }
   decreases filter.conditions.size - count
 
-  if count == filter.conditions.size {
-    prove draft.matches(filter)
-    return
-  }
+  if count == filter.conditions.size { return }
 
   next = filter.conditions[count]
   if has_value_for(draft, next) {
     draft_can_be_finished(filter, draft, count + 1)
     return
-  }
-
-  prove any value: Value {
-    next.test.accepts(value) and is_harmless(filter, next.path, value)
   }
 
   prove every value: Value {
@@ -273,7 +196,6 @@ proof fn adding_to_draft(filter: Filter, draft: Node, count: Int, added: Value) 
   claim is_draft(filter, record, count + 1)
 
   added_is_reached(draft, steps_of(next.path), added)
-  prove has_value_for(record, next)
   prove every other in filter.conditions {
     every value: Value {
       if draft.has(other.path, value) { record.has(other.path, value) }
@@ -289,7 +211,5 @@ proof fn adding_to_draft(filter: Filter, draft: Node, count: Int, added: Value) 
     }
   } by {
     nothing_else_is_added(draft, steps_of(next.path), added, steps_of(other.path), value)
-    prove steps_of(next.path)[1..] == next.path.bytes
-      and steps_of(other.path)[1..] == other.path.bytes
   }
 }

@@ -4,8 +4,6 @@ part of summary
 pub proof fn distinct_are_all(summary: Summary) {
   claim every value in summary.values {
     any at in 0..summary.distinct_count() { summary.distinct_at(at) == value }
-  } by {
-    prove summary.distinct_at((summary.others.position(value) else -1) + 1) == value
   }
 }
 
@@ -14,10 +12,8 @@ pub proof fn same_values_count_alike(a: [Value], b: [Value]) {
   claim count_distinct(a) == count_distinct(b)
   decreases a.size
 
-  if b.size > 0 { prove a.has(b[0]) }
   gone = a.last() else return
   count_without(a, gone)
-  count_without(b, gone)
   same_values_count_alike(without(a, gone), without(b, gone))
 }
 
