@@ -281,7 +281,7 @@ pub fn Broker.publish(edit self, event: Event) -> Receipt {
 }
 
 // What publishing an event has to do to a client's outbox. It's written without the index's help,
-// by checking each of the client's filters.
+// by checking each of the client's filters against the event's fields.
 spec fn is_served(
   index: Index,
   client: ClientId,

@@ -132,7 +132,10 @@ fn can_pass(tests: [Test]) -> Bool {
   proved require tests.size > 0
   claim result == any value: Value { passes(tests, value) }
 
-  for test in tests {
+  for at, test in tests {
+    // No candidate of an earlier test passes.
+    invariant every i in 0..at { is_ruled_out(tests, tests[i]) }
+
     for value in candidates(test) {
       if tests.all(other => other.accepts(value)) { return true }
     }

@@ -71,7 +71,7 @@ proof fn what_fits_is_kept(node: Node, a: [u8], added: Value, b: [u8], value: Va
 
   if a.is_empty() or b.is_empty() { return }
   size = step_size(a)
-  if a[0] == items_mark {} else if a[..size] == b[..step_size(b)] {
+  if a[0] != items_mark and a[..size] == b[..step_size(b)] {
     what_fits_is_kept(member_of(node, a[..size]), a[size..], added, b[step_size(b)..], value)
   }
 }
@@ -93,8 +93,8 @@ proof fn fit_when_they_agree(a: [u8], b: [u8], is_same: Bool) {
   claim fit(a, b, is_same) == (agree(a, b) and (is_same or a != b or a.has(items_mark)))
   decreases a.size
 
-  if a.get(0) != b.get(0) {} else if a.is_empty() or a[0] == items_mark {} else if a[..step_size(a)]
-      != b[..step_size(b)] {} else {
+  if a.get(0) != b.get(0) or a.is_empty() or a[0] == items_mark { return }
+  if a[..step_size(a)] == b[..step_size(b)] {
     size = step_size(a)
     fit_when_they_agree(a[size..], b[size..], is_same)
   }

@@ -13,7 +13,10 @@ pub proof fn same_values_count_alike(a: [Value], b: [Value]) {
   decreases a.size
 
   gone = a.last() else return
+
+  // Taking a value out of both lists lowers both counts by one.
   count_without(a, gone)
+  count_without(b, gone)
   same_values_count_alike(without(a, gone), without(b, gone))
 }
 
