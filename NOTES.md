@@ -8,7 +8,8 @@ None.
    turn. I get it once, and in the order that it was published. Several items that satisfy one
    condition never make up for another that fails, and the order or repetition of items changes
    neither the match nor the count of comparisons.
-2. A path with no values never satisfies my comparison, not even `!=`.
+2. A path with no values never satisfies my comparison, not even `!=`. `PATH is missing` isn't a
+   comparison, and holds for just those records that have no value at that path.
 3. Text is never compared as a number, and no number is rounded before it's compared. A value of
    another type satisfies no comparison, not even `!=`.
 4. When I replace a filter, each event meets either the old one or the new one, never both and never
@@ -30,6 +31,9 @@ None.
 - A record is passed on without its white space. Its numbers and the order of its fields are kept.
 - `!=` needs every value to be of its own type, so `a != 1 and a != "x"` is a contradiction, and so
   is `a[] != 1 and a[] != "x"`. `a in (1, "x")` isn't.
+- `is missing` only contradicts a comparison on the very same path, as in `a is missing and a != 1`.
+  It asks for no shape, so `a is missing and a.b = 1` and `a = 1 and a[] is missing` are accepted.
+- A filter can have nothing but `is missing`, and then matches `{}`.
 - A path's 256 bytes of names are counted after JSON's escapes, and without quotes, dots or `[]`.
 - An operator needs no space after `[]`, just as after a quoted name, so `a[]in (1)` is accepted.
 - Only numbers that a record can hold count, so a range with no 34-digit number in it is a contradiction.
