@@ -3,23 +3,22 @@ import ./field_index {
   Comparison, FieldIndex, comparisons_are_in_use, may_share_user, tests_needed,
 }
 import ./filter { Condition, Filter }
+import ./outer_names { OuterNames }
 import ./path { Path }
 import ./peak { Peak }
 import ./tally { ConditionId, Tally }
 import ./value { Fields, Value }
 
-// Roughly the bytes that an entry takes in the table of fields, and in that of outer names.
+// Roughly the bytes that an entry takes in the table of fields.
 const field_size = 384
-const outer_name_size = 64
 
 pub type Postings {
   fields: Map<Path, FieldIndex> = Map(),
-  outer_names: Map<List<u8>, Size> = Map(),  // How many of those paths go inside each of these.
+  outer_names: OuterNames = OuterNames.new(),
   peak: Peak = Peak.new(),
-  outer_peak: Peak = Peak.new(),
 }
   claim every name: List<u8> {
-    (@outer_names.get(name) else 0) == @fields.keys().count(path => path.outer_name() == name)
+    @outer_names.count_of(name) == @fields.keys().count(path => path.outer_name() == name)
   }
 
 pub spec fn Postings.lists(self, path: Path, comparison: Comparison, user: ConditionId) -> Bool {
@@ -87,7 +86,7 @@ pub fn Postings.growth_for(self, filter: Filter) -> Int {
     bytes = bytes.saturating_add(field.growth_of_users(condition.test))
   }
 
-  bytes.saturating_add(@outer_names.size * outer_name_size)
+  bytes.saturating_add(@outer_names.growth())
 }
 
 pub fn Postings.add_filter(edit self, slot: Size, filter: Filter) {
@@ -157,10 +156,7 @@ fn Postings.add_condition(edit self, condition: Condition, id: ConditionId) {
     }
   }
 
-  if condition.path.outer_name() is some(name) and not @fields.has(condition.path) {
-    @outer_names.get_or_insert(name, 0) += 1
-  }
-
+  if not @fields.has(condition.path) { @outer_names.add(condition.path) }
   @fields.get_or_insert(condition.path, FieldIndex.new()).add_test(condition.test, id)
 }
 
@@ -182,11 +178,7 @@ fn Postings.remove_condition(edit self, condition: Condition, id: ConditionId) {
   if not field.is_empty() { return }
   @fields.swap_remove(condition.path)
   if @peak.is_time_to_shrink(@fields.size) { @fields.shrink_to_fit() }
-
-  name = condition.path.outer_name() else return
-  @outer_names[name] -= 1
-  if @outer_names[name] == 0 { @outer_names.swap_remove(name) }
-  if @outer_peak.is_time_to_shrink(@outer_names.size) { @outer_names.shrink_to_fit() }
+  @outer_names.remove(condition.path)
 }
 
 // Counts every condition that the record satisfies. Returns how many comparisons that took.
