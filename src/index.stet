@@ -33,9 +33,9 @@ pub type Index {
   claim every slot: Size {
     @slots.needed_at(slot)
       == if @filter_slots.position(slot) is some(at) {
-        @filters.value_at(at).conditions.size
+        some(Int(@filters.value_at(at).conditions.size))
       } else {
-        0
+        none
       }
   }
   // The postings have the comparisons of the filters that are here now, and no others.

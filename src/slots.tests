@@ -1,4 +1,4 @@
-// An odd step releases a slot, and an even one takes one.
+// An odd step releases a slot, and an even one takes one, for up to two conditions.
 type Steps = List<u8> where it.size <= 200
 
 test "the lowest free slot is used, and none is kept past the last" (steps: Steps) {
@@ -9,7 +9,7 @@ test "the lowest free slot is used, and none is kept past the last" (steps: Step
     } else {
       var lowest = 0
       while used.has(lowest) { lowest += 1 }
-      expect slots.occupy(1) == lowest
+      expect slots.occupy(step % 3) == lowest
       used.push(lowest)
     }
 

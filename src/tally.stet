@@ -26,7 +26,8 @@ pub spec fn Tally.awaits(self, id: ConditionId) -> Bool {
   id.slot < @needed.size and id.position < @needed[id.slot] and not @has_counted(id)
 }
 
-// `needed` has the number of conditions in each slot's filter, or 0 if the slot is free.
+// `needed` has the number of conditions in each slot's filter. A slot that needs 0 is never
+// matched.
 pub fn Tally.new(needed: [u16]) -> Tally {
   claim result.needed == needed
   claim every id: ConditionId { not result.has_counted(id) }
@@ -68,7 +69,7 @@ pub fn Tally.count_one(edit self, id: ConditionId) {
   if @remaining[id.slot] == 0 { @matched.push(id.slot) }
 }
 
-// A slot that's in use is matched exactly when all of its conditions have been counted.
+// A slot that has conditions is matched exactly when all of its conditions have been counted.
 pub proof fn matched_when_all_counted(tally: Tally, slot: Size) {
   require slot < tally.needed.size, tally.needed[slot] > 0
   claim tally.matched.has(slot)

@@ -32,7 +32,7 @@ proof fn matched_when_it_matches(index: Index, record: Fields, tally: Tally, slo
   require every id: ConditionId { tally.has_counted(id) == index.holds(record, id) }
   claim tally.matched.has(slot) == index.is_match(record, slot)
 
-  if index.slots.needed_at(slot) > 0 { matched_when_all_counted(tally, slot) }
+  if (tally.needed.get(slot) else 0) > 0 { matched_when_all_counted(tally, slot) }
 }
 
 proof fn listed_when_made(index: Index, path: Path, comparison: Comparison) {
