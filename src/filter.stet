@@ -3,7 +3,7 @@ import ./number { Rank }
 import ./path { Path }
 import ./value { Fields, Value }
 
-// The most values that one filter may compare fields with.
+// The most values that one filter may compare fields with. Each `is missing` counts as one.
 pub const max_values = 1000
 
 // What a filter asks of a value. Only numbers have an order.
@@ -17,8 +17,10 @@ pub type Test =
 
 pub data Condition { path: Path, test: Test }
 
-// A record has to satisfy all of the conditions.
-pub data Filter { conditions: List<Condition> } where 1 <= conditions.size <= max_values
+// A record has to satisfy all of the conditions, and have no value at any path in `missing`. An
+// `is missing` has no value to test, so only its path is kept.
+pub data Filter { conditions: List<Condition>, missing: List<Path> = [] }
+  where 1 <= conditions.size + missing.size <= max_values
 
 pub fn Test.accepts(self, value: Value) -> Bool {
   // A value only passes by being compared with one of its own type. So text is never a number.
@@ -65,5 +67,11 @@ pub fn Filter.matches(self, fields: Fields) -> Bool {
     every condition in @conditions { fields.has(condition.path) }
   }
 
+  // One value is enough to fail an `is missing`, and nothing else fails it.
+  claim result
+    == ((every condition in @conditions { condition.holds(fields) })
+      and every path, _ in fields { not @missing.has(path) })
+
   @conditions.all(condition => condition.holds(fields))
+    and @missing.all(path => not fields.has(path))
 }

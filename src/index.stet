@@ -2,20 +2,22 @@
 //
 // Every filter is broken into simple comparisons, which are indexed by path. A record's values
 // find the comparisons that they satisfy, and each of those counts toward the filters that use it.
-// A filter matches when all of its conditions have been counted.
+// A filter matches when all of its conditions have been counted, unless the record has a value at a
+// path that it needs to be missing.
+import ./absences { Absences }
 import ./field_index { Comparison, parts_stand_for_test, tests_needed }
 import ./filter { Filter }
 import ./path { Path }
 import ./peak { Peak }
 import ./postings { Postings, comparisons_are_listed, has_part }
-import ./slots { Slots }
+import ./slots { SlotSet, Slots }
 import ./tally { ConditionId, Tally, matched_when_all_counted }
 import ./value { Fields }
 
 part proofs/index
 
 // Roughly the bytes that an entry takes in the tables of filters and slots.
-const slot_size = 104
+const slot_size = 128
 
 pub type ClientId = Size
 
@@ -27,6 +29,8 @@ pub type Index {
   filter_slots: Set<Size> = Set(),  // Each filter's slot, in the same order as `filters`.
   slots: Slots = Slots.new(),
   postings: Postings = Postings.new(),
+  absences: Absences = Absences.new(),
+  only_missing: SlotSet = SlotSet.new(),  // The filters that have no conditions to count.
   peak: Peak = Peak.new(),
 }
   claim @filter_slots.size == @filters.size
@@ -47,6 +51,15 @@ pub type Index {
             and has_part(@filters.value_at(at), user.position, path, comparison))
       }
     }
+  }
+  claim every path: Path {
+    every slot: Size {
+      @absences.lists(path, slot)
+        == (@filter_slots.position(slot) is some(at) and @filters.value_at(at).missing.has(path))
+    }
+  }
+  claim every slot: Size {
+    @only_missing.slots.has(slot) == (@slots.needed_at(slot) == 0)
   }
 
 // The comparisons that are kept for a path.
@@ -78,6 +91,10 @@ pub spec fn Index.tests_for(self, record: Fields) -> Int {
   record.entry_list().sum(field => tests_needed(@comparisons_on(field.key), field.value))
 }
 
+spec fn Index.has_path(self, path: Path) -> Bool {
+  @postings.has_path(path) or @absences.has_path(path)
+}
+
 spec fn Index.slot_of(self, id: FilterId) -> Size? {
   @filter_slots.key_at(try @filters.position(id))
 }
@@ -95,33 +112,46 @@ pub fn Index.new() -> Index {
   Index {}
 }
 
-// Returns the index's own copy of this path, if a filter has a condition on it.
+// Returns the index's own copy of this path, if a filter compares it or needs it to be missing.
 pub fn Index.find_path(self, path: Path) -> read Path? {
   from self
   claim if result is some(found) { found == path }
-  claim (result is not none) == @postings.has_path(path)
+  claim (result is not none) == @has_path(path)
   claim every comparison: Comparison {
     if @makes(path, comparison) { result is not none }
   } by {
     listed_when_made(self, path, comparison)
   }
 
-  @postings.find_path(path)
+  // A path that wasn't read would pass for missing.
+  claim every _, filter in @filters {
+    if filter.missing.has(path) { result is not none }
+  }
+
+  @postings.find_path(path) else @absences.find_path(path)
 }
 
 // True if a filter's path goes inside the record's field of this name.
 pub fn Index.looks_inside(self, name: [u8]) -> Bool {
   claim every path: Path {
-    if @postings.has_path(path) and path.outer_name() == name { result }
+    if @has_path(path) and path.outer_name() == name { result }
   }
 
-  @postings.looks_inside(name)
+  @postings.looks_inside(name) or @absences.looks_inside(name)
 }
 
 // The most memory that putting this filter could take, besides its own. A table that's full
 // doubles, and one filter can do that to every table that it's added to.
 pub fn Index.growth_for(self, filter: Filter) -> Int {
-  @postings.growth_for(filter).saturating_add(@filters.size * slot_size)
+  bytes = if filter.conditions.is_empty() {
+    @only_missing.growth()
+  } else {
+    @postings.growth_for(filter)
+  }
+
+  bytes
+    .saturating_add(@absences.growth_for(filter.missing))
+    .saturating_add(Int(@filters.size).saturating_mul(slot_size))
 }
 
 // Adds a filter, in place of any that has the same id.
@@ -136,6 +166,8 @@ pub fn Index.put(edit self, id: FilterId, take filter: Filter) {
   @remove(id)
   slot = @slots.occupy(u16(filter.conditions.size))
   @postings.add_filter(slot, filter)
+  @absences.add_filter(slot, filter.missing)
+  if filter.conditions.is_empty() { @only_missing.add(slot) }
   @filter_slots.put(slot)
   @filters.put(id, filter)
 }
@@ -151,6 +183,8 @@ pub fn Index.remove(edit self, id: FilterId) {
   at = @filters.position(id) else return
   slot = @filter_slots.key_at(at)
   @postings.remove_filter(slot, @filters.value_at(at))
+  @absences.remove_filter(slot, @filters.value_at(at).missing)
+  @only_missing.remove(slot)
   @slots.release(slot)
   @filters.swap_remove(id)
   @filter_slots.swap_remove(slot)
@@ -177,13 +211,17 @@ pub fn Index.find(self, record: Fields) -> Found {
 
   var tally = Tally.new(@slots.needed)
   comparisons = @postings.count_satisfied(record, edit tally)
-  prove every slot: Size { tally.matched.has(slot) == @is_match(record, slot) } by {
-    matched_when_it_matches(self, record, tally, slot)
+  spec counted = tally
+  var matched = tally.into_matched()
+  matched.append(@only_missing.slots.keys())
+  @absences.rule_out(record, edit matched)
+  prove every slot: Size { matched.has(slot) == @is_match(record, slot) } by {
+    matched_when_it_matches(self, record, counted, slot)
   }
 
-  matches = tally.matched.map(slot => @owner_of(slot))
+  matches = matched.map(slot => @owner_of(slot))
   prove every at in 0..@filters.size {
-    if tally.matched.has(@filter_slots.key_at(at)) { matches.has(@filters.key_at(at)) }
+    if matched.has(@filter_slots.key_at(at)) { matches.has(@filters.key_at(at)) }
   }
 
   Found { matches, comparisons }

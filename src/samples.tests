@@ -20,7 +20,7 @@ pub type SmallTest =
   | below(SmallRank)
   | at_most(SmallRank)
 
-pub data SmallCondition { field: FieldName, test: SmallTest }
+pub data SmallCondition { field: FieldName, test: SmallTest? }  // None is `is missing`.
 pub data SmallFilter { first: SmallCondition, rest: [SmallCondition?; 3] }
 pub data SmallValues { first: SmallValue, rest: [SmallValue?; 3] }
 pub data SmallRecord { a: SmallValue?, b: SmallValues?, c: SmallValues? }
@@ -51,7 +51,11 @@ pub fn SmallTest.real(self) -> Test {
 pub fn SmallFilter.real(self) -> Filter {
   small = [@first] + @rest.filter_map(condition => condition)
   Filter {
-    conditions: small.map(it => Condition { path: paths[Int(it.field)], test: it.test.real() }),
+    conditions: small.filter_map(it => some(Condition {
+      path: paths[Int(it.field)],
+      test: (try it.test).real(),
+    })),
+    missing: small.filter(it => it.test is none).map(it => paths[Int(it.field)]),
   }
 }
 

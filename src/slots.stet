@@ -5,6 +5,9 @@ import ./peak { Peak }
 // No filter has this many conditions.
 const free = u16.max_value()
 
+// Roughly the bytes that an entry takes in a SlotSet.
+const entry_size = 24
+
 pub type Slots {
   pub readonly needed: List<u16> = [],  // By slot, the number of conditions, or `free`.
   first_free: Size = 0,                 // No slot below this is free.
@@ -51,4 +54,19 @@ pub fn Slots.release(edit self, slot: Size) {
     _ = @needed.pop()
     if @peak.is_time_to_shrink(@needed.size) { @needed.shrink_to_fit() }
   }
+}
+
+// Some filters' slots. It gives its memory back as they go.
+pub type SlotSet { pub readonly slots: Set<Size> = Set(), peak: Peak = Peak.new() }
+
+pub fn SlotSet.new() -> SlotSet { SlotSet {} }
+
+// The most that the set could grow by at once.
+pub fn SlotSet.growth(self) -> Int { @slots.size * entry_size }
+
+pub fn SlotSet.add(edit self, slot: Size) { @slots.put(slot) }
+
+pub fn SlotSet.remove(edit self, slot: Size) {
+  @slots.swap_remove(slot)
+  if @peak.is_time_to_shrink(@slots.size) { @slots.shrink_to_fit() }
 }

@@ -39,6 +39,8 @@ pub fn Tally.new(needed: [u16]) -> Tally {
   }
 }
 
+pub fn Tally.into_matched(take self) -> List<Size> { take @matched }
+
 // Counts these conditions as satisfied.
 pub fn Tally.count(edit self, conditions: Set<ConditionId>) {
   proved require every id in conditions { @awaits(id) }

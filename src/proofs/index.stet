@@ -30,7 +30,9 @@ proof fn hit_when_it_holds(index: Index, record: Fields, id: ConditionId) {
 proof fn matched_when_it_matches(index: Index, record: Fields, tally: Tally, slot: Size) {
   require tally.needed == index.slots.needed
   require every id: ConditionId { tally.has_counted(id) == index.holds(record, id) }
-  claim tally.matched.has(slot) == index.is_match(record, slot)
+  claim index.is_match(record, slot)
+    == ((tally.matched.has(slot) or index.only_missing.slots.has(slot))
+      and not index.absences.rules_out(record, slot))
 
   if (tally.needed.get(slot) else 0) > 0 { matched_when_all_counted(tally, slot) }
 }
