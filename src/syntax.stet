@@ -11,10 +11,16 @@ const word_bytes = ascii_set_where(c => c is 'a'..='z' | 'A'..='Z' | '0'..='9' |
 const literal_bytes = ascii_set_where(c => word_bytes.has(c) or c is '+' | '-' | '.')
 const string_stops = ascii_set("\"\\")
 
-type Parser { scanner: Scanner, conditions: List<Condition> = [], value_count: Size = 0 }
-  claim @conditions.size <= @value_count <= max_values
+type Parser {
+  scanner: Scanner,
+  conditions: List<Condition> = [],
+  missing: List<Path> = [],
+  value_count: Size = 0,
+}
+  claim @conditions.size + @missing.size <= @value_count <= max_values
 
-// `value_count` is the number of values as written, so it includes any that a list repeats.
+// `value_count` is the number of values as written, so it includes any that a list repeats. It also
+// has one for each `is missing`.
 pub data Parsed { filter: Filter, value_count: Size }
 
 pub fn parse(source: Str) -> Parsed fails Refusal {
@@ -23,11 +29,14 @@ pub fn parse(source: Str) -> Parsed fails Refusal {
     fail Refusal { code: :bad_filter, detail: "at column {e.column}, {e.message}" }
   }
 
-  Parsed { value_count: parser.value_count, filter: Filter { conditions: take parser.conditions } }
+  Parsed {
+    value_count: parser.value_count,
+    filter: Filter { conditions: take parser.conditions, missing: take parser.missing },
+  }
 }
 
 fn Parser.read_conditions(edit self) fails ParseError {
-  claim if succeeds { @conditions.size >= 1 }
+  claim if succeeds { @conditions.size + @missing.size >= 1 }
 
   @read_condition()
   while @eat_keyword("and") { @read_condition() }
@@ -35,10 +44,14 @@ fn Parser.read_conditions(edit self) fails ParseError {
 }
 
 fn Parser.read_condition(edit self) fails ParseError {
-  claim if succeeds { @conditions.size >= 1 }
+  claim if succeeds { @conditions.size + @missing.size >= 1 }
 
   path = @read_path()
-  if @eat_keyword("not") {
+  if @eat_keyword("is") {
+    if not @eat_keyword("missing") { fail @scanner.error("expected `missing`") }
+    @count_value()
+    @missing.push(path)
+  } else if @eat_keyword("not") {
     if not @eat_keyword("in") { fail @scanner.error("expected `in`") }
     for value in @read_list() {
       @conditions.push(Condition { path, test: :not_equal(value) })
@@ -124,8 +137,7 @@ fn Parser.read_value(edit self) -> Value fails ParseError {
 
   first = @scanner.skip_to_token()
   start = @scanner.offset()
-  if @value_count >= max_values { fail @scanner.error("a filter can have {max_values} values") }
-  @value_count += 1
+  @count_value()
 
   match first {
     some('"') => :text(@read_string())
@@ -137,6 +149,11 @@ fn Parser.read_value(edit self) -> Value fails ParseError {
     _ if @eat_keyword("false") => :boolean(false)
     else => fail @scanner.error("expected a number, a text in double quotes, true or false")
   }
+}
+
+fn Parser.count_value(edit self) fails ParseError {
+  if @value_count >= max_values { fail @scanner.error("a filter can have {max_values} values") }
+  @value_count += 1
 }
 
 // Reads a JSON string, from its opening quote.

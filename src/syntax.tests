@@ -163,3 +163,30 @@ test "a path is quoted in a way that reads back the same" {
   expect path.quoted() == `"items"[][]."a.\"b[]\n".""[]."0"`
   expect parse("{path.quoted()} = 1").filter.conditions[0].path == path
 }
+
+test "`is missing` is two words, spaced as `not in` is" {
+  source = each(
+    "a[] is missing",
+    "a[]is missing",
+    "a[] \t is \t missing ",
+    `"b"is missing and a[]is missing`,
+  )
+  expect matches(source, `{"a":1}`) and not matches(source, `{"a":[1]}`)
+  expect error_in(each("a is null", "a is not missing", `a is "missing"`, "a is missingand b = 1"))
+    == "at column 6, expected `missing`"
+  expect error_in(each("a IS missing", "ais missing", "is missing", "a = missing")) != "accepted"
+}
+
+test "each `is missing` that's written counts as a value" {
+  most = List.filled(1000, "a is missing").join(" and ")
+  expect parse(most).value_count == 1000
+  expect error_in("{most} and {each("a is missing", "b = 1")}")
+    .ends_with("a filter can have 1000 values")
+}
+
+test "a value at the end of the longest path isn't missing" {
+  name = "x".repeat(16)
+  source = "{List.filled(16, name).join(".")} is missing"
+  leaf = each("0", "null")
+  expect matches(source, "{"\{\"{name}\":".repeat(16)}{leaf}{"}".repeat(16)}") == (leaf == "null")
+}
