@@ -33,7 +33,9 @@ pub fn check(take filter: Filter) -> ConsistentFilter fails Refusal {
 // have to be two things.
 fn find(filter: Filter) -> Path? {
   claim if result is some(path) {
-    not is_satisfiable(filter, path) or has_clash_at(filter, path.bytes)
+    has_clash_at(filter, path.bytes)
+      or (not is_satisfiable(filter, path)
+        and any condition in filter.conditions { condition.path == path })
   }
 
   claim (result is none) == is_consistent(filter)
@@ -54,6 +56,7 @@ fn can_satisfy(filter: Filter, path: Path) -> Bool {
   proved require any condition in filter.conditions { condition.path == path }
   claim result == is_satisfiable(filter, path)
 
+  if filter.missing.has(path) { return false }
   tests = tests_on(filter, path)
   if path.goes_through_list() { can_pass_apart(tests) } else { can_pass(tests) }
 }
@@ -63,7 +66,10 @@ pub spec fn is_consistent(filter: Filter) -> Bool {
     and every condition in filter.conditions { is_satisfiable(filter, condition.path) }
 }
 
+// This is for a path that has a condition, and so needs a value. An `is missing` on any other path
+// is met by leaving that value out, whatever shape the record has.
 pub spec fn is_satisfiable(filter: Filter, path: Path) -> Bool {
+  if filter.missing.has(path) { return false }
   if not path.goes_through_list() {
     return any value: Value { satisfies(filter, path, value) }
   }

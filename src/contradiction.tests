@@ -100,3 +100,17 @@ test "places that differ, or are inside a list, can be different things" {
   )
   expect contradicted(source) is none
 }
+
+test "a path can't be both missing and compared" {
+  path = each(`"a"`, `"a"."b"`, `"a"[]`, `"a"[]."b"`)
+  comparison = each("= 1", "!= 1", "> 1", "<= 1", "in (1, 2)", "not in (1, 2)")
+  expect contradicted("z is missing and {path} is missing and {path} {comparison}") == path
+  expect contradicted("{path} {comparison} and z = 1 and {path} is missing") == path
+}
+
+test "`is missing` asks for no shape, so it clashes with no other path" {
+  paths = ["a", "a.b", "a.b.c", "a[]", "a[].b", "a[][]"]
+  (one, other) = (each(paths), each(paths))
+  expect contradicted("{one} is missing and {other} is missing") is none
+  expect (contradicted("{one} is missing and {other} = 1") is none) == (one != other)
+}
