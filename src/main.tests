@@ -660,6 +660,33 @@ test "a filter of nothing but `is missing` matches until it's replaced or remove
   })
 }
 
+// Every event matches just one of the two filters.
+test "a filter that becomes `is missing` while events arrive changes between two of them"
+    with scenarios {
+  records = [`{"a":1}`, `{}`]
+  with_server(() => {
+    _ = send("ann", "subscribe f a = 1")
+    replies = simulate(only: [], () => tasks.map_index(5, i => {
+      if i == 2 { return send("ann", "subscribe f a is missing") }
+      send("shop-{i}", "publish {records[i % 2]}")
+    }))
+
+    lines = replies[2] + receive("ann")
+    reply = lines.first_where(line => line.starts_with("ok replaced f ")) else panic("no reply")
+    var expected = List<Text>(), wanted = 0
+    for number in 0..=4 {
+      from = replies.find_where(it => it[0].starts_with("ok published event={number} "))
+      if from is some(i) and i % 2 == wanted { expected.push("event {number} f {records[wanted]}") }
+      if reply.ends_with(" after={number}") {
+        expected.push(reply)
+        wanted = 1
+      }
+    }
+
+    expect lines == expected
+  })
+}
+
 type Action =
   | subscribe(Who, Name, FlatFilter)
   | unsubscribe(Who, Name)

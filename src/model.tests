@@ -19,6 +19,7 @@ pub type Test =
   | at_most(Whole)
   | more(Whole)
   | at_least(Whole)
+  | missing
 
 pub type Step = member(Field) | items
 pub data Condition { path: List<Step>, test: Test }
@@ -75,6 +76,7 @@ fn Test.source(self) -> Text {
     :at_most(bound) => "<= {bound}"
     :more(bound) => "> {bound}"
     :at_least(bound) => ">= {bound}"
+    :missing => "is missing"
   }
 }
 
@@ -129,12 +131,14 @@ fn Test.passes(self, value: Value) -> Bool {
     :at_most(bound) => value is :number(halves) and halves <= 2 * bound
     :more(bound) => value is :number(halves) and halves > 2 * bound
     :at_least(bound) => value is :number(halves) and halves >= 2 * bound
+    :missing => false
   }
 }
 
-fn Test.needs_all(self) -> Bool { self is :unequal(_) | :not_among(_, _) }
+fn Test.needs_all(self) -> Bool { self is :unequal(_) | :not_among(_, _) | :missing }
 
 fn Test.holds(self, values: [Value]) -> Bool {
+  if self is :missing { return values.is_empty() }
   passed = values.count(value => @passes(value))
   passed > 0 and (passed == values.size or not @needs_all())
 }
@@ -186,15 +190,16 @@ pub fn Node.with_leaf(self, path: [Step], leaf: Node) -> Node {
 
 // Of several faults the broker may name any. This is the one that it does name.
 fn Filter.fault(self) -> List<Step> {
-  for it in @conditions {
+  compared = @conditions.filter(it => it.test is not :missing)
+  for it in compared {
     values = @best_values(it.path)
     if not tests_on(@conditions, it.path).all(test => test.holds(values)) { return it.path }
   }
 
-  for at, it in @conditions {
+  for at, it in compared {
     for size in 1..=it.path.size {
       place = it.path[..size]
-      through = @conditions[..at].filter(other => other.path.first_items(size) == place)
+      through = compared[..at].filter(other => other.path.first_items(size) == place)
       if through.any(other => kind_at(other.path, size) != kind_at(it.path, size)) { return place }
       if it.path.get(size) == :items { break }
     }
@@ -220,6 +225,7 @@ fn count_comparisons(tests: [Test], values: [Value]) -> Int {
       :not_among(first, second) => for it in [first, second] { _ = excluded.push_unique(it) }
       :more(_) | :at_least(_) => _ = lower.push_unique(test)
       :less(_) | :at_most(_) => _ = upper.push_unique(test)
+      :missing => {}
     }
   }
 

@@ -39,6 +39,8 @@ fn Sampler.test(edit self) -> Test {
     :at_most(bound),
     :more(bound),
     :at_least(bound),
+    :missing,
+    :missing,
   ])
 }
 
