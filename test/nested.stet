@@ -3,7 +3,7 @@ import net
 import tasks
 import ./harness { Client, connect_many, with_memory }
 import ./room { full, padding }
-import ./shapes { Shape, check_growth, check_recovery }
+import ./shapes { Operator, Shape, check_growth, check_recovery }
 
 fn ask_promptly(edit client: Client, line: Str, reply_start: Str) {
   start = Clock.monotonic()
@@ -66,7 +66,12 @@ fn costly_cases() -> List<Costly> {
     filters: List.filled_by(690, f => joined(15, " and ", i => "{f}{"[]".repeat(i + 1)} = 1")),
   }
 
-  [most_items, most_values, longest_paths, most_paths]
+  most_missing = Costly {
+    record: most_paths.record,
+    filters: most_paths.filters.map(filter => filter.replace("= 1", "is missing")),
+  }
+
+  [most_items, most_values, longest_paths, most_paths, most_missing]
 }
 
 // No record has a `z`, so the subscriber has nothing to read.
@@ -157,8 +162,10 @@ fn main() {
 
   check_heaviest_filters()
   for width in [1, 100] {
-    shape = Shape { operator: :equal, difference: :field, width, depth: 15 }
-    check_growth(shape, "32M", 32)
-    check_recovery(shape)
+    for operator in [Operator.equal, :missing] {
+      shape = Shape { operator, difference: :field, width, depth: 15 }
+      check_growth(shape, "32M", 32)
+      check_recovery(shape)
+    }
   }
 }

@@ -3,7 +3,7 @@ import net
 import ./harness { Client, with_memory }
 import ./room { check_room, full, measure_room }
 
-pub type Operator = equal | unequal | above | below | among | not_among
+pub type Operator = equal | unequal | above | below | among | not_among | missing
 
 // What sets a filter's comparisons apart from those of the other filters.
 pub type Difference = nothing | value | field
@@ -11,9 +11,10 @@ pub type Difference = nothing | value | field
 // Each filter makes `width` comparisons, on values that are inside `depth` lists.
 pub data Shape { operator: Operator, difference: Difference, width: Int, depth: Size = 0 }
 
-// A list of one value would be the same as `=` or `!=`.
+// A list of one value would be the same as `=` or `!=`, and `is missing` has no value to differ in.
 pub fn all_shapes() -> List<Shape> {
   Operator.all.flat_map(operator => Difference.all.flat_map(difference => {
+    if operator is :missing and difference is :value { return List<Shape>() }
     widths: List<Int> = if operator is :among | :not_among { [100] } else { [1, 100] }
     widths.map(width => Shape { operator, difference, width })
   }))
@@ -30,6 +31,7 @@ fn Shape.filter(self, number: Int) -> Text {
     :unequal => @on_many_fields(field, "!= ", values)
     :above => @on_many_fields(field, "> -", values)
     :below => @on_many_fields(field, "< ", values)
+    :missing => List.filled_by(@width, at => "{@path(field + at)} is missing").join(" and ")
     :among => "{@path(field)} in ({values.map(it => "{it}").join(",")})"
     :not_among => "{@path(field)} not in ({values.map(it => "{it}").join(",")})"
   }
@@ -43,6 +45,7 @@ fn Shape.on_many_fields(self, first_field: Int, operator: Str, values: [Int]) ->
 
 // This matches the first filter, and all that it can of the rest.
 fn Shape.record(self) -> Text {
+  if @operator is :missing { return `{"other":1}` }
   members = List.filled_by(@width, at => {
     value = if @operator is :equal | :among { at + 1 } else { 0 }
     "\"a{at}\":{"[".repeat(@depth)}{value}{"]".repeat(@depth)}"
