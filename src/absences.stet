@@ -38,10 +38,13 @@ pub fn Absences.is_empty(self) -> Bool { @users.is_empty() and @outer_names.is_e
 pub fn Absences.find_path(self, path: Path) -> read Path? {
   from self
 
+  if @users.is_empty() { return none }  // This spares hashing each of a record's paths again.
   @users.key_at(try @users.position(path))
 }
 
-pub fn Absences.looks_inside(self, name: [u8]) -> Bool { @outer_names.has(name) }
+pub fn Absences.looks_inside(self, name: [u8]) -> Bool {
+  not @outer_names.is_empty() and @outer_names.has(name)
+}
 
 // The most that adding these paths could grow the tables by.
 pub fn Absences.growth_for(self, paths: [Path]) -> Int {
