@@ -107,8 +107,17 @@ pub fn Absences.rule_out(self, record: Fields, edit candidates: List<Size>) {
   last = candidates.max() else return
   var is_ruled_out = List.filled(last + 1, false)
   for path, _ in record {
+    invariant every slot in 0..=last {
+      is_ruled_out[slot] == any done, _ in record { not _rest.has(done) and @lists(done, slot) }
+    }
+
     users = @users.get(path) else continue
+    spec before = is_ruled_out
     for user in users.slots {
+      invariant every slot in 0..=last {
+        is_ruled_out[slot] == (before[slot] or (users.slots.has(slot) and not _rest.has(slot)))
+      }
+
       if user <= last { is_ruled_out[user] = true }
     }
   }

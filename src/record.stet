@@ -56,6 +56,10 @@ pub spec fn Node.has(self, path: Path, value: Value) -> Bool {
   reaches(self, steps_of(path), value)
 }
 
+pub spec fn Node.lacks(self, path: Path) -> Bool {
+  every value: Value { not @has(path, value) }
+}
+
 pub spec fn Node.meets(self, condition: Condition) -> Bool {
   (any value: Value {
     @has(condition.path, value) and condition.test.accepts(value)
@@ -68,7 +72,8 @@ pub spec fn Node.meets(self, condition: Condition) -> Bool {
 }
 
 pub spec fn Node.matches(self, filter: Filter) -> Bool {
-  every condition in filter.conditions { @meets(condition) }
+  (every condition in filter.conditions { @meets(condition) })
+    and every path in filter.missing { @lacks(path) }
 }
 
 pub proof fn consistent_when_a_record_matches(filter: Filter) {
@@ -92,5 +97,15 @@ pub proof fn fields_stand_for_record(filter: Filter, record: Node, fields: Field
     }
   }
 
+  require every path in filter.missing {
+    every value: Value {
+      record.has(path, value) == (fields.get(path) is some(values) and values.has(value))
+    }
+  }
+
   claim filter.matches(fields) == record.matches(filter)
+
+  prove every path in filter.missing {
+    if fields.get(path) is some(values) { record.has(path, values[0]) }
+  }
 }

@@ -153,6 +153,7 @@ spec fn has_value_for(record: Node, condition: Condition) -> Bool {
 // True if the record has a value for each of the first `count` conditions, and none that does harm.
 spec fn is_draft(filter: Filter, record: Node, count: Int) -> Bool {
   0 <= count <= filter.conditions.size
+    and (every path in filter.missing { record.lacks(path) })
     and (every at in 0..count { has_value_for(record, filter.conditions[at]) })
     and every condition in filter.conditions {
       every value: Value {
@@ -190,7 +191,7 @@ proof fn adding_to_draft(filter: Filter, draft: Node, count: Int, added: Value) 
   spec next = filter.conditions[count]
   spec record = with_value(draft, steps_of(next.path), added)
 
-  require not has_value_for(draft, next)
+  require not has_value_for(draft, next), not filter.missing.has(next.path)
   require next.test.accepts(added), is_harmless(filter, next.path, added)
 
   claim is_draft(filter, record, count + 1)
@@ -211,5 +212,13 @@ proof fn adding_to_draft(filter: Filter, draft: Node, count: Int, added: Value) 
     }
   } by {
     nothing_else_is_added(draft, steps_of(next.path), added, steps_of(other.path), value)
+  }
+
+  prove every path in filter.missing {
+    every value: Value { not record.has(path, value) }
+  } by {
+    if record.has(path, value) {
+      nothing_else_is_added(draft, steps_of(next.path), added, steps_of(path), value)
+    }
   }
 }
