@@ -55,16 +55,29 @@ matches this record:
     {"customer": {"tier": "gold"}, "tags": ["gift", "urgent"], "items": [{"qty": 1}, {"qty": 9}]}
 
 A path's *values* are the numbers, texts and booleans at its end. Nulls, objects and lists there are
-skipped. A path with no values is missing, and satisfies no condition.
+skipped. A path with no values is missing, and satisfies no condition but `is missing`.
 
 | Condition | Holds when |
 |-|-|
 | `a = 1`, `a in (1, 2)` | at least one value is one of those |
 | `a != 1`, `a not in (1, 2)` | every value is of the same type as those, and is none of them |
 | `a < 1`, `a <= 1`, `a > 1`, `a >= 1` | at least one value is a number on that side of the bound, which has to be a number |
+| `a is missing` | there are no values. `0`, `""` and `false` are values, and one in any item of a list is enough to fail it |
 
-Three things may surprise you:
+There's no `is not missing` or `is null`, and a field can still be named `is` or `missing`.
+
+Since `!=` needs a value, it takes two filters to get every order that isn't tagged as a test:
+
+    subscribe clean kind = "order" and tags[] != "test"
+    subscribe bare kind = "order" and tags[] is missing
+
+That assumes that `tags`, if it's there, is a list of texts. Neither filter matches an order with
+`"tags": ["gift", 7]`, and `bare` matches one with `"tags": "test"`.
+
+Four things may surprise you:
 - **An empty list is missing.** `tags[] != "spam"` doesn't match `{"tags": []}`.
+- **An object is missing.** `coupon is missing` also holds for `{"coupon": {"code": "X"}}`, so name
+  something inside it, as in `coupon.code is missing`. Likewise, write `tags[]` for a list.
 - **A nested number beyond the limits is skipped,** where one at the top gets `bad_record`. So
   `n[] > 5` doesn't match `{"n": [1e2000]}`. The number is still passed on as written.
 - **Different items can meet different conditions.** `items[].sku = "A" and items[].qty > 5` matches
@@ -72,7 +85,7 @@ Three things may surprise you:
 
 **A contradiction** is a filter that no record could match. `n[] > 5 and n[] < 1` isn't one, since a
 list can hold both. `n[] = 1 and n[] != 1` is, and so is `a = 1 and a.b = 1`, which needs `a` to be
-both a value and an object.
+both a value and an object. `a is missing` only contradicts a comparison on `a` itself.
 
 **`comparisons`** is how many times the index tested the event's values. On each path that has
 values, that's:
@@ -80,6 +93,8 @@ values, that's:
 - one test for each distinct `!=`, however many values there are;
 - each distinct lower bound against the largest number, and each distinct upper bound against the
   smallest, up to the first that fails on each side.
+
+`is missing` compares no value, so it adds nothing.
 
 **An error** is `error CODE DETAIL`. A refused command changes nothing.
 
@@ -105,16 +120,17 @@ room, starting with the one that holds the most in waiting output and unhandled 
 may wait up to a second for that. A dropped client loses its filters and what was waiting, and its
 connection is reset. What it did receive has no gaps.
 
-A connection's values are counted as written, with repeats and bounds. Within its quota, one
-connection's filters can take roughly 80 MB at worst. So several connections together can still fill
-the broker, and then everyone's `subscribe` gets `full`.
+A filter's values and a connection's are counted as written, with repeats and bounds, and one for
+each `is missing`. Within its quota, one connection's filters can take roughly 80 MB at worst. So
+several connections together can still fill the broker, and then everyone's `subscribe` gets `full`.
 
 ## What's proved, and what's tested
 Proved, for every input:
 - **Matching.** The index finds exactly the filters that checking each in turn would, however
-  filters have been added, replaced and removed. A filter doesn't match if one of its paths is
-  missing, and a value only passes a comparison with a value of its own type. The order and the
-  repetition of a path's values change neither what holds nor the count of comparisons.
+  filters have been added, replaced and removed. A filter doesn't match if a path that it compares
+  is missing, and `is missing` holds exactly when no value was found at its path. A value only passes
+  a comparison with a value of its own type. The order and the repetition of a path's values change
+  neither what holds nor the count of comparisons.
 - **Numbers.** Two numbers compare as exact arithmetic says, however they're spelled. A number is
   accepted exactly when it's spelled as in JSON and fits the limits above without rounding. (A zero
   can have any exponent that fits in 64 bits.)
@@ -165,6 +181,7 @@ Only tested:
   for another's, and that the broker recovers once subscribers catch up or leave, or filters are
   removed. Scripts in test/ and slow/ run the built program with a small `STET_MEMORY`.
 - That the costliest nested records and filters fit when memory is short, and hold nobody up.
+- That an event takes no longer for the `is missing` paths that it lacks.
 - The refusal of a new connection when there's no room for one.
 - The built program, with 20,000 filters against a plain version, and with the largest inputs.
 
