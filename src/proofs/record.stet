@@ -214,6 +214,7 @@ proof fn adding_to_draft(filter: Filter, draft: Node, count: Int, added: Value) 
     nothing_else_is_added(draft, steps_of(next.path), added, steps_of(other.path), value)
   }
 
+  // Only the condition's own path gains a value, so those that have to be missing still are.
   prove every path in filter.missing {
     every value: Value { not record.has(path, value) }
   } by {
