@@ -33,7 +33,7 @@ None.
   is `a[] != 1 and a[] != "x"`. `a in (1, "x")` isn't.
 - `is missing` only contradicts a comparison on the very same path, as in `a is missing and a != 1`.
   It asks for no shape, so `a is missing and a.b = 1` and `a = 1 and a[] is missing` are accepted.
-- A filter can have nothing but `is missing`, and then matches `{}`.
+- A filter needs no comparison. One whose conditions are all `is missing` matches `{}`.
 - A path's 256 bytes of names are counted after JSON's escapes, and without quotes, dots or `[]`.
 - An operator needs no space after `[]`, just as after a quoted name, so `a[]in (1)` is accepted.
 - Only numbers that a record can hold count, so a range with no 34-digit number in it is a contradiction.
