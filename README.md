@@ -131,17 +131,18 @@ Proved, for every input:
   is missing, and `is missing` holds exactly when no value was found at its path. A value only passes
   a comparison with a value of its own type. The order and the repetition of a path's values change
   neither what holds nor the count of comparisons.
-- **Numbers.** Two numbers compare as exact arithmetic says, however they're spelled. A number is
-  accepted exactly when it's spelled as in JSON and fits the limits above without rounding. (A zero
-  can have any exponent that fits in 64 bits.)
+- **Numbers.** Two numbers compare as exact arithmetic says, however they're spelled. The numbers that
+  can be compared are just those that are spelled as in JSON and fit the limits above without
+  rounding. (A zero can have any exponent that fits in 64 bits.) Refusing or skipping the rest is
+  only tested.
 - **Publishing** queues one copy, behind earlier messages, for each client with a filter that
-  matches, and nothing for the others. The copy names each such filter once. A client with no room
-  is marked instead, and nothing more is published to it. No other client is marked, and no mark is
-  ever cleared.
+  matches, and nothing for the others. The copy names each such filter once. A client only misses its
+  copy if its queue is full, and then it gets no later event either. It isn't proved that only a slow
+  client's queue fills, and today a burst of events can fill a fast client's too (see REVIEWS.md).
 - **A publisher's reply** has the event's number, the number of copies that were queued, and the
   count of comparisons that the rule above gives for the filters that are subscribed at the time.
 - **Subscribing** puts the whole filter in place or changes nothing, and never touches another
-  filter. A client's filters go when it leaves. No change moves another filter in the index.
+  filter. A client's filters go when it leaves.
 - **Refusing a filter.** Once a filter has been read, it's refused as a contradiction exactly when no
   record, however long, could match it. The path that's blamed is one that's at fault, and the
   broker never holds such a filter. Any other is accepted exactly when it's within the three limits
@@ -151,18 +152,18 @@ Proved, for every input:
 - **Queued messages** stay in order until they're taken to be sent, or their client leaves or is
   dropped. A client that stays connected loses none. Each one that's taken is handed to its
   connection once, as the line that the protocol gives.
-- **Making room** drops only a client that's recorded as behind, and of those the one that's counted
-  as holding the most, just after a check on memory has failed. Nobody else loses a filter or a
-  message by it. Only a write that its own connection didn't take makes a client behind. A command
-  only gets `full` once nobody is recorded as behind.
+- **Making room** drops only a client that's behind, and of those the one that's counted as holding
+  the most. Nobody else loses a filter or a message by it. A client only counts as behind once its own
+  connection hasn't taken a write, and a command only gets `full` once nobody is behind. It isn't
+  proved that clients are dropped only when memory is short.
 - **Memory.** Nothing is published or subscribed unless the check on memory has just passed.
   Unsubscribing doesn't depend on it.
 - No index, sum or conversion in src/ goes out of range, apart from counters that would have to pass
   2^56.
 
 Apart from numbers, the proofs begin once a line has been read as a command, and a record's values
-have been found at the filters' paths. They end where output is handed to the connection, and don't
-say that output is ever taken.
+have been found at the filters' paths. They end where output is handed to the connection. They don't
+say that every line is carried out and answered, or that what's queued is ever sent.
 
 Checked at run time, by a panic: that a client's id is still in use, that a number's digits are
 digits, that an event's record is an object, and that an outbox's size, all unhandled input and an
@@ -172,8 +173,9 @@ Only tested:
 - Reading commands, filters and records, finding a record's values at each path, counting a filter's
   values, what each operator means, and the wording of errors. For these, generated conversations
   with the whole broker are compared with a plain one, which is in src/model.tests.
-- Waking a subscriber and writing to its socket, how much may wait before it's marked, disconnecting
-  it then, the timeouts, and sending what's still queued when a connection ends.
+- Waking a subscriber and writing to its socket, how much its queue can hold, disconnecting it with
+  `too_slow` once it has missed an event, the timeouts, and sending what's still queued when a
+  connection ends.
 - Publishers that send at once, while a filter is replaced or removed.
 - How much memory a client holds, that dropping those who are behind makes room, that they're reset,
   and that clients that keep up are neither refused nor cut off meanwhile.
