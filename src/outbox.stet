@@ -43,7 +43,12 @@ pub fn Outbox.reply(edit self, take line: Text) {
   @push(:reply(line))
 }
 
-pub spec fn Outbox.has_room(self) -> Bool { @first_missed is none and @backlog < max_backlog }
+// By README.md, a client is only too slow once 16 MiB of lines is waiting for it.
+pub spec fn Outbox.has_room(self) -> Bool {
+  @first_missed is none and size_of_lines(@messages.items()) < 16 * 1024 * 1024
+}
+
+spec fn size_of_lines(messages: [Message]) -> Int { messages.sum(message => line_of(message).size) }
 
 // Returns whether the event was queued. Once one has been missed so are all the rest, so that what
 // the client does receive has no gaps.
