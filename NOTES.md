@@ -21,6 +21,8 @@ None.
 7. My filter is refused as over quota exactly when it would pass one of the three limits, and my old
    filter then stays.
 8. No shape of record or filter exhausts memory or holds up other clients.
+9. I'm only too slow once about 16 MiB of lines is waiting for me, and can then read them all, and
+   where they stop.
 
 ## Other rules that a user would notice
 - Delivery is at most once. Nothing is kept for a client that's away, and numbering starts again at
@@ -45,8 +47,9 @@ None.
 - When memory is short and nobody is behind, everyone's `publish` and `subscribe` are refused until
   some is freed, but `unsubscribe` still works.
 - A client that's dropped to make room is always reset, with no error line.
-- The memory that a client holds is its waiting output, with a shared record counted in full, and
-  its unhandled input. That input counts at its peak, and as at least 64 KiB, until all is handled.
+- The memory that a client holds is its waiting lines, with 64 bytes more for each and a shared
+  record counted in full, and its unhandled input. That input counts at its peak, and as at least
+  64 KiB, until all is handled.
 - If clients that are behind leave no room for any `publish` or `subscribe`, they're dropped without
   waiting for one to arrive, since there might be no room even to read it.
 - Up to 4 MiB of a client's input is read ahead while it's behind, or less if memory is getting short.

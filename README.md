@@ -109,7 +109,7 @@ values, that's:
 | `full` | Memory is short and nobody is behind, or there's no room for a connection | if it isn't a reply |
 | `bad_command` | The line isn't a command | yes |
 | `too_long` | A line can have 64 KiB | yes |
-| `too_slow` | About 16 MiB was waiting for you. You've been sent every event before the one named | yes |
+| `too_slow` | About 16 MiB of lines was waiting for you. You've been sent every event before the one named | yes |
 | `idle` | For a minute, a client with no filters was silent, or a line was left unfinished | yes |
 | `shutting_down` | The broker got SIGTERM | yes |
 
@@ -136,9 +136,9 @@ Proved, for every input:
   rounding. (A zero can have any exponent that fits in 64 bits.) Refusing or skipping the rest is
   only tested.
 - **Publishing** queues one copy, behind earlier messages, for each client with a filter that
-  matches, and nothing for the others. The copy names each such filter once. A client only misses its
-  copy if its queue is full, and then it gets no later event either. It isn't proved that only a slow
-  client's queue fills, and today a burst of events can fill a fast client's too (see REVIEWS.md).
+  matches, and nothing for the others. The copy names each such filter once. A client first misses a
+  copy just when 16 MiB is queued for it, counted as the lines that it would be sent, and then it gets
+  no later event either.
 - **A publisher's reply** has the event's number, the number of copies that were queued, and the
   count of comparisons that the rule above gives for the filters that are subscribed at the time.
 - **Subscribing** puts the whole filter in place or changes nothing, and never touches another
@@ -173,9 +173,8 @@ Only tested:
 - Reading commands, filters and records, finding a record's values at each path, counting a filter's
   values, what each operator means, and the wording of errors. For these, generated conversations
   with the whole broker are compared with a plain one, which is in src/model.tests.
-- Waking a subscriber and writing to its socket, how much its queue can hold, disconnecting it with
-  `too_slow` once it has missed an event, the timeouts, and sending what's still queued when a
-  connection ends.
+- Waking a subscriber and writing to its socket, disconnecting it with `too_slow` once it has missed
+  an event, the timeouts, and sending what's still queued when a connection ends.
 - Publishers that send at once, while a filter is replaced or removed.
 - How much memory a client holds, that dropping those who are behind makes room, that they're reset,
   and that clients that keep up are neither refused nor cut off meanwhile.

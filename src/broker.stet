@@ -5,7 +5,7 @@ import ./command { max_name_size }
 import ./contradiction { ConsistentFilter, is_consistent }
 import ./event { Event }
 import ./index { ClientId, FilterId, Index }
-import ./outbox { Batch, Delivery, Message, Outbox, is_taken, overhead }
+import ./outbox { Batch, Message, Outbox, is_taken, overhead }
 import ./quota { Cost, Quota }
 import ./refusal { Refusal }
 import ./value { Fields }
@@ -49,8 +49,8 @@ type Client {
 
 fn Client.is_behind(self) -> Bool { @stuck_size > 0 }
 
-// The memory that the client would give back by reading. A record that's shared counts in full.
-fn Client.held(self) -> i128 { i128(@outbox.backlog) + @stuck_size + @input_size }
+// The memory that the client would give back by reading.
+fn Client.held(self) -> i128 { @outbox.memory() + @stuck_size + @input_size }
 
 pub type Broker {
   clients: Map<ClientId, Client> = Map(),
@@ -269,7 +269,7 @@ pub fn Broker.publish(edit self, event: Event) -> Receipt {
     }
 
     edit client = @clients.get(id) else not_connected()
-    if client.outbox.offer(Delivery { number: @event_count, names, record }) {
+    if client.outbox.offer(@event_count, names, record) {
       subscribers += 1
       @queued += 1
     }
@@ -531,7 +531,7 @@ fn Broker.heaviest_behind(self) -> ClientId? {
 // client whose output has yet to be tried. That one is about to take it, or else to fall behind.
 fn Broker.is_settling(self) -> Bool {
   most: i128 = if @heaviest_behind() is some(id) { @client(id).held() } else { 0 }
-  not @dropped.is_empty() or @clients.any((_, client) => client.outbox.backlog > most)
+  not @dropped.is_empty() or @clients.any((_, client) => client.outbox.memory() > most)
 }
 
 fn Broker.client(self, id: ClientId) -> read Client { @clients.get(id) else not_connected() }

@@ -4,7 +4,7 @@
 // Output is taken in pieces of about this many bytes.
 const batch_size = 64 << 10
 
-// A client whose messages take this much memory is sent no more events.
+// A client with this many bytes of lines waiting is sent no more events.
 const max_backlog = 16 << 20
 
 // Roughly what a message or a name takes in memory, besides its text.
@@ -13,18 +13,25 @@ pub const overhead = 64
 // A queue that has never been longer than this keeps its memory.
 const short_queue = 256
 
-// One client's copy of an event. `names` are its filters that matched. All copies share the record.
-pub data Delivery { number: Size, names: List<Text>, record: Frozen<Text> }
+// One client's copy of an event. Its names are kept as they'll be sent, since a list of them would
+// take many times the memory of its line.
+pub type Delivery {
+  pub readonly number: Size,
+  pub readonly names: ProofOnly<List<Text>>,  // The client's filters that matched.
+  pub readonly record: Frozen<Text>,          // All copies share this.
+  head: Text,                                 // The line, up to the record.
+}
+  claim @head == "event {@number} {@names.sorted().join(",")} "
 
 pub type Message = reply(Text) | event(Delivery)
 
 pub type Outbox {
   pub readonly messages: Deque<Message> = Deque(),
-  pub readonly backlog: Int = 0,            // The total weight of the messages.
+  pub readonly backlog: Int = 0,            // The bytes in the messages' lines.
   pub readonly first_missed: Size? = none,  // The first event for which there was no room.
   longest: Size = 0,                        // The most messages since the queue was last shrunk.
 }
-  claim @backlog == @messages.items().sum(message => exact_weight(message))
+  claim @backlog == size_of_lines(@messages.items())
 
 // The lines of `count` messages.
 pub data Batch { text: Text, count: Size }
@@ -52,25 +59,33 @@ spec fn size_of_lines(messages: [Message]) -> Int { messages.sum(message => line
 
 // Returns whether the event was queued. Once one has been missed so are all the rest, so that what
 // the client does receive has no gaps.
-pub fn Outbox.offer(edit self, take delivery: Delivery) -> Bool {
+pub fn Outbox.offer(edit self, number: Size, names: [Text], record: Frozen<Text>) -> Bool {
   claim result == (old self).has_room()
   claim if result {
-    @messages.items() == (old @messages).items() + [:event(old delivery)] and @first_missed is none
+    @messages.items().last() is some(:event(delivery))
+      and @messages.items() == (old @messages).items() + [:event(delivery)]
+      and delivery.number == number
+      and delivery.names == names
+      and delivery.record.value == record.value
+      and @first_missed is none
   }
 
   claim if not result {
-    identical(@messages, old @messages)
-      and @first_missed == ((old @first_missed) else (old delivery).number)
+    identical(@messages, old @messages) and @first_missed == ((old @first_missed) else number)
   }
 
-  if @first_missed is none and @backlog >= max_backlog { @first_missed = delivery.number }
+  if @first_missed is none and @backlog >= max_backlog { @first_missed = number }
   if @first_missed is not none { return false }
-  @push(:event(delivery))
+  head = "event {number} {names.sorted().join(",")} "
+  @push(:event(Delivery { number, names: proof_only(names), record, head }))
   true
 }
 
+// Roughly the memory that the messages take. A record that's shared counts in full.
+pub fn Outbox.memory(self) -> i128 { i128(@backlog) + @messages.size * overhead }
+
 fn Outbox.push(edit self, take message: Message) {
-  @backlog = add_weights(@backlog, message.weight())
+  @backlog = @backlog.checked_add(message.line_size()) else panic("an outbox is held in memory")
   @messages.push_back(message)
   @longest = max(@longest, @messages.size)
 }
@@ -98,7 +113,7 @@ pub fn Outbox.take_batch(edit self) -> Batch {
 
   var batch = Batch { text: "", count: 0 }
   while batch.text.size < batch_size and @messages.pop_front() is some(message) {
-    @backlog -= message.weight()
+    @backlog -= message.line_size()
     message.write_line(edit batch.text)
     batch.count += 1
   }
@@ -112,36 +127,20 @@ pub fn Outbox.take_batch(edit self) -> Batch {
   batch
 }
 
-// Claims need a weight whose sums can't overflow.
-spec fn exact_weight(message: Message) -> Int {
-  claim result >= 0
-
-  overhead + match message {
-    :reply(line) => line.size
-    :event(it) => it.record.value.size + it.names.sum(name => overhead + name.size)
-  }
-}
-
-fn Message.weight(self) -> Int {
-  claim result == exact_weight(self)
+fn Message.line_size(self) -> Int {
+  claim result == line_of(self).size
 
   match self {
-    :reply(line) => overhead + line.size
-    :event(it) => {
-      var total = overhead + it.record.value.size
-      for name in it.names { total = add_weights(total, overhead + name.size) }
-      total
-    }
+    :reply(line) => line.size
+    :event(it) => it.head.size + it.record.value.size + 1
   }
 }
-
-fn add_weights(a: Int, b: Int) -> Int { a.checked_add(b) else panic("an outbox is held in memory") }
 
 fn Message.write_line(self, edit text: Text) {
   claim text == old text + line_of(self)
 
   match self {
     :reply(line) => text.add(line)
-    :event(it) => text.add("event {it.number} {it.names.sorted().join(",")} {it.record.value}\n")
+    :event(it) => text.add("{it.head}{it.record.value}\n")
   }
 }

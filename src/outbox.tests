@@ -1,12 +1,12 @@
 const large_record = "x".repeat(1 << 20)
 
-fn large_event(number: Size) -> Delivery {
-  Delivery { number, names: ["f"], record: Frozen.of(copy large_record) }
+fn Outbox.offer_large(edit self, number: Size) -> Bool {
+  @offer(number, ["f"], Frozen.of(copy large_record))
 }
 
 test "messages leave in the order that they came" {
   var outbox = Outbox.new()
-  expect outbox.offer(Delivery { number: 7, names: ["b", "a"], record: Frozen.of("\{}") })
+  expect outbox.offer(7, ["b", "a"], Frozen.of("\{}"))
   outbox.reply("ok\n")
   expect outbox.take_batch() == Batch { text: "event 7 a,b \{}\nok\n", count: 2 }
   expect outbox.take_batch().count == 0
@@ -15,7 +15,7 @@ test "messages leave in the order that they came" {
 test "a client that keeps up can be sent any amount" {
   var outbox = Outbox.new()
   for number in 1..=40 {
-    expect outbox.offer(large_event(number))
+    expect outbox.offer_large(number)
     expect outbox.take_batch().count == 1
   }
 
@@ -24,9 +24,9 @@ test "a client that keeps up can be sent any amount" {
 
 test "after one event is missed, no more are queued even when there's room" {
   var outbox = Outbox.new()
-  for number in 1..=16 { expect outbox.offer(large_event(number)) }
-  expect not outbox.offer(large_event(17))
+  for number in 1..=16 { expect outbox.offer_large(number) }
+  expect not outbox.offer_large(17)
   for _ in 1..=16 { expect outbox.take_batch().count == 1 }
-  expect not outbox.offer(large_event(18))
+  expect not outbox.offer_large(18)
   expect outbox.first_missed == 17 and outbox.messages.is_empty()
 }

@@ -75,7 +75,24 @@ fn count_events_for_stalled(port: net.Port) -> Int? {
   }
 }
 
+// The shortest lines make the longest queue.
+fn check_short_lines(port: net.Port) {
+  var stalled = Client(port), publisher = Client(port), counted = 0, size = 0
+  stalled.ask("subscribe f a is missing", "ok subscribed ")
+  for _ in 0..1200 {
+    publisher.send(List.filled(1000, "publish \{}").join("\n"))
+    for _ in 0..1000 {
+      counted += Int(publisher.check_next("ok published ").contains(" subscribers=1 "))
+    }
+  }
+
+  for number in 1..=counted { size += stalled.check_next("event {number} f \{}").size + 1 }
+  _ = stalled.check_next("error too_slow you were sent no events from {counted + 1} on")
+  if size < 16 << 20 { panic("a subscriber was too slow after {size} bytes") }
+}
+
 fn main() {
+  with_broker([], check_short_lines)
   with_broker([], port => check_burst(port, 10_000, 40, 1))
   with_broker([], port => check_burst(port, 100, 100, 64))
   with_broker([], check_own_burst)
