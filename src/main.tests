@@ -388,6 +388,42 @@ test "a client can send megabytes of commands before it reads any reply" with sc
   })
 }
 
+type BatchSize = Int where 0 <= it <= 400
+
+// What follows a batch. None of it may be carried out.
+table Tail    | text: Str {
+  nothing     | ""
+  no_newline  | "publish \{\"a\":0}"
+  bad_command | "ping\npublish \{\"a\":0}\n"
+}
+
+// The publisher may be behind on events of its own, and some of its lines are refused.
+test "each whole line is carried out once and in order, however soon its client closes" (
+  size: BatchSize,
+  backlog: Backlog,
+  tail: Tail,
+) with scenarios {
+  large = "\{\"own\":1,\"padding\":\"{"x".repeat(40_000)}\"}"
+  lines = List.filled_by(size, i => "publish \{\"a\":{i + 1}}\nunsubscribe g{i}\n")
+  with_server(() => {
+    _ = send("ann", "subscribe s a >= 0")
+    socket = net.connect("127.0.0.1", 8090) catch _ { panic("the broker isn't listening") }
+    var closer = listener.wrap_outgoing(socket.id(), 10m)
+    _ = Net.write(socket, "subscribe f own = 1\n")
+    expect closer.read_line(100) == "ok subscribed f after=0"
+    for _ in 0..backlog { _ = send("shop", "publish {large}") }
+    expect Net.write(socket, lines.join("") + tail.text) is :sent
+
+    // Closing with unread events is a reset, which here loses the lines that have yet to arrive.
+    if backlog > 0 { wait(1s) }
+    Net.close(socket)
+    wait(1s)
+
+    expect receive("ann") == List.filled_by(size, i => "event {backlog + i + 1} s \{\"a\":{i + 1}}")
+    expect send("shop", `publish {"own":1}`) == [published(backlog + size + 1, 0, 0)]
+  })
+}
+
 test "events still arrive during an unfinished line, which has a minute to end" with scenarios {
   with_server(() => {
     _ = send("ann", "subscribe f a = 1")
