@@ -46,6 +46,9 @@ None.
   So a publisher has to read its replies too.
 - When memory is short and nobody is behind, everyone's `publish` and `subscribe` are refused until
   some is freed, but `unsubscribe` still works.
+- A client that's behind when it closes stays behind until its last lines have been carried out. So
+  if memory is short meanwhile, it can still be dropped, and the rest are lost.
+- A client's lines wait while it's behind. If it's then too slow, they're never carried out.
 - A client that's dropped to make room is always reset, with no error line.
 - The memory that a client holds is its waiting lines, with 64 bytes more for each and a shared
   record counted in full, and its unhandled input. That input counts at its peak, and as at least

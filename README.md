@@ -27,6 +27,12 @@ Connect twice, as with `nc 127.0.0.1 7000`. The lines marked `>` are the ones th
 A command is one line of UTF-8, and gets one reply. You can send many before you read their replies,
 and one connection can both publish and subscribe.
 
+**Only a reply shows that an event was published.** If you close without reading, every whole line
+that has reached the broker is still carried out, once and in order. But a long batch may not all
+arrive before the close, and you won't hear of a refusal. **A command needs its newline,** so a last
+line without one is ignored. Nothing is carried out after an error that closes the connection, or
+once the broker has dropped or reset it.
+
 | Command | Reply |
 |-|-|
 | `subscribe NAME FILTER` | `ok subscribed NAME after=N`, or `ok replaced NAME after=N` |
@@ -175,6 +181,7 @@ Only tested:
   with the whole broker are compared with a plain one, which is in src/model.tests.
 - Waking a subscriber and writing to its socket, disconnecting it with `too_slow` once it has missed
   an event, the timeouts, and sending what's still queued when a connection ends.
+- That the lines of a client that has closed are still carried out.
 - Publishers that send at once, while a filter is replaced or removed.
 - How much memory a client holds, that dropping those who are behind makes room, that they're reset,
   and that clients that keep up are neither refused nor cut off meanwhile.

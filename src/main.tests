@@ -388,7 +388,9 @@ test "a client can send megabytes of commands before it reads any reply" with sc
   })
 }
 
-type BatchSize = Int where 0 <= it <= 400
+// Unlike Linux, the simulated network throws away unread input at a reset. So a batch has to fit in
+// the broker's first read, of 4 KB. test/closing.stet draws longer ones.
+type BatchSize = Int where 0 <= it <= 120
 
 // What follows a batch. None of it may be carried out.
 table Tail    | text: Str {
@@ -404,7 +406,7 @@ test "each whole line is carried out once and in order, however soon its client 
   tail: Tail,
 ) with scenarios {
   large = "\{\"own\":1,\"padding\":\"{"x".repeat(40_000)}\"}"
-  lines = List.filled_by(size, i => "publish \{\"a\":{i + 1}}\nunsubscribe g{i}\n")
+  lines = List.filled_by(size, i => "publish \{\"a\":{i + 1}}\nunsubscribe g\n")
   with_server(() => {
     _ = send("ann", "subscribe s a >= 0")
     socket = net.connect("127.0.0.1", 8090) catch _ { panic("the broker isn't listening") }

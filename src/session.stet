@@ -73,6 +73,7 @@ fn converse(edit connection: listener.Connection, client: ClientId) -> Refusal {
 
       if count == max_burst or not has_line_buffered(connection) { break }
       line = connection.read_line(max_line_size)
+      check_not_dropped(client)
     }
   }
 }
@@ -87,12 +88,25 @@ fn read_line_or_output(edit connection: listener.Connection, client: ClientId) -
   // A subscriber may only listen. TCP's keepalive finds one that has gone.
   connection.idle_timeout = if Hub.has_filters(client) { forever } else { options.idle_timeout }
   connection.mark_idle()
-  signal = output_signal(client)
-  connection.read_line_or(max_line_size, signal, () => Hub.waiting_count(client) > 0) catch reason {
+  line = connection.read_line_or(
+    max_line_size,
+    output_signal(client),
+    () => Hub.is_dropped(client) or Hub.waiting_count(client) > 0,
+  ) catch reason {
+    check_not_dropped(client)
+
     // The client may still be reading, unless the connection is broken or is being evicted.
     if reason is :draining | :too_long | :idle | :closed { finish(edit connection, client) }
     fail reason
   }
+
+  check_not_dropped(client)
+  line
+}
+
+// Call this after each wait. A client that's behind may have been dropped, and then it's reset.
+fn check_not_dropped(client: ClientId) {
+  if Hub.is_dropped(client) { fail listener.EndReason.aborted }
 }
 
 // Sends the client all that it's owed. Its filters go first, or more could be queued meanwhile.
@@ -127,20 +141,25 @@ fn send_waiting(edit connection: listener.Connection, client: ClientId) {
 
 // Sends all of the text. The client is behind for as long as its connection won't take it. If it's
 // dropped meanwhile, or reads nothing for too long, this fails with `:aborted`, which is a reset.
+//
+// If the client has closed, the text is thrown away, so that its remaining lines are still read.
+// One that was behind then stays behind, since those lines may be what makes memory short.
 fn send(edit connection: listener.Connection, client: ClientId, text: [u8]) {
   // Each write begins where the last one ended, until nothing is left.
   claim before write_some(_, bytes) {
-    if last write_some returned unsent { bytes == unsent } else { bytes == text }
-  }
-
-  claim if succeeds { last write_some returned unsent and unsent.is_empty() }
-
-  // The client is only behind while there's something left that its connection wouldn't take.
-  claim before Hub.fall_behind(id, _, _) {
-    id == client and last write_some returned unsent and not unsent.is_empty()
+    if last write_some returned unsent { unsent == some(bytes) } else { bytes == text }
   }
 
   claim if succeeds {
+    last write_some returned left and (left is none or left?.size == 0)
+  }
+
+  // The client is only behind while there's something left that its connection wouldn't take.
+  claim before Hub.fall_behind(id, _, _) {
+    id == client and last write_some returned some(unsent) and not unsent.is_empty()
+  }
+
+  claim if succeeds and not last write_some returned none {
     after Hub.fall_behind returned _ { Hub.catch_up(client) called }
   }
 
@@ -148,11 +167,14 @@ fn send(edit connection: listener.Connection, client: ClientId, text: [u8]) {
 
   // This tells the listener that a response has begun, so that a shutdown waits for it.
   connection.send("")
-  var rest = write_some(connection.socket, text)
+  check_not_dropped(client)
+  var rest = write_some(connection.socket, text) else return
   if rest.is_empty() { return }
 
   var deadline = Clock.monotonic() + options.write_timeout, is_sending = true
   while not rest.is_empty() {
+    invariant last write_some returned some(unsent) and unsent == rest
+
     unhandled = connection.buffered().size
     Hub.fall_behind(client, text.size, if unhandled == 0 { 0 } else { max(unhandled, read_size) })
 
@@ -167,8 +189,9 @@ fn send(edit connection: listener.Connection, client: ClientId, text: [u8]) {
       connection.fill_buffer() catch :closed { is_sending = false }
     }
 
-    if Hub.is_dropped(client) or tasks.is_canceled() { fail listener.EndReason.aborted }
-    left = write_some(connection.socket, rest)
+    check_not_dropped(client)
+    if tasks.is_canceled() { fail listener.EndReason.aborted }
+    left = write_some(connection.socket, rest) else return
     if left.size < rest.size { deadline = Clock.monotonic() + options.write_timeout }
     if Clock.monotonic() >= deadline { fail listener.EndReason.aborted }
     rest = left
@@ -177,9 +200,9 @@ fn send(edit connection: listener.Connection, client: ClientId, text: [u8]) {
   Hub.catch_up(client)
 }
 
-// Writes what the connection will take at once, and returns the rest.
-fn write_some(socket: net.ConnId, text: [u8]) -> [u8] {
-  :sent(count) = Net.write_some(socket, text) else fail listener.EndReason.aborted
+// Writes what the connection will take at once, and returns the rest, or none if it's closed.
+fn write_some(socket: net.ConnId, text: [u8]) -> [u8]? {
+  :sent(count) = Net.write_some(socket, text) else return none
   text[count..]
 }
 
@@ -211,10 +234,9 @@ fn run_making_room(edit connection: listener.Connection, client: ClientId, line:
   while not run_if_room(client, line) {
     may_wait = Clock.monotonic() < deadline
     if Hub.make_room(may_wait) is :nobody_behind { fail short_of_memory() }
-    if may_wait {
-      if tasks.sleep(1ms) is not :woke { fail listener.EndReason.aborted }
-      send_waiting(edit connection, client)
-    }
+    if may_wait and tasks.sleep(1ms) is not :woke { fail listener.EndReason.aborted }
+    check_not_dropped(client)
+    if may_wait { send_waiting(edit connection, client) }
   }
 }
 

@@ -42,6 +42,8 @@ pub fn Client.stop_sending(edit self) {
   Net.shutdown(@socket)
 }
 
+pub fn Client.close(self) { Net.close(@socket) }
+
 pub fn Client.check_closed(edit self) {
   line = @connection.read_line(1 << 20) catch :closed { return }
   panic("expected the end, and got {line.utf8_lossy().first_bytes(200)}")
