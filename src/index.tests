@@ -1,5 +1,6 @@
 import random
 import ./event
+import ./filter { Condition, Test }
 import ./samples { SmallFilter, SmallRecord }
 import ./syntax
 
@@ -86,4 +87,37 @@ test "a field is looked inside for as long as any filter's path goes there" {
   }
 
   expect not index.looks_inside("a")
+}
+
+// Spells each of the filter's comparisons as a condition of its own, and keeps one of each.
+fn without_repeats(filter: Filter) -> Filter {
+  var conditions = List<Condition>()
+  for condition in filter.conditions {
+    parts: List<Test> = match condition.test {
+      :one_of(choices) => choices.map(choice => Test.one_of(Set.of([choice])))
+      :above(bound) => [:at_least(bound + 1)]
+      :below(bound) => [:at_most(bound - 1)]
+      else => [condition.test]
+    }
+
+    for test in parts {
+      _ = conditions.push_unique(Condition { path: condition.path, test })
+    }
+  }
+
+  Filter { conditions, missing: Set.of(filter.missing).keys() }
+}
+
+// The filter is all of the parts joined by `and`, and each part is in the index already.
+test "a filter needs as much room as one that makes each of its comparisons once" (
+  parts: [SmallFilter; 4],
+) {
+  var index = Index.new()
+  for client, part in parts { index.put(id_of(client), part.real()) }
+  whole = Filter {
+    conditions: parts.flat_map(part => part.real().conditions),
+    missing: parts.flat_map(part => part.real().missing),
+  }
+
+  expect index.growth_for(whole) == index.growth_for(without_repeats(whole))
 }
