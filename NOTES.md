@@ -59,6 +59,6 @@ None.
 - Memory is short at 70% of `STET_MEMORY`, or else of the container's or the machine's. Memory that a
   command could need counts as used: 32 bytes for each byte of its line, or else 64 for each queued
   message and 128 for each filter. A `subscribe` also needs enough to double the parts of the index
-  that it adds to, and 3 MiB more. So a command may be refused while a smaller one isn't, and filters
+  that it adds to, each once, and 3 MiB more. So a command may be refused while a smaller one isn't, and filters
   alone don't stop a `publish`. A malformed one may get `full` in place of its own error.
   Unhandled input counts twice over.

@@ -77,7 +77,7 @@ pub proof fn only_distinct_values_matter(a: [Value], b: [Value], comparisons: [C
 }
 
 // Breaks a test into comparisons.
-fn comparisons_of(test: Test) -> List<Comparison> {
+pub fn comparisons_of(test: Test) -> List<Comparison> {
   claim every comparison: Comparison { result.has(comparison) == comparison.is_part_of(test) }
 
   match test {
@@ -169,15 +169,14 @@ pub fn FieldIndex.is_empty(self) -> Bool {
   @equal.is_empty() and @not_equal.is_empty() and @at_least.is_empty() and @at_most.is_empty()
 }
 
-// The most that the tables of values could grow by at once. Those of bounds grow a block at a time.
-pub fn FieldIndex.growth_of_values(self) -> Int {
-  (@equal.size + @not_equal.size).saturating_mul(value_size)
-}
+// The most that adding users to these comparisons could grow the tables by. Each table of values or
+// set of users could double, and those of bounds grow a block at a time.
+pub fn FieldIndex.growth_for(self, comparisons: Set<Comparison>) -> Int {
+  var bytes = (@equal.size + @not_equal.size).saturating_mul(value_size)
+  for comparison in comparisons {
+    bytes = bytes.saturating_add(@user_count(comparison) * user_size)
+  }
 
-// The most that adding this test could grow the sets of users by.
-pub fn FieldIndex.growth_of_users(self, test: Test) -> Int {
-  var bytes = 0
-  for part in comparisons_of(test) { bytes = bytes.saturating_add(@user_count(part) * user_size) }
   bytes
 }
 

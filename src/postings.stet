@@ -1,6 +1,6 @@
 // The comparisons of every filter, by path. A filter is known here only by its slot.
 import ./field_index {
-  Comparison, FieldIndex, comparisons_are_in_use, may_share_user, tests_needed,
+  Comparison, FieldIndex, comparisons_are_in_use, comparisons_of, may_share_user, tests_needed,
 }
 import ./filter { Condition, Filter }
 import ./outer_names { OuterNames }
@@ -77,13 +77,18 @@ pub fn Postings.find_path(self, path: Path) -> read Path? {
 
 pub fn Postings.looks_inside(self, name: [u8]) -> Bool { @outer_names.has(name) }
 
-// The most that adding this filter could grow the tables by.
+// The most that adding this filter could grow the tables by. Each counts once, however often the
+// filter repeats a path or a comparison.
 pub fn Postings.growth_for(self, filter: Filter) -> Int {
-  var bytes = Int(@fields.size).saturating_mul(field_size), seen = Set<Path>()
+  var made = Map<Path, Set<Comparison>>()
   for condition in filter.conditions {
-    field = @fields.get(condition.path) else continue
-    if seen.add(condition.path) { bytes = bytes.saturating_add(field.growth_of_values()) }
-    bytes = bytes.saturating_add(field.growth_of_users(condition.test))
+    made.get_or_insert(condition.path, Set()).extend(comparisons_of(condition.test))
+  }
+
+  var bytes = Int(@fields.size).saturating_mul(field_size)
+  for path, comparisons in made {
+    field = @fields.get(path) else continue
+    bytes = bytes.saturating_add(field.growth_for(comparisons))
   }
 
   bytes.saturating_add(@outer_names.growth())
