@@ -22,6 +22,9 @@ pub fn connect_many(port: net.Port, count: Int) -> List<Client> {
 
 pub fn Client.send(edit self, line: Str) { @connection.send("{line}\n") }
 
+// `send` holds a line back while there's input that hasn't been read.
+pub fn Client.flush(edit self) { @connection.flush() }
+
 // Has each client send the line over and over, and read nothing, until its writes have been blocked
 // for a second or it's disconnected.
 pub fn flood(clients: [Client], line: Str) {
