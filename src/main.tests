@@ -92,6 +92,17 @@ table Ending      | goodbye: Str {
   half_close      | ""
 }
 
+// Does the client's part in ending its connection.
+fn Ending.begin(self, socket: net.Conn) {
+  match self {
+    :shutdown => {}
+    :long_line => _ = Net.write(socket, "x".repeat(65_540))
+    :bad_command => _ = Net.write(socket, "hello\n")
+    :unfinished_line => _ = Net.write(socket, "unsubscribe")
+    :half_close => Net.shutdown(socket)
+  }
+}
+
 // The client reads one line for each event that's published, so it stays behind to the end.
 test "however a connection ends, a client that reads gets each copy that was counted"
     with scenarios {
@@ -105,14 +116,7 @@ test "however a connection ends, a client that reads gets each copy that was cou
     expect ann.read_line(100) == "ok subscribed f after=0"
 
     var receipts = exchange("shop", "publish {record}\n".repeat(backlog)), received = ""
-    match ending {
-      :shutdown => {}
-      :long_line => _ = Net.write(socket, "x".repeat(65_540))
-      :bad_command => _ = Net.write(socket, "hello\n")
-      :unfinished_line => _ = Net.write(socket, "unsubscribe")
-      :half_close => Net.shutdown(socket)
-    }
-
+    ending.begin(socket)
     _ = tasks.all(
       () => {
         for _ in 0..40 {
@@ -131,6 +135,76 @@ test "however a connection ends, a client that reads gets each copy that was cou
     events = List.filled_by(counted, i => "event {i + 1} f {record}\n").join("")
     expect counted >= backlog and received.count("event ") == counted
     expect received == events + ending.goodbye
+  })
+}
+
+// An error that ends a connection, and how many events of 30 KB are waiting when it does. A
+// simulated connection takes two of them.
+const faults: List<(Ending, Int)> = [
+  (:bad_command, 1),
+  (:bad_command, 200),
+  (:long_line, 1),
+  (:long_line, 200),
+  (:unfinished_line, 1),
+]
+
+// Subscribes, lets events be published, and returns the lines of those that were queued.
+fn queue_events(socket: net.Conn, count: Int) -> List<Text> {
+  record = "\{\"a\":1,\"padding\":\"{"x".repeat(30_000)}\"}"
+  _ = Net.write(socket, "subscribe f a = 1\n")
+  expect read_some(socket) == "ok subscribed f after=0\n"
+  receipts = List.filled_by(count, _ => send("shop", "publish {record}")[0])
+  counted = receipts.count(line => line.contains(" subscribers=1 "))
+  List.filled_by(counted, i => "event {i + 1} f {record}\n")
+}
+
+// Reads up to 20 KB, which has to come promptly. It's empty if the broker has closed its side.
+fn read_some(socket: net.Conn) -> Text {
+  var bytes = List<u8>()
+  expect tasks.limit_waits(1s, () => Net.read(socket, edit bytes, 20_000)) is :ok(_) | :closed
+  bytes.utf8_lossy()
+}
+
+// Reads to the end. Before each read, the client pauses and then sends `chatter`.
+fn read_chattering(socket: net.Conn, pause: Duration, chatter: Str) -> Text {
+  var received = ""
+  loop {
+    wait(pause)
+    expect Net.write(socket, chatter) is :sent
+    piece = read_some(socket)
+    if piece.is_empty() { return received }
+    received.add(piece)
+  }
+}
+
+// With the longest, a client that has a long backlog sends more than the broker would read ahead.
+const chatters: List<Text> = ["", "publish \{}\n", "publish \{}\n".repeat(2000)]
+
+test "whatever it sends after an error, a client that reads gets what was queued, and the error"
+    with scenarios {
+  (ending, backlog) = each(faults)
+  (pause, chatter) = (each(10ms, 9s), each(chatters))
+  with_server(() => {
+    socket = net.connect("127.0.0.1", 8090) catch _ { panic("the broker isn't listening") }
+    events = queue_events(socket, backlog)
+    ending.begin(socket)
+    if ending is :unfinished_line { wait(61s) }
+    is_whole = read_chattering(socket, pause, chatter) == events.join("") + ending.goodbye
+    expect is_whole and events.size == backlog
+    expect send("bob", "publish \{}") == [published(backlog + 1, 0, 0)]
+  })
+}
+
+test "whatever it sends, a client that was too slow gets what was queued, and where that stops"
+    with scenarios {
+  (pause, chatter) = (each(10ms, 9s), each(chatters))
+  with_server(() => {
+    socket = net.connect("127.0.0.1", 8090) catch _ { panic("the broker isn't listening") }
+    events = queue_events(socket, 570)
+    goodbye = "error too_slow you were sent no events from {events.size + 1} on\n"
+    is_whole = read_chattering(socket, pause, chatter) == events.join("") + goodbye
+    expect is_whole
+    expect send("bob", "publish \{}") == [published(571, 0, 0)]
   })
 }
 
