@@ -42,6 +42,8 @@ None.
 - Blank lines get no reply. Closing the sending side ends a connection, and so its filters.
 - When a connection ends, its filters go first, and it's then sent all that was queued, ahead of any
   error line but `full`. A shutdown allows about three seconds for that, and then resets it.
+- After its error line, a client that's neither sending nor receiving gives up its place at once to
+  a new one that would otherwise get `full`.
 - A client that reads nothing for a minute while there's output for it is reset, with no error line.
   So a publisher has to read its replies too.
 - When memory is short and nobody is behind, everyone's `publish` and `subscribe` are refused until
@@ -56,6 +58,7 @@ None.
 - If clients that are behind leave no room for any `publish` or `subscribe`, they're dropped without
   waiting for one to arrive, since there might be no room even to read it.
 - Up to 4 MiB of a client's input is read ahead while it's behind, or less if memory is getting short.
+  A bad line there is only found in its turn, so until then the client's writes can block.
 - Memory is short at 70% of `STET_MEMORY`, or else of the container's or the machine's. Memory that a
   command could need counts as used: 32 bytes for each byte of its line, or else 64 for each queued
   message and 128 for each filter. A `subscribe` also needs enough to double the parts of the index

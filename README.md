@@ -119,6 +119,13 @@ values, that's:
 | `idle` | For a minute, a client with no filters was silent, or a line was left unfinished | yes |
 | `shutting_down` | The broker got SIGTERM | yes |
 
+**When an error closes your connection,** you're first sent all that was queued, then the error line,
+and then the close. You can take as long as you need, if you read something each minute, and whatever
+you send meanwhile is ignored. Once the broker has handed the last line to the system, it can't tell
+whether you're still reading. It then gives up when you've sent nothing for **five minutes,** or after
+twenty in all. After that, sending anything resets the connection, which can lose what you haven't
+read. A shutdown allows only about three seconds, and short memory can cut you off sooner too.
+
 ## When memory is short
 A client is **behind** when output is waiting for it that its connection won't take. When memory is
 too short for a `publish` or a `subscribe`, the broker drops clients that are behind until there's
@@ -180,7 +187,8 @@ Only tested:
   values, what each operator means, and the wording of errors. For these, generated conversations
   with the whole broker are compared with a plain one, which is in src/model.tests.
 - Waking a subscriber and writing to its socket, disconnecting it with `too_slow` once it has missed
-  an event, the timeouts, and sending what's still queued when a connection ends.
+  an event, the timeouts, and sending what's still queued when a connection ends, whatever the client
+  sends meanwhile.
 - That the lines of a client that has closed are still carried out.
 - Publishers that send at once, while a filter is replaced or removed.
 - How much memory a client holds, that dropping those who are behind makes room, that they're reset,

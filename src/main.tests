@@ -153,7 +153,11 @@ fn queue_events(socket: net.Conn, count: Int) -> List<Text> {
   record = "\{\"a\":1,\"padding\":\"{"x".repeat(30_000)}\"}"
   _ = Net.write(socket, "subscribe f a = 1\n")
   expect read_some(socket) == "ok subscribed f after=0\n"
-  receipts = List.filled_by(count, _ => send("shop", "publish {record}")[0])
+  var receipts = List<Text>()
+  while receipts.size < count {
+    receipts += exchange("shop", "publish {record}\n".repeat(min(count - receipts.size, 10)))
+  }
+
   counted = receipts.count(line => line.contains(" subscribers=1 "))
   List.filled_by(counted, i => "event {i + 1} f {record}\n")
 }
@@ -205,6 +209,47 @@ test "whatever it sends, a client that was too slow gets what was queued, and wh
     is_whole = read_chattering(socket, pause, chatter) == events.join("") + goodbye
     expect is_whole
     expect send("bob", "publish \{}") == [published(571, 0, 0)]
+  })
+}
+
+// The broker can't tell whether this client is reading, since its connection has taken everything.
+test "after an error, a client may be silent for five minutes, or keep sending for twenty"
+    with scenarios {
+  (pause, count, is_kept) = each((295s, 1, true), (305s, 1, false), (1m, 19, true), (1m, 21, false))
+  with_server(() => {
+    socket = net.connect("127.0.0.1", 8090) catch _ { panic("the broker isn't listening") }
+    Ending.bad_command.begin(socket)
+    for _ in 0..count {
+      wait(pause)
+      _ = Net.write(socket, "publish \{}\n")
+    }
+
+    wait(1s)
+    expect (Net.peek(socket) is not :broken) == is_kept
+  })
+}
+
+test "after an error, a client that only sends is still reset in a minute" with scenarios {
+  with_server(() => {
+    socket = net.connect("127.0.0.1", 8090) catch _ { panic("the broker isn't listening") }
+    _ = queue_events(socket, 570)
+    for seconds in 10..=70 by 10 {
+      wait(10s)
+      _ = Net.write(socket, "publish \{}\n")
+      if seconds != 60 { expect (Net.peek(socket) is :broken) == (seconds > 60) }
+    }
+  })
+}
+
+test "a shutdown doesn't wait for a client that has been sent its error" with scenarios {
+  with_server(() => {
+    socket = net.connect("127.0.0.1", 8090) catch _ { panic("the broker isn't listening") }
+    Ending.bad_command.begin(socket)
+    expect read_some(socket) == Ending.bad_command.goodbye
+    since = checkpoint()
+    send_sigterm()
+    expect since.exit_codes() == [0]
+    expect checkpoint().at - since.at < 1000
   })
 }
 

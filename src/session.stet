@@ -27,10 +27,16 @@ const memory_per_byte = 32
 // out.
 const max_wait_for_room = 750ms
 
+const idle = Refusal { code: :idle, detail: "nothing was sent for too long" }
+const too_long = Refusal { code: :too_long, detail: "a line can have {max_line_size} bytes" }
+
 pub const options: listener.Options = listener.Options {
   files_per_connection: 0,
   memory_per_connection: 256 << 10,
   read_timeout: 60s,
+  // The system may still hold a slow client's last lines, at either end, when its session is over.
+  // Once the socket is closed, anything that it sends would reset the connection and lose them.
+  close_wait: 5m,
   shutdown_timeout: 4s,
   limits: tasks.Limits { cpu: :per_slice(10s), memory: 32 << 20 },
 }
@@ -51,7 +57,7 @@ pub fn serve(edit connection: listener.Connection) {
   member = Membership { client: Hub.join() }
   reason = converse(edit connection, member.client)
   finish(edit connection, member.client)
-  send(edit connection, member.client, reason.line())
+  send(edit connection, member.client, reason.line(), is_ending: true)
 }
 
 // Sends messages and runs commands until there's a reason to close the connection, and returns it.
@@ -63,7 +69,8 @@ fn converse(edit connection: listener.Connection, client: ClientId) -> Refusal {
     }
 
     if not has_line_buffered(connection) { Hub.release_input(client) }
-    var line = read_line_or_output(edit connection, client) else continue
+    next = read_line_or_output(edit connection, client) catch Refusal(refusal) { return refusal }
+    var line = next else continue
     for count in 1..=max_burst {
       run_making_room(edit connection, client, line) catch Refusal(refusal) {
         // A client that sends something other than a command may be speaking another protocol.
@@ -95,8 +102,12 @@ fn read_line_or_output(edit connection: listener.Connection, client: ClientId) -
   ) catch reason {
     check_not_dropped(client)
 
+    // `send_goodbye` has only a moment, which isn't enough for a client that's catching up.
+    if reason is :too_long { fail too_long }
+    if reason is :idle { fail idle }
+
     // The client may still be reading, unless the connection is broken or is being evicted.
-    if reason is :draining | :too_long | :idle | :closed { finish(edit connection, client) }
+    if reason is :draining | :closed { finish(edit connection, client) }
     fail reason
   }
 
@@ -112,19 +123,19 @@ fn check_not_dropped(client: ClientId) {
 // Sends the client all that it's owed. Its filters go first, or more could be queued meanwhile.
 fn finish(edit connection: listener.Connection, client: ClientId) {
   Hub.unsubscribe_all(client)
-  send_waiting(edit connection, client)
+  send_waiting(edit connection, client, is_ending: true)
   connection.mark_idle()
 }
 
 // Sends what's waiting now. It doesn't go on until the outbox is empty, or a steady stream of
 // events would keep the client's commands from being read.
-fn send_waiting(edit connection: listener.Connection, client: ClientId) {
+fn send_waiting(edit connection: listener.Connection, client: ClientId, is_ending: Bool = false) {
   // Each batch is taken from this client's outbox, and is sent once, before the next is taken.
   claim before Hub.take_output(id) {
     id == client and Hub.take_output.calls.size == send.calls.size
   }
 
-  claim before send(_, _, text) { last Hub.take_output returned batch and text == batch.text }
+  claim before send(_, _, text, _) { last Hub.take_output returned batch and text == batch.text }
 
   claim Hub.take_output.calls.size == send.calls.size
 
@@ -134,7 +145,7 @@ fn send_waiting(edit connection: listener.Connection, client: ClientId) {
 
     // A slow client may hold this for a minute, and `check_memory` only counts it if it's Frozen.
     text = Frozen.of(take batch.text)
-    send(edit connection, client, text.value)
+    send(edit connection, client, text.value, is_ending)
     unsent -= batch.count
   }
 }
@@ -144,7 +155,7 @@ fn send_waiting(edit connection: listener.Connection, client: ClientId) {
 //
 // If the client has closed, the text is thrown away, so that its remaining lines are still read.
 // One that was behind then stays behind, since those lines may be what makes memory short.
-fn send(edit connection: listener.Connection, client: ClientId, text: [u8]) {
+fn send(edit connection: listener.Connection, client: ClientId, text: [u8], is_ending: Bool) {
   // Each write begins where the last one ended, until nothing is left.
   claim before write_some(_, bytes) {
     if last write_some returned unsent { unsent == some(bytes) } else { bytes == text }
@@ -183,12 +194,16 @@ fn send(edit connection: listener.Connection, client: ClientId, text: [u8]) {
     is_short = not has_memory(0)
     if is_short and Hub.make_room(true) == :dropped(client) { fail listener.EndReason.aborted }
 
-    may_read = is_sending and unhandled < max_read_ahead and has_memory_to_read_ahead()
+    // Lines that will never be carried out aren't kept, so they can't block the client's writes.
+    discards = is_ending or Hub.first_missed(client) is not none
+    has_room = discards or (unhandled < max_read_ahead and has_memory_to_read_ahead())
+    may_read = is_sending and has_room
     wait_for_socket(connection.socket, client, may_read, if is_short { 1ms } else { 1s })
     if may_read and Net.peek(connection.socket) is :has_input {
       connection.fill_buffer() catch :closed { is_sending = false }
     }
 
+    if discards { connection.skip(connection.buffered_size()) }
     check_not_dropped(client)
     if tasks.is_canceled() { fail listener.EndReason.aborted }
     left = write_some(connection.socket, rest) else return
@@ -327,8 +342,8 @@ fn short_of_memory() -> Refusal {
 pub fn send_goodbye(socket: net.Conn, reason: listener.EndReason) {
   refusal = match reason {
     :full => Refusal { code: :full, detail: "the broker has no room for this connection" }
-    :idle => Refusal { code: :idle, detail: "nothing was sent for too long" }
-    :too_long => Refusal { code: :too_long, detail: "a line can have {max_line_size} bytes" }
+    :idle => idle
+    :too_long => too_long
     :draining => Refusal { code: :shutting_down, detail: "the broker is stopping" }
     :stopped(_) | :closed | :aborted => return
   }
