@@ -23,6 +23,7 @@ None.
 8. No shape of record or filter exhausts memory or holds up other clients.
 9. I'm only too slow once about 16 MiB of lines is waiting for me, and can then read them all, and
    where they stop.
+10. Filters alone never stop a `publish`, whatever was sent and read before.
 
 ## Other rules that a user would notice
 - Delivery is at most once. Nothing is kept for a client that's away, and numbering starts again at
@@ -62,6 +63,6 @@ None.
 - Memory is short at 70% of `STET_MEMORY`, or else of the container's or the machine's. Memory that a
   command could need counts as used: 32 bytes for each byte of its line, or else 64 for each queued
   message and 128 for each filter. A `subscribe` also needs enough to double the parts of the index
-  that it adds to, each once, and 3 MiB more. So a command may be refused while a smaller one isn't, and filters
-  alone don't stop a `publish`. A malformed one may get `full` in place of its own error.
-  Unhandled input counts twice over.
+  that it adds to, each once, and 5 MiB more, and 16 KiB for each connection that there's room for,
+  which is about 3% of the memory. So a command may be refused while a smaller one isn't. A malformed
+  one may get `full` in place of its own error. Unhandled input counts twice over.

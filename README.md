@@ -136,6 +136,7 @@ connection is reset. What it did receive has no gaps.
 A filter's values and a connection's are counted as written, with repeats and bounds, and one for
 each `is missing`. Within its quota, one connection's filters can take roughly 80 MB at worst. So
 several connections together can still fill the broker, and then everyone's `subscribe` gets `full`.
+Filters always leave room for the longest `publish`.
 
 ## What's proved, and what's tested
 Proved, for every input:
@@ -193,9 +194,10 @@ Only tested:
 - Publishers that send at once, while a filter is replaced or removed.
 - How much memory a client holds, that dropping those who are behind makes room, that they're reset,
   and that clients that keep up are neither refused nor cut off meanwhile.
-- When memory counts as short, that filters leave room for events, that one connection's leave room
-  for another's, and that the broker recovers once subscribers catch up or leave, or filters are
-  removed. Scripts in test/ and slow/ run the built program with a small `STET_MEMORY`.
+- When memory counts as short, and that repeats in a filter don't make it so. That filters leave room
+  for events, whatever clients have done since, that one connection's leave room for another's, and
+  that the broker recovers once subscribers catch up or leave, or filters are removed. Scripts in
+  test/ and slow/ run the built program with a small `STET_MEMORY`.
 - That the costliest nested records and filters fit when memory is short, and hold nobody up.
 - That an event takes no longer for the `is missing` paths that it lacks.
 - The refusal of a new connection when there's no room for one.

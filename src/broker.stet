@@ -11,8 +11,9 @@ import ./refusal { Refusal }
 import ./value { Fields }
 
 // Subscribing stops this many bytes before publishing would, so that filters alone can't stop
-// events. It covers reading the longest event (2 MiB), and the filter's own memory.
-const filter_margin = 3 << 20
+// events. It covers reading the longest event (2 MiB), the filter's own memory (1 MiB), and what
+// the runtime still counts for a moment after it has been freed (2 MiB).
+const filter_margin = 5 << 20
 
 const output_added = tasks.Notify.new()
 const client_dropped = tasks.Notify.new()

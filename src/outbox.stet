@@ -10,9 +10,6 @@ const max_backlog = 16 << 20
 // Roughly what a message or a name takes in memory, besides its text.
 pub const overhead = 64
 
-// A queue that has never been longer than this keeps its memory.
-const short_queue = 256
-
 // One client's copy of an event. Its names are kept as they'll be sent, since a list of them would
 // take many times the memory of its line.
 pub type Delivery {
@@ -118,8 +115,8 @@ pub fn Outbox.take_batch(edit self) -> Batch {
     batch.count += 1
   }
 
-  // Otherwise clients that once fell behind could keep the broker short of memory for good.
-  if @longest > short_queue and @messages.size < @longest / 4 {
+  // Even a short queue gives its memory back, or many could keep the broker short of it for good.
+  if @messages.size <= @longest / 4 {
     @messages.shrink_to_fit()
     @longest = @messages.size
   }

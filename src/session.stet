@@ -23,6 +23,10 @@ const max_burst = 64
 // To read a command, this much memory has to be free for each byte of its line.
 const memory_per_byte = 32
 
+// The runtime counts about 8 KB for each connection, and more once it has been busy. Most of that
+// is kept for the next one when it ends.
+const connection_overhead = 16 << 10
+
 // A command waits this long for room at most, which leaves it the rest of a second to be carried
 // out.
 const max_wait_for_room = 750ms
@@ -309,7 +313,7 @@ fn run(client: ClientId, line: [u8]) fails Refusal {
       )
     }
     :subscribe(name, filter, cost) => {
-      check_memory(Hub.filter_reserve(filter))
+      check_memory(Hub.filter_reserve(filter).saturating_add(connections_reserve()))
       Hub.subscribe(client, name, filter, cost)
     }
     :unsubscribe(name) => Hub.unsubscribe(client, name)
@@ -325,6 +329,12 @@ spec fn line_of(receipt: Receipt) -> [u8] {
 // counts those, but not the input that connections hold.
 fn has_memory(reserve: Int) -> Bool {
   config.has_memory_for_growth(reserve.saturating_add(Hub.input_reserve()))
+}
+
+// Filters leave room for as many connections as there could be, which would otherwise take the room
+// that's kept for events.
+fn connections_reserve() -> Int {
+  options.effective_max_connections().saturating_mul(connection_overhead)
 }
 
 // Reading ahead leaves as much again free, so that it doesn't itself make memory short.
