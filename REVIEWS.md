@@ -1,5 +1,8 @@
 # Reviews
 
+Each review describes the commit that it names. The four bugs below have since been fixed, as has the
+loss of events from a publisher that closes without reading.
+
 ## 2027-01-07, of 69d45ba
 One bug was found. Everything here was seen in the built broker, over loopback.
 
