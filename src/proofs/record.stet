@@ -219,6 +219,7 @@ proof fn adding_to_draft(filter: Filter, draft: Node, count: Int, added: Value) 
     every value: Value { not record.has(path, value) }
   } by {
     if record.has(path, value) {
+      // The draft had no value there, so this would have to be the one that was added.
       nothing_else_is_added(draft, steps_of(next.path), added, steps_of(path), value)
     }
   }
