@@ -120,11 +120,12 @@ values, that's:
 | `shutting_down` | The broker got SIGTERM | yes |
 
 **When an error closes your connection,** you're first sent all that was queued, then the error line,
-and then the close. You can take as long as you need, if you read something each minute, and whatever
-you send meanwhile is ignored. Once the broker has handed the last line to the system, it can't tell
-whether you're still reading. It then gives up when you've sent nothing for **five minutes,** or after
-twenty in all. After that, sending anything resets the connection, which can lose what you haven't
-read. A shutdown allows only about three seconds, and short memory can cut you off sooner too.
+and then the close. Whatever you send meanwhile is ignored. You can take as long as you need, but
+you're reset if your connection takes no output for a minute. Once the broker has handed the last line
+to the system, it can't tell whether you're still reading. It then gives up when you've sent nothing
+for **five minutes,** or after twenty in all. From then on, sending anything resets the connection,
+which can lose what you haven't read. A shutdown allows only about three seconds, and short memory can
+cut you off sooner too.
 
 ## When memory is short
 A client is **behind** when output is waiting for it that its connection won't take. When memory is
