@@ -8,22 +8,19 @@ None.
    turn. I get it once, and in the order that it was published. Several items that satisfy one
    condition never make up for another that fails, and the order or repetition of items changes
    neither the match nor the count of comparisons.
-2. A path with no values never satisfies my comparison, not even `!=`. `PATH is missing` isn't a
-   comparison, and holds for just those records that have no value at that path.
-3. Text is never compared as a number, and no number is rounded before it's compared. A value of
-   another type satisfies no comparison, not even `!=`.
-4. When I replace a filter, each event meets either the old one or the new one, never both and never
-   neither. If the new one is refused, the old one stays.
-5. My filter is refused as a contradiction exactly when no record, however long, could match it.
-6. I never miss an event without being disconnected, and can tell that I was cut off. A slow
-   subscriber never holds me up: a client that isn't reading never gets my command refused, or me
-   disconnected while I keep up.
-7. My filter is refused as over quota exactly when it would pass one of the three limits, and my old
-   filter then stays.
-8. No shape of record or filter exhausts memory or holds up other clients.
-9. I'm only too slow once about 16 MiB of lines is waiting for me, and can then read them all, and
-   where they stop.
-10. Filters alone never stop a `publish`, whatever was sent and read before.
+2. Only a value of its own type satisfies my comparison, even if that's `!=`. So a path with no values
+   never does, and text is never compared as a number. No number is rounded before it's compared.
+   `PATH is missing` isn't a comparison, and holds for just those records that have no value there.
+3. When I replace a filter, each event meets either the old one or the new one, never both and never
+   neither. If the new one is refused, for any reason, the old one stays.
+4. My filter is refused as a contradiction exactly when no record, however long, could match it.
+5. My filter is refused as over quota exactly when it would pass one of the three limits.
+6. I never miss an event without being disconnected, and can tell that I was cut off. I'm only too
+   slow once about 16 MiB of lines is waiting for me, and can then read them all, and where they stop.
+   A slow subscriber never holds me up: a client that isn't reading never gets my command refused, or
+   me disconnected while I keep up.
+7. No shape of record or filter exhausts memory or holds up other clients. Filters alone never stop a
+   `publish`, whatever was sent and read before.
 
 ## Other rules that a user would notice
 - Delivery is at most once. Nothing is kept for a client that's away, and numbering starts again at
@@ -32,11 +29,6 @@ None.
 - Texts and field names are compared byte for byte, after JSON's escapes. Half a surrogate pair is
   read as U+FFFD.
 - A record is passed on without its white space. Its numbers and the order of its fields are kept.
-- `!=` needs every value to be of its own type, so `a != 1 and a != "x"` is a contradiction, and so
-  is `a[] != 1 and a[] != "x"`. `a in (1, "x")` isn't.
-- `is missing` only contradicts a comparison on the very same path, as in `a is missing and a != 1`.
-  It asks for no shape, so `a is missing and a.b = 1` and `a = 1 and a[] is missing` are accepted.
-- A filter needs no comparison. One whose conditions are all `is missing` matches `{}`.
 - A path's 256 bytes of names are counted after JSON's escapes, and without quotes, dots or `[]`.
 - An operator needs no space after `[]`, just as after a quoted name, so `a[]in (1)` is accepted.
 - Only numbers that a record can hold count, so a range with no 34-digit number in it is a contradiction.
