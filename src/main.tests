@@ -20,6 +20,16 @@ fn exchange(client: Str, text: Str) -> List<Text> {
   write_bytes(client, text, 1s).bytes().utf8_lossy().lines().map(line => copy line)
 }
 
+// Opens a connection whose reads and writes the test makes for itself.
+fn connect() -> net.Conn {
+  net.connect("127.0.0.1", 8090) catch _ { panic("the broker isn't listening") }
+}
+
+// A record with one number to match on, and `size` bytes of padding.
+fn padded(field: Str, number: Int, size: Size) -> Text {
+  "\{\"{field}\":{number},\"padding\":\"{"x".repeat(size)}\"}"
+}
+
 fn published(number: Int, subscribers: Int, comparisons: Int) -> Text {
   "ok published event={number} subscribers={subscribers} comparisons={comparisons}"
 }
@@ -43,7 +53,7 @@ test "a line that isn't a command closes the connection" with scenarios {
 
 test "a line can have 64 KiB" with scenarios {
   with_server(() => {
-    longest = "publish \{\"a\":\"{"x".repeat(65_520)}\"}"
+    longest = "publish {padded("a", 1, 65_508)}"
     expect longest.size == 65_536
     expect send("ann", longest) == [published(1, 0, 0)]
     expect send("ann", " {longest}") == ["error too_long a line can have 65536 bytes"]
@@ -62,7 +72,7 @@ test "a shutdown doesn't wait for an idle client" with scenarios {
 }
 
 test "a shutdown sends a subscriber the events that were queued for it" with scenarios {
-  record = "\{\"a\":1,\"padding\":\"{"x".repeat(60_000)}\"}"
+  record = padded("a", 1, 60_000)
   with_server(() => {
     _ = send("ann", "subscribe f a = 1")
     for number in 1..=8 {
@@ -108,9 +118,9 @@ test "however a connection ends, a client that reads gets each copy that was cou
     with scenarios {
   ending = each(Ending.all)
   backlog = each(1, 6)
-  record = "\{\"a\":1,\"padding\":\"{"x".repeat(40_000)}\"}"
+  record = padded("a", 1, 40_000)
   with_server(() => {
-    socket = net.connect("127.0.0.1", 8090) catch _ { panic("the broker isn't listening") }
+    socket = connect()
     var ann = listener.wrap_outgoing(socket.id(), 10m)
     _ = Net.write(socket, "subscribe f a = 1\n")
     expect ann.read_line(100) == "ok subscribed f after=0"
@@ -140,7 +150,7 @@ test "however a connection ends, a client that reads gets each copy that was cou
 
 // An error that ends a connection, and how many events of 30 KB are waiting when it does. A
 // simulated connection takes two of them.
-const faults: List<(Ending, Int)> = [
+const errors_with_backlogs: List<(Ending, Int)> = [
   (:bad_command, 1),
   (:bad_command, 200),
   (:long_line, 1),
@@ -150,7 +160,7 @@ const faults: List<(Ending, Int)> = [
 
 // Subscribes, lets events be published, and returns the lines of those that were queued.
 fn queue_events(socket: net.Conn, count: Int) -> List<Text> {
-  record = "\{\"a\":1,\"padding\":\"{"x".repeat(30_000)}\"}"
+  record = padded("a", 1, 30_000)
   _ = Net.write(socket, "subscribe f a = 1\n")
   expect read_some(socket) == "ok subscribed f after=0\n"
   var receipts = List<Text>()
@@ -186,10 +196,10 @@ const chatters: List<Text> = ["", "publish \{}\n", "publish \{}\n".repeat(2000)]
 
 test "whatever it sends after an error, a client that reads gets what was queued, and the error"
     with scenarios {
-  (ending, backlog) = each(faults)
+  (ending, backlog) = each(errors_with_backlogs)
   (pause, chatter) = (each(10ms, 9s), each(chatters))
   with_server(() => {
-    socket = net.connect("127.0.0.1", 8090) catch _ { panic("the broker isn't listening") }
+    socket = connect()
     events = queue_events(socket, backlog)
     ending.begin(socket)
     if ending is :unfinished_line { wait(61s) }
@@ -203,7 +213,7 @@ test "whatever it sends, a client that was too slow gets what was queued, and wh
     with scenarios {
   (pause, chatter) = (each(10ms, 9s), each(chatters))
   with_server(() => {
-    socket = net.connect("127.0.0.1", 8090) catch _ { panic("the broker isn't listening") }
+    socket = connect()
     events = queue_events(socket, 570)
     goodbye = "error too_slow you were sent no events from {events.size + 1} on\n"
     is_whole = read_chattering(socket, pause, chatter) == events.join("") + goodbye
@@ -217,7 +227,7 @@ test "after an error, a client may be silent for five minutes, or keep sending f
     with scenarios {
   (pause, count, is_kept) = each((295s, 1, true), (305s, 1, false), (1m, 19, true), (1m, 21, false))
   with_server(() => {
-    socket = net.connect("127.0.0.1", 8090) catch _ { panic("the broker isn't listening") }
+    socket = connect()
     Ending.bad_command.begin(socket)
     for _ in 0..count {
       wait(pause)
@@ -231,7 +241,7 @@ test "after an error, a client may be silent for five minutes, or keep sending f
 
 test "after an error, a client that only sends is still reset in a minute" with scenarios {
   with_server(() => {
-    socket = net.connect("127.0.0.1", 8090) catch _ { panic("the broker isn't listening") }
+    socket = connect()
     _ = queue_events(socket, 570)
     for seconds in 10..=70 by 10 {
       wait(10s)
@@ -243,7 +253,7 @@ test "after an error, a client that only sends is still reset in a minute" with 
 
 test "a shutdown doesn't wait for a client that has been sent its error" with scenarios {
   with_server(() => {
-    socket = net.connect("127.0.0.1", 8090) catch _ { panic("the broker isn't listening") }
+    socket = connect()
     Ending.bad_command.begin(socket)
     expect read_some(socket) == Ending.bad_command.goodbye
     since = checkpoint()
@@ -348,25 +358,30 @@ test "the old filter stays if its replacement is refused" with scenarios {
   })
 }
 
-// The old filter takes kinds 1 and 2, and the new one takes 2 and 3. Kind 4 would match a mixture.
-test "a filter that's replaced while events arrive changes between two of them" with scenarios {
-  records = [`{"a":1,"b":1}`, `{"a":2,"b":2}`, `{"a":3,"b":3}`, `{"a":1,"b":3}`]
+// A record, and whether it matches a filter before and after that's replaced.
+data Probe { record: Str, matches_old: Bool, matches_new: Bool }
+
+// Ann replaces her filter while two publishers for each probe send it.
+fn check_replacement(old_filter: Str, new_filter: Str, probes: [Probe]) {
+  event_count = 2 * probes.size
+  ann = probes.size  // Her task is in the middle of the publishers'.
   with_server(() => {
-    _ = send("ann", "subscribe f a <= 2 and b <= 2")
-    replies = simulate(only: [], () => tasks.map_index(9, i => {
-      if i == 4 { return send("ann", "subscribe f a >= 2 and b >= 2") }
-      send("shop-{i}", "publish {records[i % 4]}")
+    _ = send("ann", "subscribe f {old_filter}")
+    replies = simulate(only: [], () => tasks.map_index(event_count + 1, i => {
+      if i == ann { return send("ann", "subscribe f {new_filter}") }
+      send("shop-{i}", "publish {probes[i % probes.size].record}")
     }))
 
-    lines = replies[4] + receive("ann")
+    lines = replies[ann] + receive("ann")
     reply = lines.first_where(line => line.starts_with("ok replaced f ")) else panic("no reply")
-    after = (reply.cut('=').1 else "").to_int() else panic("no number")
+    after = reply.trim_prefix("ok replaced f after=").to_int() else panic("no number")
 
     var expected = List<Text>()
-    for number in 0..=8 {
+    for number in 0..=event_count {
       if replies.find_where(it => it[0].starts_with("ok published event={number} ")) is some(i) {
-        kinds = if number <= after { [1, 2] } else { [2, 3] }
-        if kinds.has(i % 4 + 1) { expected.push("event {number} f {records[i % 4]}") }
+        probe = probes[i % probes.size]
+        is_match = if number <= after { probe.matches_old } else { probe.matches_new }
+        if is_match { expected.push("event {number} f {probe.record}") }
       }
 
       if number == after { expected.push(reply) }
@@ -376,8 +391,26 @@ test "a filter that's replaced while events arrive changes between two of them" 
   })
 }
 
+// The last record would match a mixture of the two filters.
+test "a filter that's replaced while events arrive changes between two of them" with scenarios {
+  check_replacement("a <= 2 and b <= 2", "a >= 2 and b >= 2", [
+    Probe { record: `{"a":1,"b":1}`, matches_old: true, matches_new: false },
+    Probe { record: `{"a":2,"b":2}`, matches_old: true, matches_new: true },
+    Probe { record: `{"a":3,"b":3}`, matches_old: false, matches_new: true },
+    Probe { record: `{"a":1,"b":3}`, matches_old: false, matches_new: false },
+  ])
+}
+
+test "a filter that becomes `is missing` while events arrive changes between two of them"
+    with scenarios {
+  check_replacement("a = 1", "a is missing", [
+    Probe { record: `{"a":1}`, matches_old: true, matches_new: false },
+    Probe { record: `{}`, matches_old: false, matches_new: true },
+  ])
+}
+
 test "a subscriber that falls far behind is told where its events stop" with scenarios {
-  record = "\{\"a\":1,\"padding\":\"{"x".repeat(60_000)}\"}"
+  record = padded("a", 1, 60_000)
   with_server(() => {
     for name in ["slow", "quick"] { _ = send(name, "subscribe f a = 1") }
     var sent_to_both = 0
@@ -416,7 +449,7 @@ test "a command is only refused for memory once all who are behind have gone, an
   backlogs: [Backlog; 3],
 ) with scenarios {
   command = each("publish \{}", "subscribe f a = 1")
-  records = List.filled_by(3, i => "\{\"k\":{i},\"padding\":\"{"x".repeat(40_000)}\"}")
+  records = List.filled_by(3, i => padded("k", i, 40_000))
   with_server(() => {
     for i, backlog in backlogs {
       _ = send("client-{i}", "subscribe f k = {i}")
@@ -497,9 +530,9 @@ test "every command in a burst is answered in order, up to a line that's too lon
 test "a client can send megabytes of commands before it reads any reply" with scenarios {
   stops_sending = each(false, true)
   with_server(() => {
-    socket = net.connect("127.0.0.1", 8090) catch _ { panic("the broker isn't listening") }
+    socket = connect()
     var shop = listener.wrap_outgoing(socket.id(), 10m)
-    expect Net.write(socket, "publish \{\"a\":\"{"x".repeat(700)}\"}\n".repeat(4000)) is :sent
+    expect Net.write(socket, "publish {padded("a", 1, 688)}\n".repeat(4000)) is :sent
     if stops_sending { Net.shutdown(socket) }
     wait(10s)
     for number in 1..=4000 { expect shop.read_line(100) == published(number, 0, 0).bytes }
@@ -524,11 +557,11 @@ test "each whole line is carried out once and in order, however soon its client 
   backlog: Backlog,
   tail: Tail,
 ) with scenarios {
-  large = "\{\"own\":1,\"padding\":\"{"x".repeat(40_000)}\"}"
+  large = padded("own", 1, 40_000)
   lines = List.filled_by(size, i => "publish \{\"a\":{i + 1}}\nunsubscribe g\n")
   with_server(() => {
     _ = send("ann", "subscribe s a >= 0")
-    socket = net.connect("127.0.0.1", 8090) catch _ { panic("the broker isn't listening") }
+    socket = connect()
     var closer = listener.wrap_outgoing(socket.id(), 10m)
     _ = Net.write(socket, "subscribe f own = 1\n")
     expect closer.read_line(100) == "ok subscribed f after=0"
@@ -557,7 +590,7 @@ test "events still arrive during an unfinished line, which has a minute to end" 
 }
 
 test "a subscriber that reads nothing for a minute is dropped, and its filters go" with scenarios {
-  record = "\{\"a\":1,\"padding\":\"{"x".repeat(60_000)}\"}"
+  record = padded("a", 1, 60_000)
   with_server(() => {
     _ = send("slow", "subscribe f a = 1")
     for number in 1..=5 {
@@ -814,33 +847,6 @@ test "a filter of nothing but `is missing` matches until it's replaced or remove
     close("ann")
     wait(1s)
     expect send("shop", `publish {}`) == [published(7, 0, 0)]
-  })
-}
-
-// Every event matches just one of the two filters.
-test "a filter that becomes `is missing` while events arrive changes between two of them"
-    with scenarios {
-  records = [`{"a":1}`, `{}`]
-  with_server(() => {
-    _ = send("ann", "subscribe f a = 1")
-    replies = simulate(only: [], () => tasks.map_index(5, i => {
-      if i == 2 { return send("ann", "subscribe f a is missing") }
-      send("shop-{i}", "publish {records[i % 2]}")
-    }))
-
-    lines = replies[2] + receive("ann")
-    reply = lines.first_where(line => line.starts_with("ok replaced f ")) else panic("no reply")
-    var expected = List<Text>(), wanted = 0
-    for number in 0..=4 {
-      from = replies.find_where(it => it[0].starts_with("ok published event={number} "))
-      if from is some(i) and i % 2 == wanted { expected.push("event {number} f {records[wanted]}") }
-      if reply.ends_with(" after={number}") {
-        expected.push(reply)
-        wanted = 1
-      }
-    }
-
-    expect lines == expected
   })
 }
 
