@@ -1,36 +1,36 @@
-// These tests run the real main on a simulated network and clock.
+// The helpers that the tests in scenes/ share. Those run the real main on a simulated network and
+// clock.
 import net
-import runtime
 import tasks
 import server/listener
 import server/scenarios { checkpoint, close, send_sigterm, wait, write_bytes }
 import ./model { FlatFilter, FlatRecord, Model, Name, Who }
 import ./nested_samples { Sampler }
 
-fn with_server(scenario: fn()) {
+pub fn with_server(scenario: fn()) {
   scenarios.run(main, settings: ["--listen", "127.0.0.1:8090"], scenario)
 }
 
 // Sends a line on the named connection, which stays open, and returns the lines that then arrive.
-fn send(client: Str, line: Str) -> List<Text> { exchange(client, "{line}\n") }
+pub fn send(client: Str, line: Str) -> List<Text> { exchange(client, "{line}\n") }
 
-fn receive(client: Str) -> List<Text> { exchange(client, "") }
+pub fn receive(client: Str) -> List<Text> { exchange(client, "") }
 
-fn exchange(client: Str, text: Str) -> List<Text> {
+pub fn exchange(client: Str, text: Str) -> List<Text> {
   write_bytes(client, text, 1s).bytes().utf8_lossy().lines().map(line => copy line)
 }
 
 // Opens a connection whose reads and writes the test makes for itself.
-fn connect() -> net.Conn {
+pub fn connect() -> net.Conn {
   net.connect("127.0.0.1", 8090) catch _ { panic("the broker isn't listening") }
 }
 
 // A record with one number to match on, and `size` bytes of padding.
-fn padded(field: Str, number: Int, size: Size) -> Text {
+pub fn padded(field: Str, number: Int, size: Size) -> Text {
   "\{\"{field}\":{number},\"padding\":\"{"x".repeat(size)}\"}"
 }
 
-fn published(number: Int, subscribers: Int, comparisons: Int) -> Text {
+pub fn published(number: Int, subscribers: Int, comparisons: Int) -> Text {
   "ok published event={number} subscribers={subscribers} comparisons={comparisons}"
 }
 
@@ -42,224 +42,12 @@ test "events are numbered, and a refused one takes no number" with scenarios {
   })
 }
 
-test "a line that isn't a command closes the connection" with scenarios {
-  with_server(() => {
-    reply = write_bytes("ann", "hello\npublish \{}\n", 1s)
-    expect reply.bytes() == "error bad_command expected publish, subscribe or unsubscribe\n"
-    expect reply.is_closed()
-    expect send("bob", "publish \{}") == [published(1, 0, 0)]
-  })
-}
-
 test "a line can have 64 KiB" with scenarios {
   with_server(() => {
     longest = "publish {padded("a", 1, 65_508)}"
     expect longest.size == 65_536
     expect send("ann", longest) == [published(1, 0, 0)]
     expect send("ann", " {longest}") == ["error too_long a line can have 65536 bytes"]
-  })
-}
-
-test "a shutdown doesn't wait for an idle client" with scenarios {
-  with_server(() => {
-    _ = send("ann", "publish \{}")
-    since = checkpoint()
-    send_sigterm()
-    expect since.exit_codes() == [0]
-    expect checkpoint().at - since.at < 1000
-    expect receive("ann") == ["error shutting_down the broker is stopping"]
-  })
-}
-
-test "a shutdown sends a subscriber the events that were queued for it" with scenarios {
-  record = padded("a", 1, 60_000)
-  with_server(() => {
-    _ = send("ann", "subscribe f a = 1")
-    for number in 1..=8 {
-      expect send("shop", "publish {record}") == [published(number, 1, 1)]
-    }
-
-    (_, lines) = tasks.all(
-      () => send_sigterm(),
-      () => {
-        wait(500ms)
-        receive("ann")
-      },
-    )
-
-    expect lines.size == 9
-    expect lines
-      == List.filled_by(8, i => "event {i + 1} f {record}")
-        + ["error shutting_down the broker is stopping"]
-  })
-}
-
-table Ending      | goodbye: Str {
-  shutdown        | "error shutting_down the broker is stopping\n"
-  long_line       | "error too_long a line can have 65536 bytes\n"
-  bad_command     | "error bad_command expected publish, subscribe or unsubscribe\n"
-  unfinished_line | "error idle nothing was sent for too long\n"
-  half_close      | ""
-}
-
-// Does the client's part in ending its connection.
-fn Ending.begin(self, socket: net.Conn) {
-  match self {
-    :shutdown => {}
-    :long_line => _ = Net.write(socket, "x".repeat(65_540))
-    :bad_command => _ = Net.write(socket, "hello\n")
-    :unfinished_line => _ = Net.write(socket, "unsubscribe")
-    :half_close => Net.shutdown(socket)
-  }
-}
-
-// The client reads one line for each event that's published, so it stays behind to the end.
-test "however a connection ends, a client that reads gets each copy that was counted"
-    with scenarios {
-  ending = each(Ending.all)
-  backlog = each(1, 6)
-  record = padded("a", 1, 40_000)
-  with_server(() => {
-    socket = connect()
-    var ann = listener.wrap_outgoing(socket.id(), 10m)
-    _ = Net.write(socket, "subscribe f a = 1\n")
-    expect ann.read_line(100) == "ok subscribed f after=0"
-
-    var receipts = exchange("shop", "publish {record}\n".repeat(backlog)), received = ""
-    ending.begin(socket)
-    _ = tasks.all(
-      () => {
-        for _ in 0..40 {
-          wait(if ending is :unfinished_line { 20s } else { 10ms })
-          line = ann.read_line(65_536) catch _ { return }
-          received.add("{line.utf8_lossy()}\n")
-          if ending is not :shutdown { receipts += send("shop", "publish {record}") }
-        }
-
-        panic("the connection didn't end")
-      },
-      () => if ending is :shutdown { send_sigterm() },
-    )
-
-    counted = receipts.count(line => line.contains(" subscribers=1 "))
-    events = List.filled_by(counted, i => "event {i + 1} f {record}\n").join("")
-    expect counted >= backlog and received.count("event ") == counted
-    expect received == events + ending.goodbye
-  })
-}
-
-// An error that ends a connection, and how many events of 30 KB are waiting when it does. A
-// simulated connection takes two of them.
-const errors_with_backlogs: List<(Ending, Int)> = [
-  (:bad_command, 1),
-  (:bad_command, 200),
-  (:long_line, 1),
-  (:long_line, 200),
-  (:unfinished_line, 1),
-]
-
-// Subscribes, lets events be published, and returns the lines of those that were queued.
-fn queue_events(socket: net.Conn, count: Int) -> List<Text> {
-  record = padded("a", 1, 30_000)
-  _ = Net.write(socket, "subscribe f a = 1\n")
-  expect read_some(socket) == "ok subscribed f after=0\n"
-  var receipts = List<Text>()
-  while receipts.size < count {
-    receipts += exchange("shop", "publish {record}\n".repeat(min(count - receipts.size, 10)))
-  }
-
-  counted = receipts.count(line => line.contains(" subscribers=1 "))
-  List.filled_by(counted, i => "event {i + 1} f {record}\n")
-}
-
-// Reads up to 20 KB, which has to come promptly. It's empty if the broker has closed its side.
-fn read_some(socket: net.Conn) -> Text {
-  var bytes = List<u8>()
-  expect tasks.limit_waits(1s, () => Net.read(socket, edit bytes, 20_000)) is :ok(_) | :closed
-  bytes.utf8_lossy()
-}
-
-// Reads to the end. Before each read, the client pauses and then sends `chatter`.
-fn read_chattering(socket: net.Conn, pause: Duration, chatter: Str) -> Text {
-  var received = ""
-  loop {
-    wait(pause)
-    expect Net.write(socket, chatter) is :sent
-    piece = read_some(socket)
-    if piece.is_empty() { return received }
-    received.add(piece)
-  }
-}
-
-// With the longest, a client that has a long backlog sends more than the broker would read ahead.
-const chatters: List<Text> = ["", "publish \{}\n", "publish \{}\n".repeat(2000)]
-
-test "whatever it sends after an error, a client that reads gets what was queued, and the error"
-    with scenarios {
-  (ending, backlog) = each(errors_with_backlogs)
-  (pause, chatter) = (each(10ms, 9s), each(chatters))
-  with_server(() => {
-    socket = connect()
-    events = queue_events(socket, backlog)
-    ending.begin(socket)
-    if ending is :unfinished_line { wait(61s) }
-    is_whole = read_chattering(socket, pause, chatter) == events.join("") + ending.goodbye
-    expect is_whole and events.size == backlog
-    expect send("bob", "publish \{}") == [published(backlog + 1, 0, 0)]
-  })
-}
-
-test "whatever it sends, a client that was too slow gets what was queued, and where that stops"
-    with scenarios {
-  (pause, chatter) = (each(10ms, 9s), each(chatters))
-  with_server(() => {
-    socket = connect()
-    events = queue_events(socket, 570)
-    goodbye = "error too_slow you were sent no events from {events.size + 1} on\n"
-    is_whole = read_chattering(socket, pause, chatter) == events.join("") + goodbye
-    expect is_whole
-    expect send("bob", "publish \{}") == [published(571, 0, 0)]
-  })
-}
-
-// The broker can't tell whether this client is reading, since its connection has taken everything.
-test "after an error, a client may be silent for five minutes, or keep sending for twenty"
-    with scenarios {
-  (pause, count, is_kept) = each((295s, 1, true), (305s, 1, false), (1m, 19, true), (1m, 21, false))
-  with_server(() => {
-    socket = connect()
-    Ending.bad_command.begin(socket)
-    for _ in 0..count {
-      wait(pause)
-      _ = Net.write(socket, "publish \{}\n")
-    }
-
-    wait(1s)
-    expect (Net.peek(socket) is not :broken) == is_kept
-  })
-}
-
-test "after an error, a client that only sends is still reset in a minute" with scenarios {
-  with_server(() => {
-    socket = connect()
-    _ = queue_events(socket, 570)
-    for seconds in 10..=70 by 10 {
-      wait(10s)
-      _ = Net.write(socket, "publish \{}\n")
-      if seconds != 60 { expect (Net.peek(socket) is :broken) == (seconds > 60) }
-    }
-  })
-}
-
-test "a shutdown doesn't wait for a client that has been sent its error" with scenarios {
-  with_server(() => {
-    socket = connect()
-    Ending.bad_command.begin(socket)
-    expect read_some(socket) == Ending.bad_command.goodbye
-    since = checkpoint()
-    send_sigterm()
-    expect since.exit_codes() == [0]
-    expect checkpoint().at - since.at < 1000
   })
 }
 
@@ -307,17 +95,6 @@ test "a client's filters go when it does, and other clients' stay" with scenario
     wait(1s)
     expect send("shop", `publish {"a":1,"b":1}`) == [published(1, 1, 1)]
     expect receive("bob") == [`event 1 f {"a":1,"b":1}`]
-  })
-}
-
-test "only a client without filters is dropped for being silent" with scenarios {
-  with_server(() => {
-    _ = send("ann", "subscribe f a = 1")
-    _ = send("bob", "publish \{}")
-    wait(10m)
-    expect receive("bob") == ["error idle nothing was sent for too long"]
-    _ = send("shop", `publish {"a":1}`)
-    expect receive("ann") == [`event 2 f {"a":1}`]
   })
 }
 
@@ -409,73 +186,8 @@ test "a filter that becomes `is missing` while events arrive changes between two
   ])
 }
 
-test "a subscriber that falls far behind is told where its events stop" with scenarios {
-  record = padded("a", 1, 60_000)
-  with_server(() => {
-    for name in ["slow", "quick"] { _ = send(name, "subscribe f a = 1") }
-    var sent_to_both = 0
-    for _ in 0..30 {
-      replies = send("quick", "publish {record}\n".repeat(10))
-      expect replies.count(line => line.starts_with("event ")) == 10
-      sent_to_both += replies.count(line => line.contains(" subscribers=2 "))
-    }
-
-    expect 279 <= sent_to_both < 300
-    reply = write_bytes("slow", "", 1s)
-    events = List.filled_by(sent_to_both, i => "event {i + 1} f {record}\n").join("")
-    goodbye = "error too_slow you were sent no events from {sent_to_both + 1} on\n"
-    expect reply.bytes() == events + goodbye
-    expect reply.is_closed()
-  })
-}
-
-test "while memory is short a client can still unsubscribe, and what's refused changes nothing"
-    with scenarios {
-  full = "error full the broker is short of memory"
-  with_server(() => {
-    _ = send("ann", "subscribe f a = 1\nsubscribe g a = 1")
-    runtime.simulate_memory_shortage(true)
-    expect send("ann", "publish \{\"a\":1}\nsubscribe f a = 2\nunsubscribe g")
-      == [full, full, "ok unsubscribed g after=0"]
-    runtime.simulate_memory_shortage(false)
-    expect send("ann", `publish {"a":1}`) == [`event 1 f {"a":1}`, published(1, 1, 1)]
-  })
-}
-
-type Backlog = Int where 0 <= it <= 4
-
-// Nothing ends this shortage. A simulated connection takes 64 KB, which is one of these events.
-test "a command is only refused for memory once all who are behind have gone, and nobody else goes" (
-  backlogs: [Backlog; 3],
-) with scenarios {
-  command = each("publish \{}", "subscribe f a = 1")
-  records = List.filled_by(3, i => padded("k", i, 40_000))
-  with_server(() => {
-    for i, backlog in backlogs {
-      _ = send("client-{i}", "subscribe f k = {i}")
-      for _ in 0..backlog { _ = send("shop", "publish {records[i]}") }
-    }
-
-    runtime.simulate_memory_shortage(true)
-    expect send("shop", command) == ["error full the broker is short of memory"]
-    runtime.simulate_memory_shortage(false)
-
-    for i, backlog in backlogs {
-      first = backlogs[..i].sum(it => Int(it)) + 1
-      events = List.filled_by(backlog, at => "event {first + at} f {records[i]}\n").join("")
-      reply = write_bytes("client-{i}", "", 1s)
-      is_behind = backlog > 1
-      expect reply.is_closed() == is_behind
-      expect if is_behind {
-        events.bytes.starts_with(reply.bytes())
-      } else {
-        reply.bytes() == events
-      }
-
-      expect send("shop", "publish \{\"k\":{i}}")[0].contains(" subscribers={Int(not is_behind)} ")
-    }
-  })
-}
+// How many events of 40 KB a client has left unread. With more than one, it's behind.
+pub type Backlog = Int where 0 <= it <= 4
 
 test "a filter that's over its connection's quota is refused, and the old one stays"
     with scenarios {
@@ -540,71 +252,6 @@ test "a client can send megabytes of commands before it reads any reply" with sc
   })
 }
 
-// Unlike Linux, the simulated network throws away unread input at a reset. So a batch has to fit in
-// the broker's first read, of 4 KB. test/closing.stet draws longer ones.
-type BatchSize = Int where 0 <= it <= 120
-
-// What follows a batch. None of it may be carried out.
-table Tail    | text: Str {
-  nothing     | ""
-  no_newline  | "publish \{\"a\":0}"
-  bad_command | "ping\npublish \{\"a\":0}\n"
-}
-
-// The publisher may be behind on events of its own, and some of its lines are refused.
-test "each whole line is carried out once and in order, however soon its client closes" (
-  size: BatchSize,
-  backlog: Backlog,
-  tail: Tail,
-) with scenarios {
-  large = padded("own", 1, 40_000)
-  lines = List.filled_by(size, i => "publish \{\"a\":{i + 1}}\nunsubscribe g\n")
-  with_server(() => {
-    _ = send("ann", "subscribe s a >= 0")
-    socket = connect()
-    var closer = listener.wrap_outgoing(socket.id(), 10m)
-    _ = Net.write(socket, "subscribe f own = 1\n")
-    expect closer.read_line(100) == "ok subscribed f after=0"
-    for _ in 0..backlog { _ = send("shop", "publish {large}") }
-    expect Net.write(socket, lines.join("") + tail.text) is :sent
-
-    // Closing with unread events is a reset, which here loses the lines that have yet to arrive.
-    if backlog > 0 { wait(1s) }
-    Net.close(socket)
-    wait(1s)
-
-    expect receive("ann") == List.filled_by(size, i => "event {backlog + i + 1} s \{\"a\":{i + 1}}")
-    expect send("shop", `publish {"own":1}`) == [published(backlog + size + 1, 0, 0)]
-  })
-}
-
-test "events still arrive during an unfinished line, which has a minute to end" with scenarios {
-  with_server(() => {
-    _ = send("ann", "subscribe f a = 1")
-    expect exchange("ann", "subscribe f a =") == []
-    _ = send("shop", `publish {"a":1}`)
-    expect receive("ann") == [`event 1 f {"a":1}`]
-    wait(61s)
-    expect receive("ann") == ["error idle nothing was sent for too long"]
-  })
-}
-
-test "a subscriber that reads nothing for a minute is dropped, and its filters go" with scenarios {
-  record = padded("a", 1, 60_000)
-  with_server(() => {
-    _ = send("slow", "subscribe f a = 1")
-    for number in 1..=5 {
-      expect send("shop", "publish {record}") == [published(number, 1, 1)]
-    }
-
-    wait(50s)
-    expect send("shop", `publish {"a":1}`) == [published(6, 1, 1)]
-    wait(20s)
-    expect send("shop", `publish {"a":1}`) == [published(7, 0, 0)]
-    expect write_bytes("slow", "", 1s).is_closed()
-  })
-}
-
 test "a filter that's removed while events arrive ends between two of them" with scenarios {
   with_server(() => {
     _ = send("ann", "subscribe f a = 1")
@@ -629,14 +276,14 @@ test "a name can have 64 bytes, and a line has to be UTF-8" with scenarios {
 }
 
 // Each filter is a name and its conditions.
-fn subscribe_all(filters: [Str]) {
+pub fn subscribe_all(filters: [Str]) {
   for filter in filters {
     expect send("ann", "subscribe {filter}")[0].starts_with("ok subscribed ")
   }
 }
 
 // Publishes the record. Returns the names in Ann's copy, if she gets one, and the comparisons.
-fn route(record: Str) -> (Text, Int) {
+pub fn route(record: Str) -> (Text, Int) {
   [reply] = send("shop", "publish {record}") else panic("expected one reply")
   [number, subscribers, comparisons] =
     reply.words().filter_map(word => word.cut('=').1?.to_int()) else panic("got {reply}")
