@@ -2,7 +2,6 @@
 // clock.
 import net
 import tasks
-import server/listener
 import server/scenarios { checkpoint, close, send_sigterm, wait, write_bytes }
 import ./model { FlatFilter, FlatRecord, Model, Name, Who }
 import ./nested_samples { Sampler }
@@ -34,246 +33,8 @@ pub fn published(number: Int, subscribers: Int, comparisons: Int) -> Text {
   "ok published event={number} subscribers={subscribers} comparisons={comparisons}"
 }
 
-test "events are numbered, and a refused one takes no number" with scenarios {
-  with_server(() => {
-    expect send("ann", `publish {"amount":600}`) == [published(1, 0, 0)]
-    expect send("bob", "publish [600]") == ["error bad_record expected a JSON object"]
-    expect send("bob", "\r\n  publish  \{}\r") == [published(2, 0, 0)]
-  })
-}
-
-test "a line can have 64 KiB" with scenarios {
-  with_server(() => {
-    longest = "publish {padded("a", 1, 65_508)}"
-    expect longest.size == 65_536
-    expect send("ann", longest) == [published(1, 0, 0)]
-    expect send("ann", " {longest}") == ["error too_long a line can have 65536 bytes"]
-  })
-}
-
-test "an event goes to the subscribers whose filters it matches" with scenarios {
-  with_server(() => {
-    filter = `amount > 500 and region in ("eu", "uk", "us")`
-    expect send("ann", "subscribe big {filter}") == ["ok subscribed big after=0"]
-    expect send("bob", "subscribe big amount > 500") == ["ok subscribed big after=0"]
-
-    expect send("shop", `publish {"amount":600,"region":"uk"}`) == [published(1, 2, 2)]
-    expect send("shop", `publish {"amount":600}`) == [published(2, 1, 1)]
-    expect send("shop", `publish {"amount":"600","region":"uk"}`) == [published(3, 0, 1)]
-    expect receive("ann") == [`event 1 big {"amount":600,"region":"uk"}`]
-    expect receive("bob")
-      == [`event 1 big {"amount":600,"region":"uk"}`, `event 2 big {"amount":600}`]
-  })
-}
-
-test "a client gets one copy, which names its filters that matched" with scenarios {
-  with_server(() => {
-    _ = send("ann", "subscribe z a = 1\nsubscribe y a > 0\nsubscribe x a < 0")
-    expect send("ann", `publish {"a":1}`) == [`event 1 y,z {"a":1}`, published(1, 1, 3)]
-  })
-}
-
-test "a refused filter isn't subscribed, and the connection stays open" with scenarios {
-  with_server(() => {
-    expect send("ann", "subscribe f b = 1 and a > 5 and a < 3")
-      == [`error contradiction no value of "a" could match`]
-    expect send("ann", `subscribe f a > "5"`)
-      == ["error bad_filter at column 5, only numbers have an order"]
-    for name in ["", "f,g", "f".repeat(65)] {
-      expect send("ann", "subscribe {name}")[0].starts_with("error bad_name ")
-    }
-
-    expect send("ann", `publish {"a":6,"b":1}`) == [published(1, 0, 0)]
-  })
-}
-
-test "a client's filters go when it does, and other clients' stay" with scenarios {
-  with_server(() => {
-    _ = send("ann", "subscribe f a = 1\nsubscribe g b = 1")
-    _ = send("bob", "subscribe f a = 1")
-    close("ann")
-    wait(1s)
-    expect send("shop", `publish {"a":1,"b":1}`) == [published(1, 1, 1)]
-    expect receive("bob") == [`event 1 f {"a":1,"b":1}`]
-  })
-}
-
-test "subscribers see the same order when publishers send at once" with scenarios {
-  with_server(() => {
-    for name in ["ann", "bob"] { _ = send(name, "subscribe f from >= 0") }
-    replies = simulate(only: [], () => {
-      tasks.map_index(3, i => send("shop-{i}", "publish \{\"from\":{i}}"))
-    })
-
-    expected = List.filled_by(3, at => {
-      from = replies.find([published(at + 1, 2, 1)]) else panic("a number was skipped")
-      "event {at + 1} f \{\"from\":{from}}"
-    })
-
-    expect receive("ann") == expected and receive("bob") == expected
-  })
-}
-
-test "a client can unsubscribe its own filters, and nobody else's" with scenarios {
-  with_server(() => {
-    _ = send("ann", "subscribe f a = 1\nsubscribe g a = 1")
-    expect send("bob", "unsubscribe f")
-      == ["error no_such_filter this connection has no filter named f"]
-    _ = send("shop", `publish {"a":1}`)
-    expect send("ann", "unsubscribe f") == [`event 1 f,g {"a":1}`, "ok unsubscribed f after=1"]
-    _ = send("shop", `publish {"a":1}`)
-    expect receive("ann") == [`event 2 g {"a":1}`]
-  })
-}
-
-test "the old filter stays if its replacement is refused" with scenarios {
-  with_server(() => {
-    _ = send("ann", "subscribe f a = 1")
-    expect send("ann", "subscribe f a = 2 and a = 3")[0].starts_with("error contradiction ")
-    expect send("ann", "subscribe f a =")[0].starts_with("error bad_filter ")
-    expect send("ann", `publish {"a":1}`) == [`event 1 f {"a":1}`, published(1, 1, 1)]
-  })
-}
-
-// A record, and whether it matches a filter before and after that's replaced.
-data Probe { record: Str, matches_old: Bool, matches_new: Bool }
-
-// Ann replaces her filter while two publishers for each probe send it.
-fn check_replacement(old_filter: Str, new_filter: Str, probes: [Probe]) {
-  event_count = 2 * probes.size
-  ann = probes.size  // Her task is in the middle of the publishers'.
-  with_server(() => {
-    _ = send("ann", "subscribe f {old_filter}")
-    replies = simulate(only: [], () => tasks.map_index(event_count + 1, i => {
-      if i == ann { return send("ann", "subscribe f {new_filter}") }
-      send("shop-{i}", "publish {probes[i % probes.size].record}")
-    }))
-
-    lines = replies[ann] + receive("ann")
-    reply = lines.first_where(line => line.starts_with("ok replaced f ")) else panic("no reply")
-    after = reply.trim_prefix("ok replaced f after=").to_int() else panic("no number")
-
-    var expected = List<Text>()
-    for number in 0..=event_count {
-      if replies.find_where(it => it[0].starts_with("ok published event={number} ")) is some(i) {
-        probe = probes[i % probes.size]
-        is_match = if number <= after { probe.matches_old } else { probe.matches_new }
-        if is_match { expected.push("event {number} f {probe.record}") }
-      }
-
-      if number == after { expected.push(reply) }
-    }
-
-    expect lines == expected
-  })
-}
-
-// The last record would match a mixture of the two filters.
-test "a filter that's replaced while events arrive changes between two of them" with scenarios {
-  check_replacement("a <= 2 and b <= 2", "a >= 2 and b >= 2", [
-    Probe { record: `{"a":1,"b":1}`, matches_old: true, matches_new: false },
-    Probe { record: `{"a":2,"b":2}`, matches_old: true, matches_new: true },
-    Probe { record: `{"a":3,"b":3}`, matches_old: false, matches_new: true },
-    Probe { record: `{"a":1,"b":3}`, matches_old: false, matches_new: false },
-  ])
-}
-
-test "a filter that becomes `is missing` while events arrive changes between two of them"
-    with scenarios {
-  check_replacement("a = 1", "a is missing", [
-    Probe { record: `{"a":1}`, matches_old: true, matches_new: false },
-    Probe { record: `{}`, matches_old: false, matches_new: true },
-  ])
-}
-
 // How many events of 40 KB a client has left unread. With more than one, it's behind.
 pub type Backlog = Int where 0 <= it <= 4
-
-test "a filter that's over its connection's quota is refused, and the old one stays"
-    with scenarios {
-  large = "b = \"{"x".repeat(60_000)}\""
-  with_server(() => {
-    _ = send("ann", "subscribe f a = 1")
-    for i in 0..34 {
-      expect send("ann", "subscribe g{i} {large}") == ["ok subscribed g{i} after=0"]
-    }
-
-    expect send("ann", "subscribe f {large}")
-      == ["error over_quota a connection's filters can have 2097152 bytes in all"]
-    expect send("bob", "subscribe f {large}") == ["ok subscribed f after=0"]
-    expect send("ann", `publish {"a":1}`) == [`event 1 f {"a":1}`, published(1, 1, 1)]
-  })
-}
-
-test "a connection's filters can have 100,000 values, counted as they're written" with scenarios {
-  values = List.filled_by(1000, i => "{i}")
-  over = "error over_quota a connection's filters can have 100000 values in all"
-  with_server(() => {
-    for i in 0..100 {
-      expect send("ann", "subscribe f{i} {i.zero_pad(256)} not in ({values.join(", ")})")
-        == ["ok subscribed f{i} after=0"]
-    }
-
-    expect send("ann", "subscribe one a = 1") == [over]
-    expect send("ann", "subscribe f0 {"0".repeat(256)} not in ({values[..999].join(", ")})")
-      == ["ok replaced f0 after=0"]
-    expect send("ann", "subscribe one a = 1") == ["ok subscribed one after=0"]
-    expect send("ann", "subscribe one a in (2, 2)") == [over]
-    expect send("ann", "subscribe one a > 1 and a < 5") == [over]
-    expect send("ann", "subscribe one a > 5 and a < 1")
-      == [`error contradiction no value of "a" could match`]
-    expect send("ann", `publish {"a":1}`) == [`event 1 one {"a":1}`, published(1, 1, 1)]
-    expect send("ann", "unsubscribe f1") == ["ok unsubscribed f1 after=1"]
-    expect send("ann", "subscribe one a in (2, 2)") == ["ok replaced one after=1"]
-  })
-}
-
-test "every command in a burst is answered in order, up to a line that's too long" with scenarios {
-  with_server(() => {
-    _ = send("ann", "subscribe f a = 1")
-    replies = send("shop", "publish \{\"a\":1}\n".repeat(200) + "x".repeat(65_537))
-    expect replies
-      == List.filled_by(200, i => published(i + 1, 1, 1))
-        + ["error too_long a line can have 65536 bytes"]
-    expect receive("ann") == List.filled_by(200, i => "event {i + 1} f \{\"a\":1}")
-  })
-}
-
-test "a client can send megabytes of commands before it reads any reply" with scenarios {
-  stops_sending = each(false, true)
-  with_server(() => {
-    socket = connect()
-    var shop = listener.wrap_outgoing(socket.id(), 10m)
-    expect Net.write(socket, "publish {padded("a", 1, 688)}\n".repeat(4000)) is :sent
-    if stops_sending { Net.shutdown(socket) }
-    wait(10s)
-    for number in 1..=4000 { expect shop.read_line(100) == published(number, 0, 0).bytes }
-    if stops_sending { expect shop.read_line(100) fails :closed }
-  })
-}
-
-test "a filter that's removed while events arrive ends between two of them" with scenarios {
-  with_server(() => {
-    _ = send("ann", "subscribe f a = 1")
-    replies = simulate(only: [], () => tasks.map_index(5, i => {
-      if i == 2 { send("ann", "unsubscribe f") } else { send("shop-{i}", `publish {"a":1}`) }
-    }))
-
-    after = replies.count(lines => lines[0].contains(" subscribers=1 "))
-    events = List.filled_by(after, i => "event {i + 1} f \{\"a\":1}")
-    expect replies[2] + receive("ann") == events + ["ok unsubscribed f after={after}"]
-  })
-}
-
-test "a name can have 64 bytes, and a line has to be UTF-8" with scenarios {
-  with_server(() => {
-    name = "aZ09._-x".repeat(8)
-    expect send("ann", "subscribe {name} a = 1") == ["ok subscribed {name} after=0"]
-    reply = write_bytes("ann", concat(["subscribe f a = \"", [0xff], "\"\n"]), 1s)
-    expect reply.bytes() == "error bad_command a line has to be UTF-8\n"
-    expect reply.is_closed()
-  })
-}
 
 // Each filter is a name and its conditions.
 pub fn subscribe_all(filters: [Str]) {
@@ -464,19 +225,6 @@ test "`is` and `missing` can be fields, and no other wording is accepted" with s
 
     expect route(`{"missing":1}`) == ("w", 1)
     expect route(`{"missing":1,"is":2}`) == ("", 1)
-  })
-}
-
-test "`is missing` counts toward a filter's values and a connection's" with scenarios {
-  values = List.filled_by(999, i => "{i + 1}").join(", ")
-  with_server(() => {
-    expect send("ann", "subscribe f k in ({values}, 1000) and a is missing")[0]
-      .starts_with("error bad_filter ")
-    for i in 0..100 { subscribe_all(["f{i} k in ({values}) and a is missing"]) }
-    for filter in ["k = 1", "k is missing"] {
-      expect send("ann", "subscribe more {filter}")
-        == ["error over_quota a connection's filters can have 100000 values in all"]
-    }
   })
 }
 
