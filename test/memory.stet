@@ -213,8 +213,24 @@ fn check_no_room_to_connect(port: net.Port) {
   for edit subscriber in subscribers[1..] { _ = subscriber.check_next("event 1 f ") }
 }
 
+// A client that has been sent its error gives up its place, though it keeps its socket open.
+fn check_place_is_given_up(port: net.Port) {
+  var subscribers = connect_many(port, 64)
+  for edit subscriber in subscribers { subscriber.ask("subscribe f a = 1", "ok subscribed f ") }
+  var extra = Client(port)
+  extra.ask("subscribe f a = 1", "error full the broker has no room for this connection")
+
+  subscribers[0].ask("ping", "error bad_command ")
+  subscribers[0].check_closed()
+  _ = tasks.sleep(1s)
+  var newcomer = Client(port)
+  newcomer.ask(`publish {"a":1}`, "ok published event=1 subscribers=63 comparisons=1")
+  for edit subscriber in subscribers[1..] { _ = subscriber.check_next(`event 1 f {"a":1}`) }
+}
+
 fn main() {
   with_memory("32M", check_no_room_to_connect)
+  with_memory("32M", check_place_is_given_up)
   with_memory("32M", check_costly_commands)
   with_memory("64M", check_nobody_behind)
   with_memory("128M", check_greedy_clients)

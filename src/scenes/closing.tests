@@ -182,6 +182,19 @@ test "only a client without filters is dropped for being silent" with scenarios 
   })
 }
 
+test "a client that has removed its last filter may only be silent for a minute" with scenarios {
+  with_server(() => {
+    _ = send("ann", "subscribe f a = 1")
+    expect send("ann", "unsubscribe f") == ["ok unsubscribed f after=0"]
+    wait(58s)
+    expect receive("ann") == []
+    wait(2s)
+    reply = write_bytes("ann", "", 1s)
+    expect reply.bytes() == "error idle nothing was sent for too long\n"
+    expect reply.is_closed()
+  })
+}
+
 test "events still arrive during an unfinished line, which has a minute to end" with scenarios {
   with_server(() => {
     _ = send("ann", "subscribe f a = 1")

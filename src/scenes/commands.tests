@@ -53,3 +53,31 @@ test "a client can send megabytes of commands before it reads any reply" with sc
     if stops_sending { expect shop.read_line(100) fails :closed }
   })
 }
+
+test "a command with a bad argument is refused, and the connection stays open" with scenarios {
+  with_server(() => {
+    for line in ["publish", "publish \{} \{}", `publish {"a":{"b":1,"b":2}}`] {
+      expect send("ann", line) is [reply] and reply.starts_with("error bad_record ")
+    }
+
+    for line in ["subscribe", "unsubscribe", "unsubscribe f g"] {
+      expect send("ann", line) is [reply] and reply.starts_with("error bad_name ")
+    }
+
+    expect send("ann", "subscribe f") == ["error bad_filter at column 1, expected a field's name"]
+    expect send("ann", " \t ") == []
+    expect send("ann", "publish \{}") == [published(1, 0, 0)]
+  })
+}
+
+test "a command's word is in lower case, and only a space ends it" with scenarios {
+  with_server(() => {
+    for i, line in ["PUBLISH \{}", "publish\{}", "publish\t\{}"] {
+      reply = write_bytes("client-{i}", "{line}\n", 1s)
+      expect reply.bytes() == "error bad_command expected publish, subscribe or unsubscribe\n"
+      expect reply.is_closed()
+    }
+
+    expect send("shop", "publish \{}") == [published(1, 0, 0)]
+  })
+}

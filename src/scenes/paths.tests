@@ -28,6 +28,14 @@ test "paths that only look alike are kept apart" with scenarios {
   })
 }
 
+test "a number in a path names a member, and not a position" with scenarios {
+  with_server(() => {
+    subscribe_all(["z items.0.qty > 5", "m items.0.qty is missing"])
+    expect route(`{"items":[{"qty":9}]}`) == ("m", 0)
+    expect route(`{"items":{"0":{"qty":9}}}`) == ("z", 1)
+  })
+}
+
 test "items that satisfy one condition don't make up for another" with scenarios {
   with_server(() => {
     subscribe_all([

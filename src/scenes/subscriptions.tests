@@ -1,6 +1,6 @@
 // Subscribing and unsubscribing, and who gets each event.
 import server/scenarios { close, wait }
-import ../main { published, receive, send, with_server }
+import ../main { published, receive, route, send, subscribe_all, with_server }
 
 test "an event goes to the subscribers whose filters it matches" with scenarios {
   with_server(() => {
@@ -67,5 +67,34 @@ test "a client's filters go when it does, and other clients' stay" with scenario
     wait(1s)
     expect send("shop", `publish {"a":1,"b":1}`) == [published(1, 1, 1)]
     expect receive("bob") == [`event 1 f {"a":1,"b":1}`]
+  })
+}
+
+test "a copy's names are in the order of their bytes" with scenarios {
+  with_server(() => {
+    for name in ["f9", "f10", "a", "_x", "B", "7", ".x", "-x"] { subscribe_all(["{name} k = 1"]) }
+    expect send("shop", `publish {"k":1}`) == [published(1, 1, 1)]
+    expect receive("ann") == [`event 1 -x,.x,7,B,_x,a,f10,f9 {"k":1}`]
+  })
+}
+
+test "a copy keeps its numbers as written, and only the escapes that JSON needs" with scenarios {
+  line_separator = "\u{2028}"
+  with_server(() => {
+    subscribe_all(["f k = 1"])
+    _ = send("shop", `publish { "k" : 1.0, "t" : "caf\u00e9 \/ \u2028 \n", "n": 1E+2 }`)
+    expect receive("ann") == [`event 1 f {"k":1.0,"t":"café / ` + line_separator + ` \n","n":1E+2}`]
+  })
+}
+
+test "filters share a bound however it's spelled, and it goes with the last of them"
+    with scenarios {
+  with_server(() => {
+    subscribe_all(["p a > 5", "q a > 5.0", "r a > 50e-1", "s a >= 5"])
+    expect route(`{"a":6}`) == ("p,q,r,s", 2)
+    expect route(`{"a":5}`) == ("s", 2)
+    expect route(`{"a":4}`) == ("", 1)
+    expect send("ann", "unsubscribe s") == ["ok unsubscribed s after=3"]
+    expect route(`{"a":6}`) == ("p,q,r", 1)
   })
 }
