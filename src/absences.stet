@@ -2,14 +2,12 @@
 //
 // It's the paths that a record does have that are looked up, and they rule filters out. So an event
 // costs nothing for each of the many paths that it lacks.
+import ./budget { Growth }
 import ./outer_names { OuterNames }
 import ./path { Path }
 import ./peak { Peak }
 import ./slots { SlotSet }
 import ./value { Fields }
-
-// Roughly the bytes that an entry takes in the table of paths.
-const path_size = 128
 
 pub type Absences {
   users: Map<Path, SlotSet> = Map(),
@@ -46,17 +44,16 @@ pub fn Absences.looks_inside(self, name: [u8]) -> Bool {
   not @outer_names.is_empty() and @outer_names.has(name)
 }
 
-// The most that adding these paths could grow the tables by.
-pub fn Absences.growth_for(self, paths: [Path]) -> Int {
-  if paths.is_empty() { return 0 }
-  var bytes = Int(@users.size).saturating_mul(path_size).saturating_add(@outer_names.growth())
+// Adds the tables that these paths could make double.
+pub fn Absences.add_growth(self, paths: [Path], edit growth: Growth) {
+  if paths.is_empty() { return }
+  growth.add_table(:missing_path, @users.size)
+  growth.add_table(:outer_name, @outer_names.size())
   var seen = Set<Path>()
   for path in paths {
     users = @users.get(path) else continue
-    if seen.add(path) { bytes = bytes.saturating_add(users.growth()) }
+    if seen.add(path) { growth.add_table(:slot, users.slots.size) }
   }
-
-  bytes
 }
 
 pub fn Absences.add_filter(edit self, slot: Size, paths: [Path]) {

@@ -1,19 +1,14 @@
 // The state that all connections share. It's edited in place, and each call of `Hub` runs to its
 // end before the next begins.
 import tasks
-import ./command { max_name_size }
+import ./budget { Growth, Load }
 import ./contradiction { ConsistentFilter, is_consistent }
 import ./event { Event }
 import ./index { ClientId, FilterId, Index }
-import ./outbox { Batch, Message, Outbox, is_taken, overhead }
+import ./outbox { Batch, Message, Outbox, is_taken }
 import ./quota { Cost, Quota }
 import ./refusal { Refusal }
 import ./value { Fields }
-
-// Subscribing stops this many bytes before publishing would, so that filters alone can't stop
-// events. It covers reading the longest event (2 MiB), the filter's own memory (1 MiB), and what
-// the runtime still counts for a moment after it has been freed (2 MiB).
-const filter_margin = 5 << 20
 
 const output_added = tasks.Notify.new()
 const client_dropped = tasks.Notify.new()
@@ -29,13 +24,12 @@ pub shared port Hub = Broker {
   has_filters,
   waiting_count,
   first_missed,
-  event_reserve,
-  filter_reserve,
+  load,
+  growth_for,
   take_output,
   fall_behind,
   catch_up,
   release_input,
-  input_reserve,
   make_room,
   is_dropped,
 }
@@ -407,17 +401,12 @@ pub fn Broker.waiting_count(self, id: ClientId) -> Size { @client(id).outbox.mes
 
 pub fn Broker.first_missed(self, id: ClientId) -> Size? { @client(id).outbox.first_missed }
 
-// The memory to keep free for an event. It could double every queue that's full, and queue the name
-// of every filter.
-pub fn Broker.event_reserve(self) -> Int {
-  (@queued * overhead).saturating_add(
-    Int(@index.filters.size).saturating_mul(overhead + max_name_size)
-  )
+pub fn Broker.load(self) -> Load {
+  Load { messages: @queued, filters: @index.filters.size, input: @input_total }
 }
 
-// The memory to have free before this filter is subscribed. It has to leave room for an event.
-pub fn Broker.filter_reserve(self, checked: ConsistentFilter) -> Int {
-  @event_reserve().saturating_add(@index.growth_for(checked.filter)).saturating_add(filter_margin)
+pub fn Broker.growth_for(self, checked: ConsistentFilter) -> Growth {
+  @index.growth_for(checked.filter)
 }
 
 pub fn Broker.take_output(edit self, id: ClientId) -> Batch {
@@ -462,9 +451,6 @@ pub fn Broker.release_input(edit self, id: ClientId) {
   @input_total -= client.input_size
   client.input_size = 0
 }
-
-// The memory that clients' unhandled input takes. A buffer can be twice the size of what it holds.
-pub fn Broker.input_reserve(self) -> Int { @input_total.saturating_mul(2) }
 
 pub fn Broker.is_dropped(self, id: ClientId) -> Bool { not @clients.has(id) }
 

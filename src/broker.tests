@@ -32,7 +32,7 @@ test "those who are behind go in order of the output and the input that they hol
   expect broker.make_room(true) == :too_soon
   for id in [publisher, subscriber, light] { expect broker.make_room(false) == :dropped(id) }
   expect broker.make_room(false) == :nobody_behind
-  expect broker.waiting_count(reader) == 1 and broker.input_reserve() == 0
+  expect broker.waiting_count(reader) == 1 and broker.load().input == 0
 }
 
 test "a second client isn't dropped while the first is giving back its memory" {

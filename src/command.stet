@@ -1,11 +1,11 @@
 // Reads the lines that clients send.
 import ./contradiction { ConsistentFilter }
 import ./event { Event }
+import ./filter { max_filter_name_size }
 import ./quota { Cost }
 import ./refusal { Refusal }
 import ./syntax
 
-pub const max_name_size = 64
 const name_bytes = ascii_set_where(c => c is 'a'..='z' | 'A'..='Z' | '0'..='9' | '_' | '-' | '.')
 
 pub type Command =
@@ -46,12 +46,12 @@ fn first_word(text: Str) -> (Str, Str) {
 }
 
 fn parse_name(name: Str) -> Text fails Refusal {
-  if 1 <= name.size <= max_name_size and name.bytes.all(byte => name_bytes.has(byte)) {
+  if 1 <= name.size <= max_filter_name_size and name.bytes.all(byte => name_bytes.has(byte)) {
     return name
   }
 
   fail Refusal {
     code: :bad_name,
-    detail: "a name is 1 to {max_name_size} letters, digits, dots, dashes and underscores",
+    detail: "a name is 1 to {max_filter_name_size} letters, digits, dots, dashes and underscores",
   }
 }

@@ -1,6 +1,7 @@
 // The simple comparisons that filters make on one path. Each is kept once, with the conditions
 // that it satisfies.
 import sorted { SortedMap }
+import ./budget { Growth }
 import ./condition_set { ConditionSet }
 import ./filter { Test }
 import ./peak { Peak }
@@ -11,10 +12,6 @@ import ./tally { ConditionId, Tally }
 import ./value { Value }
 
 part proofs/field_index
-
-// Roughly the bytes that an entry takes in a set of users, and in a table of values.
-const user_size = 32
-const value_size = 128
 
 pub type Comparison = equal(Value) | not_equal(Value) | at_least(i128) | at_most(i128)
 
@@ -169,15 +166,12 @@ pub fn FieldIndex.is_empty(self) -> Bool {
   @equal.is_empty() and @not_equal.is_empty() and @at_least.is_empty() and @at_most.is_empty()
 }
 
-// The most that adding users to these comparisons could grow the tables by. Each table of values or
-// set of users could double, and those of bounds grow a block at a time.
-pub fn FieldIndex.growth_for(self, comparisons: Set<Comparison>) -> Int {
-  var bytes = (@equal.size + @not_equal.size).saturating_mul(value_size)
-  for comparison in comparisons {
-    bytes = bytes.saturating_add(@user_count(comparison) * user_size)
-  }
-
-  bytes
+// Adds the tables that could double if these comparisons gained users. Those of bounds don't count,
+// since they grow a block at a time.
+pub fn FieldIndex.add_growth(self, comparisons: Set<Comparison>, edit growth: Growth) {
+  growth.add_table(:value, @equal.size)
+  growth.add_table(:value, @not_equal.size)
+  for comparison in comparisons { growth.add_table(:condition, @user_count(comparison)) }
 }
 
 fn FieldIndex.user_count(self, comparison: Comparison) -> Size {

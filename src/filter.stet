@@ -6,6 +6,9 @@ import ./value { Fields, Value }
 // The most values that one filter may compare fields with. Each `is missing` counts as one.
 pub const max_values = 1000
 
+// The most bytes in the name that a client gives a filter.
+pub const max_filter_name_size = 64
+
 // What a filter asks of a value. Only numbers have an order.
 pub type Test =
   | one_of(Set<Value>)

@@ -5,6 +5,7 @@
 // A filter matches when all of its conditions have been counted, unless the record has a value at a
 // path that it needs to be missing.
 import ./absences { Absences }
+import ./budget { Growth }
 import ./field_index { Comparison, parts_stand_for_test, tests_needed }
 import ./filter { Filter }
 import ./path { Path }
@@ -15,9 +16,6 @@ import ./tally { ConditionId, Tally, matched_when_all_counted }
 import ./value { Fields }
 
 part proofs/index
-
-// Roughly the bytes that an entry takes in the tables of filters and slots.
-const slot_size = 128
 
 pub type ClientId = Size
 
@@ -140,18 +138,18 @@ pub fn Index.looks_inside(self, name: [u8]) -> Bool {
   @postings.looks_inside(name) or @absences.looks_inside(name)
 }
 
-// The most memory that putting this filter could take, besides its own. A table that's full
-// doubles, and one filter can do that to every table that it's added to.
-pub fn Index.growth_for(self, filter: Filter) -> Int {
-  bytes = if filter.conditions.is_empty() {
-    @only_missing.growth()
+// The most memory that putting this filter could take, besides its own.
+pub fn Index.growth_for(self, filter: Filter) -> Growth {
+  var growth = Growth.new()
+  growth.add_table(:filter, @filters.size)
+  if filter.conditions.is_empty() {
+    growth.add_table(:slot, @only_missing.slots.size)
   } else {
-    @postings.growth_for(filter)
+    @postings.add_growth(filter, edit growth)
   }
 
-  bytes
-    .saturating_add(@absences.growth_for(filter.missing))
-    .saturating_add(Int(@filters.size).saturating_mul(slot_size))
+  @absences.add_growth(filter.missing, edit growth)
+  growth
 }
 
 // Adds a filter, in place of any that has the same id.

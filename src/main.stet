@@ -9,6 +9,7 @@ import net
 import tasks
 import server/listener
 import ./broker { Broker, Hub }
+import ./connection_limits
 import ./session
 
 data Options is cli.Cli {
@@ -22,7 +23,7 @@ fn main() {
     has_listened = listener.serve(
       address.host,
       address.port,
-      session.options,
+      connection_limits.options,
       port => Console.line("listening on {address.line_with_port(port)}"),
       connection => session.serve(edit connection),
       session.send_goodbye,

@@ -1,14 +1,12 @@
 // What one client has yet to be sent. Replies and events share a queue, so the client sees them in
 // the order that they happened.
+import ./budget
 
 // Output is taken in pieces of about this many bytes.
 const batch_size = 64 << 10
 
 // A client with this many bytes of lines waiting is sent no more events.
 const max_backlog = 16 << 20
-
-// Roughly what a message or a name takes in memory, besides its text.
-pub const overhead = 64
 
 // One client's copy of an event. Its names are kept as they'll be sent, since a list of them would
 // take many times the memory of its line.
@@ -78,8 +76,8 @@ pub fn Outbox.offer(edit self, number: Size, names: [Text], record: Frozen<Text>
   true
 }
 
-// Roughly the memory that the messages take. A record that's shared counts in full.
-pub fn Outbox.memory(self) -> i128 { i128(@backlog) + @messages.size * overhead }
+// Roughly the memory that the messages take.
+pub fn Outbox.memory(self) -> i128 { budget.queue_memory(@backlog, @messages.size) }
 
 fn Outbox.push(edit self, take message: Message) {
   @backlog = @backlog.checked_add(message.line_size()) else panic("an outbox is held in memory")

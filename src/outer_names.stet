@@ -2,9 +2,6 @@
 import ./path { Path }
 import ./peak { Peak }
 
-// Roughly the bytes that an entry takes.
-const entry_size = 64
-
 pub type OuterNames { counts: Map<List<u8>, Size> = Map(), peak: Peak = Peak.new() }
 
 // How many of the paths go inside the field of this name.
@@ -16,8 +13,7 @@ pub fn OuterNames.is_empty(self) -> Bool { @counts.is_empty() }
 
 pub fn OuterNames.has(self, name: [u8]) -> Bool { @counts.has(name) }
 
-// The most that the table could grow by at once.
-pub fn OuterNames.growth(self) -> Int { @counts.size * entry_size }
+pub fn OuterNames.size(self) -> Size { @counts.size }
 
 pub fn OuterNames.add(edit self, path: Path) {
   claim every name: List<u8> {

@@ -1,4 +1,5 @@
 // The comparisons of every filter, by path. A filter is known here only by its slot.
+import ./budget { Growth }
 import ./field_index {
   Comparison, FieldIndex, comparisons_are_in_use, comparisons_of, may_share_user, tests_needed,
 }
@@ -8,9 +9,6 @@ import ./path { Path }
 import ./peak { Peak }
 import ./tally { ConditionId, Tally }
 import ./value { Fields, Value }
-
-// Roughly the bytes that an entry takes in the table of fields.
-const field_size = 384
 
 pub type Postings {
   fields: Map<Path, FieldIndex> = Map(),
@@ -77,21 +75,20 @@ pub fn Postings.find_path(self, path: Path) -> read Path? {
 
 pub fn Postings.looks_inside(self, name: [u8]) -> Bool { @outer_names.has(name) }
 
-// The most that adding this filter could grow the tables by. Each counts once, however often the
-// filter repeats a path or a comparison.
-pub fn Postings.growth_for(self, filter: Filter) -> Int {
+// Adds the tables that this filter could make double. Each counts once, however often the filter
+// repeats a path or a comparison.
+pub fn Postings.add_growth(self, filter: Filter, edit growth: Growth) {
   var made = Map<Path, Set<Comparison>>()
   for condition in filter.conditions {
     made.get_or_insert(condition.path, Set()).extend(comparisons_of(condition.test))
   }
 
-  var bytes = Int(@fields.size).saturating_mul(field_size)
+  growth.add_table(:compared_path, @fields.size)
+  growth.add_table(:outer_name, @outer_names.size())
   for path, comparisons in made {
     field = @fields.get(path) else continue
-    bytes = bytes.saturating_add(field.growth_for(comparisons))
+    field.add_growth(comparisons, edit growth)
   }
-
-  bytes.saturating_add(@outer_names.growth())
 }
 
 pub fn Postings.add_filter(edit self, slot: Size, filter: Filter) {

@@ -4,7 +4,9 @@ import tasks
 import server/config
 import server/listener
 import ./broker { Hub, Receipt, drop_signal, output_signal }
+import ./budget { Need }
 import ./command
+import ./connection_limits { options }
 import ./index { ClientId }
 import ./refusal { Refusal }
 
@@ -13,19 +15,9 @@ const max_line_size = 64 << 10
 // How much a client may send while it isn't reading, before its writes have to wait.
 const max_read_ahead = 4 << 20
 
-// The listener reads up to this much at once, and keeps the room while any of it is unhandled.
-const read_size = 64 << 10
-
 // Up to this many commands that have already arrived are run before anything is sent. Their events
 // then reach each subscriber in one write.
 const max_burst = 64
-
-// To read a command, this much memory has to be free for each byte of its line.
-const memory_per_byte = 32
-
-// The runtime counts about 8 KB for each connection, and more once it has been busy. Most of that
-// is kept for the next one when it ends.
-const connection_overhead = 16 << 10
 
 // A command waits this long for room at most, which leaves it the rest of a second to be carried
 // out.
@@ -33,17 +25,6 @@ const max_wait_for_room = 750ms
 
 const idle = Refusal { code: :idle, detail: "nothing was sent for too long" }
 const too_long = Refusal { code: :too_long, detail: "a line can have {max_line_size} bytes" }
-
-pub const options: listener.Options = listener.Options {
-  files_per_connection: 0,
-  memory_per_connection: 256 << 10,
-  read_timeout: 60s,
-  // The system may still hold a slow client's last lines, at either end, when its session is over.
-  // Once the socket is closed, anything that it sends would reset the connection and lose them.
-  close_wait: 5m,
-  shutdown_timeout: 4s,
-  limits: tasks.Limits { cpu: :per_slice(10s), memory: 32 << 20 },
-}
 
 // However a connection ends, even in a panic, this is dropped and its filters are removed.
 unique type Membership { client: ClientId } cleanup Hub.leave(client)
@@ -147,7 +128,7 @@ fn send_waiting(edit connection: listener.Connection, client: ClientId, is_endin
   while unsent > 0 {
     batch = Hub.take_output(client)
 
-    // A slow client may hold this for a minute, and `check_memory` only counts it if it's Frozen.
+    // A slow client may hold this for a minute, and the budget only counts it if it's Frozen.
     text = Frozen.of(take batch.text)
     send(edit connection, client, text.value, is_ending)
     unsent -= batch.count
@@ -178,7 +159,7 @@ fn send(edit connection: listener.Connection, client: ClientId, text: [u8], is_e
     after Hub.fall_behind returned _ { Hub.catch_up(client) called }
   }
 
-  claim before Hub.make_room(_) { last has_memory(0) returned false }
+  claim before Hub.make_room(_) { last budget.has_room(:nothing) returned false }
 
   // This tells the listener that a response has begun, so that a shutdown waits for it.
   connection.send("")
@@ -191,16 +172,16 @@ fn send(edit connection: listener.Connection, client: ClientId, text: [u8], is_e
     invariant last write_some returned some(unsent) and unsent == rest
 
     unhandled = connection.buffered().size
-    Hub.fall_behind(client, text.size, if unhandled == 0 { 0 } else { max(unhandled, read_size) })
+    Hub.fall_behind(client, text.size, budget.input_memory(unhandled))
 
     // Falling behind takes memory too. If that leaves no room for any command, room has to be made
     // now, since the next client could be cut off by the runtime before its line had been read.
-    is_short = not has_memory(0)
+    is_short = not budget.has_room(:nothing, Hub.load())
     if is_short and Hub.make_room(true) == :dropped(client) { fail listener.EndReason.aborted }
 
     // Lines that will never be carried out aren't kept, so they can't block the client's writes.
     discards = is_ending or Hub.first_missed(client) is not none
-    has_room = discards or (unhandled < max_read_ahead and has_memory_to_read_ahead())
+    has_room = discards or (unhandled < max_read_ahead and budget.has_room(:read_ahead, Hub.load()))
     may_read = is_sending and has_room
     wait_for_socket(connection.socket, client, may_read, if is_short { 1ms } else { 1s })
     if may_read and Net.peek(connection.socket) is :has_input {
@@ -302,10 +283,10 @@ fn run(client: ClientId, line: [u8]) fails Refusal {
   }
 
   if line.trim().is_empty() { return }
-  if command.adds_data(line) { check_memory(line.size * memory_per_byte) }
+  if command.adds_data(line) { check_room(:line(line.size)) }
   match take command.parse(line) {
     :publish(event) => {
-      check_memory(Hub.event_reserve())
+      check_room(:event)
       Receipt { number, subscribers, comparisons } = Hub.publish(event)
       Hub.reply(
         client,
@@ -313,7 +294,7 @@ fn run(client: ClientId, line: [u8]) fails Refusal {
       )
     }
     :subscribe(name, filter, cost) => {
-      check_memory(Hub.filter_reserve(filter).saturating_add(connections_reserve()))
+      check_room(:filter(Hub.growth_for(filter)))
       Hub.subscribe(client, name, filter, cost)
     }
     :unsubscribe(name) => Hub.unsubscribe(client, name)
@@ -325,23 +306,8 @@ spec fn line_of(receipt: Receipt) -> [u8] {
   "ok published event={number} subscribers={subscribers} comparisons={comparisons}\n"
 }
 
-// Filters and outboxes are shared state, which the listener's limits don't cover. The runtime
-// counts those, but not the input that connections hold.
-fn has_memory(reserve: Int) -> Bool {
-  config.has_memory_for_growth(reserve.saturating_add(Hub.input_reserve()))
-}
-
-// Filters leave room for as many connections as there could be, which would otherwise take the room
-// that's kept for events.
-fn connections_reserve() -> Int {
-  options.effective_max_connections().saturating_mul(connection_overhead)
-}
-
-// Reading ahead leaves as much again free, so that it doesn't itself make memory short.
-fn has_memory_to_read_ahead() -> Bool { has_memory(Hub.input_reserve()) }
-
-fn check_memory(reserve: Int) fails Refusal {
-  if not has_memory(reserve) { fail short_of_memory() }
+fn check_room(need: Need) fails Refusal {
+  if not budget.has_room(need, Hub.load()) { fail short_of_memory() }
 }
 
 fn short_of_memory() -> Refusal {

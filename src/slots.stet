@@ -5,9 +5,6 @@ import ./peak { Peak }
 // No filter has this many conditions.
 const free = u16.max_value()
 
-// Roughly the bytes that an entry takes in a SlotSet.
-const entry_size = 24
-
 pub type Slots {
   pub readonly needed: List<u16> = [],  // By slot, the number of conditions, or `free`.
   first_free: Size = 0,                 // No slot below this is free.
@@ -60,9 +57,6 @@ pub fn Slots.release(edit self, slot: Size) {
 pub type SlotSet { pub readonly slots: Set<Size> = Set(), peak: Peak = Peak.new() }
 
 pub fn SlotSet.new() -> SlotSet { SlotSet {} }
-
-// The most that the set could grow by at once.
-pub fn SlotSet.growth(self) -> Int { @slots.size * entry_size }
 
 pub fn SlotSet.add(edit self, slot: Size) { @slots.put(slot) }
 
