@@ -198,7 +198,7 @@ pub fn Broker.subscribe(
   }
 
   edit client = @clients.get(id) else not_connected()
-  outcome = if client.quota.reserve(name, cost) { "replaced" } else { "subscribed" }
+  outcome = if client.quota.charge(name, cost) { "replaced" } else { "subscribed" }
   @index.put(FilterId { client: id, name }, checked.into_filter())
   client.outbox.reply("ok {outcome} {name} after={@event_count}\n")
   @queued += 1

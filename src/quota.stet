@@ -38,8 +38,8 @@ pub spec fn Quota.has_changed_only(self, before: Quota, name: Str, cost: Cost?) 
   }
 }
 
-// Makes room for a filter, in place of any with the same name. Returns whether there was one.
-pub fn Quota.reserve(edit self, name: Str, cost: Cost) -> Bool fails Refusal {
+// Counts a filter toward the quota, in place of any with its name. Returns whether there was one.
+pub fn Quota.charge(edit self, name: Str, cost: Cost) -> Bool fails Refusal {
   claim succeeds == (old self).allows(name, cost)
   claim if fails { identical(self, old self) }
   claim if succeeds {
