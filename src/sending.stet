@@ -1,0 +1,123 @@
+// Writes a client's output to its connection.
+import net
+import tasks
+import server/listener
+import ./broker { Hub, drop_signal }
+import ./budget
+import ./connection_limits { options }
+import ./index { ClientId }
+
+// How much a client may send while it isn't reading, before its writes have to wait.
+const max_read_ahead = 4 << 20
+
+// Sends what's waiting now. It doesn't go on until the outbox is empty, or a steady stream of
+// events would keep the client's commands from being read.
+pub fn send_waiting(
+  edit connection: listener.Connection,
+  client: ClientId,
+  is_ending: Bool = false,
+) {
+  // Each batch is taken from this client's outbox, and is sent once, before the next is taken.
+  claim before Hub.take_output(id) {
+    id == client and Hub.take_output.calls.size == send.calls.size
+  }
+
+  claim before send(_, _, text, _) { last Hub.take_output returned batch and text == batch.text }
+
+  claim Hub.take_output.calls.size == send.calls.size
+
+  var unsent: Int = Hub.waiting_count(client)
+  while unsent > 0 {
+    batch = Hub.take_output(client)
+
+    // A slow client may hold this for a minute, and the budget only counts it if it's Frozen.
+    text = Frozen.of(take batch.text)
+    send(edit connection, client, text.value, is_ending)
+    unsent -= batch.count
+  }
+}
+
+// Sends all of the text. The client is behind for as long as its connection won't take it. If it's
+// dropped meanwhile, or reads nothing for too long, this fails with `:aborted`, which is a reset.
+//
+// If the client has closed, the text is thrown away, so that its remaining lines are still read.
+// One that was behind then stays behind, since those lines may be what makes memory short.
+pub fn send(edit connection: listener.Connection, client: ClientId, text: [u8], is_ending: Bool) {
+  // Each write begins where the last one ended, until nothing is left.
+  claim before write_some(_, bytes) {
+    if last write_some returned unsent { unsent == some(bytes) } else { bytes == text }
+  }
+
+  claim if succeeds {
+    last write_some returned left and (left is none or left?.size == 0)
+  }
+
+  // The client is only behind while there's something left that its connection wouldn't take.
+  claim before Hub.fall_behind(id, _, _) {
+    id == client and last write_some returned some(unsent) and not unsent.is_empty()
+  }
+
+  claim if succeeds and not last write_some returned none {
+    after Hub.fall_behind returned _ { Hub.catch_up(client) called }
+  }
+
+  claim before Hub.make_room(_) { last budget.has_room(:nothing) returned false }
+
+  // This tells the listener that a response has begun, so that a shutdown waits for it.
+  connection.send("")
+  check_not_dropped(client)
+  var rest = write_some(connection.socket, text) else return
+  if rest.is_empty() { return }
+
+  var deadline = Clock.monotonic() + options.write_timeout, is_sending = true
+  while not rest.is_empty() {
+    invariant last write_some returned some(unsent) and unsent == rest
+
+    unhandled = connection.buffered().size
+    Hub.fall_behind(client, text.size, budget.input_memory(unhandled))
+
+    // Falling behind takes memory too. If that leaves no room for any command, room has to be made
+    // now, since the next client could be cut off by the runtime before its line had been read.
+    is_short = not budget.has_room(:nothing, Hub.load())
+    if is_short and Hub.make_room(true) == :dropped(client) { fail listener.EndReason.aborted }
+
+    // Lines that will never be carried out aren't kept, so they can't block the client's writes.
+    discards = is_ending or Hub.first_missed(client) is not none
+    has_room = discards or (unhandled < max_read_ahead and budget.has_room(:read_ahead, Hub.load()))
+    may_read = is_sending and has_room
+    wait_for_socket(connection.socket, client, may_read, if is_short { 1ms } else { 1s })
+    if may_read and Net.peek(connection.socket) is :has_input {
+      connection.fill_buffer() catch :closed { is_sending = false }
+    }
+
+    if discards { connection.skip(connection.buffered_size()) }
+    check_not_dropped(client)
+    if tasks.is_canceled() { fail listener.EndReason.aborted }
+    left = write_some(connection.socket, rest) else return
+    if left.size < rest.size { deadline = Clock.monotonic() + options.write_timeout }
+    if Clock.monotonic() >= deadline { fail listener.EndReason.aborted }
+    rest = left
+  }
+
+  Hub.catch_up(client)
+}
+
+// Writes what the connection will take at once, and returns the rest, or none if it's closed.
+fn write_some(socket: net.ConnId, text: [u8]) -> [u8]? {
+  :sent(count) = Net.write_some(socket, text) else return none
+  text[count..]
+}
+
+// Waits until it's worth trying to write or read, or the client is dropped. The system only reports
+// room to write in large steps, so it's also worth trying after `limit`.
+fn wait_for_socket(socket: net.ConnId, client: ClientId, may_read: Bool, limit: Duration) {
+  to_read: List<net.ConnId> = if may_read { [socket] } else { [] }
+  _ = tasks.cancel_on_wake(drop_signal(client), () => {
+    tasks.limit_waits(limit, () => Net.wait_for_any(to_read, [socket]))
+  })
+}
+
+// Call this after each wait. A client that's behind may have been dropped, and then it's reset.
+pub fn check_not_dropped(client: ClientId) {
+  if Hub.is_dropped(client) { fail listener.EndReason.aborted }
+}
