@@ -24,6 +24,8 @@ pub shared port Hub = Broker {
   has_filters,
   waiting_count,
   first_missed,
+  mark_ending,
+  is_ending,
   load,
   growth_for,
   take_output,
@@ -40,6 +42,7 @@ type Client {
   stuck_size: Size = 0,  // The size of the batch that its connection won't take, if there is one.
   // The most input that it has had waiting while behind, until that's handled.
   input_size: Size = 0,
+  is_marked_ending: Bool = false,
 }
 
 fn Client.is_behind(self) -> Bool { @stuck_size > 0 }
@@ -400,6 +403,19 @@ pub fn Broker.has_filters(self, id: ClientId) -> Bool { not @client(id).quota.co
 pub fn Broker.waiting_count(self, id: ClientId) -> Size { @client(id).outbox.messages.size }
 
 pub fn Broker.first_missed(self, id: ClientId) -> Size? { @client(id).outbox.first_missed }
+
+// Records that the client's connection is ending, and only has its last output to be sent.
+pub fn Broker.mark_ending(edit self, id: ClientId) {
+  claim identical(@index, old @index) and @has_same_clients_except(old self, id)
+
+  edit client = @clients.get(id) else not_connected()
+  client.is_marked_ending = true
+}
+
+// A client that has missed an event is ending too, though its session may have yet to notice.
+pub fn Broker.is_ending(self, id: ClientId) -> Bool {
+  @client(id).is_marked_ending or @first_missed(id) is not none
+}
 
 pub fn Broker.load(self) -> Load {
   Load { messages: @queued, filters: @index.filters.size, input: @input_total }

@@ -2,6 +2,8 @@
 import tasks
 import server/listener
 
+pub const max_line_size = 64 << 10
+
 pub const options: listener.Options = listener.Options {
   files_per_connection: 0,
   memory_per_connection: 256 << 10,  // This leaves room for two connections in each MB.

@@ -10,6 +10,7 @@ import tasks
 import server/listener
 import ./broker { Broker, Hub }
 import ./connection_limits
+import ./ending
 import ./session
 
 data Options is cli.Cli {
@@ -26,7 +27,7 @@ fn main() {
       connection_limits.options,
       port => Console.line("listening on {address.line_with_port(port)}"),
       connection => session.serve(edit connection),
-      session.send_goodbye,
+      ending.send_goodbye,
     )
     if not has_listened { tasks.quit(1) }
   }

@@ -12,17 +12,13 @@ const max_read_ahead = 4 << 20
 
 // Sends what's waiting now. It doesn't go on until the outbox is empty, or a steady stream of
 // events would keep the client's commands from being read.
-pub fn send_waiting(
-  edit connection: listener.Connection,
-  client: ClientId,
-  is_ending: Bool = false,
-) {
+pub fn send_waiting(edit connection: listener.Connection, client: ClientId) {
   // Each batch is taken from this client's outbox, and is sent once, before the next is taken.
   claim before Hub.take_output(id) {
     id == client and Hub.take_output.calls.size == send.calls.size
   }
 
-  claim before send(_, _, text, _) { last Hub.take_output returned batch and text == batch.text }
+  claim before send(_, _, text) { last Hub.take_output returned batch and text == batch.text }
 
   claim Hub.take_output.calls.size == send.calls.size
 
@@ -32,7 +28,7 @@ pub fn send_waiting(
 
     // A slow client may hold this for a minute, and the budget only counts it if it's Frozen.
     text = Frozen.of(take batch.text)
-    send(edit connection, client, text.value, is_ending)
+    send(edit connection, client, text.value)
     unsent -= batch.count
   }
 }
@@ -42,7 +38,7 @@ pub fn send_waiting(
 //
 // If the client has closed, the text is thrown away, so that its remaining lines are still read.
 // One that was behind then stays behind, since those lines may be what makes memory short.
-pub fn send(edit connection: listener.Connection, client: ClientId, text: [u8], is_ending: Bool) {
+pub fn send(edit connection: listener.Connection, client: ClientId, text: [u8]) {
   // Each write begins where the last one ended, until nothing is left.
   claim before write_some(_, bytes) {
     if last write_some returned unsent { unsent == some(bytes) } else { bytes == text }
@@ -82,7 +78,7 @@ pub fn send(edit connection: listener.Connection, client: ClientId, text: [u8], 
     if is_short and Hub.make_room(true) == :dropped(client) { fail listener.EndReason.aborted }
 
     // Lines that will never be carried out aren't kept, so they can't block the client's writes.
-    discards = is_ending or Hub.first_missed(client) is not none
+    discards = Hub.is_ending(client)
     has_room = discards or (unhandled < max_read_ahead and budget.has_room(:read_ahead, Hub.load()))
     may_read = is_sending and has_room
     wait_for_socket(connection.socket, client, may_read, if is_short { 1ms } else { 1s })
