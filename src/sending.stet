@@ -2,13 +2,10 @@
 import net
 import tasks
 import server/listener
-import ./broker { Hub, drop_signal }
+import ./broker { Hub }
 import ./budget
-import ./connection_limits { options }
 import ./index { ClientId }
-
-// How much a client may send while it isn't reading, before its writes have to wait.
-const max_read_ahead = 4 << 20
+import ./stall { Stall }
 
 // Sends what's waiting now. It doesn't go on until the outbox is empty, or a steady stream of
 // events would keep the client's commands from being read.
@@ -57,41 +54,22 @@ pub fn send(edit connection: listener.Connection, client: ClientId, text: [u8]) 
     after Hub.fall_behind returned _ { Hub.catch_up(client) called }
   }
 
-  claim before Hub.make_room(_) { last budget.has_room(:nothing) returned false }
-
   // This tells the listener that a response has begun, so that a shutdown waits for it.
   connection.send("")
   check_not_dropped(client)
   var rest = write_some(connection.socket, text) else return
   if rest.is_empty() { return }
 
-  var deadline = Clock.monotonic() + options.write_timeout, is_sending = true
+  var stall = Stall(client)
   while not rest.is_empty() {
     invariant last write_some returned some(unsent) and unsent == rest
 
-    unhandled = connection.buffered().size
-    Hub.fall_behind(client, text.size, budget.input_memory(unhandled))
-
-    // Falling behind takes memory too. If that leaves no room for any command, room has to be made
-    // now, since the next client could be cut off by the runtime before its line had been read.
-    is_short = not budget.has_room(:nothing, Hub.load())
-    if is_short and Hub.make_room(true) == :dropped(client) { fail listener.EndReason.aborted }
-
-    // Lines that will never be carried out aren't kept, so they can't block the client's writes.
-    discards = Hub.is_ending(client)
-    has_room = discards or (unhandled < max_read_ahead and budget.has_room(:read_ahead, Hub.load()))
-    may_read = is_sending and has_room
-    wait_for_socket(connection.socket, client, may_read, if is_short { 1ms } else { 1s })
-    if may_read and Net.peek(connection.socket) is :has_input {
-      connection.fill_buffer() catch :closed { is_sending = false }
-    }
-
-    if discards { connection.skip(connection.buffered_size()) }
+    Hub.fall_behind(client, text.size, budget.input_memory(connection.buffered().size))
+    stall.wait(edit connection)
     check_not_dropped(client)
     if tasks.is_canceled() { fail listener.EndReason.aborted }
     left = write_some(connection.socket, rest) else return
-    if left.size < rest.size { deadline = Clock.monotonic() + options.write_timeout }
-    if Clock.monotonic() >= deadline { fail listener.EndReason.aborted }
+    stall.check_progress(rest.size - left.size)
     rest = left
   }
 
@@ -102,15 +80,6 @@ pub fn send(edit connection: listener.Connection, client: ClientId, text: [u8]) 
 fn write_some(socket: net.ConnId, text: [u8]) -> [u8]? {
   :sent(count) = Net.write_some(socket, text) else return none
   text[count..]
-}
-
-// Waits until it's worth trying to write or read, or the client is dropped. The system only reports
-// room to write in large steps, so it's also worth trying after `limit`.
-fn wait_for_socket(socket: net.ConnId, client: ClientId, may_read: Bool, limit: Duration) {
-  to_read: List<net.ConnId> = if may_read { [socket] } else { [] }
-  _ = tasks.cancel_on_wake(drop_signal(client), () => {
-    tasks.limit_waits(limit, () => Net.wait_for_any(to_read, [socket]))
-  })
 }
 
 // Call this after each wait. A client that's behind may have been dropped, and then it's reset.

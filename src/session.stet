@@ -7,6 +7,7 @@ import ./ending { Ending }
 import ./index { ClientId }
 import ./refusal { Refusal }
 import ./sending { check_not_dropped, send_waiting }
+import ./stall
 
 // Up to this many commands that have already arrived are run before anything is sent. Their events
 // then reach each subscriber in one write.
@@ -23,7 +24,7 @@ pub fn serve(edit connection: listener.Connection) {
   claim never uses Hub.unsubscribe except [dispatch.run]
   claim never uses Hub.unsubscribe_all except [ending.send_owed, Hub.leave, Hub.make_room]
   claim never uses Hub.mark_ending except [ending.send_owed]
-  claim never uses Hub.make_room except [run_making_room, sending.send]
+  claim never uses Hub.make_room except [run_making_room, stall.relieve_shortage]
   claim never uses Hub.fall_behind except [sending.send]
 
   member = Membership { client: Hub.join() }
