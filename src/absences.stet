@@ -3,14 +3,14 @@
 // It's the paths that a record does have that are looked up, and they rule filters out. So an event
 // costs nothing for each of the many paths that it lacks.
 import ./budget { Growth }
+import ./compact_set { CompactSet }
 import ./outer_names { OuterNames }
 import ./path { Path }
 import ./peak { Peak }
-import ./slots { SlotSet }
 import ./value { Fields }
 
 pub type Absences {
-  users: Map<Path, SlotSet> = Map(),
+  users: Map<Path, CompactSet<Size>> = Map(),
   outer_names: OuterNames = OuterNames.new(),
   peak: Peak = Peak.new(),
 }
@@ -19,7 +19,7 @@ pub type Absences {
   }
 
 pub spec fn Absences.lists(self, path: Path, slot: Size) -> Bool {
-  @users.get(path) is some(users) and users.slots.has(slot)
+  @users.get(path) is some(users) and users.items.has(slot)
 }
 
 pub spec fn Absences.has_path(self, path: Path) -> Bool { @users.has(path) }
@@ -52,7 +52,7 @@ pub fn Absences.add_growth(self, paths: [Path], edit growth: Growth) {
   var seen = Set<Path>()
   for path in paths {
     users = @users.get(path) else continue
-    if seen.add(path) { growth.add_table(:slot, users.slots.size) }
+    if seen.add(path) { growth.add_table(:slot, users.items.size) }
   }
 }
 
@@ -79,14 +79,14 @@ pub fn Absences.remove_filter(edit self, slot: Size, paths: [Path]) {
 
 fn Absences.add(edit self, path: Path, slot: Size) {
   if not @users.has(path) { @outer_names.add(path) }
-  @users.get_or_insert(path, SlotSet.new()).add(slot)
+  @users.get_or_insert(path, CompactSet.new()).add(slot)
 }
 
 // A path goes when its last user does.
 fn Absences.remove(edit self, path: Path, slot: Size) {
   edit users = @users.get(path) else return
   users.remove(slot)
-  if not users.slots.is_empty() { return }
+  if not users.items.is_empty() { return }
   @users.swap_remove(path)
   if @peak.is_time_to_shrink(@users.size) { @users.shrink_to_fit() }
   @outer_names.remove(path)
@@ -110,9 +110,9 @@ pub fn Absences.rule_out(self, record: Fields, edit candidates: List<Size>) {
 
     users = @users.get(path) else continue
     spec before = is_ruled_out
-    for user in users.slots {
+    for user in users.items {
       invariant every slot in 0..=last {
-        is_ruled_out[slot] == (before[slot] or (users.slots.has(slot) and not _rest.has(slot)))
+        is_ruled_out[slot] == (before[slot] or (users.items.has(slot) and not _rest.has(slot)))
       }
 
       if user <= last { is_ruled_out[user] = true }

@@ -2,6 +2,7 @@
 // that it satisfies.
 import sorted { SortedMap }
 import ./budget { Growth }
+import ./compact_set { CompactSet }
 import ./condition_set { ConditionSet }
 import ./filter { Test }
 import ./peak { Peak }
@@ -88,12 +89,7 @@ pub fn comparisons_of(test: Test) -> List<Comparison> {
 }
 
 // The conditions that one comparison satisfies.
-type Users { ids: Set<ConditionId> = Set(), peak: Peak = Peak.new() }
-
-fn Users.remove(edit self, id: ConditionId) {
-  @ids.swap_remove(id)
-  if @peak.is_time_to_shrink(@ids.size) { @ids.shrink_to_fit() }
-}
+type Users = CompactSet<ConditionId>
 
 pub type FieldIndex {
   equal: Map<Value, Users> = Map(),
@@ -107,10 +103,10 @@ pub type FieldIndex {
 }
   claim @at_least.is_valid() and @at_most.is_valid()
   // A comparison goes with its last user, so no event is tested for a filter that has gone.
-  claim every _, users in @equal { not users.ids.is_empty() }
-  claim every _, users in @not_equal { not users.ids.is_empty() }
-  claim every entry in @at_least.entries() { not entry.value.ids.is_empty() }
-  claim every entry in @at_most.entries() { not entry.value.ids.is_empty() }
+  claim every _, users in @equal { not users.items.is_empty() }
+  claim every _, users in @not_equal { not users.items.is_empty() }
+  claim every entry in @at_least.entries() { not entry.value.items.is_empty() }
+  claim every entry in @at_most.entries() { not entry.value.items.is_empty() }
 
 // The comparisons that are kept. `comparisons_are_in_use` says which those are.
 pub spec fn FieldIndex.comparisons(self) -> [Comparison] {
@@ -137,10 +133,10 @@ pub proof fn comparisons_are_in_use(index: FieldIndex) {
 
 pub spec fn FieldIndex.lists(self, comparison: Comparison, user: ConditionId) -> Bool {
   match comparison {
-    :equal(value) => @equal.get(value) is some(users) and users.ids.has(user)
-    :not_equal(value) => @not_equal.get(value) is some(users) and users.ids.has(user)
-    :at_least(bound) => @at_least.get(bound) is some(users) and users.ids.has(user)
-    :at_most(bound) => @at_most.get(bound) is some(users) and users.ids.has(user)
+    :equal(value) => @equal.get(value) is some(users) and users.items.has(user)
+    :not_equal(value) => @not_equal.get(value) is some(users) and users.items.has(user)
+    :at_least(bound) => @at_least.get(bound) is some(users) and users.items.has(user)
+    :at_most(bound) => @at_most.get(bound) is some(users) and users.items.has(user)
   }
 }
 
@@ -182,7 +178,7 @@ fn FieldIndex.user_count(self, comparison: Comparison) -> Size {
     :at_most(bound) => @at_most.get(bound)
   }
 
-  if users is some(it) { it.ids.size } else { 0 }
+  if users is some(it) { it.items.size } else { 0 }
 }
 
 pub fn FieldIndex.add_test(edit self, test: Test, id: ConditionId) {
@@ -236,10 +232,10 @@ fn FieldIndex.add(edit self, comparison: Comparison, user: ConditionId) {
   }
 
   match comparison {
-    :equal(value) => @equal.get_or_insert(value, Users {}).ids.add(user)
-    :not_equal(value) => @not_equal.get_or_insert(value, Users {}).ids.add(user)
-    :at_least(bound) => @at_least.get_or_insert(bound, Users {}).ids.add(user)
-    :at_most(bound) => @at_most.get_or_insert(bound, Users {}).ids.add(user)
+    :equal(value) => @equal.get_or_insert(value, Users.new()).add(user)
+    :not_equal(value) => @not_equal.get_or_insert(value, Users.new()).add(user)
+    :at_least(bound) => @at_least.get_or_insert(bound, Users.new()).add(user)
+    :at_most(bound) => @at_most.get_or_insert(bound, Users.new()).add(user)
   }
 }
 
@@ -267,14 +263,16 @@ fn remove_from_values(
 ) {
   claim every v: Value {
     every u: ConditionId {
-      (values.get(v) is some(now) and now.ids.has(u))
-        == ((old values).get(v) is some(was) and was.ids.has(u) and not (v == value and u == user))
+      (values.get(v) is some(now) and now.items.has(u))
+        == ((old values).get(v) is some(was)
+          and was.items.has(u)
+          and not (v == value and u == user))
     }
   }
 
   edit users = values.get(value) else return
   users.remove(user)
-  if users.ids.is_empty() { values.swap_remove(value) }
+  if users.items.is_empty() { values.swap_remove(value) }
   if peak.is_time_to_shrink(values.size) { values.shrink_to_fit() }
 }
 
@@ -287,18 +285,22 @@ fn remove_from_bounds(
   proved require bounds.is_valid()
   claim every b: i128 {
     every u: ConditionId {
-      (bounds.get(b) is some(now) and now.ids.has(u))
-        == ((old bounds).get(b) is some(was) and was.ids.has(u) and not (b == bound and u == user))
+      (bounds.get(b) is some(now) and now.items.has(u))
+        == ((old bounds).get(b) is some(was)
+          and was.items.has(u)
+          and not (b == bound and u == user))
     }
   }
 
   edit users = bounds.get(bound) else return
   users.remove(user)
-  if users.ids.is_empty() { _ = bounds.remove(bound) }
+  if users.items.is_empty() { _ = bounds.remove(bound) }
   prove every b: i128 {
     every u: ConditionId {
-      (bounds.get(b) is some(now) and now.ids.has(u))
-        == ((old bounds).get(b) is some(was) and was.ids.has(u) and not (b == bound and u == user))
+      (bounds.get(b) is some(now) and now.items.has(u))
+        == ((old bounds).get(b) is some(was)
+          and was.items.has(u)
+          and not (b == bound and u == user))
     }
   }
 
@@ -383,7 +385,7 @@ fn FieldIndex.count_equal(self, summary: Summary, edit tally: Tally) -> Size {
   if @equal.is_empty() { return 0 }
   proof distinct_are_all(summary)
   if summary.distinct_count() == 1 {
-    if @equal.get(summary.distinct_at(0)) is some(users) { tally.count(users.ids) }
+    if @equal.get(summary.distinct_at(0)) is some(users) { tally.count(users.items) }
     return 1
   }
 
@@ -399,8 +401,8 @@ fn FieldIndex.count_equal(self, summary: Summary, edit tally: Tally) -> Size {
     }
 
     users = @equal.get(summary.distinct_at(at)) else continue
-    prove every user in users.ids { @is_equal(values, user) }
-    count_new(users.ids, edit counted, edit tally)
+    prove every user in users.items { @is_equal(values, user) }
+    count_new(users.items, edit counted, edit tally)
   }
 
   summary.distinct_count()
@@ -441,8 +443,8 @@ fn FieldIndex.count_not_equal(self, summary: Summary, edit tally: Tally) -> Size
 
   proved require every a, a_users in @not_equal {
     every b, b_users in @not_equal {
-      every user in a_users.ids {
-        if b_users.ids.has(user) and all_differ(values, a) and all_differ(values, b) { a == b }
+      every user in a_users.items {
+        if b_users.items.has(user) and all_differ(values, a) and all_differ(values, b) { a == b }
       }
     }
   }
@@ -458,11 +460,11 @@ fn FieldIndex.count_not_equal(self, summary: Summary, edit tally: Tally) -> Size
     invariant every user: ConditionId {
       tally.has_counted(user)
         == ((old tally).has_counted(user) or any done, done_users in @not_equal {
-          not _rest.has(done) and all_differ(values, done) and done_users.ids.has(user)
+          not _rest.has(done) and all_differ(values, done) and done_users.items.has(user)
         })
     }
 
-    if summary.differs_from(other) { tally.count(users.ids) }
+    if summary.differs_from(other) { tally.count(users.items) }
   }
 
   @not_equal.size
@@ -476,8 +478,8 @@ fn FieldIndex.count_at_least(self, rank: i128, edit tally: Tally) -> Size {
 
   proved require every i, a in @at_least.entries() {
     every j, b in @at_least.entries() {
-      every user in a.value.ids {
-        if b.value.ids.has(user) and rank >= a.key and rank >= b.key { i == j }
+      every user in a.value.items {
+        if b.value.items.has(user) and rank >= a.key and rank >= b.key { i == j }
       }
     }
   }
@@ -497,14 +499,14 @@ fn FieldIndex.count_at_least(self, rank: i128, edit tally: Tally) -> Size {
     invariant every user: ConditionId {
       tally.has_counted(user)
         == ((old tally).has_counted(user)
-          or any i in 0..comparisons { @at_least.entries()[i].value.ids.has(user) })
+          or any i in 0..comparisons { @at_least.entries()[i].value.items.has(user) })
     }
 
     // This step spares the claim on the result a long search.
     proof lower_bounds_stop(self, rank, comparisons)
     comparisons += 1
     if rank < entry.key { break }
-    tally.count(entry.value.ids)
+    tally.count(entry.value.items)
   }
 
   comparisons
@@ -517,8 +519,8 @@ fn FieldIndex.count_at_most(self, rank: i128, edit tally: Tally) -> Size {
 
   proved require every i, a in @at_most.entries() {
     every j, b in @at_most.entries() {
-      every user in a.value.ids {
-        if b.value.ids.has(user) and rank <= a.key and rank <= b.key { i == j }
+      every user in a.value.items {
+        if b.value.items.has(user) and rank <= a.key and rank <= b.key { i == j }
       }
     }
   }
@@ -542,13 +544,13 @@ fn FieldIndex.count_at_most(self, rank: i128, edit tally: Tally) -> Size {
     invariant every user: ConditionId {
       tally.has_counted(user)
         == ((old tally).has_counted(user) or any i in @at_most.size - comparisons..@at_most.size {
-          @at_most.entries()[i].value.ids.has(user)
+          @at_most.entries()[i].value.items.has(user)
         })
     }
 
     comparisons += 1
     if rank > entry.key { break }
-    tally.count(entry.value.ids)
+    tally.count(entry.value.items)
   }
 
   comparisons

@@ -6,12 +6,13 @@
 // path that it needs to be missing.
 import ./absences { Absences }
 import ./budget { Growth }
+import ./compact_set { CompactSet }
 import ./field_index { Comparison, parts_stand_for_test, tests_needed }
 import ./filter { Filter }
 import ./path { Path }
 import ./peak { Peak }
 import ./postings { Postings, comparisons_are_listed, has_part }
-import ./slots { SlotSet, Slots }
+import ./slots { Slots }
 import ./tally { ConditionId, Tally, matched_when_all_counted }
 import ./value { Fields }
 
@@ -28,7 +29,8 @@ pub type Index {
   slots: Slots = Slots.new(),
   postings: Postings = Postings.new(),
   absences: Absences = Absences.new(),
-  only_missing: SlotSet = SlotSet.new(),  // The filters that have no conditions to count.
+  // The filters that have no conditions to count.
+  only_missing: CompactSet<Size> = CompactSet.new(),
   peak: Peak = Peak.new(),
 }
   claim @filter_slots.size == @filters.size
@@ -57,7 +59,7 @@ pub type Index {
     }
   }
   claim every slot: Size {
-    @only_missing.slots.has(slot) == (@slots.needed_at(slot) == 0)
+    @only_missing.items.has(slot) == (@slots.needed_at(slot) == 0)
   }
 
 // The comparisons that are kept for a path.
@@ -143,7 +145,7 @@ pub fn Index.growth_for(self, filter: Filter) -> Growth {
   var growth = Growth.new()
   growth.add_table(:filter, @filters.size)
   if filter.conditions.is_empty() {
-    growth.add_table(:slot, @only_missing.slots.size)
+    growth.add_table(:slot, @only_missing.items.size)
   } else {
     @postings.add_growth(filter, edit growth)
   }
@@ -211,7 +213,7 @@ pub fn Index.find(self, record: Fields) -> Found {
   comparisons = @postings.count_satisfied(record, edit tally)
   spec counted = tally
   var matched = tally.into_matched()
-  matched.append(@only_missing.slots.keys())
+  matched.append(@only_missing.items.keys())
   @absences.rule_out(record, edit matched)
   prove every slot: Size { matched.has(slot) == @is_match(record, slot) } by {
     matched_when_it_matches(self, record, counted, slot)

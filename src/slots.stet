@@ -52,15 +52,3 @@ pub fn Slots.release(edit self, slot: Size) {
     if @peak.is_time_to_shrink(@needed.size) { @needed.shrink_to_fit() }
   }
 }
-
-// Some filters' slots. It gives its memory back as they go.
-pub type SlotSet { pub readonly slots: Set<Size> = Set(), peak: Peak = Peak.new() }
-
-pub fn SlotSet.new() -> SlotSet { SlotSet {} }
-
-pub fn SlotSet.add(edit self, slot: Size) { @slots.put(slot) }
-
-pub fn SlotSet.remove(edit self, slot: Size) {
-  @slots.swap_remove(slot)
-  if @peak.is_time_to_shrink(@slots.size) { @slots.shrink_to_fit() }
-}

@@ -23,15 +23,15 @@ spec fn FieldIndex.is_equal(self, values: [Value], user: ConditionId) -> Bool {
 }
 
 spec fn FieldIndex.is_unequal(self, values: [Value], user: ConditionId) -> Bool {
-  any other, users in @not_equal { all_differ(values, other) and users.ids.has(user) }
+  any other, users in @not_equal { all_differ(values, other) and users.items.has(user) }
 }
 
 spec fn FieldIndex.is_at_least(self, rank: i128, user: ConditionId) -> Bool {
-  any entry in @at_least.entries() { rank >= entry.key and entry.value.ids.has(user) }
+  any entry in @at_least.entries() { rank >= entry.key and entry.value.items.has(user) }
 }
 
 spec fn FieldIndex.is_at_most(self, rank: i128, user: ConditionId) -> Bool {
-  any entry in @at_most.entries() { rank <= entry.key and entry.value.ids.has(user) }
+  any entry in @at_most.entries() { rank <= entry.key and entry.value.items.has(user) }
 }
 
 spec fn FieldIndex.satisfies_by_kind(self, values: [Value], user: ConditionId) -> Bool {
@@ -43,15 +43,15 @@ spec fn FieldIndex.satisfies_by_kind(self, values: [Value], user: ConditionId) -
 
 proof fn entries_are_listed(index: FieldIndex) {
   claim every other, users in index.not_equal {
-    every user in users.ids { index.lists(:not_equal(other), user) }
+    every user in users.items { index.lists(:not_equal(other), user) }
   }
 
   claim every entry in index.at_least.entries() {
-    every user in entry.value.ids { index.lists(:at_least(entry.key), user) }
+    every user in entry.value.items { index.lists(:at_least(entry.key), user) }
   }
 
   claim every entry in index.at_most.entries() {
-    every user in entry.value.ids { index.lists(:at_most(entry.key), user) }
+    every user in entry.value.items { index.lists(:at_most(entry.key), user) }
   }
 }
 
@@ -95,8 +95,8 @@ proof fn bounds_are_apart(index: FieldIndex, values: [Value]) {
 
   claim every i, a in index.at_least.entries() {
     every j, b in index.at_least.entries() {
-      every user in a.value.ids {
-        if b.value.ids.has(user)
+      every user in a.value.items {
+        if b.value.items.has(user)
             and largest(values) is some(rank)
             and rank >= a.key
             and rank >= b.key {
@@ -110,8 +110,8 @@ proof fn bounds_are_apart(index: FieldIndex, values: [Value]) {
 
   claim every i, a in index.at_most.entries() {
     every j, b in index.at_most.entries() {
-      every user in a.value.ids {
-        if b.value.ids.has(user)
+      every user in a.value.items {
+        if b.value.items.has(user)
             and smallest(values) is some(rank)
             and rank <= a.key
             and rank <= b.key {
@@ -136,7 +136,7 @@ proof fn kept_when_in_use(index: FieldIndex, comparison: Comparison) {
   }
 
   users = found else return
-  prove index.lists(comparison, users.ids.keys()[0])
+  prove index.lists(comparison, users.items.keys()[0])
 }
 
 spec fn FieldIndex.lower_bounds_tried(self, rank: i128) -> Int {

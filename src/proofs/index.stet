@@ -31,7 +31,7 @@ proof fn matched_when_it_matches(index: Index, record: Fields, tally: Tally, slo
   require tally.needed == index.slots.needed
   require every id: ConditionId { tally.has_counted(id) == index.holds(record, id) }
   claim index.is_match(record, slot)
-    == ((tally.matched.has(slot) or index.only_missing.slots.has(slot))
+    == ((tally.matched.has(slot) or index.only_missing.items.has(slot))
       and not index.absences.rules_out(record, slot))
 
   if (tally.needed.get(slot) else 0) > 0 { matched_when_all_counted(tally, slot) }
