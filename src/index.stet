@@ -92,7 +92,7 @@ pub spec fn Index.tests_for(self, record: Fields) -> Int {
 }
 
 spec fn Index.has_path(self, path: Path) -> Bool {
-  @postings.has_path(path) or @absences.has_path(path)
+  @postings.paths.entries.has(path) or @absences.paths.entries.has(path)
 }
 
 spec fn Index.slot_of(self, id: FilterId) -> Size? {
@@ -128,7 +128,7 @@ pub fn Index.find_path(self, path: Path) -> read Path? {
     if filter.missing.has(path) { result is not none }
   }
 
-  @postings.find_path(path) else @absences.find_path(path)
+  @postings.paths.find_path(path) else @absences.paths.find_path(path)
 }
 
 // True if a filter's path goes inside the record's field of this name.
@@ -137,7 +137,7 @@ pub fn Index.looks_inside(self, name: [u8]) -> Bool {
     if @has_path(path) and path.outer_name() == name { result }
   }
 
-  @postings.looks_inside(name) or @absences.looks_inside(name)
+  @postings.paths.looks_inside(name) or @absences.paths.looks_inside(name)
 }
 
 // The most memory that putting this filter could take, besides its own.

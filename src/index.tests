@@ -38,8 +38,8 @@ test "the index agrees with checking every filter in turn" (steps: [Step], recor
 
   // Nothing is left behind by filters that have gone.
   for client, _ in filters { index.remove(id_of(client)) }
-  expect index.postings.is_empty() and index.slots.needed.is_empty()
-  expect index.absences.is_empty() and index.only_missing.items.is_empty()
+  expect index.postings.paths.is_empty() and index.slots.needed.is_empty()
+  expect index.absences.paths.is_empty() and index.only_missing.items.is_empty()
 }
 
 test "the index agrees while thousands of filters are replaced and removed" {

@@ -4,29 +4,19 @@ import ./field_index {
   Comparison, FieldIndex, comparisons_are_in_use, comparisons_of, may_share_user, tests_needed,
 }
 import ./filter { Condition, Filter }
-import ./outer_names { OuterNames }
 import ./path { Path }
-import ./peak { Peak }
+import ./path_map { PathMap }
 import ./tally { ConditionId, Tally }
 import ./value { Fields, Value }
 
-pub type Postings {
-  fields: Map<Path, FieldIndex> = Map(),
-  outer_names: OuterNames = OuterNames.new(),
-  peak: Peak = Peak.new(),
-}
-  claim every name: List<u8> {
-    @outer_names.count_of(name) == @fields.keys().count(path => path.outer_name() == name)
-  }
+pub type Postings { pub readonly paths: PathMap<FieldIndex> = PathMap.new() }
 
 pub spec fn Postings.lists(self, path: Path, comparison: Comparison, user: ConditionId) -> Bool {
-  @fields.get(path) is some(field) and field.lists(comparison, user)
+  @paths.get(path) is some(field) and field.lists(comparison, user)
 }
 
-pub spec fn Postings.has_path(self, path: Path) -> Bool { @fields.has(path) }
-
 pub spec fn Postings.comparisons_on(self, path: Path) -> [Comparison] {
-  if @fields.get(path) is some(field) { field.comparisons() } else { [] }
+  if @paths.get(path) is some(field) { field.comparisons() } else { [] }
 }
 
 pub proof fn comparisons_are_listed(postings: Postings, path: Path) {
@@ -36,7 +26,7 @@ pub proof fn comparisons_are_listed(postings: Postings, path: Path) {
       == any user: ConditionId { postings.lists(path, comparison, user) }
   }
 
-  if postings.fields.get(path) is some(field) { comparisons_are_in_use(field) }
+  if postings.paths.get(path) is some(field) { comparisons_are_in_use(field) }
 }
 
 // True if the condition at `position` in the filter is on this field, and has this comparison.
@@ -64,17 +54,6 @@ pub fn Postings.new() -> Postings {
   Postings {}
 }
 
-pub fn Postings.is_empty(self) -> Bool { @fields.is_empty() and @outer_names.is_empty() }
-
-// Returns the copy of this path that's kept here, if a condition is on it.
-pub fn Postings.find_path(self, path: Path) -> read Path? {
-  from self
-
-  @fields.key_at(try @fields.position(path))
-}
-
-pub fn Postings.looks_inside(self, name: [u8]) -> Bool { @outer_names.has(name) }
-
 // Adds the tables that this filter could make double. Each counts once, however often the filter
 // repeats a path or a comparison.
 pub fn Postings.add_growth(self, filter: Filter, edit growth: Growth) {
@@ -83,10 +62,9 @@ pub fn Postings.add_growth(self, filter: Filter, edit growth: Growth) {
     made.get_or_insert(condition.path, Set()).extend(comparisons_of(condition.test))
   }
 
-  growth.add_table(:compared_path, @fields.size)
-  growth.add_table(:outer_name, @outer_names.size())
+  @paths.add_growth(:compared_path, edit growth)
   for path, comparisons in made {
-    field = @fields.get(path) else continue
+    field = @paths.get(path) else continue
     field.add_growth(comparisons, edit growth)
   }
 }
@@ -158,8 +136,7 @@ fn Postings.add_condition(edit self, condition: Condition, id: ConditionId) {
     }
   }
 
-  if not @fields.has(condition.path) { @outer_names.add(condition.path) }
-  @fields.get_or_insert(condition.path, FieldIndex.new()).add_test(condition.test, id)
+  @paths.get_or_insert(condition.path, FieldIndex.new()).add_test(condition.test, id)
 }
 
 fn Postings.remove_condition(edit self, condition: Condition, id: ConditionId) {
@@ -175,12 +152,9 @@ fn Postings.remove_condition(edit self, condition: Condition, id: ConditionId) {
     }
   }
 
-  edit field = @fields.get(condition.path) else return
+  edit field = @paths.get(condition.path) else return
   field.remove_test(condition.test, id)
-  if not field.is_empty() { return }
-  @fields.swap_remove(condition.path)
-  if @peak.is_time_to_shrink(@fields.size) { @fields.shrink_to_fit() }
-  @outer_names.remove(condition.path)
+  if field.is_empty() { @paths.remove(condition.path) }
 }
 
 // Counts every condition that the record satisfies. Returns how many comparisons that took.
@@ -208,7 +182,7 @@ pub fn Postings.count_satisfied(self, record: Fields, edit tally: Tally) -> Int 
         })
     }
 
-    field = @fields.get(path) else continue
+    field = @paths.get(path) else continue
     prove every user: ConditionId {
       field.satisfies(values, user) == @field_satisfies(path, values, user)
     }
