@@ -6,7 +6,7 @@ import ./budget { Growth }
 import ./compact_set { CompactSet }
 import ./path { Path }
 import ./path_map { PathMap }
-import ./value { Fields }
+import ./value { PathValues }
 
 pub type Absences { pub readonly paths: PathMap<CompactSet<Size>> = PathMap.new() }
 
@@ -14,7 +14,7 @@ pub spec fn Absences.lists(self, path: Path, slot: Size) -> Bool {
   @paths.get(path) is some(users) and users.items.has(slot)
 }
 
-pub spec fn Absences.rules_out(self, record: Fields, slot: Size) -> Bool {
+pub spec fn Absences.rules_out(self, record: PathValues, slot: Size) -> Bool {
   any path, _ in record { @lists(path, slot) }
 }
 
@@ -60,7 +60,7 @@ fn Absences.remove(edit self, path: Path, slot: Size) {
 }
 
 // Removes the candidates that need one of the record's paths to be missing.
-pub fn Absences.rule_out(self, record: Fields, edit candidates: List<Size>) {
+pub fn Absences.rule_out(self, record: PathValues, edit candidates: List<Size>) {
   proved require candidates.all_distinct(slot => slot)
   claim candidates.all_distinct(slot => slot)
   claim every slot: Size {

@@ -8,7 +8,7 @@ import ./index { ClientId, FilterId, Index }
 import ./outbox { Batch, Message, Outbox, is_taken }
 import ./quota { Cost, Quota }
 import ./refusal { Refusal }
-import ./value { Fields }
+import ./value { PathValues }
 
 const output_added = tasks.Notify.new()
 const client_dropped = tasks.Notify.new()
@@ -232,20 +232,20 @@ pub fn Broker.unsubscribe(edit self, id: ClientId, name: Str) fails Refusal {
 
 // Numbers the event, from 1, and queues one copy for each client with a filter that it matches.
 pub fn Broker.publish(edit self, event: Event) -> Receipt {
-  spec fields = event.fields(old @index)
+  spec values = event.path_values(old @index)
   claim result.number == @event_count and @event_count == old @event_count + 1
   claim identical(@index, old @index)
   claim every id, before in old @clients {
     @clients.get(id) is some(after)
-      and is_served(@index, id, event, fields, @event_count, before.outbox, after.outbox)
+      and is_served(@index, id, event, values, @event_count, before.outbox, after.outbox)
   }
 
   // Each client got one copy or none, so this is the number that got one.
   claim result.subscribers == queued_count(@clients) - queued_count(old @clients)
-  claim result.comparisons == @index.tests_for(fields)
+  claim result.comparisons == @index.tests_for(values)
 
   @event_count += 1
-  found = @index.find(event.fields(@index))
+  found = @index.find(event.path_values(@index))
   record = Frozen.of(event.record)
   var subscribers: Size = 0
   recipients = names_by_client(found.matches)
@@ -260,7 +260,7 @@ pub fn Broker.publish(edit self, event: Event) -> Receipt {
       @clients.get(other) is some(after)
         and identical(after.quota, before.quota)
         and if recipients.has(other) and not _rest.has(other) {
-          is_served(@index, other, event, fields, @event_count, before.outbox, after.outbox)
+          is_served(@index, other, event, values, @event_count, before.outbox, after.outbox)
         } else {
           identical(after.outbox, before.outbox)
         }
@@ -279,17 +279,17 @@ pub fn Broker.publish(edit self, event: Event) -> Receipt {
 }
 
 // What publishing an event has to do to a client's outbox. It's written without the index's help,
-// by checking each of the client's filters against the event's fields.
+// by checking each of the client's filters against the event's values.
 spec fn is_served(
   index: Index,
   client: ClientId,
   event: Event,
-  fields: Fields,
+  values: PathValues,
   number: Size,
   before: Outbox,
   after: Outbox,
 ) -> Bool {
-  if not any name: Text { is_match(index, client, name, fields) } {
+  if not any name: Text { is_match(index, client, name, values) } {
     return identical(after, before)
   }
 
@@ -306,7 +306,7 @@ spec fn is_served(
     and delivery.record.value == event.record
     and delivery.names.all_distinct(name => name)
     and every name: Text {
-      delivery.names.has(name) == is_match(index, client, name, fields)
+      delivery.names.has(name) == is_match(index, client, name, values)
     }
 }
 
@@ -329,7 +329,7 @@ spec fn is_in_order(messages: [Message], last: Int) -> Bool {
   }
 }
 
-spec fn is_match(index: Index, client: ClientId, name: Text, record: Fields) -> Bool {
+spec fn is_match(index: Index, client: ClientId, name: Text, record: PathValues) -> Bool {
   index.filters.get(FilterId { client, name }) is some(filter) and filter.matches(record)
 }
 

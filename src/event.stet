@@ -4,7 +4,7 @@ import ./index { Index }
 import ./number
 import ./path { Path }
 import ./refusal { Refusal }
-import ./value { Fields, Value }
+import ./value { PathValues, Value }
 
 // `record` is the JSON that subscribers are sent.
 pub data Event { document: json.Doc, record: Text }
@@ -29,25 +29,25 @@ fn is_within_limits(digits: Str) -> Bool {
 }
 
 // Returns the record's values at the paths that the index's filters are on.
-pub fn Event.fields(self, index: Index) -> Fields {
+pub fn Event.path_values(self, index: Index) -> PathValues {
   from index
 
-  var fields = Fields(), path = Path("")
+  var found = PathValues(), path = Path("")
   for member in @document.root().as_object() else panic("a record is an object") {
     path.restart(member.name)
     if index.looks_inside(member.name) {
-      collect_all(member.value, edit path, index, edit fields)
+      collect_all(member.value, edit path, index, edit found)
     } else {
-      collect_value(member.value, path, index, edit fields)
+      collect_value(member.value, path, index, edit found)
     }
   }
 
-  fields
+  found
 }
 
 // Collects from the node that's at `path`, and from all that's inside it.
 // allow(may-not-terminate): each call adds to the path, and one that's too long returns.
-fn collect_all(node: json.Node, edit path: Path, index: Index, edit fields: Fields) {
+fn collect_all(node: json.Node, edit path: Path, index: Index, edit found: PathValues) {
   from index
 
   // Otherwise a very long name would be hashed again for everything inside it.
@@ -57,27 +57,27 @@ fn collect_all(node: json.Node, edit path: Path, index: Index, edit fields: Fiel
   match node.value() {
     :object(members) => for member in members {
       path.push_member(member.name)
-      collect_all(member.value, edit path, index, edit fields)
+      collect_all(member.value, edit path, index, edit found)
       path.truncate(size)
     }
     :list(items) => {
       path.push_items()
-      for item in items { collect_all(item, edit path, index, edit fields) }
+      for item in items { collect_all(item, edit path, index, edit found) }
       path.truncate(size)
     }
-    else => collect_value(node, path, index, edit fields)
+    else => collect_value(node, path, index, edit found)
   }
 }
 
-fn collect_value(node: json.Node, path: Path, index: Index, edit fields: Fields) {
+fn collect_value(node: json.Node, path: Path, index: Index, edit found: PathValues) {
   from index
 
   wanted = index.find_path(path) else return
   value = value_of(node) else return
-  if edit fields.get(wanted) is some(values) {
+  if edit found.get(wanted) is some(values) {
     values.push(value)
   } else {
-    fields.put(wanted, [value])
+    found.put(wanted, [value])
   }
 }
 

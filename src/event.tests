@@ -13,22 +13,22 @@ test "a record is one JSON object, which names each field once" {
 
 test "a field keeps the type that it was sent with" {
   index = index_with("amount = 1 and code = 1 and paid = 1 and note = 1")
-  fields = parse(`{"amount":600,"code":"600","paid":true,"note":"true"}`).fields(index)
-  expect fields[Path("amount")] is [:number(rank)] and rank == number.parse("600")
-  expect fields[Path("code")] == [:text("600")]
-  expect fields[Path("paid")] == [:boolean(true)]
-  expect fields[Path("note")] == [:text("true")]
+  found = parse(`{"amount":600,"code":"600","paid":true,"note":"true"}`).path_values(index)
+  expect found[Path("amount")] is [:number(rank)] and rank == number.parse("600")
+  expect found[Path("code")] == [:text("600")]
+  expect found[Path("paid")] == [:boolean(true)]
+  expect found[Path("note")] == [:text("true")]
 }
 
 test "a null, a list and an object count as missing" {
   index = index_with("a = 1 and b = 1 and c = 1")
-  expect parse(`{"a":null,"b":[1],"c":{"d":1}}`).fields(index).is_empty()
+  expect parse(`{"a":null,"b":[1],"c":{"d":1}}`).path_values(index).is_empty()
 }
 
 test "only the fields that a filter is on are kept" {
   index = index_with("a = 1 and b = 1")
-  fields = parse(`{"b":2,"c":3}`).fields(index)
-  expect fields.size == 1 and fields.has(Path("b"))
+  found = parse(`{"b":2,"c":3}`).path_values(index)
+  expect found.size == 1 and found.has(Path("b"))
 }
 
 test "a record is refused if one of its numbers would have to be rounded" {
@@ -68,8 +68,8 @@ test "a record that's passed on is one line, and has the fields that were matche
   var index = Index.new()
   condition = Condition { path: Path(text), test: :above(0) }
   index.put(FilterId { client: 0, name: "f" }, Filter { conditions: [condition] })
-  expect event.fields(index)[Path(text)] == [:text(text)]
-  expect parse(event.record).fields(index) == event.fields(index)
+  expect event.path_values(index)[Path(text)] == [:text(text)]
+  expect parse(event.record).path_values(index) == event.path_values(index)
 }
 
 test "a field's number is refused just when it can't be read, whatever its length" {

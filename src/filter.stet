@@ -1,9 +1,9 @@
 // What a filter is, and what it means for a record to match one.
 import ./number { Rank }
 import ./path { Path }
-import ./value { Fields, Value }
+import ./value { PathValues, Value }
 
-// The most values that one filter may compare fields with. Each `is missing` counts as one.
+// The most values that one filter may name. Each `is missing` counts as one.
 pub const max_values = 1000
 
 // The most bytes in the name that a client gives a filter.
@@ -60,21 +60,21 @@ pub fn Test.holds(self, values: [Value]) -> Bool {
   }
 }
 
-pub fn Condition.holds(self, fields: Fields) -> Bool {
-  fields.get(@path) is some(values) and @test.holds(values)
+pub fn Condition.holds(self, record: PathValues) -> Bool {
+  record.get(@path) is some(values) and @test.holds(values)
 }
 
-pub fn Filter.matches(self, fields: Fields) -> Bool {
-  // A missing field never satisfies a condition.
+pub fn Filter.matches(self, record: PathValues) -> Bool {
+  // A path with no values never satisfies a comparison.
   claim if result {
-    every condition in @conditions { fields.has(condition.path) }
+    every condition in @conditions { record.has(condition.path) }
   }
 
   // One value is enough to fail an `is missing`, and nothing else fails it.
   claim result
-    == ((every condition in @conditions { condition.holds(fields) })
-      and every path, _ in fields { not @missing.has(path) })
+    == ((every condition in @conditions { condition.holds(record) })
+      and every path, _ in record { not @missing.has(path) })
 
-  @conditions.all(condition => condition.holds(fields))
-    and @missing.all(path => not fields.has(path))
+  @conditions.all(condition => condition.holds(record))
+    and @missing.all(path => not record.has(path))
 }

@@ -7,14 +7,14 @@
 import ./absences { Absences }
 import ./budget { Growth }
 import ./compact_set { CompactSet }
-import ./field_index { Comparison, parts_stand_for_test, tests_needed }
+import ./path_index { Comparison, parts_stand_for_test, tests_needed }
 import ./filter { Filter }
 import ./path { Path }
 import ./peak { Peak }
 import ./postings { Postings, comparisons_are_listed, has_part }
 import ./slots { Slots }
 import ./tally { ConditionId, Tally, matched_when_all_counted }
-import ./value { Fields }
+import ./value { PathValues }
 
 part proofs/index
 
@@ -87,8 +87,8 @@ pub spec fn Index.makes(self, path: Path, comparison: Comparison) -> Bool {
 }
 
 // How many tests the record's values need, in all.
-pub spec fn Index.tests_for(self, record: Fields) -> Int {
-  record.entry_list().sum(field => tests_needed(@comparisons_on(field.key), field.value))
+pub spec fn Index.tests_for(self, record: PathValues) -> Int {
+  record.entry_list().sum(entry => tests_needed(@comparisons_on(entry.key), entry.value))
 }
 
 spec fn Index.has_path(self, path: Path) -> Bool {
@@ -131,7 +131,7 @@ pub fn Index.find_path(self, path: Path) -> read Path? {
   @postings.paths.find_path(path) else @absences.paths.find_path(path)
 }
 
-// True if a filter's path goes inside the record's field of this name.
+// True if a filter's path goes inside the record's top-level member of this name.
 pub fn Index.looks_inside(self, name: [u8]) -> Bool {
   claim every path: Path {
     if @has_path(path) and path.outer_name() == name { result }
@@ -195,7 +195,7 @@ pub fn Index.remove(edit self, id: FilterId) {
 }
 
 // Returns the filters that match, in no particular order.
-pub fn Index.find(self, record: Fields) -> Found {
+pub fn Index.find(self, record: PathValues) -> Found {
   // These are exactly the filters that checking each in turn would pick, and none is there twice.
   claim every id: FilterId {
     result.matches.has(id) == (@filters.get(id) is some(filter) and filter.matches(record))

@@ -9,11 +9,11 @@ type Step = put(SmallId, SmallFilter) | remove(SmallId)
 
 fn id_of(client: ClientId) -> FilterId { FilterId { client, name: "f" } }
 
-fn found_by_index(index: Index, record: Fields) -> List<ClientId> {
+fn found_by_index(index: Index, record: PathValues) -> List<ClientId> {
   index.find(record).matches.map(id => id.client).sorted()
 }
 
-fn found_in_turn(filters: Map<ClientId, Filter>, record: Fields) -> List<ClientId> {
+fn found_in_turn(filters: Map<ClientId, Filter>, record: PathValues) -> List<ClientId> {
   filters.filter((_, filter) => filter.matches(record)).keys().sorted()
 }
 
@@ -58,7 +58,7 @@ test "the index agrees while thousands of filters are replaced and removed" {
     }
 
     if round % 100 == 0 {
-      record = event.parse("\{\"a\":{rng.below(1000)},\"b\":{rng.below(9)}}").fields(index)
+      record = event.parse("\{\"a\":{rng.below(1000)},\"b\":{rng.below(9)}}").path_values(index)
       expect found_by_index(index, record) == found_in_turn(filters, record)
       match_count += found_in_turn(filters, record).size
     }
@@ -70,8 +70,8 @@ test "the index agrees while thousands of filters are replaced and removed" {
 test "a repeated or overlapping condition doesn't stand in for another" {
   var index = Index.new()
   index.put(id_of(1), syntax.parse("a in (1, 2) and a in (1, 1.0) and a = 1 and b = 1").filter)
-  expect found_by_index(index, event.parse(`{"a":1}`).fields(index)) == []
-  expect found_by_index(index, event.parse(`{"a":1,"b":1}`).fields(index)) == [1]
+  expect found_by_index(index, event.parse(`{"a":1}`).path_values(index)) == []
+  expect found_by_index(index, event.parse(`{"a":1,"b":1}`).path_values(index)) == [1]
 }
 
 test "a field is looked inside for as long as any filter's path goes there" {
@@ -81,7 +81,7 @@ test "a field is looked inside for as long as any filter's path goes there" {
   }
 
   for client in 0..3 {
-    found = found_by_index(index, event.parse(`{"a":{"b":1,"c":1}}`).fields(index))
+    found = found_by_index(index, event.parse(`{"a":{"b":1,"c":1}}`).path_values(index))
     expect found == [0, 1, 2][client..]
     index.remove(id_of(client))
   }

@@ -1,10 +1,11 @@
-// The fields of a record that some paths go inside. No other field's contents have to be read.
+// The top-level members of a record that some paths go inside. No other member's contents have to
+// be read.
 import ./path { Path }
 import ./peak { Peak }
 
 pub type OuterNames { counts: Map<List<u8>, Size> = Map(), peak: Peak = Peak.new() }
 
-// How many of the paths go inside the field of this name.
+// How many of the paths go inside the member of this name.
 pub spec fn OuterNames.count_of(self, name: List<u8>) -> Int { @counts.get(name) else 0 }
 
 pub fn OuterNames.new() -> OuterNames { OuterNames {} }

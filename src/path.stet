@@ -14,7 +14,7 @@ pub type Path { pub readonly bytes: List<u8> }
 
 pub fn Path.new(name: Str) -> Path { Path { bytes: copy name.bytes } }
 
-// Makes this the path of a field of the record itself, and keeps its memory.
+// Makes this the path of a top-level member, and keeps its memory.
 pub fn Path.restart(edit self, name: Str) {
   @bytes.clear()
   @bytes.extend(name)

@@ -1,22 +1,22 @@
 // The comparisons of every filter, by path. A filter is known here only by its slot.
 import ./budget { Growth }
-import ./field_index {
-  Comparison, FieldIndex, comparisons_are_in_use, comparisons_of, may_share_user, tests_needed,
+import ./path_index {
+  Comparison, PathIndex, comparisons_are_in_use, comparisons_of, may_share_user, tests_needed,
 }
 import ./filter { Condition, Filter }
 import ./path { Path }
 import ./path_map { PathMap }
 import ./tally { ConditionId, Tally }
-import ./value { Fields, Value }
+import ./value { PathValues, Value }
 
-pub type Postings { pub readonly paths: PathMap<FieldIndex> = PathMap.new() }
+pub type Postings { pub readonly paths: PathMap<PathIndex> = PathMap.new() }
 
 pub spec fn Postings.lists(self, path: Path, comparison: Comparison, user: ConditionId) -> Bool {
-  @paths.get(path) is some(field) and field.lists(comparison, user)
+  @paths.get(path) is some(index) and index.lists(comparison, user)
 }
 
 pub spec fn Postings.comparisons_on(self, path: Path) -> [Comparison] {
-  if @paths.get(path) is some(field) { field.comparisons() } else { [] }
+  if @paths.get(path) is some(index) { index.comparisons() } else { [] }
 }
 
 pub proof fn comparisons_are_listed(postings: Postings, path: Path) {
@@ -26,21 +26,21 @@ pub proof fn comparisons_are_listed(postings: Postings, path: Path) {
       == any user: ConditionId { postings.lists(path, comparison, user) }
   }
 
-  if postings.paths.get(path) is some(field) { comparisons_are_in_use(field) }
+  if postings.paths.get(path) is some(index) { comparisons_are_in_use(index) }
 }
 
-// True if the condition at `position` in the filter is on this field, and has this comparison.
+// True if the condition at `position` in the filter is on this path, and has this comparison.
 pub spec fn has_part(filter: Filter, position: Int, path: Path, comparison: Comparison) -> Bool {
   filter.conditions.get(position) is some(condition)
     and condition.path == path
     and comparison.is_part_of(condition.test)
 }
 
-pub spec fn Postings.satisfies(self, record: Fields, user: ConditionId) -> Bool {
-  any path, values in record { @field_satisfies(path, values, user) }
+pub spec fn Postings.satisfies(self, record: PathValues, user: ConditionId) -> Bool {
+  any path, values in record { @path_satisfies(path, values, user) }
 }
 
-pub spec fn Postings.field_satisfies(self, path: Path, values: [Value], user: ConditionId) -> Bool {
+pub spec fn Postings.path_satisfies(self, path: Path, values: [Value], user: ConditionId) -> Bool {
   any comparison: Comparison { @lists(path, comparison, user) and comparison.holds(values) }
 }
 
@@ -64,8 +64,8 @@ pub fn Postings.add_growth(self, filter: Filter, edit growth: Growth) {
 
   @paths.add_growth(:compared_path, edit growth)
   for path, comparisons in made {
-    field = @paths.get(path) else continue
-    field.add_growth(comparisons, edit growth)
+    index = @paths.get(path) else continue
+    index.add_growth(comparisons, edit growth)
   }
 }
 
@@ -136,7 +136,7 @@ fn Postings.add_condition(edit self, condition: Condition, id: ConditionId) {
     }
   }
 
-  @paths.get_or_insert(condition.path, FieldIndex.new()).add_test(condition.test, id)
+  @paths.get_or_insert(condition.path, PathIndex.new()).add_test(condition.test, id)
 }
 
 fn Postings.remove_condition(edit self, condition: Condition, id: ConditionId) {
@@ -152,13 +152,13 @@ fn Postings.remove_condition(edit self, condition: Condition, id: ConditionId) {
     }
   }
 
-  edit field = @paths.get(condition.path) else return
-  field.remove_test(condition.test, id)
-  if field.is_empty() { @paths.remove(condition.path) }
+  edit index = @paths.get(condition.path) else return
+  index.remove_test(condition.test, id)
+  if index.is_empty() { @paths.remove(condition.path) }
 }
 
 // Counts every condition that the record satisfies. Returns how many comparisons that took.
-pub fn Postings.count_satisfied(self, record: Fields, edit tally: Tally) -> Int {
+pub fn Postings.count_satisfied(self, record: PathValues, edit tally: Tally) -> Int {
   proved require every user: ConditionId {
     if @satisfies(record, user) { tally.awaits(user) }
   }
@@ -170,7 +170,7 @@ pub fn Postings.count_satisfied(self, record: Fields, edit tally: Tally) -> Int 
   }
 
   claim result
-    == record.entry_list().sum(field => tests_needed(@comparisons_on(field.key), field.value))
+    == record.entry_list().sum(entry => tests_needed(@comparisons_on(entry.key), entry.value))
 
   var comparisons = 0
   for path, values in record {
@@ -178,16 +178,16 @@ pub fn Postings.count_satisfied(self, record: Fields, edit tally: Tally) -> Int 
     invariant every user: ConditionId {
       tally.has_counted(user)
         == ((old tally).has_counted(user) or any done, done_values in record {
-          not _rest.has(done) and @field_satisfies(done, done_values, user)
+          not _rest.has(done) and @path_satisfies(done, done_values, user)
         })
     }
 
-    field = @paths.get(path) else continue
+    index = @paths.get(path) else continue
     prove every user: ConditionId {
-      field.satisfies(values, user) == @field_satisfies(path, values, user)
+      index.satisfies(values, user) == @path_satisfies(path, values, user)
     }
 
-    made = field.count_satisfied(values, edit tally)
+    made = index.count_satisfied(values, edit tally)
     comparisons = comparisons.checked_add(made) else panic("every comparison is held in memory")
   }
 
@@ -195,7 +195,7 @@ pub fn Postings.count_satisfied(self, record: Fields, edit tally: Tally) -> Int 
 }
 
 // True if the record reaches no condition by two paths, and only an `in` by two comparisons.
-pub spec fn Postings.hits_once(self, record: Fields) -> Bool {
+pub spec fn Postings.hits_once(self, record: PathValues) -> Bool {
   every user: ConditionId {
     every path, values in record {
       every other_path, other_values in record {

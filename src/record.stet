@@ -4,7 +4,7 @@ import ./contradiction { is_consistent, is_satisfiable, satisfies, tolerates }
 import ./filter { Condition, Filter }
 import ./path { Path, is_mark, items_mark, member_mark }
 import ./shape { agree, clash_at, has_one_shape, is_single_place }
-import ./value { Fields, Value }
+import ./value { PathValues, Value }
 
 part proofs/record
 
@@ -89,23 +89,23 @@ pub proof fn consistent_when_a_record_matches(filter: Filter) {
 }
 
 // The broker's own matching means the same, once it has the record's values at the filter's paths.
-pub proof fn fields_stand_for_record(filter: Filter, record: Node, fields: Fields) {
+pub proof fn values_stand_for_record(filter: Filter, record: Node, found: PathValues) {
   require every condition in filter.conditions {
     every value: Value {
       record.has(condition.path, value)
-        == (fields.get(condition.path) is some(values) and values.has(value))
+        == (found.get(condition.path) is some(values) and values.has(value))
     }
   }
 
   require every path in filter.missing {
     every value: Value {
-      record.has(path, value) == (fields.get(path) is some(values) and values.has(value))
+      record.has(path, value) == (found.get(path) is some(values) and values.has(value))
     }
   }
 
-  claim filter.matches(fields) == record.matches(filter)
+  claim filter.matches(found) == record.matches(filter)
 
   prove every path in filter.missing {
-    if fields.get(path) is some(values) { record.has(path, values[0]) }
+    if found.get(path) is some(values) { record.has(path, values[0]) }
   }
 }

@@ -4,7 +4,7 @@ import ./filter { Condition, Filter, Test }
 import ./index { FilterId, Index }
 import ./path { Path }
 import ./syntax
-import ./value { Fields, Value, Values }
+import ./value { PathValues, Value, Values }
 
 const paths = [Path("a"), Path("b"), Path("c")]
 
@@ -59,12 +59,12 @@ pub fn SmallFilter.real(self) -> Filter {
   }
 }
 
-pub fn SmallRecord.real(self) -> Fields {
-  var fields = Fields()
-  if @a is some(value) { fields.put(paths[0], [value.real()]) }
-  if @b is some(values) { fields.put(paths[1], values.real()) }
-  if @c is some(values) { fields.put(paths[2], values.real()) }
-  fields
+pub fn SmallRecord.real(self) -> PathValues {
+  var record = PathValues()
+  if @a is some(value) { record.put(paths[0], [value.real()]) }
+  if @b is some(values) { record.put(paths[1], values.real()) }
+  if @c is some(values) { record.put(paths[2], values.real()) }
+  record
 }
 
 // Returns an index that has just this filter.

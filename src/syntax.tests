@@ -2,7 +2,7 @@ import ./event
 import ./samples { index_with }
 
 fn matches(source: Str, record: Str) -> Bool {
-  parse(source).filter.matches(event.parse(record).fields(index_with(source)))
+  parse(source).filter.matches(event.parse(record).path_values(index_with(source)))
 }
 
 fn error_in(source: Str) -> Text {

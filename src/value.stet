@@ -9,7 +9,7 @@ pub type Values = List<Value> where it.size > 0
 
 // What a record has that can be compared, by path. The paths are borrowed, since thousands of them
 // can begin with a long name that the record only spells once.
-pub type Fields = Map<read Path, Values>
+pub type PathValues = Map<read Path, Values>
 
 pub fn Value.has_type_of(self, other: Value) -> Bool {
   match self {

@@ -2,22 +2,22 @@
 part of index
 
 // True if there's such a condition, and the record satisfies it.
-spec fn Index.holds(self, record: Fields, id: ConditionId) -> Bool {
+spec fn Index.holds(self, record: PathValues, id: ConditionId) -> Bool {
   @filter_slots.position(id.slot) is some(at)
     and @filters.value_at(at).conditions.get(id.position) is some(condition)
     and condition.holds(record)
 }
 
 // True if there's a filter in this slot, and the record matches it.
-spec fn Index.is_match(self, record: Fields, slot: Size) -> Bool {
+spec fn Index.is_match(self, record: PathValues, slot: Size) -> Bool {
   @filter_slots.position(slot) is some(at) and @filters.value_at(at).matches(record)
 }
 
-proof fn conditions_are_hit_once(index: Index, record: Fields) {
+proof fn conditions_are_hit_once(index: Index, record: PathValues) {
   claim index.postings.hits_once(record)
 }
 
-proof fn hit_when_it_holds(index: Index, record: Fields, id: ConditionId) {
+proof fn hit_when_it_holds(index: Index, record: PathValues, id: ConditionId) {
   claim index.postings.satisfies(record, id) == index.holds(record, id)
 
   at = index.filter_slots.position(id.slot) else return
@@ -27,7 +27,7 @@ proof fn hit_when_it_holds(index: Index, record: Fields, id: ConditionId) {
   parts_stand_for_test(condition.test, values)
 }
 
-proof fn matched_when_it_matches(index: Index, record: Fields, tally: Tally, slot: Size) {
+proof fn matched_when_it_matches(index: Index, record: PathValues, tally: Tally, slot: Size) {
   require tally.needed == index.slots.needed
   require every id: ConditionId { tally.has_counted(id) == index.holds(record, id) }
   claim index.is_match(record, slot)

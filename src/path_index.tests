@@ -1,8 +1,8 @@
 import ./samples { SmallTest, SmallValue, SmallValues }
 
 // Indexes each test as the only condition of the filter in its own slot.
-fn index_of(tests: [Test]) -> FieldIndex {
-  var index = FieldIndex.new()
+fn index_of(tests: [Test]) -> PathIndex {
+  var index = PathIndex.new()
   for slot, test in tests { index.add_test(test, ConditionId { slot, position: 0 }) }
   index
 }

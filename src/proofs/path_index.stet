@@ -1,5 +1,5 @@
-// Relates a test to its comparisons, and the four kinds of comparison to the whole field.
-part of field_index
+// Relates a test to its comparisons, and the four kinds of comparison to the whole index.
+part of path_index
 
 // A test holds exactly when one of its comparisons does.
 pub proof fn parts_stand_for_test(test: Test, values: [Value]) {
@@ -18,30 +18,30 @@ pub proof fn parts_stand_for_test(test: Test, values: [Value]) {
   prove if test.holds(values) { part.is_part_of(test) and part.holds(values) }
 }
 
-spec fn FieldIndex.is_equal(self, values: [Value], user: ConditionId) -> Bool {
+spec fn PathIndex.is_equal(self, values: [Value], user: ConditionId) -> Bool {
   any value in values { @lists(:equal(value), user) }
 }
 
-spec fn FieldIndex.is_unequal(self, values: [Value], user: ConditionId) -> Bool {
+spec fn PathIndex.is_unequal(self, values: [Value], user: ConditionId) -> Bool {
   any other, users in @not_equal { all_differ(values, other) and users.items.has(user) }
 }
 
-spec fn FieldIndex.is_at_least(self, rank: i128, user: ConditionId) -> Bool {
+spec fn PathIndex.is_at_least(self, rank: i128, user: ConditionId) -> Bool {
   any entry in @at_least.entries() { rank >= entry.key and entry.value.items.has(user) }
 }
 
-spec fn FieldIndex.is_at_most(self, rank: i128, user: ConditionId) -> Bool {
+spec fn PathIndex.is_at_most(self, rank: i128, user: ConditionId) -> Bool {
   any entry in @at_most.entries() { rank <= entry.key and entry.value.items.has(user) }
 }
 
-spec fn FieldIndex.satisfies_by_kind(self, values: [Value], user: ConditionId) -> Bool {
+spec fn PathIndex.satisfies_by_kind(self, values: [Value], user: ConditionId) -> Bool {
   @is_equal(values, user)
     or @is_unequal(values, user)
     or (largest(values) is some(most) and @is_at_least(most, user))
     or (smallest(values) is some(least) and @is_at_most(least, user))
 }
 
-proof fn entries_are_listed(index: FieldIndex) {
+proof fn entries_are_listed(index: PathIndex) {
   claim every other, users in index.not_equal {
     every user in users.items { index.lists(:not_equal(other), user) }
   }
@@ -55,20 +55,20 @@ proof fn entries_are_listed(index: FieldIndex) {
   }
 }
 
-proof fn kinds_are_all(index: FieldIndex, values: [Value], user: ConditionId) {
+proof fn kinds_are_all(index: PathIndex, values: [Value], user: ConditionId) {
   claim index.satisfies(values, user) == index.satisfies_by_kind(values, user)
 
   entries_are_listed(index)
 }
 
-spec fn FieldIndex.kinds_satisfied(self, values: [Value], user: ConditionId) -> Int {
+spec fn PathIndex.kinds_satisfied(self, values: [Value], user: ConditionId) -> Int {
   Int(@is_equal(values, user))
     + Int(@is_unequal(values, user))
     + Int(largest(values) is some(rank) and @is_at_least(rank, user))
     + Int(smallest(values) is some(rank) and @is_at_most(rank, user))
 }
 
-proof fn kinds_are_apart(index: FieldIndex, values: [Value], user: ConditionId) {
+proof fn kinds_are_apart(index: PathIndex, values: [Value], user: ConditionId) {
   require every a: Comparison {
     every b: Comparison {
       if index.lists(a, user) and index.lists(b, user) and a.holds(values) and b.holds(values) {
@@ -82,7 +82,7 @@ proof fn kinds_are_apart(index: FieldIndex, values: [Value], user: ConditionId) 
   entries_are_listed(index)
 }
 
-proof fn bounds_are_apart(index: FieldIndex, values: [Value]) {
+proof fn bounds_are_apart(index: PathIndex, values: [Value]) {
   require every a: Comparison {
     every b: Comparison {
       every user: ConditionId {
@@ -124,7 +124,7 @@ proof fn bounds_are_apart(index: FieldIndex, values: [Value]) {
   }
 }
 
-proof fn kept_when_in_use(index: FieldIndex, comparison: Comparison) {
+proof fn kept_when_in_use(index: PathIndex, comparison: Comparison) {
   claim index.comparisons().has(comparison)
     == any user: ConditionId { index.lists(comparison, user) }
 
@@ -139,14 +139,14 @@ proof fn kept_when_in_use(index: FieldIndex, comparison: Comparison) {
   prove index.lists(comparison, users.items.keys()[0])
 }
 
-spec fn FieldIndex.lower_bounds_tried(self, rank: i128) -> Int {
+spec fn PathIndex.lower_bounds_tried(self, rank: i128) -> Int {
   opaque
 
   min(@at_least.entries().count(entry => rank >= entry.key) + 1, @at_least.size)
 }
 
 // The bounds are in order, so those before the first that fails are all that hold.
-proof fn lower_bounds_stop(index: FieldIndex, rank: i128, held: Int) {
+proof fn lower_bounds_stop(index: PathIndex, rank: i128, held: Int) {
   require 0 <= held <= index.at_least.size
 
   spec entries = index.at_least.entries()
@@ -163,13 +163,13 @@ proof fn lower_bounds_stop(index: FieldIndex, rank: i128, held: Int) {
   }
 }
 
-spec fn FieldIndex.upper_bounds_tried(self, rank: i128) -> Int {
+spec fn PathIndex.upper_bounds_tried(self, rank: i128) -> Int {
   opaque
 
   min(@at_most.entries().count(entry => rank <= entry.key) + 1, @at_most.size)
 }
 
-proof fn tests_by_kind(index: FieldIndex, values: [Value]) {
+proof fn tests_by_kind(index: PathIndex, values: [Value]) {
   claim tests_needed(index.comparisons(), values)
     == (if index.equal.is_empty() { 0 } else { count_distinct(values) })
       + index.not_equal.size
@@ -196,7 +196,7 @@ proof fn tests_by_kind(index: FieldIndex, values: [Value]) {
     == index.at_most.entries().count(entry => least <= entry.key)
 }
 
-proof fn count_by_kind(index: FieldIndex, wanted: fn(Comparison) -> Bool) {
+proof fn count_by_kind(index: PathIndex, wanted: fn(Comparison) -> Bool) {
   claim index.comparisons().count(wanted)
     == index.equal.keys().count(value => wanted(:equal(value)))
       + index.not_equal.keys().count(value => wanted(:not_equal(value)))

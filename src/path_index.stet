@@ -12,7 +12,7 @@ import ./summary {
 import ./tally { ConditionId, Tally }
 import ./value { Value }
 
-part proofs/field_index
+part proofs/path_index
 
 pub type Comparison = equal(Value) | not_equal(Value) | at_least(i128) | at_most(i128)
 
@@ -91,7 +91,7 @@ pub fn comparisons_of(test: Test) -> List<Comparison> {
 // The conditions that one comparison satisfies.
 type Users = CompactSet<ConditionId>
 
-pub type FieldIndex {
+pub type PathIndex {
   equal: Map<Value, Users> = Map(),
   not_equal: Map<Value, Users> = Map(),
   at_least: SortedMap<i128, Users> = SortedMap.new(),
@@ -109,7 +109,7 @@ pub type FieldIndex {
   claim every entry in @at_most.entries() { not entry.value.items.is_empty() }
 
 // The comparisons that are kept. `comparisons_are_in_use` says which those are.
-pub spec fn FieldIndex.comparisons(self) -> [Comparison] {
+pub spec fn PathIndex.comparisons(self) -> [Comparison] {
   opaque
 
   @equal.keys().map(value => Comparison.equal(value))
@@ -118,7 +118,7 @@ pub spec fn FieldIndex.comparisons(self) -> [Comparison] {
     + @at_most.entries().map(entry => Comparison.at_most(entry.key))
 }
 
-pub proof fn comparisons_are_in_use(index: FieldIndex) {
+pub proof fn comparisons_are_in_use(index: PathIndex) {
   claim index.comparisons().all_distinct(comparison => comparison)
   claim every comparison: Comparison {
     index.comparisons().has(comparison) == any user: ConditionId { index.lists(comparison, user) }
@@ -131,7 +131,7 @@ pub proof fn comparisons_are_in_use(index: FieldIndex) {
   }
 }
 
-pub spec fn FieldIndex.lists(self, comparison: Comparison, user: ConditionId) -> Bool {
+pub spec fn PathIndex.lists(self, comparison: Comparison, user: ConditionId) -> Bool {
   match comparison {
     :equal(value) => @equal.get(value) is some(users) and users.items.has(user)
     :not_equal(value) => @not_equal.get(value) is some(users) and users.items.has(user)
@@ -140,19 +140,19 @@ pub spec fn FieldIndex.lists(self, comparison: Comparison, user: ConditionId) ->
   }
 }
 
-pub spec fn FieldIndex.satisfies(self, values: [Value], user: ConditionId) -> Bool {
+pub spec fn PathIndex.satisfies(self, values: [Value], user: ConditionId) -> Bool {
   any comparison: Comparison { @lists(comparison, user) and comparison.holds(values) }
 }
 
-pub fn FieldIndex.new() -> FieldIndex {
+pub fn PathIndex.new() -> PathIndex {
   claim every comparison: Comparison {
     every user: ConditionId { not result.lists(comparison, user) }
   }
 
-  FieldIndex {}
+  PathIndex {}
 }
 
-pub fn FieldIndex.is_empty(self) -> Bool {
+pub fn PathIndex.is_empty(self) -> Bool {
   claim if result {
     every comparison: Comparison {
       every user: ConditionId { not @lists(comparison, user) }
@@ -164,13 +164,13 @@ pub fn FieldIndex.is_empty(self) -> Bool {
 
 // Adds the tables that could double if these comparisons gained users. Those of bounds don't count,
 // since they grow a block at a time.
-pub fn FieldIndex.add_growth(self, comparisons: Set<Comparison>, edit growth: Growth) {
+pub fn PathIndex.add_growth(self, comparisons: Set<Comparison>, edit growth: Growth) {
   growth.add_table(:value, @equal.size)
   growth.add_table(:value, @not_equal.size)
   for comparison in comparisons { growth.add_table(:condition, @user_count(comparison)) }
 }
 
-fn FieldIndex.user_count(self, comparison: Comparison) -> Size {
+fn PathIndex.user_count(self, comparison: Comparison) -> Size {
   users = match comparison {
     :equal(value) => @equal.get(value)
     :not_equal(value) => @not_equal.get(value)
@@ -181,7 +181,7 @@ fn FieldIndex.user_count(self, comparison: Comparison) -> Size {
   if users is some(it) { it.items.size } else { 0 }
 }
 
-pub fn FieldIndex.add_test(edit self, test: Test, id: ConditionId) {
+pub fn PathIndex.add_test(edit self, test: Test, id: ConditionId) {
   claim every comparison: Comparison {
     every user: ConditionId {
       @lists(comparison, user)
@@ -202,7 +202,7 @@ pub fn FieldIndex.add_test(edit self, test: Test, id: ConditionId) {
   }
 }
 
-pub fn FieldIndex.remove_test(edit self, test: Test, id: ConditionId) {
+pub fn PathIndex.remove_test(edit self, test: Test, id: ConditionId) {
   claim every comparison: Comparison {
     every user: ConditionId {
       @lists(comparison, user)
@@ -224,7 +224,7 @@ pub fn FieldIndex.remove_test(edit self, test: Test, id: ConditionId) {
   }
 }
 
-fn FieldIndex.add(edit self, comparison: Comparison, user: ConditionId) {
+fn PathIndex.add(edit self, comparison: Comparison, user: ConditionId) {
   claim every c: Comparison {
     every u: ConditionId {
       @lists(c, u) == ((old self).lists(c, u) or (c == comparison and u == user))
@@ -240,7 +240,7 @@ fn FieldIndex.add(edit self, comparison: Comparison, user: ConditionId) {
 }
 
 // A comparison goes when its last user does.
-fn FieldIndex.remove(edit self, comparison: Comparison, user: ConditionId) {
+fn PathIndex.remove(edit self, comparison: Comparison, user: ConditionId) {
   claim every c: Comparison {
     every u: ConditionId {
       @lists(c, u) == ((old self).lists(c, u) and not (c == comparison and u == user))
@@ -323,7 +323,7 @@ fn shrink_bounds(edit bounds: SortedMap<i128, Users>) {
 }
 
 // Counts every condition that the values satisfy. Returns how many comparisons that took.
-pub fn FieldIndex.count_satisfied(self, values: [Value], edit tally: Tally) -> Int {
+pub fn PathIndex.count_satisfied(self, values: [Value], edit tally: Tally) -> Int {
   proved require values.size > 0
   proved require every user: ConditionId {
     if @satisfies(values, user) { tally.awaits(user) }
@@ -369,7 +369,7 @@ pub fn FieldIndex.count_satisfied(self, values: [Value], edit tally: Tally) -> I
 }
 
 // One lookup for each distinct value settles every `=` and `in`.
-fn FieldIndex.count_equal(self, summary: Summary, edit tally: Tally) -> Size {
+fn PathIndex.count_equal(self, summary: Summary, edit tally: Tally) -> Size {
   spec values = summary.values
   proved require every user: ConditionId {
     if @is_equal(values, user) { tally.awaits(user) }
@@ -435,7 +435,7 @@ fn count_new(users: Set<ConditionId>, edit counted: ConditionSet, edit tally: Ta
   }
 }
 
-fn FieldIndex.count_not_equal(self, summary: Summary, edit tally: Tally) -> Size {
+fn PathIndex.count_not_equal(self, summary: Summary, edit tally: Tally) -> Size {
   spec values = summary.values
   proved require every user: ConditionId {
     if @is_unequal(values, user) { tally.awaits(user) }
@@ -471,7 +471,7 @@ fn FieldIndex.count_not_equal(self, summary: Summary, edit tally: Tally) -> Size
 }
 
 // Bounds are tried from the loosest, so the first that fails rules out the rest.
-fn FieldIndex.count_at_least(self, rank: i128, edit tally: Tally) -> Size {
+fn PathIndex.count_at_least(self, rank: i128, edit tally: Tally) -> Size {
   proved require every user: ConditionId {
     if @is_at_least(rank, user) { tally.awaits(user) }
   }
@@ -512,7 +512,7 @@ fn FieldIndex.count_at_least(self, rank: i128, edit tally: Tally) -> Size {
   comparisons
 }
 
-fn FieldIndex.count_at_most(self, rank: i128, edit tally: Tally) -> Size {
+fn PathIndex.count_at_most(self, rank: i128, edit tally: Tally) -> Size {
   proved require every user: ConditionId {
     if @is_at_most(rank, user) { tally.awaits(user) }
   }
