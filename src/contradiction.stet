@@ -35,13 +35,13 @@ fn find(filter: Filter) -> Path? {
   claim if result is some(path) {
     has_clash_at(filter, path.bytes)
       or (not is_satisfiable(filter, path)
-        and any condition in filter.conditions { condition.path == path })
+        and any condition in filter.compared { condition.path == path })
   }
 
   claim (result is none) == is_consistent(filter)
 
   var tried = Set<Path>()
-  for condition in filter.conditions {
+  for condition in filter.compared {
     invariant every path in tried { is_satisfiable(filter, path) }
 
     if tried.add(condition.path) and not can_satisfy(filter, condition.path) {
@@ -53,7 +53,7 @@ fn find(filter: Filter) -> Path? {
 }
 
 fn can_satisfy(filter: Filter, path: Path) -> Bool {
-  proved require any condition in filter.conditions { condition.path == path }
+  proved require any condition in filter.compared { condition.path == path }
   claim result == is_satisfiable(filter, path)
 
   if filter.missing.has(path) { return false }
@@ -63,7 +63,7 @@ fn can_satisfy(filter: Filter, path: Path) -> Bool {
 
 pub spec fn is_consistent(filter: Filter) -> Bool {
   has_one_shape(filter)
-    and every condition in filter.conditions { is_satisfiable(filter, condition.path) }
+    and every condition in filter.compared { is_satisfiable(filter, condition.path) }
 }
 
 // This is for a path that has a condition, and so needs a value. An `is missing` on any other path
@@ -74,7 +74,7 @@ pub spec fn is_satisfiable(filter: Filter, path: Path) -> Bool {
     return any value: Value { satisfies(filter, path, value) }
   }
 
-  every condition in filter.conditions {
+  every condition in filter.compared {
     if condition.path == path {
       any value: Value {
         condition.test.accepts(value) and tolerates(filter, path, value)
@@ -85,13 +85,13 @@ pub spec fn is_satisfiable(filter: Filter, path: Path) -> Bool {
 
 // True if the value passes every `!=` on the path.
 pub spec fn tolerates(filter: Filter, path: Path, value: Value) -> Bool {
-  every condition in filter.conditions {
+  every condition in filter.compared {
     if condition.path == path and condition.test is :not_equal(_) { condition.test.accepts(value) }
   }
 }
 
 pub spec fn satisfies(filter: Filter, path: Path, value: Value) -> Bool {
-  every condition in filter.conditions {
+  every condition in filter.compared {
     if condition.path == path { condition.test.accepts(value) }
   }
 }
@@ -111,22 +111,20 @@ spec fn can_be_met(tests: [Test], test: Test) -> Bool {
 fn tests_on(filter: Filter, path: Path) -> List<Test> {
   claim every value: Value { is_allowed(result, value) == tolerates(filter, path, value) }
   claim every test in result {
-    any condition in filter.conditions {
-      condition.path == path and identical(condition.test, test)
-    }
+    any condition in filter.compared { condition.path == path and identical(condition.test, test) }
   }
 
-  claim every condition in filter.conditions {
+  claim every condition in filter.compared {
     if condition.path == path {
       any test in result { identical(condition.test, test) }
     }
   }
 
   claim every value: Value { passes(result, value) == satisfies(filter, path, value) }
-  claim if any condition in filter.conditions { condition.path == path } { result.size > 0 }
+  claim if any condition in filter.compared { condition.path == path } { result.size > 0 }
 
   var tests = List<Test>()
-  for condition in filter.conditions {
+  for condition in filter.compared {
     if condition.path == path { tests.push(condition.test) }
   }
 

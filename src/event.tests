@@ -67,7 +67,7 @@ test "a record that's passed on is one line, and has the fields that were matche
   expect event.record.bytes.all(byte => byte >= ' ')
   var index = Index.new()
   condition = Condition { path: Path(text), test: :above(0) }
-  index.put(FilterId { client: 0, name: "f" }, Filter { conditions: [condition] })
+  index.put(FilterId { client: 0, name: "f" }, Filter { compared: [condition] })
   expect event.path_values(index)[Path(text)] == [:text(text)]
   expect parse(event.record).path_values(index) == event.path_values(index)
 }

@@ -18,12 +18,14 @@ pub type Test =
   | below(Rank)
   | at_most(Rank)
 
+// Any condition but `is missing`.
 pub data Condition { path: Path, test: Test }
 
-// A record has to satisfy all of the conditions, and have no value at any path in `missing`. An
-// `is missing` has no value to test, so only its path is kept.
-pub data Filter { conditions: List<Condition>, missing: List<Path> = [] }
-  where 1 <= conditions.size + missing.size <= max_values
+// A filter's conditions are in two lists. A record has to satisfy all of those in `compared`, and
+// have no value at any path in `missing`. An `is missing` has no value to test, so only its path is
+// kept.
+pub data Filter { compared: List<Condition>, missing: List<Path> = [] }
+  where 1 <= compared.size + missing.size <= max_values
 
 pub fn Test.accepts(self, value: Value) -> Bool {
   // A value only passes by being compared with one of its own type. So text is never a number.
@@ -67,14 +69,13 @@ pub fn Condition.holds(self, record: PathValues) -> Bool {
 pub fn Filter.matches(self, record: PathValues) -> Bool {
   // A path with no values never satisfies a comparison.
   claim if result {
-    every condition in @conditions { record.has(condition.path) }
+    every condition in @compared { record.has(condition.path) }
   }
 
   // One value is enough to fail an `is missing`, and nothing else fails it.
   claim result
-    == ((every condition in @conditions { condition.holds(record) })
+    == ((every condition in @compared { condition.holds(record) })
       and every path, _ in record { not @missing.has(path) })
 
-  @conditions.all(condition => condition.holds(record))
-    and @missing.all(path => not record.has(path))
+  @compared.all(condition => condition.holds(record)) and @missing.all(path => not record.has(path))
 }

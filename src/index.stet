@@ -2,8 +2,8 @@
 //
 // Every filter is broken into simple comparisons, which are indexed by path. A record's values
 // find the comparisons that they satisfy, and each of those counts toward the filters that use it.
-// A filter matches when all of its conditions have been counted, unless the record has a value at a
-// path that it needs to be missing.
+// A filter matches when all of its `compared` conditions have been counted, unless the record has a
+// value at a path that it needs to be missing.
 import ./absences { Absences }
 import ./budget { Growth }
 import ./compact_set { CompactSet }
@@ -29,7 +29,7 @@ pub type Index {
   slots: Slots = Slots.new(),
   postings: Postings = Postings.new(),
   absences: Absences = Absences.new(),
-  // The filters that have no conditions to count.
+  // The filters whose conditions are all `is missing`.
   only_missing: CompactSet<Size> = CompactSet.new(),
   peak: Peak = Peak.new(),
 }
@@ -37,7 +37,7 @@ pub type Index {
   claim every slot: Size {
     @slots.needed_at(slot)
       == if @filter_slots.position(slot) is some(at) {
-        some(Int(@filters.value_at(at).conditions.size))
+        some(Int(@filters.value_at(at).compared.size))
       } else {
         none
       }
@@ -80,7 +80,7 @@ pub proof fn comparisons_are_shared(index: Index, path: Path) {
 // True if some filter makes this comparison on this path.
 pub spec fn Index.makes(self, path: Path, comparison: Comparison) -> Bool {
   any at in 0..@filters.size {
-    any position in 0..@filters.value_at(at).conditions.size {
+    any position in 0..@filters.value_at(at).compared.size {
       has_part(@filters.value_at(at), position, path, comparison)
     }
   }
@@ -144,7 +144,7 @@ pub fn Index.looks_inside(self, name: [u8]) -> Bool {
 pub fn Index.growth_for(self, filter: Filter) -> Growth {
   var growth = Growth.new()
   growth.add_table(:filter, @filters.size)
-  if filter.conditions.is_empty() {
+  if filter.compared.is_empty() {
     growth.add_table(:slot, @only_missing.items.size)
   } else {
     @postings.add_growth(filter, edit growth)
@@ -164,10 +164,10 @@ pub fn Index.put(edit self, id: FilterId, take filter: Filter) {
   claim @has_same_slots_except(old self, id)
 
   @remove(id)
-  slot = @slots.occupy(u16(filter.conditions.size))
+  slot = @slots.occupy(u16(filter.compared.size))
   @postings.add_filter(slot, filter)
   @absences.add_filter(slot, filter.missing)
-  if filter.conditions.is_empty() { @only_missing.add(slot) }
+  if filter.compared.is_empty() { @only_missing.add(slot) }
   @filter_slots.put(slot)
   @filters.put(id, filter)
 }

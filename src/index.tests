@@ -92,7 +92,7 @@ test "a field is looked inside for as long as any filter's path goes there" {
 // Spells each of the filter's comparisons as a condition of its own, and keeps one of each.
 fn without_repeats(filter: Filter) -> Filter {
   var conditions = List<Condition>()
-  for condition in filter.conditions {
+  for condition in filter.compared {
     parts: List<Test> = match condition.test {
       :one_of(choices) => choices.map(choice => Test.one_of(Set.of([choice])))
       :above(bound) => [:at_least(bound + 1)]
@@ -105,7 +105,7 @@ fn without_repeats(filter: Filter) -> Filter {
     }
   }
 
-  Filter { conditions, missing: Set.of(filter.missing).keys() }
+  Filter { compared: conditions, missing: Set.of(filter.missing).keys() }
 }
 
 // The filter is all of the parts joined by `and`, and each part is in the index already.
@@ -115,7 +115,7 @@ test "a filter needs as much room as one that makes each of its comparisons once
   var index = Index.new()
   for client, part in parts { index.put(id_of(client), part.real()) }
   whole = Filter {
-    conditions: parts.flat_map(part => part.real().conditions),
+    compared: parts.flat_map(part => part.real().compared),
     missing: parts.flat_map(part => part.real().missing),
   }
 

@@ -2,7 +2,7 @@
 import json
 
 pub const max_steps = 16
-pub const max_names_size = 256
+pub const max_path_names_size = 256
 
 // No name has these bytes, since UTF-8 doesn't use them.
 pub const items_mark: u8 = 0xfe
@@ -39,7 +39,7 @@ pub fn Path.start(self, size: Size) -> Path {
 }
 
 // True if no filter could have this path, or one that begins with it.
-pub fn Path.is_too_long(self) -> Bool { @bytes.size >= max_names_size + max_steps }
+pub fn Path.is_too_long(self) -> Bool { @bytes.size >= max_path_names_size + max_steps }
 
 // Returns the first name, if there are steps after it.
 pub fn Path.outer_name(self) -> [u8]? { @bytes[..try @bytes.find_where(is_mark)] }

@@ -31,7 +31,7 @@ pub proof fn comparisons_are_listed(postings: Postings, path: Path) {
 
 // True if the condition at `position` in the filter is on this path, and has this comparison.
 pub spec fn has_part(filter: Filter, position: Int, path: Path, comparison: Comparison) -> Bool {
-  filter.conditions.get(position) is some(condition)
+  filter.compared.get(position) is some(condition)
     and condition.path == path
     and comparison.is_part_of(condition.test)
 }
@@ -58,7 +58,7 @@ pub fn Postings.new() -> Postings {
 // repeats a path or a comparison.
 pub fn Postings.add_growth(self, filter: Filter, edit growth: Growth) {
   var made = Map<Path, Set<Comparison>>()
-  for condition in filter.conditions {
+  for condition in filter.compared {
     made.get_or_insert(condition.path, Set()).extend(comparisons_of(condition.test))
   }
 
@@ -80,7 +80,7 @@ pub fn Postings.add_filter(edit self, slot: Size, filter: Filter) {
     }
   }
 
-  for position, condition in filter.conditions {
+  for position, condition in filter.compared {
     invariant every path: Path {
       every comparison: Comparison {
         every user: ConditionId {
@@ -108,7 +108,7 @@ pub fn Postings.remove_filter(edit self, slot: Size, filter: Filter) {
     }
   }
 
-  for position, condition in filter.conditions {
+  for position, condition in filter.compared {
     invariant every path: Path {
       every comparison: Comparison {
         every user: ConditionId {

@@ -51,7 +51,7 @@ pub fn SmallTest.real(self) -> Test {
 pub fn SmallFilter.real(self) -> Filter {
   small = [@first] + @rest.filter_map(condition => condition)
   Filter {
-    conditions: small.filter_map(it => some(Condition {
+    compared: small.filter_map(it => some(Condition {
       path: paths[Int(it.field)],
       test: (try it.test).real(),
     })),

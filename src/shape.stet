@@ -22,8 +22,8 @@ pub spec fn clash_at(place: [u8], a: [u8], b: [u8]) -> Bool {
 }
 
 pub spec fn has_clash_at(filter: Filter, place: [u8]) -> Bool {
-  any a in filter.conditions {
-    any b in filter.conditions { clash_at(place, a.path.bytes, b.path.bytes) }
+  any a in filter.compared {
+    any b in filter.compared { clash_at(place, a.path.bytes, b.path.bytes) }
   }
 }
 
@@ -32,8 +32,8 @@ pub spec fn agree(a: [u8], b: [u8]) -> Bool {
 }
 
 pub spec fn has_one_shape(filter: Filter) -> Bool {
-  every a in filter.conditions {
-    every b in filter.conditions { agree(a.path.bytes, b.path.bytes) }
+  every a in filter.compared {
+    every b in filter.compared { agree(a.path.bytes, b.path.bytes) }
   }
 }
 
@@ -45,10 +45,10 @@ pub fn find_clash(filter: Filter) -> Path? {
   claim (result is none) == has_one_shape(filter)
 
   var marks = NextMarks()
-  for at, condition in filter.conditions {
-    invariant every i in 0..at { is_noted(marks, filter.conditions[i].path.bytes) }
+  for at, condition in filter.compared {
+    invariant every i in 0..at { is_noted(marks, filter.compared[i].path.bytes) }
     invariant every place, next in marks {
-      any earlier in filter.conditions { leads(earlier.path.bytes, place, next) }
+      any earlier in filter.compared { leads(earlier.path.bytes, place, next) }
     }
 
     if note_places(edit marks, condition.path.bytes) is some(size) {

@@ -6,7 +6,7 @@ import ./peak { Peak }
 const free = u16.max_value()
 
 pub type Slots {
-  pub readonly needed: List<u16> = [],  // By slot, the number of conditions, or `free`.
+  pub readonly needed: List<u16> = [],  // By slot, the conditions to count, or `free`.
   first_free: Size = 0,                 // No slot below this is free.
   peak: Peak = Peak.new(),
 }
@@ -20,7 +20,7 @@ pub spec fn Slots.needed_at(self, slot: Size) -> Int? {
 
 pub fn Slots.new() -> Slots { Slots {} }
 
-// Returns a slot for a filter that has `count` conditions.
+// Returns a slot for a filter that has `count` conditions in `compared`.
 pub fn Slots.occupy(edit self, count: u16) -> Size {
   proved require count != free
   claim (old self).needed_at(result) is none

@@ -3,7 +3,7 @@ import json
 import scan { ParseError, Scanner }
 import ./filter { Condition, Filter, Test, max_values }
 import ./number { Rank }
-import ./path { Path, max_names_size, max_steps }
+import ./path { Path, max_path_names_size, max_steps }
 import ./refusal { Refusal }
 import ./value { Value }
 
@@ -13,11 +13,11 @@ const string_stops = ascii_set("\"\\")
 
 type Parser {
   scanner: Scanner,
-  conditions: List<Condition> = [],
+  compared: List<Condition> = [],
   missing: List<Path> = [],
   value_count: Size = 0,
 }
-  claim @conditions.size + @missing.size <= @value_count <= max_values
+  claim @compared.size + @missing.size <= @value_count <= max_values
 
 // `value_count` is the number of values as written, so it includes any that a list repeats. It also
 // has one for each `is missing`.
@@ -31,12 +31,12 @@ pub fn parse(source: Str) -> Parsed fails Refusal {
 
   Parsed {
     value_count: parser.value_count,
-    filter: Filter { conditions: take parser.conditions, missing: take parser.missing },
+    filter: Filter { compared: take parser.compared, missing: take parser.missing },
   }
 }
 
 fn Parser.read_conditions(edit self) fails ParseError {
-  claim if succeeds { @conditions.size + @missing.size >= 1 }
+  claim if succeeds { @compared.size + @missing.size >= 1 }
 
   @read_condition()
   while @eat_keyword("and") { @read_condition() }
@@ -44,7 +44,7 @@ fn Parser.read_conditions(edit self) fails ParseError {
 }
 
 fn Parser.read_condition(edit self) fails ParseError {
-  claim if succeeds { @conditions.size + @missing.size >= 1 }
+  claim if succeeds { @compared.size + @missing.size >= 1 }
 
   path = @read_path()
   if @eat_keyword("is") {
@@ -53,12 +53,10 @@ fn Parser.read_condition(edit self) fails ParseError {
     @missing.push(path)
   } else if @eat_keyword("not") {
     if not @eat_keyword("in") { fail @scanner.error("expected `in`") }
-    for value in @read_list() {
-      @conditions.push(Condition { path, test: :not_equal(value) })
-    }
+    for value in @read_list() { @compared.push(Condition { path, test: :not_equal(value) }) }
   } else {
     test = @read_test()
-    @conditions.push(Condition { path, test })
+    @compared.push(Condition { path, test })
   }
 }
 
@@ -80,10 +78,10 @@ fn Parser.read_path(edit self) -> Path fails ParseError {
     }
 
     step_count += 1
-    if step_count > max_steps or names_size > max_names_size {
+    if step_count > max_steps or names_size > max_path_names_size {
       fail @scanner.error_at(
         start,
-        "a path can have {max_steps} steps, and {max_names_size} bytes of names",
+        "a path can have {max_steps} steps, and {max_path_names_size} bytes of names",
       )
     }
   }
@@ -95,8 +93,8 @@ fn Parser.read_name(edit self) -> Text fails ParseError {
   start = @scanner.offset()
   name: Text = if is_quoted { @read_string() } else { @scanner.eat_while(word_bytes) }
   if not is_quoted and name.is_empty() { fail @scanner.error("expected a field's name") }
-  if name.size > max_names_size {
-    fail @scanner.error_at(start, "a field's name can have {max_names_size} bytes")
+  if name.size > max_path_names_size {
+    fail @scanner.error_at(start, "a field's name can have {max_path_names_size} bytes")
   }
 
   name
@@ -114,7 +112,7 @@ fn Parser.read_test(edit self) -> Test fails ParseError {
 }
 
 fn Parser.read_list(edit self) -> Set<Value> fails ParseError {
-  claim @conditions.size == (old @conditions).size
+  claim @compared.size == (old @compared).size
   claim if succeeds { 1 <= result.size <= @value_count - old @value_count }
 
   @scanner.expect_token("(")
@@ -132,7 +130,7 @@ fn Parser.read_bound(edit self) -> Rank fails ParseError {
 }
 
 fn Parser.read_value(edit self) -> Value fails ParseError {
-  claim @conditions.size == (old @conditions).size
+  claim @compared.size == (old @compared).size
   claim if succeeds { @value_count == old @value_count + 1 }
 
   first = @scanner.skip_to_token()

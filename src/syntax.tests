@@ -70,7 +70,7 @@ test "a mistake is reported with its column" {
 
 test "a filter can have 1000 values, and a field's name 256 bytes" {
   values = List.filled_by(1000, i => "{i}").join(",")
-  expect parse("a not in ({values})").filter.conditions.size == 1000
+  expect parse("a not in ({values})").filter.compared.size == 1000
   expect error_in("b = 1 and a in ({values})").ends_with("a filter can have 1000 values")
   expect error_in("{"a".repeat(256)} = 1") == "accepted"
   expect error_in("{"a".repeat(257)} = 1") == "at column 1, a field's name can have 256 bytes"
@@ -159,9 +159,9 @@ test "each `[]` is a step, and holds nothing" {
 }
 
 test "a path is quoted in a way that reads back the same" {
-  path = parse(`items[][]."a.\"b[]\n".""[].0 = 1`).filter.conditions[0].path
+  path = parse(`items[][]."a.\"b[]\n".""[].0 = 1`).filter.compared[0].path
   expect path.quoted() == `"items"[][]."a.\"b[]\n".""[]."0"`
-  expect parse("{path.quoted()} = 1").filter.conditions[0].path == path
+  expect parse("{path.quoted()} = 1").filter.compared[0].path == path
 }
 
 test "`is missing` is two words, spaced as `not in` is" {

@@ -2,7 +2,7 @@
 
 part proofs/tally
 
-// One condition of one filter: the filter's slot in the index, and its own place in the filter.
+// One condition of one filter: the filter's slot in the index, and its place in `compared`.
 pub data ConditionId { slot: Size, position: Size }
 
 pub type Tally {

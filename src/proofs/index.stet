@@ -4,7 +4,7 @@ part of index
 // True if there's such a condition, and the record satisfies it.
 spec fn Index.holds(self, record: PathValues, id: ConditionId) -> Bool {
   @filter_slots.position(id.slot) is some(at)
-    and @filters.value_at(at).conditions.get(id.position) is some(condition)
+    and @filters.value_at(at).compared.get(id.position) is some(condition)
     and condition.holds(record)
 }
 
@@ -21,7 +21,7 @@ proof fn hit_when_it_holds(index: Index, record: PathValues, id: ConditionId) {
   claim index.postings.satisfies(record, id) == index.holds(record, id)
 
   at = index.filter_slots.position(id.slot) else return
-  condition = index.filters.value_at(at).conditions.get(id.position) else return
+  condition = index.filters.value_at(at).compared.get(id.position) else return
 
   values = record.get(condition.path) else return
   parts_stand_for_test(condition.test, values)
@@ -42,7 +42,7 @@ proof fn listed_when_made(index: Index, path: Path, comparison: Comparison) {
 
   comparisons_are_listed(index.postings, path)
   prove every at in 0..index.filters.size {
-    every position in 0..index.filters.value_at(at).conditions.size {
+    every position in 0..index.filters.value_at(at).compared.size {
       has_part(index.filters.value_at(at), position, path, comparison)
         == index.postings.lists(path, comparison, ConditionId {
           slot: index.filter_slots.key_at(at),

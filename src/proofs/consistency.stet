@@ -1,12 +1,12 @@
 // What a record of any length is, and what it means for one to match a filter. It's only for
 // proofs, and shows that a filter is consistent exactly when some record matches it.
-import ./contradiction { is_consistent, is_satisfiable, satisfies, tolerates }
-import ./filter { Condition, Filter }
-import ./path { Path, is_mark, items_mark, member_mark }
-import ./shape { agree, clash_at, has_one_shape, is_single_place }
-import ./value { PathValues, Value }
+import ../contradiction { is_consistent, is_satisfiable, satisfies, tolerates }
+import ../filter { Condition, Filter }
+import ../path { Path, is_mark, items_mark, member_mark }
+import ../shape { agree, clash_at, has_one_shape, is_single_place }
+import ../value { PathValues, Value }
 
-part proofs/record
+part witness
 
 // A null is `skipped`, and so is a number that's beyond the limits.
 pub spec type Node = value(Value) | skipped | object(List<Member>) | list(List<Node>)
@@ -72,7 +72,7 @@ pub spec fn Node.meets(self, condition: Condition) -> Bool {
 }
 
 pub spec fn Node.matches(self, filter: Filter) -> Bool {
-  (every condition in filter.conditions { @meets(condition) })
+  (every condition in filter.compared { @meets(condition) })
     and every path in filter.missing { @lacks(path) }
 }
 
@@ -90,7 +90,7 @@ pub proof fn consistent_when_a_record_matches(filter: Filter) {
 
 // The broker's own matching means the same, once it has the record's values at the filter's paths.
 pub proof fn values_stand_for_record(filter: Filter, record: Node, found: PathValues) {
-  require every condition in filter.conditions {
+  require every condition in filter.compared {
     every value: Value {
       record.has(condition.path, value)
         == (found.get(condition.path) is some(values) and values.has(value))

@@ -1,5 +1,5 @@
 // Builds a record for a consistent filter, and shows that no other filter has one.
-part of record
+part of consistency
 
 // Puts the value in a new item if the steps have a list, and replaces whatever is in its way.
 spec fn with_value(node: Node, steps: [u8], value: Value) -> Node {
@@ -124,13 +124,13 @@ proof fn matched_is_consistent(filter: Filter, record: Node) {
   require record.matches(filter)
   claim is_consistent(filter)
 
-  prove every a in filter.conditions {
-    every b in filter.conditions { agree(a.path.bytes, b.path.bytes) }
+  prove every a in filter.compared {
+    every b in filter.compared { agree(a.path.bytes, b.path.bytes) }
   } by {
     found_together(record, a.path, b.path)
   }
 
-  prove every condition in filter.conditions { is_satisfiable(filter, condition.path) } by {
+  prove every condition in filter.compared { is_satisfiable(filter, condition.path) } by {
     found_together(record, condition.path, condition.path)
   }
 }
@@ -152,10 +152,10 @@ spec fn has_value_for(record: Node, condition: Condition) -> Bool {
 
 // True if the record has a value for each of the first `count` conditions, and none that does harm.
 spec fn is_draft(filter: Filter, record: Node, count: Int) -> Bool {
-  0 <= count <= filter.conditions.size
+  0 <= count <= filter.compared.size
     and (every path in filter.missing { record.lacks(path) })
-    and (every at in 0..count { has_value_for(record, filter.conditions[at]) })
-    and every condition in filter.conditions {
+    and (every at in 0..count { has_value_for(record, filter.compared[at]) })
+    and every condition in filter.compared {
       every value: Value {
         if record.has(condition.path, value) { is_harmless(filter, condition.path, value) }
       }
@@ -165,11 +165,11 @@ spec fn is_draft(filter: Filter, record: Node, count: Int) -> Bool {
 proof fn draft_can_be_finished(filter: Filter, draft: Node, count: Int) {
   require is_consistent(filter), is_draft(filter, draft, count)
   claim any record: Node { record.matches(filter) }
-  decreases filter.conditions.size - count
+  decreases filter.compared.size - count
 
-  if count == filter.conditions.size { return }
+  if count == filter.compared.size { return }
 
-  next = filter.conditions[count]
+  next = filter.compared[count]
   if has_value_for(draft, next) {
     draft_can_be_finished(filter, draft, count + 1)
     return
@@ -186,9 +186,9 @@ proof fn draft_can_be_finished(filter: Filter, draft: Node, count: Int) {
 }
 
 proof fn adding_to_draft(filter: Filter, draft: Node, count: Int, added: Value) {
-  require has_one_shape(filter), is_draft(filter, draft, count), count < filter.conditions.size
+  require has_one_shape(filter), is_draft(filter, draft, count), count < filter.compared.size
 
-  spec next = filter.conditions[count]
+  spec next = filter.compared[count]
   spec record = with_value(draft, steps_of(next.path), added)
 
   require not has_value_for(draft, next), not filter.missing.has(next.path)
@@ -197,7 +197,7 @@ proof fn adding_to_draft(filter: Filter, draft: Node, count: Int, added: Value) 
   claim is_draft(filter, record, count + 1)
 
   added_is_reached(draft, steps_of(next.path), added)
-  prove every other in filter.conditions {
+  prove every other in filter.compared {
     every value: Value {
       if draft.has(other.path, value) { record.has(other.path, value) }
     }
@@ -206,7 +206,7 @@ proof fn adding_to_draft(filter: Filter, draft: Node, count: Int, added: Value) 
     what_fits_is_kept(draft, steps_of(next.path), added, steps_of(other.path), value)
   }
 
-  prove every other in filter.conditions {
+  prove every other in filter.compared {
     every value: Value {
       if record.has(other.path, value) { is_harmless(filter, other.path, value) }
     }
