@@ -4,7 +4,7 @@
 //     stet build && PROGRAM=tmp/main PORT=7000 stet run slow/catching_up.stet
 import net
 import tasks
-import /test/harness { Client, with_broker }
+import /test/helpers/harness { Client, with_broker }
 
 const record = "\{\"k\":1,\"p\":\"{"x".repeat(1000)}\"}"
 

@@ -1,7 +1,7 @@
 // Checks that filters can't take the built broker past its memory limit. It takes a few minutes.
 //
 //     stet build && PROGRAM=tmp/main PORT=7000 stet run slow/filter_growth.stet
-import /test/shapes { all_shapes, check_growth }
+import /test/helpers/shapes { all_shapes, check_growth }
 
 // Memory limits, in megabytes. They span a doubling, so whatever size a table doubles at, it does
 // so just before memory is short in one of them.

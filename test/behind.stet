@@ -2,9 +2,9 @@
 import net
 import random
 import tasks
-import ./harness { Client, connect_many, with_memory }
-import ./room { padding }
-import ./stalled { large, publish_to_stalled }
+import ./helpers/harness { Client, connect_many, with_memory }
+import ./helpers/room { padding }
+import ./helpers/stalled { large, publish_to_stalled }
 
 // What each one is sent has no gaps, and it can tell that it was cut off.
 fn check_cut_off(port: net.Port) {

@@ -2,9 +2,9 @@
 import net
 import random
 import tasks
-import ./harness { Client, connect_many, flood, with_broker, with_memory }
-import ./room { full, padding }
-import ./stalled { large }
+import ./helpers/harness { Client, connect_many, flood, with_broker, with_memory }
+import ./helpers/room { full, padding }
+import ./helpers/stalled { large }
 
 fn publish_lines(first: Int, last: Int) -> Text {
   List.filled_by(last - first + 1, at => "publish \{\"a\":{first + at}}\n").join("")

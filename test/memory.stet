@@ -1,8 +1,8 @@
 // Runs the built broker short of memory, and checks what it refuses and that it recovers.
 import net
 import tasks
-import ./harness { Client, connect_many, with_memory }
-import ./room { check_room, full, measure_room, padding }
+import ./helpers/harness { Client, connect_many, with_memory }
+import ./helpers/room { check_room, full, measure_room, padding }
 
 type Publisher { client: Client, event_count: Int = 0 }
 

@@ -1,6 +1,6 @@
 // Runs the built broker with as many `is missing` as a connection can have.
 import net
-import ./harness { Client, with_broker }
+import ./helpers/harness { Client, with_broker }
 
 // Short names leave room in the quota for 100,000 of them.
 fn field(number: Int) -> Text { number.to_radix(36) }

@@ -1,9 +1,9 @@
 // Runs the built broker on the nested records and filters that take the most time and memory.
 import net
 import tasks
-import ./harness { Client, connect_many, with_memory }
-import ./room { full, padding }
-import ./shapes { Operator, Shape, check_growth, check_recovery }
+import ./helpers/harness { Client, connect_many, with_memory }
+import ./helpers/room { full, padding }
+import ./helpers/shapes { Operator, Shape, check_growth, check_recovery }
 
 fn ask_promptly(edit client: Client, line: Str, reply_start: Str) {
   start = Clock.monotonic()

@@ -1,7 +1,7 @@
 // Checks that one connection's filters leave room in the built broker for everyone else's.
 import net
-import ./harness { Client, with_memory }
-import ./shapes { all_shapes, check_share }
+import ./helpers/harness { Client, with_memory }
+import ./helpers/shapes { all_shapes, check_share }
 
 // These filters take far more memory than the bytes that they're written in.
 fn check_long_lists(port: net.Port) {

@@ -1,6 +1,6 @@
 // Checks that repeating a condition doesn't make the built broker's memory count as short.
 import net
-import ./harness { Client, connect_many, with_memory }
+import ./helpers/harness { Client, connect_many, with_memory }
 
 fn repeated(condition: Str, count: Int) -> Text { List.filled(count, condition).join(" and ") }
 

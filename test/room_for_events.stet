@@ -2,9 +2,9 @@
 import net
 import random
 import tasks
-import ./harness { Client, connect_many, with_memory }
-import ./room { full }
-import ./stalled { large }
+import ./helpers/harness { Client, connect_many, with_memory }
+import ./helpers/room { full }
+import ./helpers/stalled { large }
 
 fn padded(key: Int, size: Int) -> Text { "\{\"k\":{key},\"p\":\"{"x".repeat(size)}\"}" }
 

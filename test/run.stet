@@ -1,7 +1,7 @@
 // Runs the built broker on real sockets, with thousands of filters and with the largest inputs.
 import net
 import random
-import ./harness { Client, with_broker }
+import ./helpers/harness { Client, with_broker }
 
 const subscriber_count = 100
 const filters_each = 200

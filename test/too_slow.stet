@@ -1,7 +1,7 @@
 // Checks that the built broker only finds a subscriber too slow once 16 MiB of lines is waiting.
 import net
 import tasks
-import ./harness { Client, connect_many, with_broker, with_memory }
+import ./helpers/harness { Client, connect_many, with_broker, with_memory }
 
 const record = `{"amount":20000}`
 

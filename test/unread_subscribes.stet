@@ -1,4 +1,5 @@
 // Runs the built broker with clients that subscribe and don't read the replies.
-import ./floods { check_floods }
+// It's one of three unread_ scripts, which are apart only so that each takes under a minute.
+import ./helpers/floods { check_floods }
 
 fn main() { check_floods("subscribe f y = 1") }

@@ -1,8 +1,9 @@
 // Runs the built broker with clients that publish and don't read the replies.
+// It's one of three unread_ scripts, which are apart only so that each takes under a minute.
 import net
-import ./floods { check_floods }
-import ./harness { Client, connect_many, flood, with_memory }
-import ./stalled { large }
+import ./helpers/floods { check_floods }
+import ./helpers/harness { Client, connect_many, flood, with_memory }
+import ./helpers/stalled { large }
 
 // Publishers that don't read their replies leave the broker with input that it can't handle yet.
 fn check_deaf_publishers(port: net.Port, count: Int) {
