@@ -5,8 +5,9 @@
 import net
 import tasks
 import /test/helpers/harness { Client, with_broker }
+import /test/helpers/records { padded }
 
-const record = "\{\"k\":1,\"p\":\"{"x".repeat(1000)}\"}"
+const record = padded(1, 1000)
 
 // Returns how many of the events were queued for a subscriber.
 fn publish(port: net.Port, count: Int) -> Int {

@@ -3,8 +3,8 @@ import net
 import random
 import tasks
 import ./helpers/harness { Client, connect_many, with_memory }
-import ./helpers/room { padding }
-import ./helpers/stalled { large, publish_to_stalled }
+import ./helpers/records { large, padded }
+import ./helpers/stalled { publish_to_stalled }
 
 // What each one is sent has no gaps, and it can tell that it was cut off.
 fn check_cut_off(port: net.Port) {
@@ -48,12 +48,11 @@ fn check_crowd(port: net.Port, crowd: Crowd, burst: Int) {
   }
 
   event_memory = crowd.record_size + crowd.clients / crowd.keys * crowd.filters * 100
-  pad = padding[..crowd.record_size]
   tasks.each_index(3, own => {
     var client = Client(port)
     for round in 0..(30 << 20).ceil_div(event_memory * burst) {
       lines = List.filled_by(burst, at => {
-        "publish \{\"k\":{(round * burst + at) % crowd.keys},\"pad\":\"{pad}\"}"
+        "publish {padded((round * burst + at) % crowd.keys, crowd.record_size)}"
       })
 
       client.send(lines.join("\n"))

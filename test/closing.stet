@@ -3,8 +3,8 @@ import net
 import random
 import tasks
 import ./helpers/harness { Client, connect_many, flood, with_broker, with_memory }
-import ./helpers/room { full, padding }
-import ./helpers/stalled { large }
+import ./helpers/records { large, padding }
+import ./helpers/room { full }
 
 fn publish_lines(first: Int, last: Int) -> Text {
   List.filled_by(last - first + 1, at => "publish \{\"a\":{first + at}}\n").join("")

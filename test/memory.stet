@@ -2,7 +2,8 @@
 import net
 import tasks
 import ./helpers/harness { Client, connect_many, with_memory }
-import ./helpers/room { check_room, full, measure_room, padding }
+import ./helpers/records { large }
+import ./helpers/room { check_room, full, measure_room }
 
 type Publisher { client: Client, event_count: Int = 0 }
 
@@ -46,7 +47,8 @@ fn subscribe_many(port: net.Port, count: Int, filter: fn(Int) -> Text) -> List<C
   clients
 }
 
-fn large_record(at: Int) -> Text { "\{\"to\":{at % 40},\"padding\":\"{padding}\"}" }
+// Each of forty subscribers is sent every fortieth of these.
+fn large_in_turn(at: Int) -> Text { large(at % 40) }
 
 // Reads these events, and returns false if the subscriber is reset before the last.
 fn catch_up(edit subscriber: Client, numbers: [Int], record: fn(Int) -> Text) -> Bool {
@@ -69,12 +71,12 @@ fn Publisher.check_kept(edit self, count: Int) {
 
 // Forty subscribers stop reading, and each is sent events of its own. Those that stay lose none.
 fn check_catching_up(port: net.Port, edit publisher: Publisher, room: Int) {
-  var subscribers = subscribe_many(port, 40, i => "to = {i}"), caught_up = 0
+  var subscribers = subscribe_many(port, 40, i => "k = {i}"), caught_up = 0
   first = publisher.event_count + 1
-  numbers = List.filled_by(publisher.fill_memory(1, large_record), at => first + at)
+  numbers = List.filled_by(publisher.fill_memory(1, large_in_turn), at => first + at)
   for i in 0..40 {
     own = numbers.filter(number => (number - first) % 40 == i)
-    caught_up += Int(catch_up(edit subscribers[i], own, number => large_record(number - first)))
+    caught_up += Int(catch_up(edit subscribers[i], own, number => large_in_turn(number - first)))
   }
 
   publisher.check_kept(caught_up)
@@ -97,10 +99,10 @@ fn check_long_queues(port: net.Port, edit publisher: Publisher, room: Int) {
 // These queues are equally long, so one event makes them all double their memory. With some
 // numbers of subscribers, that comes just before memory is short, and there has to be room for it.
 fn check_doubling(port: net.Port, edit publisher: Publisher, count: Int) {
-  _subscribers = subscribe_many(port, count, _ => "to = 0")
+  _subscribers = subscribe_many(port, count, _ => "k = 0")
 
   // The first events are large, to fill the sockets.
-  _ = publisher.fill_memory(count, at => if at < 40 { large_record(0) } else { `{"to":0}` })
+  _ = publisher.fill_memory(count, at => if at < 40 { large(0) } else { `{"k":0}` })
   var newcomer = Client(port)
   newcomer.ask("unsubscribe f", "error no_such_filter ")
 }
@@ -122,8 +124,8 @@ fn check_survivors(port: net.Port, room: Int) {
 }
 
 fn fill_and_leave(port: net.Port, edit publisher: Publisher) {
-  _subscribers = subscribe_many(port, 40, i => "to = {i}")
-  _ = publisher.fill_memory(1, large_record)
+  _subscribers = subscribe_many(port, 40, i => "k = {i}")
+  _ = publisher.fill_memory(1, large_in_turn)
 }
 
 // Each of these filters adds to a thousand tables, which are equally large and so double together.
@@ -157,8 +159,8 @@ fn check_costly_commands(port: net.Port) {
   values = List.filled_by(1000, i => "{i}").join(",")
   records: List<Text> = ["\{{members}}", "\{\"a\":[{"1,".repeat(32_000)}1]}"]
   var publisher = Publisher { client: Client(port) }, count = 0
-  _subscribers = subscribe_many(port, 40, i => "to = {i}")
-  while publisher.publish(large_record(count)) == 1 {
+  _subscribers = subscribe_many(port, 40, i => "k = {i}")
+  while publisher.publish(large_in_turn(count)) == 1 {
     for record in records { _ = publisher.publish(record) }
     count += 1
   }

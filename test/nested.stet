@@ -2,7 +2,8 @@
 import net
 import tasks
 import ./helpers/harness { Client, connect_many, with_memory }
-import ./helpers/room { full, padding }
+import ./helpers/records { large }
+import ./helpers/room { full }
 import ./helpers/shapes { Operator, Shape, check_growth, check_recovery }
 
 fn ask_promptly(edit client: Client, line: Str, reply_start: Str) {
@@ -108,9 +109,9 @@ fn Costly.check_when_full(self, port: net.Port) {
 // Subscribers that don't read take more and more memory, until one has to be dropped.
 fn Costly.check_when_others_stall(self, port: net.Port) {
   var subscriber = @subscribe(port), publisher = Client(port), stalled = connect_many(port, 3)
-  for i in 0..3 { stalled[i].ask("subscribe f to = {i}", "ok subscribed ") }
+  for i in 0..3 { stalled[i].ask("subscribe f k = {i}", "ok subscribed ") }
   for count in 0..10_000 {
-    publisher.send("publish \{\"to\":{count % 3},\"padding\":\"{padding}\"}")
+    publisher.send("publish {large(count % 3)}")
     if publisher.check_next("ok published ").contains(" subscribers=0 ") {
       return subscriber.ask("unsubscribe f0", "ok unsubscribed ")
     }

@@ -1,6 +1,7 @@
 // Checks that repeating a condition doesn't make the built broker's memory count as short.
 import net
 import ./helpers/harness { Client, connect_many, with_memory }
+import ./helpers/records { padded }
 
 fn repeated(condition: Str, count: Int) -> Text { List.filled(count, condition).join(" and ") }
 
@@ -14,7 +15,7 @@ fn check_nobody_is_harmed(port: net.Port, owner_count: Int, repeats: Int) {
   }
 
   var paused = Client(port), publisher = Client(port), client = Client(port)
-  record = "\{\"k\":1,\"p\":\"{"x".repeat(1000)}\"}"
+  record = padded(1, 1000)
   paused.ask("subscribe a k = 1", "ok subscribed a ")
   for _ in 0..5000 { publisher.ask("publish {record}", "ok published ") }
   client.ask("subscribe x {repeated(`kind = "order"`, repeats)}", "ok subscribed x after=5000")

@@ -3,10 +3,8 @@ import net
 import random
 import tasks
 import ./helpers/harness { Client, connect_many, with_memory }
+import ./helpers/records { large, padded }
 import ./helpers/room { full }
-import ./helpers/stalled { large }
-
-fn padded(key: Int, size: Int) -> Text { "\{\"k\":{key},\"p\":\"{"x".repeat(size)}\"}" }
 
 // Subscribes large filters until one is refused, and returns their clients.
 fn fill(port: net.Port) -> List<Client> {

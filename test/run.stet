@@ -2,6 +2,7 @@
 import net
 import random
 import ./helpers/harness { Client, with_broker }
+import ./helpers/records { large, padded }
 
 const subscriber_count = 100
 const filters_each = 200
@@ -70,18 +71,18 @@ fn check_largest_inputs(port: net.Port) {
   var client = Client(port)
   names = List.filled_by(10_000, i => i.zero_pad(64))
   values = List.filled_by(1000, i => "1{i.zero_pad(20 + i % 2)}")
-  widest = "z not in ({values.join(",")})"
-  wide = List.filled(90, widest) + ["z not in ({values[..91].join(",")})"]
+  widest = "k not in ({values.join(",")})"
+  wide = List.filled(90, widest) + ["k not in ({values[..91].join(",")})"]
   for i, name in names {
-    client.ask("subscribe {name} {wide.get(i) else "z = -1"}", "ok ")
+    client.ask("subscribe {name} {wide.get(i) else "k = -1"}", "ok ")
   }
 
   over = "error over_quota a connection"
-  client.ask("subscribe more z = -1", "{over} can have 10000 filters")
+  client.ask("subscribe more k = -1", "{over} can have 10000 filters")
   client.ask("subscribe {names[9999]} {widest}", "{over}'s filters can have 2097152 bytes")
-  client.ask("subscribe {names[9999]} z in (1, 2)", "{over}'s filters can have 100000 values")
+  client.ask("subscribe {names[9999]} k in (1, 2)", "{over}'s filters can have 100000 values")
 
-  record = "\{\"z\":-1,\"a\":\"{"x".repeat(65_513)}\"}"
+  record = padded(-1, 65_513)
   client.ask("publish {record}", "event {event_count + 1} {names.join(",")} {record}")
   _ = client.check_next("ok published event={event_count + 1} subscribers=1 ")
   client.ask("publish  {record}", "error too_long ")
@@ -100,8 +101,8 @@ fn check_half_close(port: net.Port) {
 // It also gets the events that were queued for it, which are more than its socket can hold.
 fn check_half_close_when_behind(port: net.Port) {
   var client = Client(port), publisher = Client(port)
-  client.ask("subscribe f last = true", "ok subscribed f ")
-  record = "\{\"last\":true,\"padding\":\"{"x".repeat(50_000)}\"}"
+  client.ask("subscribe f k = 1", "ok subscribed f ")
+  record = large(1)
   numbers = List.filled_by(250, at => event_count + 3 + at)
   for number in numbers {
     publisher.ask("publish {record}", "ok published event={number} subscribers=1 ")

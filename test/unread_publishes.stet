@@ -3,7 +3,7 @@
 import net
 import ./helpers/floods { check_floods }
 import ./helpers/harness { Client, connect_many, flood, with_memory }
-import ./helpers/stalled { large }
+import ./helpers/records { large }
 
 // Publishers that don't read their replies leave the broker with input that it can't handle yet.
 fn check_deaf_publishers(port: net.Port, count: Int) {

@@ -2,7 +2,7 @@
 import net
 import tasks
 import ./harness { Client, connect_many, flood, with_memory }
-import ./room { padding }
+import ./records { padding }
 import ./stalled { publish_to_stalled }
 
 // Whatever they send, and however much stalled subscribers hold already, a client that keeps up has

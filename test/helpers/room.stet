@@ -1,9 +1,9 @@
 // Measures how much memory a running broker has to spare.
 import net
 import ./harness { Client, connect_many }
+import ./records { padding }
 
 pub const full = "error full the broker is short of memory"
-pub const padding = "x".repeat(50_000)
 
 // This many connections run out of memory before they run out of quota.
 const filler_count = 24

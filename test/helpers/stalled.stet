@@ -1,9 +1,7 @@
 // Queues large events in the built broker, for subscribers that have stopped reading.
 import net
 import ./harness { Client, connect_many }
-import ./room { padding }
-
-pub fn large(key: Int) -> Text { "\{\"k\":{key},\"pad\":\"{padding}\"}" }
+import ./records { large }
 
 // Events go round subscribers that have stopped reading, which are returned. Every command has to
 // be accepted, and a subscriber that keeps up has to get every event.
