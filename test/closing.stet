@@ -3,8 +3,8 @@ import net
 import random
 import tasks
 import ./helpers/harness { Client, connect_many, flood, with_broker, with_memory }
-import ./helpers/records { large, padding }
-import ./helpers/room { full }
+import ./helpers/records { large }
+import ./helpers/room { fill_with_filters }
 
 fn publish_lines(first: Int, last: Int) -> Text {
   List.filled_by(last - first + 1, at => "publish \{\"a\":{first + at}}\n").join("")
@@ -75,13 +75,8 @@ fn check_drawn_batches(port: net.Port, seed: Int) {
 // have left. That mustn't get anyone else's command refused.
 fn check_flood_then_close(port: net.Port) {
   senders = connect_many(port, 100)
-  var client = Client(port), owners = connect_many(port, 24), count = 0
-  loop {
-    owners[count % 24].send("subscribe f{count} a = \"{count}{padding}\"")
-    if owners[count % 24].check_next("") == full { break }
-    count += 1
-  }
-
+  var client = Client(port)
+  _owners = fill_with_filters(port)
   flood(senders, "publish \{}")
   for sender in senders { sender.close() }
   for _ in 0..200 { client.ask("publish {large(0)}", "ok published ") }

@@ -3,7 +3,8 @@ import net
 import tasks
 import ./helpers/harness { Client, connect_many, with_memory }
 import ./helpers/records { large }
-import ./helpers/room { check_room, full, measure_room }
+import ./helpers/room { check_room, measure_room }
+import ./helpers/subscribing { subscribe_many, try_subscribe, until_full }
 
 type Publisher { client: Client, event_count: Int = 0 }
 
@@ -35,13 +36,11 @@ fn Publisher.wait_until_alone(edit self) {
   panic("the broker didn't recover when its subscribers left")
 }
 
-fn subscribe_many(port: net.Port, count: Int, filter: fn(Int) -> Text) -> List<Client> {
-  var clients = List<Client>()
-  for i in 0..count {
-    var client = Client(port)
-    client.ask("subscribe f {filter(i)}", "ok subscribed f ")
+// Each client also gets a filter that shows a publisher whether it's still there.
+fn subscribe_with_probes(port: net.Port, count: Int, filter: fn(Int) -> Text) -> List<Client> {
+  var clients = subscribe_many(port, count, filter)
+  for edit client in clients {
     client.ask("subscribe probe anyone = true", "ok subscribed probe ")
-    clients.push(client)
   }
 
   clients
@@ -71,7 +70,7 @@ fn Publisher.check_kept(edit self, count: Int) {
 
 // Forty subscribers stop reading, and each is sent events of its own. Those that stay lose none.
 fn check_catching_up(port: net.Port, edit publisher: Publisher, room: Int) {
-  var subscribers = subscribe_many(port, 40, i => "k = {i}"), caught_up = 0
+  var subscribers = subscribe_with_probes(port, 40, i => "k = {i}"), caught_up = 0
   first = publisher.event_count + 1
   numbers = List.filled_by(publisher.fill_memory(1, large_in_turn), at => first + at)
   for i in 0..40 {
@@ -85,7 +84,7 @@ fn check_catching_up(port: net.Port, edit publisher: Publisher, room: Int) {
 
 // Small events make long queues, whose memory has to come back while their clients stay connected.
 fn check_long_queues(port: net.Port, edit publisher: Publisher, room: Int) {
-  var subscribers = subscribe_many(port, 40, _ => "a = 1"), caught_up = 0
+  var subscribers = subscribe_with_probes(port, 40, _ => "a = 1"), caught_up = 0
   first = publisher.event_count + 1
   numbers = List.filled_by(publisher.fill_memory(40, _ => `{"a":1}`), at => first + at)
   for edit subscriber in subscribers {
@@ -99,7 +98,7 @@ fn check_long_queues(port: net.Port, edit publisher: Publisher, room: Int) {
 // These queues are equally long, so one event makes them all double their memory. With some
 // numbers of subscribers, that comes just before memory is short, and there has to be room for it.
 fn check_doubling(port: net.Port, edit publisher: Publisher, count: Int) {
-  _subscribers = subscribe_many(port, count, _ => "k = 0")
+  _subscribers = subscribe_with_probes(port, count, _ => "k = 0")
 
   // The first events are large, to fill the sockets.
   _ = publisher.fill_memory(count, at => if at < 40 { large(0) } else { `{"k":0}` })
@@ -124,7 +123,7 @@ fn check_survivors(port: net.Port, room: Int) {
 }
 
 fn fill_and_leave(port: net.Port, edit publisher: Publisher) {
-  _subscribers = subscribe_many(port, 40, i => "k = {i}")
+  _subscribers = subscribe_with_probes(port, 40, i => "k = {i}")
   _ = publisher.fill_memory(1, large_in_turn)
 }
 
@@ -132,12 +131,7 @@ fn fill_and_leave(port: net.Port, edit publisher: Publisher) {
 fn check_tables_doubling(port: net.Port) {
   values = List.filled_by(1000, i => "{i}").join(",")
   var clients = connect_many(port, 10)
-  for i in 0..1000 {
-    clients[i % 10].send("subscribe f{i} a in ({values})")
-    if clients[i % 10].check_next("") == full { return }
-  }
-
-  panic("memory was never short")
+  until_full(limit: 1000, i => try_subscribe(edit clients[i % 10], "f{i}", "a in ({values})"))
 }
 
 // These filters take far more memory than quota, so a few clients can add all that there's room
@@ -145,12 +139,11 @@ fn check_tables_doubling(port: net.Port) {
 fn check_greedy_clients(port: net.Port) {
   values = List.filled_by(1000, i => "{i}").join(",")
   var greedy = connect_many(port, 5), publisher = Client(port)
-  for i in 0..500 {
-    greedy[i % 5].send("subscribe f{i} {i.zero_pad(256)} not in ({values})")
-    if greedy[i % 5].check_next("") == full { return publisher.ask("publish \{}", "ok published ") }
-  }
+  until_full(limit: 500, i => {
+    try_subscribe(edit greedy[i % 5], "f{i}", "{i.zero_pad(256)} not in ({values})")
+  })
 
-  panic("memory was never short")
+  publisher.ask("publish \{}", "ok published ")
 }
 
 // These take the most memory to read. They're answered however little is left.
@@ -159,36 +152,27 @@ fn check_costly_commands(port: net.Port) {
   values = List.filled_by(1000, i => "{i}").join(",")
   records: List<Text> = ["\{{members}}", "\{\"a\":[{"1,".repeat(32_000)}1]}"]
   var publisher = Publisher { client: Client(port) }, count = 0
-  _subscribers = subscribe_many(port, 40, i => "k = {i}")
+  _subscribers = subscribe_with_probes(port, 40, i => "k = {i}")
   while publisher.publish(large_in_turn(count)) == 1 {
     for record in records { _ = publisher.publish(record) }
     count += 1
   }
 
   // Filters then take the place of the subscribers, until there's nobody left to drop.
-  for i in 0..100 {
-    publisher.client.send("subscribe f{i} {i.zero_pad(256)} not in ({values})")
-    reply = publisher.client.check_next("")
+  until_full(limit: 100, i => {
+    has_room = try_subscribe(edit publisher.client, "f{i}", "{i.zero_pad(256)} not in ({values})")
     for record in records { _ = publisher.publish(record) }
-    if reply == full { return }
-    if not reply.starts_with("ok subscribed ") { panic("filter {i} got {reply}") }
-  }
-
-  panic("memory was never short")
+    has_room
+  })
 }
 
 // With nobody behind there's nobody to drop, so a filter is refused. There's room for an event.
 fn check_nobody_behind(port: net.Port) {
-  var clients = List<Client>(), count = 0
-  loop {
-    if count % 10_000 == 0 { clients.push(Client(port)) }
-    edit client = clients[count / 10_000]
-    client.send("subscribe f{(count % 10_000).zero_pad(4)} a = 1")
-    reply = client.check_next("")
-    if reply == full { break }
-    if not reply.starts_with("ok subscribed ") { panic("filter {count} got {reply}") }
-    count += 1
-  }
+  var clients = List<Client>()
+  count = until_full(i => {
+    if i % 10_000 == 0 { clients.push(Client(port)) }
+    try_subscribe(edit clients[i / 10_000], "f{(i % 10_000).zero_pad(4)}", "a = 1")
+  })
 
   var publisher = Client(port)
   publisher.ask(`publish {"a":1}`, "ok published event=1 subscribers={count.ceil_div(10_000)} ")
@@ -217,9 +201,7 @@ fn check_no_room_to_connect(port: net.Port) {
 
 // A client that has been sent its error gives up its place, though it keeps its socket open.
 fn check_place_is_given_up(port: net.Port) {
-  var subscribers = connect_many(port, 64)
-  for edit subscriber in subscribers { subscriber.ask("subscribe f a = 1", "ok subscribed f ") }
-  var extra = Client(port)
+  var subscribers = subscribe_many(port, 64, _ => "a = 1"), extra = Client(port)
   extra.ask("subscribe f a = 1", "error full the broker has no room for this connection")
 
   subscribers[0].ask("ping", "error bad_command ")

@@ -1,10 +1,10 @@
 // Runs the built broker on the nested records and filters that take the most time and memory.
 import net
 import tasks
-import ./helpers/harness { Client, connect_many, with_memory }
+import ./helpers/harness { Client, with_memory }
 import ./helpers/records { large }
-import ./helpers/room { full }
 import ./helpers/shapes { Operator, Shape, check_growth, check_recovery }
+import ./helpers/subscribing { subscribe_many, try_subscribe, until_full }
 
 fn ask_promptly(edit client: Client, line: Str, reply_start: Str) {
   start = Clock.monotonic()
@@ -89,14 +89,11 @@ fn Costly.subscribe(self, port: net.Port) -> Client {
 fn Costly.check_when_full(self, port: net.Port) {
   var subscriber = @subscribe(port), publisher = Client(port), count = 0
   for width in [1000, 10] {
-    loop {
+    until_full(_ => {
       count += 1
       filter = joined(width, " and ", i => "{count}_{i}{".a".repeat(15)} = 1")
-      publisher.send("subscribe f{count} {filter}")
-      reply = publisher.check_next("")
-      if reply == full { break }
-      if not reply.starts_with("ok subscribed ") { panic("filter {count} got {reply}") }
-    }
+      try_subscribe(edit publisher, "f{count}", filter)
+    })
   }
 
   for number in 1..=3 {
@@ -108,8 +105,8 @@ fn Costly.check_when_full(self, port: net.Port) {
 
 // Subscribers that don't read take more and more memory, until one has to be dropped.
 fn Costly.check_when_others_stall(self, port: net.Port) {
-  var subscriber = @subscribe(port), publisher = Client(port), stalled = connect_many(port, 3)
-  for i in 0..3 { stalled[i].ask("subscribe f k = {i}", "ok subscribed ") }
+  var subscriber = @subscribe(port), publisher = Client(port)
+  _stalled = subscribe_many(port, 3, i => "k = {i}")
   for count in 0..10_000 {
     publisher.send("publish {large(count % 3)}")
     if publisher.check_next("ok published ").contains(" subscribers=0 ") {

@@ -4,27 +4,18 @@ import random
 import tasks
 import ./helpers/harness { Client, connect_many, with_memory }
 import ./helpers/records { large, padded }
-import ./helpers/room { full }
+import ./helpers/subscribing { subscribe_many, try_subscribe, until_full }
 
 // Subscribes large filters until one is refused, and returns their clients.
 fn fill(port: net.Port) -> List<Client> {
-  var owners = List<Client>(), count = 0
-  loop {
+  var owners = List<Client>()
+  until_full(count => {
     if count % 50 == 0 { owners.push(Client(port)) }
     texts = List.filled_by(1000, i => "\"{(1000 * count + i).zero_pad(36)}\"")
-    edit owner = owners[count / 50]
-    owner.send("subscribe f{count} p{count} in ({texts.join(",")})")
-    reply = owner.check_next("")
-    if reply == full { return owners }
-    if not reply.starts_with("ok subscribed ") { panic("filter {count} got {reply}") }
-    count += 1
-  }
-}
+    try_subscribe(edit owners[count / 50], "f{count}", "p{count} in ({texts.join(",")})")
+  })
 
-fn subscribe_many(port: net.Port, count: Int) -> List<Client> {
-  var subscribers = connect_many(port, count)
-  for edit subscriber in subscribers { subscriber.ask("subscribe a k = 1", "ok subscribed a ") }
-  subscribers
+  owners
 }
 
 // Four clients each publish `count` events at once, and every subscriber reads them all.
@@ -54,7 +45,8 @@ fn leave(take client: Client) {
 }
 
 fn check_after_small_burst(port: net.Port) {
-  var subscribers = subscribe_many(port, 220), owners = fill(port), publisher = Client(port)
+  var subscribers = subscribe_many(port, 220, _ => "k = 1"), owners = fill(port)
+  var publisher = Client(port)
   line = "publish {padded(0, 60_000)}"
   publisher.ask(line, "ok published event=1 ")
   burst(port, edit subscribers, 64, `{"k":1}`)
@@ -70,16 +62,10 @@ type Step = short_burst | long_burst | large_burst | stall | join | leave
 // Filters take every last byte that they're allowed. After each step, the longest event has to be
 // accepted at once. Up to `spare` clients come and go, or only come.
 fn check_after_any_steps(port: net.Port, spare: Int, seed: Int) {
-  var rng = random.new(seed), publisher = Client(port), stalled = connect_many(port, 4)
-  for key in 0..4 {
-    stalled[key].ask("subscribe s k = {key + 2}", "ok subscribed s ")
-  }
-
-  var subscribers = subscribe_many(port, spare * (seed % 3) / 2), owners = fill(port)
-  for count in 0..10_000 {
-    publisher.send("subscribe g{count} z = \"{count.zero_pad(150)}\"")
-    if publisher.check_next("") == full { break }
-  }
+  var rng = random.new(seed), publisher = Client(port)
+  var stalled = subscribe_many(port, 4, key => "k = {key + 2}")
+  var subscribers = subscribe_many(port, spare * (seed % 3) / 2, _ => "k = 1"), owners = fill(port)
+  until_full(i => try_subscribe(edit publisher, "g{i}", "z = \"{i.zero_pad(150)}\""))
 
   longest = "publish {padded(0, 65_514)}"
   var guests = List<Client>(), steps = List<Step>()

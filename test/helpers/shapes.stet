@@ -1,7 +1,8 @@
 // Fills the built broker's memory with filters, in each way that they can share the index or not.
 import net
 import ./harness { Client, with_memory }
-import ./room { check_room, full, measure_room }
+import ./room { check_room, measure_room }
+import ./subscribing { is_subscribed, until_full }
 
 pub type Operator = equal | unequal | above | below | among | not_among | missing
 
@@ -57,31 +58,31 @@ fn Shape.record(self) -> Text {
 // A client, and the names of its filters.
 type Owner { client: Client, names: List<Text> = [] }
 
-// Subscribes until that's refused. Every reply has to be `ok` or `full`.
+// Subscribes until that's refused, in batches of about 100 comparisons.
 fn fill(port: net.Port, shape: Shape) -> List<Owner> {
-  var owners = List<Owner>(), count = 0
-  loop {
-    if count % (10_000 / shape.width) == 0 { owners.push(Owner { client: Client(port) }) }
-    edit owner = owners[owners.size - 1]
-    names = List.filled_by(100 / shape.width, at => (count + at).zero_pad(64))
-    lines = List.filled_by(names.size, at => "subscribe {names[at]} {shape.filter(count + at)}")
-    owner.client.send(lines.join("\n"))
-    count += names.size
+  var owners = List<Owner>()
+  batch_size = 100 / shape.width
+  until_full(batch => {
+    first = batch * batch_size
+    if first % (10_000 / shape.width) == 0 { owners.push(Owner { client: Client(port) }) }
+    owners[owners.size - 1].try_batch(shape, first, batch_size)
+  })
 
-    var is_full = false
-    for name in names {
-      reply = owner.client.check_next("")
-      if reply == full {
-        is_full = true
-      } else if reply.starts_with("ok subscribed {name} ") {
-        owner.names.push(name)
-      } else {
-        panic("{shape}: filter {name} got {reply}")
-      }
-    }
+  owners
+}
 
-    if is_full { return owners }
+// Sends the filters all at once, and returns false if any gets `full`.
+fn Owner.try_batch(edit self, shape: Shape, first: Int, count: Int) -> Bool {
+  names = List.filled_by(count, at => (first + at).zero_pad(64))
+  lines = List.filled_by(count, at => "subscribe {names[at]} {shape.filter(first + at)}")
+  @client.send(lines.join("\n"))
+
+  var has_room = true
+  for name in names {
+    if is_subscribed(edit @client, name) { @names.push(name) } else { has_room = false }
   }
+
+  has_room
 }
 
 // Removes the client's newest filters, up to 100 of them.
