@@ -1,4 +1,4 @@
-// Runs the built broker with publishers that close without reading their replies.
+// Runs the built broker with clients that close without reading, or close only their sending side.
 import net
 import random
 import tasks
@@ -82,7 +82,33 @@ fn check_flood_then_close(port: net.Port) {
   for _ in 0..200 { client.ask("publish {large(0)}", "ok published ") }
 }
 
+// A client that closes its sending side still gets its replies, and then its filters go.
+fn check_half_close(port: net.Port) {
+  var client = Client(port), publisher = Client(port)
+  client.send("subscribe f last = true")
+  client.stop_sending()
+  _ = client.check_next("ok subscribed f ")
+  client.check_closed()
+  publisher.ask(`publish {"last":true}`, "ok published event=1 subscribers=0 ")
+}
+
+// It also gets the events that were queued for it, which are more than its socket can hold.
+fn check_half_close_when_behind(port: net.Port) {
+  var client = Client(port), publisher = Client(port)
+  client.ask("subscribe f k = 1", "ok subscribed f ")
+  record = large(1)
+  for number in 1..=250 {
+    publisher.ask("publish {record}", "ok published event={number} subscribers=1 ")
+  }
+
+  client.stop_sending()
+  for number in 1..=250 { _ = client.check_next("event {number} f {record}") }
+  client.check_closed()
+}
+
 fn main() {
+  with_broker([], check_half_close)
+  with_broker([], check_half_close_when_behind)
   with_memory("64M", check_flood_then_close)
   for seed in 0..30 { with_broker([], port => check_drawn_batches(port, seed)) }
   with_broker([], check_behind)
