@@ -23,28 +23,21 @@ None.
    `publish`, whatever was sent and read before.
 
 ## Other rules that a user would notice
-- Delivery is at most once. Nothing is kept for a client that's away, and numbering starts again at
-  1 when the broker does. `subscribers` counts the copies that were queued, not those that were read.
 - A client that publishes an event matching its own filter gets the event before the reply.
 - Texts and field names are compared byte for byte, after JSON's escapes. Half a surrogate pair is
   read as U+FFFD.
-- A record is passed on without its white space. Its numbers and the order of its fields are kept.
+- A record is passed on without its white space, or the escapes that JSON doesn't need. Its numbers
+  and the order of its fields are kept.
 - A path's 256 bytes of names are counted after JSON's escapes, and without quotes, dots or `[]`.
 - An operator needs no space after `[]`, just as after a quoted name, so `a[]in (1)` is accepted.
 - Only numbers that a record can hold count, so a range with no 34-digit number in it is a contradiction.
-- Blank lines get no reply. Closing the sending side ends a connection, and so its filters.
-- When a connection ends, its filters go first, and it's then sent all that was queued, ahead of any
-  error line but `full`. A shutdown allows about three seconds for that, and then resets it.
+- A command's word is in lower case, and only a space ends it. Blank lines get no reply.
+- Closing the sending side ends a connection. Its filters go, and it's then sent all that was queued.
 - After its error line, a client that's neither sending nor receiving gives up its place at once to
   a new one that would otherwise get `full`.
-- A client that reads nothing for a minute while there's output for it is reset, with no error line.
-  So a publisher has to read its replies too.
-- When memory is short and nobody is behind, everyone's `publish` and `subscribe` are refused until
-  some is freed, but `unsubscribe` still works.
 - A client that's behind when it closes stays behind until its last lines have been carried out. So
   if memory is short meanwhile, it can still be dropped, and the rest are lost.
 - A client's lines wait while it's behind. If it's then too slow, they're never carried out.
-- A client that's dropped to make room is always reset, with no error line.
 - The memory that a client holds is its waiting lines, with 64 bytes more for each and a shared
   record counted in full, and its unhandled input. That input counts at its peak, and as at least
   64 KiB, until all is handled.
@@ -52,9 +45,9 @@ None.
   waiting for one to arrive, since there might be no room even to read it.
 - Up to 4 MiB of a client's input is read ahead while it's behind, or less if memory is getting short.
   A bad line there is only found in its turn, so until then the client's writes can block.
-- Memory is short at 70% of `STET_MEMORY`, or else of the container's or the machine's. Memory that a
-  command could need counts as used: 32 bytes for each byte of its line, or else 64 for each queued
-  message and 128 for each filter. A `subscribe` also needs enough to double the parts of the index
-  that it adds to, each once, and 5 MiB more, and 16 KiB for each connection that there's room for,
-  which is about 3% of the memory. So a command may be refused while a smaller one isn't. A malformed
-  one may get `full` in place of its own error. Unhandled input counts twice over.
+- Memory is short at 70% of the limit. Memory that a command could need counts as used: 32 bytes for
+  each byte of its line, or else 64 for each queued message and 128 for each filter. A `subscribe`
+  also needs enough to double the parts of the index that it adds to, each once, and 5 MiB more, and
+  16 KiB for each connection that there's room for, which is about 3% of the memory. So a command may
+  be refused while a smaller one isn't. A malformed one may get `full` in place of its own error.
+  Unhandled input counts twice over.

@@ -1,37 +1,65 @@
 # Content filter broker
 
-A TCP broker that routes events by conditions on their fields. It breaks each filter into simple
-comparisons and indexes them by path, so a comparison that thousands of filters share is made once.
+This is a message broker for developers who have outgrown topic names. A subscriber says which events
+it wants by their contents, as in `amount > 500 and region in ("eu", "uk", "us")`. Publishers send
+JSON records over TCP, and the broker passes each one to the subscribers whose filters it matches.
+
+The broker breaks each filter into simple comparisons and indexes them, so a comparison that thousands
+of filters share is made only once. It's proved that the index picks exactly the filters that checking
+each in turn would pick. [What's proved, and what's tested](#whats-proved-and-whats-tested) says where
+the proofs stop.
+
+## Run it
+Build the broker with the Stet toolchain, and start it on an address of your choice:
 
     stet build
     tmp/main --listen 127.0.0.1:7000
 
-It keeps nothing on disk and has no sign-in, so listen only where you trust every client.
+It has no sign-in, so listen only where you trust every client. It keeps nothing on disk, and nothing
+for a client that's away, so each event is delivered at most once. SIGTERM shuts it down.
+
+The environment variable `STET_MEMORY` sets the memory limit, from `16M` up. Two connections fit for
+each MB, so `STET_MEMORY=256M` allows 512. Without it, the limit is the container's or the machine's.
+
+On one core, the broker matched about 100,000 events a second against 10,000 filters of three
+conditions. Against 100,000 of them it matched 7,000 a second, and took 105 MB.
 
 ## Try it
-Connect twice, as with `nc 127.0.0.1 7000`. The lines marked `>` are the ones that you type.
+Start a fresh broker as above, and paste this into bash in another terminal. It opens one connection
+for a subscriber and one for a publisher.
 
-    subscriber> subscribe big amount > 500 and region in ("eu", "uk", "us")
-    subscriber  ok subscribed big after=0
-    publisher > publish {"amount": 600, "region": "uk"}
-    publisher   ok published event=1 subscribers=1 comparisons=2
-    subscriber  event 1 big {"amount":600,"region":"uk"}
-    publisher > publish {"amount": "600", "region": "uk"}
-    publisher   ok published event=2 subscribers=0 comparisons=1
-    subscriber> subscribe big amount > 900 and amount < 100
-    subscriber  error contradiction no value of "amount" could match
-    subscriber> subscribe big amount > 900
-    subscriber  ok replaced big after=2
+```bash
+exec {subscriber}<>/dev/tcp/127.0.0.1/7000 {publisher}<>/dev/tcp/127.0.0.1/7000
+receive() { read -r line <&"$1"; echo "$line"; }
+ask() { echo "$2" >&"$1"; receive "$1"; }
 
-## The protocol
-A command is one line of UTF-8, and gets one reply. You can send many before you read their replies,
-and one connection can both publish and subscribe.
+ask $subscriber 'subscribe big amount > 500 and region in ("eu", "uk", "us")'
+ask $publisher 'publish {"amount": 600, "region": "uk"}'
+receive $subscriber
+ask $publisher 'publish {"amount": "600", "region": "uk"}'
+ask $subscriber 'subscribe big amount > 900 and amount < 100'
+ask $subscriber 'subscribe big amount > 900'
+```
 
-**Only a reply shows that an event was published.** If you close without reading, every whole line
-that has reached the broker is still carried out, once and in order. But a long batch may not all
-arrive before the close, and you won't hear of a refusal. **A command needs its newline,** so a last
-line without one is ignored. Nothing is carried out after an error that closes the connection, or
-once the broker has dropped or reset it.
+It prints these lines:
+
+```text
+ok subscribed big after=0
+ok published event=1 subscribers=1 comparisons=2
+event 1 big {"amount":600,"region":"uk"}
+ok published event=2 subscribers=0 comparisons=1
+error contradiction no value of "amount" could match
+ok replaced big after=2
+```
+
+The subscriber gets the first event. Nobody gets the second, because its amount is a text, and text is
+never compared as a number. The broker then refuses a filter that nothing could match, and replaces
+`big` with one that applies from event 3. You can also type the same commands into `nc 127.0.0.1 7000`.
+
+## Subscribing and publishing
+A command is one line of UTF-8 that ends in a newline, and it gets one reply. You can send many before
+you read their replies, and one connection can both publish and subscribe. Only a reply shows that an
+event was published.
 
 | Command | Reply |
 |-|-|
@@ -39,12 +67,20 @@ once the broker has dropped or reset it.
 | `unsubscribe NAME` | `ok unsubscribed NAME after=N` |
 | `publish RECORD` | `ok published event=N subscribers=S comparisons=C` |
 
-Events are numbered from 1. `after=N` says that the change applies from event N + 1, and the reply
-arrives at just that point among your events. Names belong to the connection, and its filters end
-with it. A subscriber gets one line for each event, which names all of its filters that matched:
+Events are numbered from 1 each time that the broker starts. `after=N` says that the change applies
+from event N + 1, and the reply arrives at just that point among your events. `subscribers` is the
+number of copies that were queued, which may not all be read.
+
+A filter's name belongs to its connection, and the filter ends when the connection does. Subscribing
+with a name that you already have replaces that filter. A subscriber gets one line for each event,
+which names all of its filters that matched, in the order of their bytes:
 
     event N NAME,NAME RECORD
 
+Split what you receive on newlines alone. A record can hold a raw U+2028, which some functions, such as
+Python's `splitlines`, also take for the end of a line.
+
+## Records and filters
 **A record** is a JSON object. Its numbers, texts and booleans can be compared, including those
 inside its objects and lists. Numbers are exact decimals, so `5e2` equals `500.0`.
 
@@ -54,8 +90,8 @@ underscores.
 
 **A path** says what a condition is about. It's a name, followed by any mix of `.name` and `[]`, with
 no spaces. `.name` goes to an object's member, and `[]` to every item of a list. On anything else, a
-step reaches nothing. There are no positions such as `a[0]`, and `"a.b"` is one name. This filter
-matches this record:
+step reaches nothing. There are no positions, so `items[0]` is refused, and `items.0.qty` names a
+member `0`. In quotes, `"a.b"` is one name. This filter matches this record:
 
     customer.tier = "gold" and tags[] = "urgent" and items[].qty > 5
     {"customer": {"tier": "gold"}, "tags": ["gift", "urgent"], "items": [{"qty": 1}, {"qty": 9}]}
@@ -102,7 +138,9 @@ values, that's:
 
 `is missing` compares no value, so it adds nothing.
 
-**An error** is `error CODE DETAIL`. A refused command changes nothing.
+## Errors
+An error is the line `error CODE DETAIL`. A refused command changes none of your filters, and publishes
+nothing.
 
 | Code | Meaning | Closes the connection |
 |-|-|-|
@@ -112,35 +150,20 @@ values, that's:
 | `bad_name` | A name is 1 to 64 letters, digits, dots, dashes and underscores | no |
 | `no_such_filter` | There's nothing to unsubscribe | no |
 | `over_quota` | A connection can have 10,000 filters, with 2 MiB and 100,000 values in all | no |
-| `full` | Memory is short and nobody is behind, or there's no room for a connection | if it isn't a reply |
-| `bad_command` | The line isn't a command | yes |
+| `full` | [Memory is short](#when-memory-is-short), or there's no room for a connection | if it isn't a reply |
+| `bad_command` | The line isn't a command, or isn't UTF-8 | yes |
 | `too_long` | A line can have 64 KiB | yes |
 | `too_slow` | About 16 MiB of lines was waiting for you. You've been sent every event before the one named | yes |
 | `idle` | For a minute, a client with no filters was silent, or a line was left unfinished | yes |
 | `shutting_down` | The broker got SIGTERM | yes |
 
-**When an error closes your connection,** you're first sent all that was queued, then the error line,
-and then the close. Whatever you send meanwhile is ignored. You can take as long as you need, but
-you're reset if your connection takes no output for a minute. Once the broker has handed the last line
-to the system, it can't tell whether you're still reading. It then gives up when you've sent nothing
-for **five minutes,** or after twenty in all. From then on, sending anything resets the connection,
-which can lose what you haven't read. A shutdown allows only about three seconds, and short memory can
-cut you off sooner too.
-
-## When memory is short
-A client is **behind** when output is waiting for it that its connection won't take. When memory is
-too short for a `publish` or a `subscribe`, the broker drops clients that are behind until there's
-room, starting with the one that holds the most in waiting output and unhandled input. The command
-may wait up to a second for that. A dropped client loses its filters and what was waiting, and its
-connection is reset. What it did receive has no gaps.
-
-A filter's values and a connection's are counted as written, with repeats and bounds, and one for
-each `is missing`. Within its quota, one connection's filters can take roughly 80 MB at worst. So
-several connections together can still fill the broker, and then everyone's `subscribe` gets `full`.
-Filters always leave room for the longest `publish`.
+A filter's values and a connection's are counted as they're written, with repeats and bounds, and one
+for each `is missing`.
 
 ## What's proved, and what's tested
-Proved, for every input:
+Run `stet prove --thorough` to check the proofs, and `stet test --thorough --scripts` to run the tests.
+
+These are proved for every input:
 - **Matching.** The index finds exactly the filters that checking each in turn would, however
   filters have been added, replaced and removed. A filter doesn't match if a path that it compares
   is missing, and `is missing` holds exactly when no value was found at its path. A value only passes
@@ -167,10 +190,10 @@ Proved, for every input:
 - **Queued messages** stay in order until they're taken to be sent, or their client leaves or is
   dropped. A client that stays connected loses none. Each one that's taken is handed to its
   connection once, as the line that the protocol gives.
-- **Making room** drops only a client that's behind, and of those the one that's counted as holding
-  the most. Nobody else loses a filter or a message by it. A client only counts as behind once its own
-  connection hasn't taken a write, and a command only gets `full` once nobody is behind. It isn't
-  proved that clients are dropped only when memory is short.
+- **Making room** in memory drops only a client that's behind with its reading, and of those the one
+  that's counted as holding the most. Nobody else loses a filter or a message by it. A client only
+  counts as behind once its own connection hasn't taken a write, and a command only gets `full` once
+  nobody is behind. It isn't proved that clients are dropped only when memory is short.
 - **Memory.** Nothing is published or subscribed unless the check on memory has just passed.
   Unsubscribing doesn't depend on it.
 - No index, sum or conversion in src/ goes out of range, apart from counters that would have to pass
@@ -180,29 +203,67 @@ Apart from numbers, the proofs begin once a line has been read as a command, and
 have been found at the filters' paths. They end where output is handed to the connection. They don't
 say that every line is carried out and answered, or that what's queued is ever sent.
 
-Checked at run time, by a panic: that a client's id is still in use, that a number's digits are
-digits, that an event's record is an object, and that an outbox's size, all unhandled input and an
-event's count of comparisons each fit in 64 bits.
+A few things are checked as the broker runs, and it panics if one is false. They are that a client's id
+is still in use, that a number's digits are digits, that an event's record is an object, and that an
+outbox's size, all unhandled input and an event's count of comparisons each fit in 64 bits.
 
-Only tested:
-- Reading commands, filters and records, finding a record's values at each path, counting a filter's
-  values, what each operator means, and the wording of errors. For these, generated conversations
-  with the whole broker are compared with a plain one, which is in src/model.tests.
-- Waking a subscriber and writing to its socket, disconnecting it with `too_slow` once it has missed
-  an event, the timeouts, and sending what's still queued when a connection ends, whatever the client
-  sends meanwhile.
-- That the lines of a client that has closed are still carried out.
-- Publishers that send at once, while a filter is replaced or removed.
-- How much memory a client holds, that dropping those who are behind makes room, that they're reset,
-  and that clients that keep up are neither refused nor cut off meanwhile.
-- When memory counts as short, and that repeats in a filter don't make it so. That filters leave room
-  for events, whatever clients have done since, that one connection's leave room for another's, and
-  that the broker recovers once subscribers catch up or leave, or filters are removed. Scripts in
-  test/ and slow/ run the built program with a small `STET_MEMORY`.
-- That the costliest nested records and filters fit when memory is short, and hold nobody up.
-- That an event takes no longer for the `is missing` paths that it lacks.
-- The refusal of a new connection when there's no room for one.
-- The built program, with 20,000 filters against a plain version, and with the largest inputs.
+These are only tested:
+- **Reading.** Commands, filters and records are read rightly, a record's values are found at each
+  path, a filter's values are counted, and operators and errors mean what this page says. For these,
+  generated conversations with the whole broker are compared with a plain one, in src/model.tests.
+- **Sending.** A subscriber is woken and its socket is written to, it's disconnected with `too_slow`
+  once it has missed an event, and the timeouts hold.
+- **Closing.** What's still queued is sent when a connection ends, whatever the client sends meanwhile.
+  The lines of a client that has closed are still carried out.
+- **Races.** Publishers can send at once, while a filter is replaced or removed.
+- **Clients that are behind.** The memory that each holds is counted rightly, dropping them makes room,
+  and they're reset. Clients that keep up are neither refused nor cut off meanwhile.
+- **When memory counts as short.** Repeats in a filter don't make it so. Filters leave room for events,
+  whatever clients have done since, and one connection's leave room for another's. The broker recovers
+  once subscribers catch up or leave, or filters are removed. It refuses a new connection when there's
+  no room for one. Scripts in test/ and slow/ run the built program with a small `STET_MEMORY`.
+- **Cost.** The costliest nested records and filters fit when memory is short, and hold nobody up. An
+  event takes no longer for the `is missing` paths that it lacks.
+- **Scale.** The built program agrees with a plain version on 20,000 filters, and handles the largest
+  inputs.
 
-On one core, it matched about 100,000 events a second against 10,000 filters of three conditions,
-and 7,000 a second against 100,000 of them, which took 105 MB.
+## When you don't read
+A client is **behind** when output is waiting for it that its connection won't take. If its connection
+takes nothing for a minute, it's reset, with no error line. That can catch you in two ways:
+- **Publishers have to read their replies.** One that writes many megabytes before reading any reply
+  can block, and be reset after a minute with most of them unpublished.
+- **A very slow reader can look stalled.** A subscriber that reads only about 2,000 bytes a second can
+  be reset as if it read nothing.
+
+## When a connection ends
+**If you close without reading,** every whole line that has reached the broker is still carried out,
+once and in order. But a long batch may not all arrive before the close, and you won't hear of a
+refusal. A last line without a newline is ignored. Nothing is carried out after an error that closes
+the connection, or once the broker has dropped or reset it.
+
+**When an error closes your connection,** your filters go first. Unless the error is `full`, you're
+then sent all that was queued, ahead of the error line and the close. Whatever you send meanwhile is
+ignored. You can take as long as you need, but you're reset if your connection takes no output for a
+minute, and short memory can cut you off sooner.
+
+Once the broker has handed the last line to the system, it can't tell whether you're still reading. It
+then gives up when you've sent nothing for five minutes, or after twenty in all. From then on, sending
+anything resets the connection, which can lose what you haven't read.
+
+**A shutdown** allows only about three seconds for sending what was queued, and then resets the
+connection. During it, a publisher can get `ok published` after subscribers have been ended.
+
+## When memory is short
+When memory is too short for a `publish` or a `subscribe`, the broker drops clients that are behind
+until there's room. It starts with the one that holds the most in waiting output and unhandled input.
+A dropped client loses its filters and what was waiting, and its connection is reset, with no error
+line. What it did receive has no gaps.
+
+The command may wait up to a second for that. If there's still no room once nobody is behind, it gets
+`full`. So a `subscribe` that gets `full` may first have dropped those who were behind. `unsubscribe`
+works however short memory is.
+
+One stalled subscriber of tiny events can take nearly 90 MB, if there's that much. Within its quota,
+one connection's filters can take roughly 80 MB at worst. So several connections together can still
+fill the broker, and then everyone's `subscribe` gets `full`. Filters always leave room for the longest
+`publish`. NOTES.md says exactly when memory counts as short.
